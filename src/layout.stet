@@ -1,0 +1,148 @@
+// Works out where a text's sentences end, and which of its line breaks somebody meant. These are
+// guesses, so nothing relies on them to notice a change. They decide how far a blank may reach,
+// and how a change is divided into sentences.
+import ./tokens { Token }
+
+// Whether a sentence ends. After "Inc." it's `possible`.
+pub type Stop = no | possible | sure
+
+// Returns the text's tokens, with each deliberate line break as a `line`.
+pub fn read(source: Str, has_marks: Bool = false) -> List<Token> {
+  var found = tokens.scan(source, has_marks)
+  lines = split_lines(found)
+  page_width = lines.filter(line => line.could_be_full()).map(line => line.width).max() else 0
+  for index in 1..lines.size {
+    edit first = found[lines[index].first]
+    if first.gap is :wrap and ends_on_purpose(lines[index - 1], lines[index], page_width) {
+      first.gap = :line
+    }
+  }
+
+  found
+}
+
+data Line {
+  first: Size,  // The index of its first token.
+  indent: Int,
+  width: Int,
+  first_word_width: Int,
+  has_columns: Bool,
+  has_bullet: Bool,
+}
+
+// A table's row, or one long word such as a URL, says nothing about the width of the page.
+fn Line.could_be_full(self) -> Bool { not @has_columns and @indent + @first_word_width < @width }
+
+const column_gap = 3
+
+fn split_lines(found: [Token]) -> List<Line> {
+  var lines = List<Line>(), first = 0
+  for at in 1..=found.size {
+    if at < found.size and not found[at].gap.breaks_line { continue }
+    lines.push(describe_line(found[first..at], first))
+    first = at
+  }
+
+  lines
+}
+
+fn describe_line(line: [Token], first: Size) -> Line {
+  word_size = line[1..].find_where(token => token.gap is :space).map(at => at + 1) else line.size
+  var has_columns = false
+  for at in 1..line.size {
+    if line[at].column - end_column(line[at - 1]) >= column_gap or line[at].key == "|" {
+      has_columns = true
+    }
+  }
+
+  Line {
+    first,
+    indent: line[0].column,
+    width: end_column(line[line.size - 1]),
+    first_word_width: end_column(line[word_size - 1]) - line[0].column,
+    has_columns,
+    has_bullet: word_size == 1 and line[0].key is "-" | "*" | "•",
+  }
+}
+
+fn end_column(token: Token) -> Int { token.column + token.width }
+
+fn ends_on_purpose(line: Line, next: Line, page_width: Int) -> Bool {
+  if next.has_bullet or next.has_columns { return true }
+  if next.indent > line.indent { return false }
+
+  // The next word would have fitted with room to spare. The margin is for text that was wrapped
+  // in a proportional font, whose full lines differ in length.
+  line.has_columns or (line.width + 1 + next.first_word_width) * 5 <= page_width * 4
+}
+
+const abbreviations = Set.of(
+  """
+    Inc INC Ltd LTD Corp CORP Co CO Cos LLC LLP Pty Pte Pvt Bros Intl Assn Dept Univ Mr Mrs Ms Dr
+    Prof Jr Sr Esq St Ste Ave Blvd Rd Hwy Apt Fl Bldg Mt Ft No Nos Sec Art Attn Ref Tel etc vs
+    approx incl excl Jan Feb Mar Apr Jun Jul Aug Sep Sept Oct Nov Dec
+    """.words()
+    .map(word => Text(word))
+)
+
+// After an abbreviation, one of these shows that its period also ended the sentence.
+const sentence_openers = Set.of(
+  "The This These Each Either Neither Any All If Unless Upon We You Customer".words()
+    .map(word => Text(word))
+)
+
+// Says whether punctuation ends a sentence just before the token at `at`, which may be the end.
+pub fn stop_before(found: [Token], at: Size) -> Stop {
+  next = found.get(at)
+  if next?.gap is some(:touching) { return :no }
+  last = found[..at].find_last_where(token => not is_closer(token)) else return :no
+  if found[last].key is not "." | "!" | "?" { return :no }
+
+  is_short_form = found[last].key == "." and is_abbreviation(found[..last])
+  following = next else return if is_short_form { :possible } else { :sure }
+  if following.is_lowercase() {
+    return if is_short_form { :no } else { :possible }
+  }
+
+  if is_short_form and not sentence_openers.has(following.key) { :possible } else { :sure }
+}
+
+fn is_closer(token: Token) -> Bool {
+  token.gap is :touching and token.key is ")" | "]" | "\"" | "'"
+}
+
+// Whether a period after these tokens would belong to the last: "Inc.", "J." or a list's "2.".
+fn is_abbreviation(before: [Token]) -> Bool {
+  last = before.last() else return false
+  match last.class {
+    :word => last.key.size == 1 or abbreviations.has(last.key)
+    :number => last.gap.is_deliberate
+    :symbol | :mark => false
+  }
+}
+
+// A sentence begins after a stop. So does a heading, or a line of its own such as "Total: $5".
+pub fn starts_sentence(found: [Token], at: Size) -> Bool {
+  token = found.get(at) else return true
+  token.gap is :paragraph
+    or (token.gap is :line and not token.is_lowercase())
+    or stop_before(found, at) is :sure
+}
+
+// Like `starts_sentence`, but also true where the layout leaves it open.
+pub fn may_start_sentence(found: [Token], at: Size) -> Bool {
+  starts_sentence(found, at)
+    or stop_before(found, at) is :possible
+    or (found[at].gap.breaks_line and not found[at].is_lowercase())
+}
+
+const longest_label = 5
+
+// Whether the tokens begin with a label, such as "Billing contact:".
+pub fn starts_with_label(found: [Token]) -> Bool {
+  first = found.first() else return false
+  first.is_capitalized()
+    and found[1..].first_items(longest_label)
+        .first_where(token => { token.class is not :word or token.gap.breaks_line })?.key
+      == ":"
+}
