@@ -1,0 +1,146 @@
+// Reads numbers, percentages and money. Amounts stay as digits, so none is rounded or too large.
+import ./tokens { Token }
+
+// `readings` has each plain decimal that the text could mean, and usually there's just one.
+pub data Money { readings: List<Text>, currency: Text? }
+
+pub fn number(written: [Token]) -> Text? {
+  var reader = Reader { rest: written }
+  sign = reader.take_sign()
+  [digits] = reader.rest else return none
+  (try parse_decimal(digits)).text(sign, places: 0)
+}
+
+pub fn percent(written: [Token]) -> Text? {
+  if written.last()?.key is not some("%" | "percent") { return none }
+  number(written[..written.size - 1])
+}
+
+pub fn money(written: [Token]) -> Money? {
+  // Accountants write a credit in parentheses.
+  is_credit = written.size > 2 and written[0].key == "(" and written[written.size - 1].key == ")"
+  var reader = Reader { rest: if is_credit { written[1..written.size - 1] } else { written } }
+  var sign = if is_credit { Text("-") } else { reader.take_sign() }
+  var currency = reader.take_currency()
+  if sign == "" { sign = reader.take_sign() }
+
+  digits = try reader.rest.first()
+  decimal = try parse_decimal(digits)
+  var tail = Reader { rest: reader.rest[1..] }
+  if tail.take_currency() is some(after) {
+    if currency is some(before) and not stands_for(before, after) { return none }
+    currency = after
+  }
+
+  if not tail.rest.is_empty() { return none }
+  var readings: List<Text> = [decimal.text(sign, places: 2)]
+  if could_group_by_period(digits.key) and currency is not some("$" | "USD" | "GBP") {
+    readings.push(Digits { whole: digits.key.replace(".", ""), fraction: "" }.text(sign, places: 2))
+  }
+
+  Money { readings, currency }
+}
+
+// Whether two amounts could be in one currency. An amount that names none could be in any.
+pub fn could_share_currency(a: Text?, b: Text?) -> Bool {
+  (some(first), some(second)) = (a, b) else return true
+  first == second or stands_for(first, second) or stands_for(second, first)
+}
+
+table stands_for(symbol: Str, code: Str) -> Bool {
+  "$" | "USD" or "CAD" or "AUD" or "NZD" or "SGD" or "HKD" or "MXN" => true
+  "¥" | "JPY" or "CNY" => true
+  _   | _              => false
+}
+
+const currency_codes = Set.of(
+  """
+    AED AUD BRL CAD CHF CNY CZK DKK EUR GBP HKD HUF ILS INR JPY KRW MXN NOK NZD PLN SAR SEK SGD
+    TRY USD ZAR
+    """.words()
+    .map(word => Text(word))
+)
+
+// Returns the currency that a code or a symbol names. "$" and "¥" each stand for several.
+pub fn currency_of(key: Str) -> Text? {
+  match key {
+    "$" | "¥" => key
+    "€" => "EUR"
+    "£" => "GBP"
+    "₹" => "INR"
+    else => if key.size == 3 and currency_codes.has(key) { key } else { none }
+  }
+}
+
+table dollar_code(prefix: Str) -> Str? {
+  "US" or "USD"        => "USD"
+  "C" or "CA" or "CAD" => "CAD"
+  "A" or "AU" or "AUD" => "AUD"
+  else                 => none
+}
+
+type Reader { rest: [Token] }
+
+fn Reader.take_currency(edit self) -> Text? {
+  // Apart from "USD $", the prefix has to touch the sign, or "Plan A $5" would be Australian.
+  if @rest is [prefix, sign, ..]
+      and sign.key == "$"
+      and (sign.gap is :touching or prefix.key.size == 3)
+      and dollar_code(prefix.key) is some(code) {
+    @rest = @rest[2..]
+    return code
+  }
+
+  currency = try currency_of((try @rest.first()).key)
+  @rest = @rest[1..]
+  currency
+}
+
+// A dash with a space after it is punctuation, and not a minus sign.
+fn Reader.take_sign(edit self) -> Text {
+  if @rest is [dash, next, ..] and dash.key == "-" and next.gap is :touching {
+    @rest = @rest[1..]
+    return "-"
+  }
+
+  ""
+}
+
+data Digits { whole: Text, fraction: Text }
+
+// Equal amounts get equal texts, with at least `places` decimal places.
+fn Digits.text(self, sign: Str, places: Size) -> Text {
+  whole = @whole[@whole.skip(0, "0")..]
+  fraction = @fraction[..(@fraction.bytes.find_last_where(digit => digit != '0') else -1) + 1]
+  var text = if whole.is_empty() and fraction.is_empty() { Text() } else { Text(sign) }
+  text += whole.pad_start(1, '0')
+  if places > 0 or not fraction.is_empty() { text += ".{fraction.pad_end(places, '0')}" }
+  text
+}
+
+// Reads 1,200.50 or 1.200,50. Where both would do, as in 1,200, a comma separates thousands.
+fn parse_decimal(token: Token) -> Digits? {
+  if token.class is not :number { return none }
+  parse_grouped(token.key, ',', '.') else parse_grouped(token.key, '.', ',')
+}
+
+fn parse_grouped(written: Str, separator: Ascii, point: Ascii) -> Digits? {
+  (grouped, after_point) = written.cut(point)
+  fraction = after_point else ""
+  if not fraction.bytes.all(byte => byte.is_digit()) { return none }
+  groups = grouped.split(separator).list()
+  if groups.size > 1 and not are_thousands(groups) { return none }
+  Digits { whole: groups.join(""), fraction }
+}
+
+fn are_thousands(groups: [Str]) -> Bool {
+  groups[0].size <= 3
+    and not groups[0].starts_with("0")
+    and groups[1..].all(group => group.size == 3)
+}
+
+// In much of the world, 1.200 is twelve hundred.
+fn could_group_by_period(written: Str) -> Bool {
+  groups = written.split('.').list()
+  groups.size == 2 and not written.has(',') and are_thousands(groups)
+}
