@@ -1,0 +1,62 @@
+// The types of blank, and what a value of each type means.
+import ./amounts
+import ./dates
+import ./tokens { Token }
+
+// A free blank takes any tokens, so only the wording around it says where it ends.
+pub table Kind | is_free: Bool {
+  text         | true  // A phrase, such as a name.
+  passage      | true  // Any number of sentences.
+  code         | true  // Anything without a space.
+  number       | false
+  percent      | false
+  money        | false
+  date         | false
+}
+
+// `readings` has each thing that a value could mean, in a standard form. Only a value such as
+// 03/04/2026 has more than one.
+pub data Meaning { readings: List<Text>, currency: Text? = none }
+
+// No date or amount has more tokens than "24 th day of Mar . , 2026".
+pub const longest_typed_value = 8
+
+// Returns none unless all of the tokens make one value of this kind.
+pub fn Kind.read(self, written: [Token], order: dates.Order?) -> Meaning? {
+  match self {
+    :text | :passage | :code => Meaning { readings: [on_one_line(written)] }
+    :number => Meaning { readings: [try amounts.number(written)] }
+    :percent => Meaning { readings: [try amounts.percent(written)] }
+    :money => {
+      money = try amounts.money(written)
+      Meaning { readings: money.readings, currency: money.currency }
+    }
+    :date => {
+      readings = dates.readings(written, order).map(date => "{date}")
+      if readings.is_empty() { none } else { Meaning { readings } }
+    }
+  }
+}
+
+fn on_one_line(written: [Token]) -> Text {
+  var text = ""
+  for at, token in written {
+    // A line that wraps in "Smith-Jones" doesn't put a space there.
+    is_split_compound = token.gap is :wrap
+      and at >= 2
+      and written[at - 1].key == "-"
+      and written[at - 1].gap is :touching
+    if at > 0 and token.gap is not :touching and not is_split_compound { text += " " }
+    text += token.key
+  }
+
+  text
+}
+
+// Whether two values could mean the same. A final period is ignored, since a name such as
+// "Acme Inc." gives its period up to the sentence that it ends.
+pub fn Meaning.agrees_with(self, other: Meaning) -> Bool {
+  amounts.could_share_currency(@currency, other.currency) and @readings.any(ours => {
+    other.readings.any(theirs => ours.trim_suffix(".") == theirs.trim_suffix("."))
+  })
+}
