@@ -1,0 +1,61 @@
+// A finished form, with what can be worked out about it before any template is tried.
+import ./amounts
+import ./dates
+import ./kinds { Kind }
+import ./layout
+import ./tokens { Token }
+
+pub data Form { source: Text, tokens: List<Token>, facts: List<Facts>, date_order: dates.Order? }
+
+// What's known about one token.
+pub data Facts {
+  follows_sentence: Bool,  // A sentence or a paragraph surely ends before it.
+  is_currency: Bool,
+  typed_values: List<(Kind, Size)>,  // Each typed value that could start here, and where it ends.
+  rejoined: Text?,  // If it's the first half of a word that's hyphenated over two lines, the word.
+}
+
+pub fn Form.new(take source: Text, date_order: dates.Order? = none) -> Form {
+  found = layout.read(source)
+  facts = List.filled_by(found.size, at => Facts {
+    follows_sentence: found[at].gap is :paragraph or layout.stop_before(found, at) is :sure,
+    is_currency: amounts.currency_of(found[at].key) is not none,
+    typed_values: typed_values(found, at, date_order),
+    rejoined: rejoined(found[at..]),
+  })
+
+  Form { source, tokens: found, facts, date_order }
+}
+
+// Every typed value has a digit among its first few tokens, as "(USD $5)" does.
+const tokens_before_digit = 4
+
+fn typed_values(found: [Token], at: Size, date_order: dates.Order?) -> List<(Kind, Size)> {
+  var values = List<(Kind, Size)>()
+  digit = found[at..].first_items(tokens_before_digit + 1)
+      .find_where(token => token.class is :number)
+    else return values
+  for end in at + digit + 1..=min(at + kinds.longest_typed_value, found.size) {
+    if end > at + 1 and found[end - 1].gap is :paragraph { break }
+    for kind in Kind.all {
+      if not kind.is_free and kind.read(found[at..end], date_order) is not none {
+        values.push((kind, end))
+      }
+    }
+  }
+
+  values
+}
+
+// A hyphenated word is three tokens: its first half, the hyphen and its second half.
+pub const hyphenated_size = 3
+
+fn rejoined(rest: [Token]) -> Text? {
+  [first, hyphen, second, ..] = rest else return none
+  is_split = hyphen.key == "-" and hyphen.gap is :touching and second.gap.breaks_line
+  if is_split and first.class is :word and second.class is :word {
+    first.key + second.key
+  } else {
+    none
+  }
+}
