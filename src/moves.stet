@@ -1,0 +1,201 @@
+// The moves that a reading of a form can make along a template, and what each one costs. The
+// cheapest reading wins, so these costs decide how every form is read.
+import ./form { Form }
+import ./template { Blank, Block, Template }
+
+// Any reading that costs no more than this above the best is a rival, and what they disagree on is
+// uncertain. It's just over `free_token`, so one matching word doesn't settle a question: "Bank of
+// America" may be a name, or a name and an optional "of {{city}}".
+pub const doubt = 70
+
+// Fixed wording and typed values are free. A token that nothing explains costs the same in a blank
+// as in an added sentence, so that a long addition gains nothing by posing as a value.
+pub const free_token = 60
+const new_addition = 100
+
+// These are more than `doubt` above `free_token`, so that they don't rival a plain value.
+const added_word = 140
+const removed_word = 100
+
+// Removing a whole sentence is cheaper, so a rewritten one isn't matched by its "the" and "of".
+const removed_run = 50
+const removed_run_word = 40
+
+// An empty blank is cheaper than one that takes the word after it. A row that lacks an amount is
+// more likely not to be a row at all.
+const empty_blank = 80
+const empty_amount_in_row = 200
+
+// These settle "Widget USD 50", "Add-on - Pro" and "Office 365 Suite 5".
+const stray_currency = 60
+const missing_space = 80
+const row_in_mid_line = 120
+
+// Going around a repeat has to cost something, or the cheapest reading could do so forever.
+const entering_block = 1
+
+// How much of the form and of the template a reading has used up.
+pub data Place { token: Size, step: Size }
+
+pub type Action =
+  | keep   // The form has the template's word.
+  | fill   // The tokens are a blank's value, or a part of it.
+  | add    // The token isn't in the template.
+  | drop   // The steps aren't in the form.
+  | enter  // A clause or a row begins.
+  | skip   // An optional clause is left out.
+  | pass
+
+pub data Move { action: Action, from: Place, to: Place, cost: Int }
+
+// A form and a template, with what the moves need to look up quickly.
+pub type Pairing {
+  pub readonly form: read Form,
+  pub readonly template: read Template,
+  words: List<Size?>,  // Each token's number in the template's vocabulary.
+  rejoined_words: List<Size?>,
+  runs: List<Run?>,  // By the step that starts the run.
+}
+
+// Wording with no boundary or block mark in it, which is usually a whole sentence.
+data Run { end: Size, cost: Int }
+
+pub fn Pairing.new(form: Form, template: Template) -> Pairing {
+  Pairing {
+    form,
+    template,
+    words: form.tokens.map(token => template.vocabulary.get(token.key)),
+    rejoined_words: form.facts.map(facts => template.vocabulary.get(try facts.rejoined)),
+    runs: List.filled_by(template.steps.size, step => run_from(template, step)),
+  }
+}
+
+fn run_from(template: Template, start: Size) -> Run? {
+  steps = template.steps
+  if not steps[start].role.is_wording() or steps[start - 1].role.is_wording() { return none }
+  size =
+    steps[start..].find_where(step => not step.role.is_wording()) else panic("a boundary is last")
+  words = steps[start..start + size].count(step => step.role is not :inside_blank)
+  Run { end: start + size, cost: removed_run + removed_run_word * words }
+}
+
+pub fn Pairing.goal(self) -> Place {
+  Place { token: @form.tokens.size, step: @template.steps.size }
+}
+
+// Of two moves that lead to equally cheap readings, the one that's offered first is taken. Only
+// the start of another row goes back in the template, and no move goes back in the form.
+pub inline fn Pairing.each_move(self, from: Place, visit: fn(Move)) {
+  Place { token, step } = from
+  role = (@template.steps.get(step) else return).role
+  has_token = token < @form.tokens.size
+  match role {
+    :word(number) => {
+      if has_token and @words[token] == number { visit(move(:keep, from, token + 1, step + 1, 0)) }
+      if has_token and @rejoined_words[token] == number {
+        visit(move(:keep, from, token + form.hyphenated_size, step + 1, 0))
+      }
+
+      visit(move(:drop, from, token, step + 1, removed_word))
+    }
+    :blank(blank) => {
+      if has_token and @cost_of_starting(from) is some(cost) {
+        if blank.kind.is_free {
+          visit(move(:fill, from, token + 1, step + 1, cost + @unexplained(token, free_token)))
+        }
+
+        for (kind, end) in @form.facts[token].typed_values {
+          if kind == blank.kind { visit(move(:fill, from, end, step + 1, cost)) }
+        }
+      }
+
+      next = step + if blank.kind.is_free { 2 } else { 1 }
+      visit(move(:drop, from, token, next, cost_of_leaving_empty(blank)))
+    }
+    :inside_blank => {
+      if has_token and @value_may_continue(from) {
+        visit(move(:fill, from, token + 1, step, @unexplained(token, free_token)))
+      }
+
+      visit(move(:pass, from, token, step + 1, 0))
+    }
+    :boundary => {
+      visit(move(:pass, from, token, step + 2, 0))
+      if has_token {
+        visit(move(:add, from, token + 1, step + 1, new_addition + @unexplained(token, free_token)))
+      }
+    }
+    :inside_addition => {
+      visit(move(:pass, from, token, step + 1, 0))
+      if has_token {
+        visit(move(:add, from, token + 1, step, @unexplained(token, free_token)))
+      }
+    }
+    :open(index) => {
+      block = @template.blocks[index]
+      visit(move(:enter, from, token, step + 1, entering_block))
+      if not block.is_repeat { visit(move(:skip, from, token, block.close + 1, 0)) }
+    }
+    :close(index) => {
+      block = @template.blocks[index]
+      visit(move(:pass, from, token, step + 1, 0))
+      if block.is_repeat and has_token {
+        visit(move(:enter, from, token, block.open + 1, @cost_of_another_row(block, token)))
+      }
+    }
+  }
+
+  if @runs[step] is some(run) { visit(move(:drop, from, token, run.end, run.cost)) }
+
+  // What's added before a sentence's first word belongs to the boundary there.
+  if has_token
+      and role is :word(_) | :blank(_)
+      and @template.steps[step - 1].role is not :inside_addition {
+    visit(move(:add, from, token + 1, step, @cost_of_adding_word(token)))
+  }
+}
+
+fn move(action: Action, from: Place, token: Size, step: Size, cost: Int) -> Move {
+  Move { action, from, to: Place { token, step }, cost }
+}
+
+fn Pairing.unexplained(self, token: Size, cost: Int) -> Int {
+  if @form.facts[token].is_currency { cost + stray_currency } else { cost }
+}
+
+// It's unlikely that one of the form's sentences ends in the middle of one of the template's.
+fn Pairing.cost_of_adding_word(self, token: Size) -> Int {
+  is_at_stop = @form.facts[token..].first_items(2).any(facts => facts.follows_sentence)
+  @unexplained(token, added_word) + if is_at_stop { new_addition } else { 0 }
+}
+
+// Where the template has a space before a blank, a value can't start in the middle of "X-200".
+// It may touch fixed wording, as in "Total:$5".
+fn Pairing.cost_of_starting(self, at: Place) -> Int? {
+  if @form.tokens[at.token].gap is not :touching or not @template.steps[at.step].is_spaced {
+    return 0
+  }
+
+  if @template.steps[at.step - 1].role is :word(_) { missing_space } else { none }
+}
+
+fn cost_of_leaving_empty(blank: Blank) -> Int {
+  if blank.is_repeated and not blank.kind.is_free { empty_amount_in_row } else { empty_blank }
+}
+
+// Only a passage may run on into another sentence, so no other blank can swallow an added one.
+fn Pairing.value_may_continue(self, at: Place) -> Bool {
+  :blank(blank) = @template.steps[at.step - 1].role else panic("a blank comes before its inside")
+  gap = @form.tokens[at.token].gap
+  match blank.kind {
+    :passage => true
+    :code => gap is :touching
+    else =>
+      not @form.facts[at.token].follows_sentence and not (blank.keeps_to_line and gap.is_deliberate)
+  }
+}
+
+fn Pairing.cost_of_another_row(self, block: Block, token: Size) -> Int {
+  is_mid_line = block.starts_line and not @form.tokens[token].gap.breaks_line
+  entering_block + if is_mid_line { row_in_mid_line } else { 0 }
+}

@@ -1,0 +1,132 @@
+// Finds the cheapest reading of a form, and the readings that rival it. It's an edit distance over
+// a table of places, which only visits the places that can be reached within a limit.
+import ./moves { Move, Pairing, Place }
+
+pub data Alignment {
+  path: List<Move>,
+  rivals: List<Move>,  // The moves off the path that are part of a reading within `moves.doubt`.
+}
+
+const unreached = Int.max_value()
+
+// The costs at one token, for the steps from `first` on.
+type Row { first: Size = 0, costs: List<Int> = [] }
+
+fn Row.end(self) -> Int { @first + @costs.size }
+
+fn Row.get(self, step: Int) -> Int? {
+  cost = try @costs.get(step - @first)
+  if cost == unreached { none } else { cost }
+}
+
+// Returns whether `cost` is lower than the step had.
+fn Row.lower(edit self, step: Size, cost: Int) -> Bool {
+  if @costs.is_empty() { @first = step }
+  if step < @first {
+    @costs = List.filled(@first - step, unreached) + @costs
+    @first = step
+  }
+
+  @costs.grow_to(step - @first + 1, unreached)
+  edit known = @costs[step - @first]
+  if cost >= known { return false }
+  known = cost
+  true
+}
+
+// Returns the cost of the cheapest reading, or none if that's over the limit.
+pub fn cheapest(pairing: Pairing, limit: Int) -> Int? {
+  goal = pairing.goal()
+  costs_from_start(pairing, limit, keeps_rows: false)[goal.token].get(goal.step)
+}
+
+fn costs_from_start(pairing: Pairing, limit: Int, keeps_rows: Bool) -> List<Row> {
+  var rows = List.filled(pairing.goal().token + 1, Row {})
+  _ = rows[0].lower(0, 0)
+  for token in 0..rows.size {
+    if token > 0 and not keeps_rows { rows[token - 1] = Row {} }
+    var step = rows[token].first
+    while step < rows[token].end() {
+      var next_step = step + 1
+      if rows[token].get(step) is some(so_far) {
+        pairing.each_move(Place { token, step }, move => {
+          cost = so_far + move.cost
+          if cost <= limit
+              and rows[move.to.token].lower(move.to.step, cost)
+              and move.to.token == token {
+            next_step = min(next_step, move.to.step)  // A new row of a repeat goes back.
+          }
+        })
+      }
+
+      step = next_step
+    }
+  }
+
+  rows
+}
+
+// Gives the cost of the rest of the way, but only from places on a reading within the limit.
+fn costs_to_goal(pairing: Pairing, from_start: [Row], limit: Int) -> List<Row> {
+  goal = pairing.goal()
+  var rows = List.filled(from_start.size, Row {})
+  _ = rows[goal.token].lower(goal.step, 0)
+  for token, reached in reverse from_start {
+    // A move that goes back is seen before its target's cost is known, which takes another round.
+    var is_settled = false
+    while not is_settled {
+      var has_changed = false, goes_back = false
+      for step in reverse reached.first..reached.end() {
+        so_far = reached.get(step) else continue
+        pairing.each_move(Place { token, step }, move => {
+          if move.to.step < step { goes_back = true }
+          rest = move.cost + (rows[move.to.token].get(move.to.step) else return)
+          if so_far + rest <= limit and rows[token].lower(step, rest) { has_changed = true }
+        })
+      }
+
+      is_settled = not (has_changed and goes_back)
+    }
+  }
+
+  rows
+}
+
+// `cost` is what `cheapest` returned.
+pub fn align(pairing: Pairing, cost: Int) -> Alignment {
+  limit = cost + moves.doubt
+  from_start = costs_from_start(pairing, limit, keeps_rows: true)
+  to_goal = costs_to_goal(pairing, from_start, limit)
+  path = cheapest_path(pairing, to_goal)
+
+  on_path = Set.of(path)
+  var rivals = List<Move>()
+  for token, row in to_goal {
+    for step in row.first..row.end() {
+      so_far = from_start[token].get(step) else continue
+      pairing.each_move(Place { token, step }, move => {
+        rest = to_goal[move.to.token].get(move.to.step) else return
+        if so_far + move.cost + rest <= limit and not on_path.has(move) { rivals.push(move) }
+      })
+    }
+  }
+
+  Alignment { path, rivals }
+}
+
+fn cheapest_path(pairing: Pairing, to_goal: [Row]) -> List<Move> {
+  var path = List<Move>(), at = Place { token: 0, step: 0 }
+  while at != pairing.goal() {
+    var chosen: Move? = none
+    pairing.each_move(at, move => {
+      rest = to_goal[move.to.token].get(move.to.step) else return
+      if chosen is none and to_goal[at.token].get(at.step) == move.cost + rest { chosen = move }
+    })
+
+    move = chosen else panic("a place on the cheapest reading has a cheapest move")
+    path.push(move)
+    at = move.to
+  }
+
+  path
+}
