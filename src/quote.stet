@@ -1,0 +1,31 @@
+// A stretch of a form. This is the only way that a form's own text gets into a report.
+import ./form { Form }
+
+// `start` and `end` are byte offsets, and `line` is where it starts.
+pub type Quote {
+  pub readonly text: Text,
+  pub readonly line: Int,
+  pub readonly start: Size,
+  pub readonly end: Size,
+}
+
+// The tokens from `first` up to `end`.
+pub data Span { first: Size, end: Size }
+
+pub fn Quote.new(form: Form, span: Span) -> Quote {
+  require span.first < span.end
+  claim result.is_from(form.source)
+
+  first = form.tokens[span.first]
+  end = form.tokens[span.end - 1].end
+  Quote { text: form.source[first.start..end], line: first.line, start: first.start, end }
+}
+
+pub spec fn Quote.is_from(self, source: Str) -> Bool {
+  @start <= @end <= source.size and @text.bytes == source.bytes[@start..@end]
+}
+
+test "a quote keeps the form's own spacing" {
+  quote = Quote(Form("é\nAcme \n Co."), Span { first: 1, end: 3 })
+  expect quote == Quote { text: "Acme \n Co", line: 2, start: 3, end: 12 }
+}
