@@ -12,6 +12,14 @@ pub type Quote {
 // The tokens from `first` up to `end`.
 pub data Span { first: Size, end: Size }
 
+// The shortest span that holds both.
+pub fn Span.joined_with(self, other: Span) -> Span {
+  Span { first: min(@first, other.first), end: max(@end, other.end) }
+}
+
+// The number of tokens between the two, which is negative if they overlap.
+pub fn Span.distance_to(self, other: Span) -> Int { max(@first - other.end, other.first - @end) }
+
 pub fn Quote.new(form: Form, span: Span) -> Quote {
   require span.first < span.end
   claim result.is_from(form.source)

@@ -1,0 +1,161 @@
+// Recovers the fields and the optional clauses from an alignment.
+import ./changes { Change }
+import ./fields { Field, Finding }
+import ./moves { Move, Pairing }
+import ./quote { Quote, Span }
+import ./search { Alignment }
+import ./template { Blank, Template }
+
+pub type Presence = present | absent | ambiguous
+pub data Clause { name: Text, presence: Presence }
+
+// One visit of the best reading to a blank. The span of one that was left empty is empty too.
+data Visit {
+  name: Text,  // With its rows, as in items[2].price.
+  step: Size,
+  blank: Blank,
+  span: Span,
+  rival_span: Span? = none,  // All that rival readings put in this blank.
+}
+
+// The rows that a reading is in, outermost first. Each is a repeat's name and a row's number.
+type Rows { open: List<(Text, Int)> = [] }
+
+fn Rows.follow(edit self, template: Template, move: Move) {
+  match template.steps[move.from.step].role {
+    :open(block) if template.blocks[block].is_repeat => @open.push((template.blocks[block].name, 1))
+    :close(block) if template.blocks[block].is_repeat => if move.action is :enter {
+      @open[@open.size - 1].1 += 1
+    } else {
+      _ = @open.pop()
+    }
+    else => {}
+  }
+}
+
+fn Rows.qualify(self, name: Str, depth: Size) -> Text {
+  @open[..depth].map(((repeat, row)) => "{repeat}[{row}].").join("") + name
+}
+
+pub fn clauses(template: Template, alignment: Alignment) -> List<Clause> {
+  rival_choices = Set.of(alignment.rivals.map(move => (move.from.step, move.action)))
+  var found = List<Clause>(), rows = Rows {}
+  for move in alignment.path {
+    rows.follow(template, move)
+    :open(index) = template.steps[move.from.step].role else continue
+    block = template.blocks[index]
+    if block.is_repeat { continue }
+    is_present = move.action is :enter
+    presence: Presence = if rival_choices.has(
+      (move.from.step, if is_present { :skip } else { :enter })
+    ) {
+      :ambiguous
+    } else if is_present {
+      :present
+    } else {
+      :absent
+    }
+
+    found.push(Clause { name: rows.qualify(block.name, rows.open.size), presence })
+  }
+
+  found
+}
+
+pub fn fields(pairing: Pairing, alignment: Alignment, changes: [Change]) -> List<Field> {
+  var visits = list_visits(pairing.template, alignment.path)
+  add_rivals(edit visits, pairing.template, alignment.rivals)
+  notes = TokenNotes(pairing, alignment, changes)
+
+  var found = Map<Text, Field>()
+  for visit in visits {
+    edit field = found.get_or_insert(visit.name, Field {
+      name: visit.name,
+      kind: visit.blank.kind,
+      findings: [],
+    })
+
+    field.findings.push(visit.finding(pairing, notes))
+  }
+
+  found.values()
+}
+
+fn list_visits(template: Template, path: [Move]) -> List<Visit> {
+  var visits = List<Visit>(), rows = Rows {}
+  for move in path {
+    rows.follow(template, move)
+    if move.action is not :fill | :drop { continue }
+    if template.steps[move.from.step].role is :inside_blank {
+      visits[visits.size - 1].span.end = move.to.token
+    }
+
+    for step in move.from.step..move.to.step {
+      :blank(blank) = template.steps[step].role else continue
+      span = Span { first: move.from.token, end: move.to.token }
+      visits.push(Visit { name: rows.qualify(blank.name, blank.row_depth), step, blank, span })
+    }
+  }
+
+  visits
+}
+
+// In a repeat, a rival's value counts against the nearest row.
+fn add_rivals(edit visits: [Visit], template: Template, rivals: [Move]) {
+  var by_step = Map<Size, List<Size>>()
+  for index, visit in visits { by_step.get_or_insert(visit.step, []).push(index) }
+
+  for rival in rivals {
+    if rival.action is not :fill { continue }
+    is_inside = template.steps[rival.from.step].role is :inside_blank
+
+    // A blank that has no visit is in a clause that the best reading leaves out.
+    indexes =
+      by_step.get(if is_inside { rival.from.step - 1 } else { rival.from.step }) else continue
+    span = Span { first: rival.from.token, end: rival.to.token }
+    after = indexes.partition_point(index => visits[index].span.end <= span.first)
+    nearest = indexes[max(after - 1, 0)..].first_items(2)
+        .min_by(index => visits[index].span.distance_to(span))
+      else panic("a step that's listed has a visit")
+    visits[nearest].rival_span = span.joined_with(visits[nearest].rival_span else span)
+  }
+}
+
+// What's known about each token of the form.
+type TokenNotes {
+  is_contested: List<Bool>,  // A rival reading makes something else of it.
+  is_in_altered_sentence: List<Bool>,
+}
+
+fn TokenNotes.new(pairing: Pairing, alignment: Alignment, changes: [Change]) -> TokenNotes {
+  none_marked = List.filled(pairing.form.tokens.size, false)
+  var notes = TokenNotes { is_contested: none_marked, is_in_altered_sentence: none_marked }
+  for rival in alignment.rivals {
+    notes.is_contested[rival.from.token..rival.to.token].fill(true)
+  }
+
+  for change in changes {
+    if change is :altered(_, found, _) {
+      notes.is_in_altered_sentence[found.span.first..found.span.end].fill(true)
+    }
+  }
+
+  notes
+}
+
+fn Visit.finding(self, pairing: Pairing, notes: TokenNotes) -> Finding {
+  form = pairing.form
+  Span { first, end } = @span
+  if @rival_span is some(rival) { return :ambiguous(Quote(form, rival.joined_with(@span))) }
+  if first == end { return :missing }
+
+  quote = Quote(form, @span)
+  if notes.is_contested[first..end].has(true) { return :ambiguous(quote) }
+  meaning = @blank.kind.read(form.tokens[first..end], form.date_order)
+    else panic("a blank is only filled by a value of its type")
+  if notes.is_in_altered_sentence[first] {
+    :reworded(quote, meaning)
+  } else {
+    :certain(quote, meaning)
+  }
+}

@@ -1,0 +1,107 @@
+import ./form { Form }
+
+// Lists each field and then each clause. Only a field that isn't certain shows its status.
+fn read(marked: Str, source: Str) -> List<Text> {
+  form = Form(source)
+  parsed = template.parse("t", marked.replace(`\n`, "\n"))
+  pairing = Pairing(form, parsed)
+  cost = search.cheapest(pairing, 100_000) else panic("any form can be read by any template")
+  alignment = search.align(pairing, cost)
+  var lines = List<Text>()
+  for field in fields(pairing, alignment, changes.find(pairing, alignment.path)) {
+    texts = field.findings.map(finding => finding.quote()?.text else "").join("|")
+    status = if field.status() is :certain { "" } else { " {field.status().name}" }
+    lines.push("{field.name}{status}={texts}")
+  }
+
+  lines + clauses(parsed, alignment).map(clause => "{clause.name} {clause.presence.name}")
+}
+
+test "a value is the form's own text, wrapping and all" {
+  expect read(
+    `So {{who}} pays {{fee: money}} on {{day: date}}.`,
+    "So Acme\nHoldings, Inc. pays $1,200 on May 4,\n2026.",
+  ) == ["who=Acme\nHoldings, Inc.", "fee=$1,200", "day=May 4,\n2026"]
+}
+
+test "a field that appears twice has both values" {
+  marked = `Pay {{fee: money}} now. The total is {{fee}}.`
+  expect read(marked, "Pay $5 now. The total is $5.00.") == ["fee=$5|$5.00"]
+  expect read(marked, "Pay $5 now. The total is $6.") == ["fee conflict=$5|$6"]
+  expect read(marked, "Pay $5 now.") == ["fee missing=$5|"]
+}
+
+test "neither side of an ambiguous boundary is certain" {
+  marked = `Signed by {{name}} {{title}} on {{day: date}}`
+  expect read(marked, "Signed by Ann Lee Director on 2026-01-02")
+    == ["name ambiguous=Ann Lee", "title ambiguous=Lee Director", "day=2026-01-02"]
+  expect read(marked, "Signed by Ann\nLee Director on 2026-01-02")[0] == "name ambiguous=Ann\nLee"
+  expect read(marked, "Signed by Cher on 2026-01-02")[..2]
+    == ["name ambiguous=Cher", "title ambiguous=Cher"]
+  expect read(`For {{a}} and {{b}}.`, "For Smith and Sons and Acme.")
+    == ["a ambiguous=Smith and Sons", "b ambiguous=Sons and Acme"]
+}
+
+test "a space, a type or a line can settle a boundary" {
+  expect read(`By {{a}} {{b}}.`, "By Mary-Jane O'Brien.") == ["a=Mary-Jane", "b=O'Brien"]
+  expect read(`Buy {{a}} {{b: money}}.`, "Buy Office 365 USD 50.") == ["a=Office 365", "b=USD 50"]
+  expect read(`Buy {{a}} {{b: money}}.`, "Buy Credit -$50.") == ["a=Credit", "b=-$50"]
+  expect read(`Buy {{a: code}} {{b}}.`, "Buy X-200 Big Widget.") == ["a=X-200", "b=Big Widget"]
+  expect read(
+    `Signed by the customer:\n\n{{a}}\n{{b}}`,
+    "Signed by the customer:\n\nAnn Lee\nChief of Staff",
+  ) == ["a=Ann Lee", "b=Chief of Staff"]
+}
+
+test "a clause is present, absent or ambiguous" {
+  marked = `For {{who}}{{optional agent}} on behalf of {{client}}{{end}}.`
+  expect read(marked, "For Ann.") == ["who=Ann", "agent absent"]
+  expect read(marked, "For Ann on behalf of Bo.") == ["who=Ann", "client=Bo", "agent present"]
+  expect read(`For {{who}}{{optional place}} of {{city}}{{end}}.`, "For Bank of America.")
+    == ["who ambiguous=Bank of America", "city ambiguous=America", "place ambiguous"]
+}
+
+const table =
+  `Items\n{{repeat items}}\n{{product}} {{count: number}} {{price: money}}\n{{end}}\nThanks`
+
+test "each row has its own fields, even if the lines were run together" {
+  gap = each("\n", " ")
+  expect read(table, "Items\nOffice 365 2 $10{gap}Support 1 $20\nThanks") == [
+    "items[1].product=Office 365",
+    "items[1].count=2",
+    "items[1].price=$10",
+    "items[2].product=Support",
+    "items[2].count=1",
+    "items[2].price=$20",
+  ]
+}
+
+test "rows nest, and every row has to agree with an outer field" {
+  marked = `In {{unit: code}}:{{repeat sites}} site {{site: code}} has{{repeat loads}} {{load: number}} {{unit}};{{end}}{{end}}`
+  expect read(marked, "In kg: site A has 1 kg; 2 kg; site B has 3 lb;") == [
+    "unit conflict=kg|kg|kg|lb",
+    "sites[1].site=A",
+    "sites[1].loads[1].load=1",
+    "sites[1].loads[2].load=2",
+    "sites[2].site=B",
+    "sites[2].loads[1].load=3",
+  ]
+}
+
+test "a value in an altered sentence isn't certain" {
+  marked = `The fee is {{fee: money}}. Pay in {{days: number}} days.`
+  expect read(marked, "The cap is $5. Pay in 30 days.") == ["fee reworded=$5", "days=30"]
+  expect read(marked, "The fee is $5 million. Pay in 30 days.") == ["fee reworded=$5", "days=30"]
+  expect read(marked, "The fee is $5 less $2. Pay in 30 days.")
+    == ["fee ambiguous=$5 less $2", "days=30"]
+}
+
+test "an empty blank doesn't take the wording after it" {
+  expect read(`Name: {{name}}\nTitle: {{title}}`, "Name:\nTitle: CEO")
+    == ["name missing=", "title=CEO"]
+}
+
+test "a passage may have several sentences" {
+  expect read(`Notes: {{notes: passage}}\n\nThanks.`, "Notes: One. Two.\n\nThree.\n\nThanks.")
+    == ["notes=One. Two.\n\nThree."]
+}
