@@ -10,6 +10,9 @@ pub data Form { source: Text, tokens: List<Token>, facts: List<Facts>, date_orde
 // What's known about one token.
 pub data Facts {
   follows_sentence: Bool,  // A sentence or a paragraph surely ends before it.
+  starts_sentence: Bool,   // The same, but a line of its own counts too.
+  may_start_sentence: Bool,
+  starts_statement: Bool,  // It starts a deliberate line that says something of its own.
   is_currency: Bool,
   typed_values: List<(Kind, Size)>,  // Each typed value that could start here, and where it ends.
   rejoined: Text?,  // If it's the first half of a word that's hyphenated over two lines, the word.
@@ -19,12 +22,23 @@ pub fn Form.new(take source: Text, date_order: dates.Order? = none) -> Form {
   found = layout.read(source)
   facts = List.filled_by(found.size, at => Facts {
     follows_sentence: found[at].gap is :paragraph or layout.stop_before(found, at) is :sure,
+    starts_sentence: layout.starts_sentence(found, at),
+    may_start_sentence: layout.may_start_sentence(found, at),
+    starts_statement: starts_statement(found, at),
     is_currency: amounts.currency_of(found[at].key) is not none,
     typed_values: typed_values(found, at, date_order),
     rejoined: rejoined(found[at..]),
   })
 
   Form { source, tokens: found, facts, date_order }
+}
+
+fn starts_statement(found: [Token], at: Size) -> Bool {
+  if not found[at].gap.is_deliberate { return false }
+  end = at
+    + 1
+    + (found[at + 1..].find_where(token => token.gap.is_deliberate) else found.size - at - 1)
+  layout.is_statement(found[at..end]) or layout.stop_before(found, end) is :sure
 }
 
 // Every typed value has a digit among its first few tokens, as "(USD $5)" does.

@@ -146,3 +146,23 @@ pub fn starts_with_label(found: [Token]) -> Bool {
         .first_where(token => { token.class is not :word or token.gap.breaks_line })?.key
       == ":"
 }
+
+// Names have these in lowercase, as in "Bank of the West".
+const name_particles =
+  Set.of("a an and at de der du for la of the van von".words().map(word => Text(word)))
+
+const most_words_in_name = 7
+
+// Whether the tokens read like a sentence, and not like a name or an address.
+pub fn is_prose(found: [Token]) -> Bool {
+  found.count(token => token.class is :word and token.gap is not :touching) > most_words_in_name
+    or found.any(token => {
+      token.is_lowercase() and token.gap is not :touching and not name_particles.has(token.key)
+    })
+}
+
+// Whether the tokens say something of their own, and don't just continue a name.
+pub fn is_statement(found: [Token]) -> Bool {
+  starts_with_label(found)
+    or (found.first() is some(first) and not first.is_lowercase() and is_prose(found))
+}

@@ -13,6 +13,13 @@ pub const doubt = 70
 pub const free_token = 60
 const new_addition = 100
 
+// Without this, a value's last words could as well be the first of a sentence that's added after
+// it.
+const addition_in_mid_sentence = 80
+
+// A short line next to a value could be more of the value or an addition, so these are rivals.
+const value_on_new_line = new_addition - 10
+
 // These are more than `doubt` above `free_token`, so that they don't rival a plain value.
 const added_word = 140
 const removed_word = 100
@@ -113,8 +120,8 @@ pub inline fn Pairing.each_move(self, from: Place, visit: fn(Move)) {
       visit(move(:drop, from, token, next, cost_of_leaving_empty(blank)))
     }
     :inside_blank => {
-      if has_token and @value_may_continue(from) {
-        visit(move(:fill, from, token + 1, step, @unexplained(token, free_token)))
+      if has_token and @cost_of_continuing(from) is some(cost) {
+        visit(move(:fill, from, token + 1, step, cost + @unexplained(token, free_token)))
       }
 
       visit(move(:pass, from, token, step + 1, 0))
@@ -122,11 +129,12 @@ pub inline fn Pairing.each_move(self, from: Place, visit: fn(Move)) {
     :boundary => {
       visit(move(:pass, from, token, step + 2, 0))
       if has_token {
-        visit(move(:add, from, token + 1, step + 1, new_addition + @unexplained(token, free_token)))
+        cost = new_addition + @cost_of_addition_edge(token) + @unexplained(token, free_token)
+        visit(move(:add, from, token + 1, step + 1, cost))
       }
     }
     :inside_addition => {
-      visit(move(:pass, from, token, step + 1, 0))
+      visit(move(:pass, from, token, step + 1, @cost_of_addition_edge(token)))
       if has_token {
         visit(move(:add, from, token + 1, step, @unexplained(token, free_token)))
       }
@@ -163,9 +171,13 @@ fn Pairing.unexplained(self, token: Size, cost: Int) -> Int {
   if @form.facts[token].is_currency { cost + stray_currency } else { cost }
 }
 
+fn Pairing.cost_of_addition_edge(self, token: Size) -> Int {
+  if @form.facts.get(token)?.may_start_sentence == false { addition_in_mid_sentence } else { 0 }
+}
+
 // It's unlikely that one of the form's sentences ends in the middle of one of the template's.
 fn Pairing.cost_of_adding_word(self, token: Size) -> Int {
-  is_at_stop = @form.facts[token..].first_items(2).any(facts => facts.follows_sentence)
+  is_at_stop = @form.facts[token..].first_items(2).any(facts => facts.starts_sentence)
   @unexplained(token, added_word) + if is_at_stop { new_addition } else { 0 }
 }
 
@@ -184,15 +196,19 @@ fn cost_of_leaving_empty(blank: Blank) -> Int {
 }
 
 // Only a passage may run on into another sentence, so no other blank can swallow an added one.
-fn Pairing.value_may_continue(self, at: Place) -> Bool {
+fn Pairing.cost_of_continuing(self, at: Place) -> Int? {
   :blank(blank) = @template.steps[at.step - 1].role else panic("a blank comes before its inside")
   gap = @form.tokens[at.token].gap
-  match blank.kind {
-    :passage => true
-    :code => gap is :touching
-    else =>
-      not @form.facts[at.token].follows_sentence and not (blank.keeps_to_line and gap.is_deliberate)
+  facts = @form.facts[at.token]
+  if blank.kind is :passage { return 0 }
+  if blank.kind is :code {
+    return if gap is :touching { 0 } else { none }
   }
+
+  if facts.follows_sentence { return none }
+  if not gap.is_deliberate { return 0 }
+  if blank.is_repeated or (blank.ends_line and facts.starts_statement) { return none }
+  if blank.starts_line or blank.ends_line { value_on_new_line } else { 0 }
 }
 
 fn Pairing.cost_of_another_row(self, block: Block, token: Size) -> Int {

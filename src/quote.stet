@@ -12,6 +12,8 @@ pub type Quote {
 // The tokens from `first` up to `end`.
 pub data Span { first: Size, end: Size }
 
+pub fn Span.is_empty(self) -> Bool { @first == @end }
+
 // The shortest span that holds both.
 pub fn Span.joined_with(self, other: Span) -> Span {
   Span { first: min(@first, other.first), end: max(@end, other.end) }

@@ -1,10 +1,13 @@
 // Recovers the fields and the optional clauses from an alignment.
-import ./changes { Change }
+import ./changes { Change, Wording }
 import ./fields { Field, Finding }
+import ./layout
 import ./moves { Move, Pairing }
+import ./overruns
 import ./quote { Quote, Span }
 import ./search { Alignment }
 import ./template { Blank, Template }
+import ./tokens { Token }
 
 pub type Presence = present | absent | ambiguous
 pub data Clause { name: Text, presence: Presence }
@@ -15,7 +18,8 @@ data Visit {
   step: Size,
   blank: Blank,
   span: Span,
-  rival_span: Span? = none,  // All that rival readings put in this blank.
+  rival_span: Span? = none,           // All that rival readings put in this blank.
+  touches_empty_blank: Bool = false,  // It may have taken what was meant for that one.
 }
 
 // The rows that a reading is in, outermost first. Each is a repeat's name and a row's number.
@@ -64,6 +68,7 @@ pub fn clauses(template: Template, alignment: Alignment) -> List<Clause> {
 
 pub fn fields(pairing: Pairing, alignment: Alignment, changes: [Change]) -> List<Field> {
   var visits = list_visits(pairing.template, alignment.path)
+  note_empty_neighbors(edit visits, pairing.template)
   add_rivals(edit visits, pairing.template, alignment.rivals)
   notes = TokenNotes(pairing, alignment, changes)
 
@@ -100,6 +105,19 @@ fn list_visits(template: Template, path: [Move]) -> List<Visit> {
   visits
 }
 
+fn note_empty_neighbors(edit visits: [Visit], template: Template) {
+  for at in 1..visits.size {
+    (before, after) = (visits[at - 1].step, visits[at].step)
+    if before >= after
+        or template.steps[before..after].any(step => step.role is :word(_) | :boundary) {
+      continue
+    }
+
+    if visits[at].span.is_empty() { visits[at - 1].touches_empty_blank = true }
+    if visits[at - 1].span.is_empty() { visits[at].touches_empty_blank = true }
+  }
+}
+
 // In a repeat, a rival's value counts against the nearest row.
 fn add_rivals(edit visits: [Visit], template: Template, rivals: [Move]) {
   var by_step = Map<Size, List<Size>>()
@@ -125,35 +143,63 @@ fn add_rivals(edit visits: [Visit], template: Template, rivals: [Move]) {
 type TokenNotes {
   is_contested: List<Bool>,  // A rival reading makes something else of it.
   is_in_altered_sentence: List<Bool>,
+  is_fragment: List<Bool>,  // It was added, but not as a part of a statement.
 }
 
 fn TokenNotes.new(pairing: Pairing, alignment: Alignment, changes: [Change]) -> TokenNotes {
-  none_marked = List.filled(pairing.form.tokens.size, false)
-  var notes = TokenNotes { is_contested: none_marked, is_in_altered_sentence: none_marked }
+  found = pairing.form.tokens
+  unmarked = List.filled(found.size, false)
+  var notes = TokenNotes {
+    is_contested: unmarked,
+    is_in_altered_sentence: unmarked,
+    is_fragment: unmarked,
+  }
+
   for rival in alignment.rivals {
     notes.is_contested[rival.from.token..rival.to.token].fill(true)
   }
 
   for change in changes {
-    if change is :altered(_, found, _) {
-      notes.is_in_altered_sentence[found.span.first..found.span.end].fill(true)
+    match change {
+      :altered(_, Wording { span, .. }, _) =>
+        notes.is_in_altered_sentence[span.first..span.end].fill(true)
+      :added(Wording { span, .. }) => notes.is_fragment[span.first..span.end].fill(
+        not layout.is_statement(found[span.first..span.end])
+      )
+      :removed(_, _) => {}
     }
   }
 
   notes
 }
 
+// Returns all that the blank's value might be, if its edges are in doubt.
+fn Visit.doubtful_span(self, found: [Token], notes: TokenNotes) -> Span? {
+  if @rival_span is none and @span.is_empty() { return none }
+  is_text = @blank.kind is :text
+  disputed = @span.joined_with(@rival_span else @span)
+  widest = if is_text {
+    overruns.with_fragments(found, disputed, notes.is_fragment)
+  } else {
+    disputed
+  }
+
+  is_doubtful = @rival_span is not none
+    or notes.is_contested[@span.first..@span.end].has(true)
+    or widest != @span
+    or (is_text and (@touches_empty_blank or overruns.may_run_on(found, @span, @blank)))
+  if is_doubtful { widest } else { none }
+}
+
 fn Visit.finding(self, pairing: Pairing, notes: TokenNotes) -> Finding {
   form = pairing.form
-  Span { first, end } = @span
-  if @rival_span is some(rival) { return :ambiguous(Quote(form, rival.joined_with(@span))) }
-  if first == end { return :missing }
+  if @doubtful_span(form.tokens, notes) is some(span) { return :ambiguous(Quote(form, span)) }
+  if @span.is_empty() { return :missing }
 
   quote = Quote(form, @span)
-  if notes.is_contested[first..end].has(true) { return :ambiguous(quote) }
-  meaning = @blank.kind.read(form.tokens[first..end], form.date_order)
+  meaning = @blank.kind.read(form.tokens[@span.first..@span.end], form.date_order)
     else panic("a blank is only filled by a value of its type")
-  if notes.is_in_altered_sentence[first] {
+  if notes.is_in_altered_sentence[@span.first] {
     :reworded(quote, meaning)
   } else {
     :certain(quote, meaning)

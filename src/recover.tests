@@ -105,3 +105,50 @@ test "a passage may have several sentences" {
   expect read(`Notes: {{notes: passage}}\n\nThanks.`, "Notes: One. Two.\n\nThree.\n\nThanks.")
     == ["notes=One. Two.\n\nThree."]
 }
+
+const header = `Customer: {{customer}}\nThe fee is due in full on the first day of the term.`
+
+fn customer(written: Str) -> Text {
+  read(header, "Customer: {written}\nThe fee is due in full on the first day of the term.")[0]
+}
+
+test "a statement on the next line isn't part of a value" {
+  added = each("Customer may cancel.", "Discount: 50%", "Net 60 applies")
+  expect customer("Acme Inc.\n{added}") == "customer=Acme Inc."
+}
+
+test "a name on the next line may be part of a value" {
+  expect customer("Acme\nHoldings Inc.") == "customer ambiguous=Acme\nHoldings Inc."
+  expect customer("Acme\n  Holdings Inc.") == "customer=Acme\n  Holdings Inc."
+  expect read(`{{who}} pays the fee in full.`, "Acme\nHoldings pays the fee in full.")
+    == ["who ambiguous=Acme\nHoldings"]
+}
+
+test "a value that may hide a sentence isn't certain" {
+  hiding = each(
+    "Acme Inc. Refunds are due",
+    "Acme Refunds are due.",
+    "Acme. refunds are due",
+    "Acme Holdings International Partners of Europe\nDiscount: 50%",
+  )
+  expect customer(hiding) == "customer ambiguous={hiding}"
+}
+
+test "abbreviations don't cut a value short" {
+  name = each("Acme Co. Ltd.", "J. R. Smith", "12 Main St. Suite 4", "U.S. Bank of the West")
+  expect customer(name) == "customer={name}"
+  expect customer("Acme Mfg. Holdings") == "customer ambiguous=Acme Mfg. Holdings"
+  expect read(`For {{who}}.`, "For Acme Mfg. Holdings.") == ["who ambiguous=Acme Mfg. Holdings."]
+}
+
+test "a row that doesn't fit isn't hidden in a product's name" {
+  expect read(table, "Items\nWidget    TBD    $10\nSupport    1    $20\nThanks") == [
+    "items[1].product ambiguous=Widget    TBD",
+    "items[1].count missing=",
+    "items[1].price=$10",
+    "items[2].product=Support",
+    "items[2].count=1",
+    "items[2].price=$20",
+  ]
+  expect read(table, "Items\nWidget 5 free\nBox 1 $20\nThanks")[0].contains("ambiguous")
+}

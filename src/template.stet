@@ -27,7 +27,8 @@ pub data Blank {
   kind: Kind,
   row_depth: Size,  // How many of the repeats around it give it a separate value in each row.
   is_repeated: Bool,
-  keeps_to_line: Bool,  // It's in a repeat or at the edge of a line, so a new line ends it.
+  starts_line: Bool,
+  ends_line: Bool,
 }
 
 // An optional clause or a repeat. `open` and `close` are steps.
@@ -56,7 +57,7 @@ pub fn parse(name: Str, source: Str) -> Template {
 
     token = wording.get(at) else break
     ends_line = wording.get(at + 1)?.gap.is_deliberate else true
-    builder.add_wording(token, source[token.start..token.end], on_new_line or ends_line)
+    builder.add_wording(token, source[token.start..token.end], on_new_line, ends_line)
   }
 
   builder.finish()
@@ -119,7 +120,7 @@ fn Builder.add_boundary(edit self) {
   @add(:inside_addition)
 }
 
-fn Builder.add_wording(edit self, token: Token, text: Str, is_at_line_edge: Bool) {
+fn Builder.add_wording(edit self, token: Token, text: Str, starts_line: Bool, ends_line: Bool) {
   is_spaced = token.gap is not :touching
   if token.class is not :mark {
     next_number = @template.vocabulary.size
@@ -133,13 +134,7 @@ fn Builder.add_wording(edit self, token: Token, text: Str, is_at_line_edge: Bool
   repeats =
     @open_blocks.map(((block, _)) => block).filter(block => @template.blocks[block].is_repeat)
   is_repeated = not repeats.is_empty()
-  blank = Blank {
-    name,
-    kind,
-    row_depth: 0,
-    is_repeated,
-    keeps_to_line: is_repeated or is_at_line_edge,
-  }
+  blank = Blank { name, kind, row_depth: 0, is_repeated, starts_line, ends_line }
 
   @mentions.push(Mention { step: @template.steps.size, name, repeats })
   @template.steps.push(Step { role: :blank(blank), text: "\{\{{name}}}", is_spaced })

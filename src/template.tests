@@ -44,9 +44,11 @@ test "a name in a repeat has a value for each row, unless it's also outside" {
   expect found.map(blank => blank.row_depth) == [0, 1, 2, 0, 1]
 }
 
-test "a blank keeps to its line if it's in a repeat or at a line's edge" {
+test "a blank knows if it's in a repeat or at a line's edge" {
   found = blanks(`{{a}} and {{b}} and {{repeat r}}{{c}}{{end}} and {{d}}`)
-  expect found.map(blank => blank.keeps_to_line) == [true, false, true, true]
+  expect found.map(blank => blank.starts_line) == [true, false, false, false]
+  expect found.map(blank => blank.is_repeated) == [false, false, true, false]
+  expect found.map(blank => blank.ends_line) == [false, false, false, true]
 }
 
 test "a mistake is refused with its line" {
