@@ -1,0 +1,104 @@
+// Reads a form by the template that it follows most closely.
+import ./changes { Change }
+import ./fields { Field }
+import ./form { Form }
+import ./moves { Move, Pairing }
+import ./recover { Clause }
+import ./search
+import ./template { Template }
+
+pub data Reading {
+  template: Text,
+  tied_with: List<Text>,  // Other templates that fit about as well.
+  percent_found: Int,     // How much of the template's fixed wording the form has.
+  fields: List<Field> = [],
+  clauses: List<Clause> = [],
+  changes: List<Change> = [],
+}
+
+// A form with less of its closest template than this is some other document.
+const least_percent_found = 50
+
+pub type Verdict = clean | review | unmatched
+
+pub fn Reading.verdict(self) -> Verdict {
+  // Nobody is told that a form is clean if it has a change, or a blank that's in any doubt.
+  claim if result is :clean {
+    @changes.is_empty()
+      and @tied_with.is_empty()
+      and every field in @fields {
+        every finding in field.findings { finding is :certain(_, _) }
+      }
+      and every field in @fields { field.value() is not none }
+      and every clause in @clauses { clause.presence is :present | :absent }
+  }
+
+  if @percent_found < least_percent_found { return :unmatched }
+  is_clean = @changes.is_empty()
+    and @tied_with.is_empty()
+    and @fields.all(field => field.status() is :certain)
+    and @clauses.all(clause => clause.presence is not :ambiguous)
+  if is_clean { :clean } else { :review }
+}
+
+pub fn read(form: Form, templates: [Template]) -> Reading {
+  require not templates.is_empty()
+
+  pairings = templates.map(template => Pairing(form, template))
+  ranked = closest(pairings)
+  (index, cost) = ranked[0]
+  pairing = pairings[index]
+  alignment = search.align(pairing, cost)
+  var reading = Reading {
+    template: pairing.template.name,
+    tied_with: ranked[1..].map(((other, _)) => templates[other].name),
+    percent_found: percent_found(pairing.template, alignment.path),
+  }
+
+  if reading.percent_found < least_percent_found { return reading }
+  reading.changes = changes.find(pairing, alignment.path)
+  reading.fields = recover.fields(pairing, alignment, reading.changes)
+  reading.clauses = recover.clauses(pairing.template, alignment)
+  reading
+}
+
+// Enough for a few edits. Any start gives the same answer.
+const first_limit = 1000
+
+// Returns the index and the cost of the closest template and of its rivals, the cheapest first.
+// The limit doubles until one fits, so the templates that are far off are never searched in full.
+fn closest(pairings: [Pairing]) -> List<(Size, Int)> {
+  var limit = first_limit
+  loop {
+    var found = List<(Size, Int)>(), best = limit
+    for index, pairing in pairings {
+      cost = search.cheapest(pairing, best + moves.doubt) else continue
+      found.push((index, cost))
+      best = min(best, cost)
+    }
+
+    if found.any(((_, cost)) => cost <= limit) {
+      return found.filter(((_, cost)) => cost <= best + moves.doubt).sorted_by(((_, cost)) => cost)
+    }
+
+    limit *= 2
+  }
+}
+
+// It counts characters, so that the commas and short words which any text has count for little.
+// It rounds down, so 100 means all of it.
+fn percent_found(template: Template, path: [Move]) -> Int {
+  var kept = 0, dropped = 0
+  for move in path {
+    if move.action is not :keep | :drop { continue }
+    size = template.steps[move.from.step..move.to.step].sum(step => if step.role is :word(_) {
+      step.text.char_count()
+    } else {
+      0
+    })
+
+    if move.action is :keep { kept += size } else { dropped += size }
+  }
+
+  if kept == 0 { 0 } else { 100 * kept / (kept + dropped) }
+}
