@@ -13,9 +13,9 @@ pub const doubt = 70
 pub const free_token = 60
 const new_addition = 100
 
-// Without this, a value's last words could as well be the first of a sentence that's added after
-// it.
-const addition_in_mid_sentence = 80
+// An addition, or a passage on lines of its own, is expected to be whole sentences. Without this,
+// its first and last words could as well belong to a value next to it.
+const edge_in_mid_sentence = 80
 
 // A short line next to a value could be more of the value or an addition, so these are rivals.
 const value_on_new_line = new_addition - 10
@@ -106,7 +106,7 @@ pub inline fn Pairing.each_move(self, from: Place, visit: fn(Move)) {
       visit(move(:drop, from, token, step + 1, removed_word))
     }
     :blank(blank) => {
-      if has_token and @cost_of_starting(from) is some(cost) {
+      if has_token and @cost_of_starting(blank, from) is some(cost) {
         if blank.kind.is_free {
           visit(move(:fill, from, token + 1, step + 1, cost + @unexplained(token, free_token)))
         }
@@ -120,21 +120,23 @@ pub inline fn Pairing.each_move(self, from: Place, visit: fn(Move)) {
       visit(move(:drop, from, token, next, cost_of_leaving_empty(blank)))
     }
     :inside_blank => {
-      if has_token and @cost_of_continuing(from) is some(cost) {
+      :blank(blank) = @template.steps[step - 1].role else panic("a blank comes before its inside")
+      if has_token and @cost_of_continuing(blank, token) is some(cost) {
         visit(move(:fill, from, token + 1, step, cost + @unexplained(token, free_token)))
       }
 
-      visit(move(:pass, from, token, step + 1, 0))
+      cost = if blank.kind is :passage and blank.ends_line { @cost_of_edge(token) } else { 0 }
+      visit(move(:pass, from, token, step + 1, cost))
     }
     :boundary => {
       visit(move(:pass, from, token, step + 2, 0))
       if has_token {
-        cost = new_addition + @cost_of_addition_edge(token) + @unexplained(token, free_token)
+        cost = new_addition + @cost_of_edge(token) + @unexplained(token, free_token)
         visit(move(:add, from, token + 1, step + 1, cost))
       }
     }
     :inside_addition => {
-      visit(move(:pass, from, token, step + 1, @cost_of_addition_edge(token)))
+      visit(move(:pass, from, token, step + 1, @cost_of_edge(token)))
       if has_token {
         visit(move(:add, from, token + 1, step, @unexplained(token, free_token)))
       }
@@ -171,8 +173,8 @@ fn Pairing.unexplained(self, token: Size, cost: Int) -> Int {
   if @form.facts[token].is_currency { cost + stray_currency } else { cost }
 }
 
-fn Pairing.cost_of_addition_edge(self, token: Size) -> Int {
-  if @form.facts.get(token)?.may_start_sentence == false { addition_in_mid_sentence } else { 0 }
+fn Pairing.cost_of_edge(self, token: Size) -> Int {
+  if @form.facts.get(token)?.may_start_sentence == false { edge_in_mid_sentence } else { 0 }
 }
 
 // It's unlikely that one of the form's sentences ends in the middle of one of the template's.
@@ -183,7 +185,8 @@ fn Pairing.cost_of_adding_word(self, token: Size) -> Int {
 
 // Where the template has a space before a blank, a value can't start in the middle of "X-200".
 // It may touch fixed wording, as in "Total:$5".
-fn Pairing.cost_of_starting(self, at: Place) -> Int? {
+fn Pairing.cost_of_starting(self, blank: Blank, at: Place) -> Int? {
+  if blank.kind is :passage and blank.starts_line { return @cost_of_edge(at.token) }
   if @form.tokens[at.token].gap is not :touching or not @template.steps[at.step].is_spaced {
     return 0
   }
@@ -196,10 +199,9 @@ fn cost_of_leaving_empty(blank: Blank) -> Int {
 }
 
 // Only a passage may run on into another sentence, so no other blank can swallow an added one.
-fn Pairing.cost_of_continuing(self, at: Place) -> Int? {
-  :blank(blank) = @template.steps[at.step - 1].role else panic("a blank comes before its inside")
-  gap = @form.tokens[at.token].gap
-  facts = @form.facts[at.token]
+fn Pairing.cost_of_continuing(self, blank: Blank, token: Size) -> Int? {
+  gap = @form.tokens[token].gap
+  facts = @form.facts[token]
   if blank.kind is :passage { return 0 }
   if blank.kind is :code {
     return if gap is :touching { 0 } else { none }

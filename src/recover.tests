@@ -106,6 +106,12 @@ test "a passage may have several sentences" {
     == ["notes=One. Two.\n\nThree."]
 }
 
+test "a passage on its own lines doesn't share words with the values around it" {
+  marked = `To: {{to}}\n\n{{notes: passage}}\n\n{{sender}} wrote this.`
+  expect read(marked, "To: Acme Co\n\nOne. Two\n\nBig Bo wrote this.")
+    == ["to=Acme Co", "notes=One. Two", "sender=Big Bo"]
+}
+
 const header = `Customer: {{customer}}\nThe fee is due in full on the first day of the term.`
 
 fn customer(written: Str) -> Text {

@@ -25,6 +25,8 @@ expect_text out 'acme.txt: follows examples/templates/subscription.txt, but need
 expect_text out 'removed at line 12: Fees are not refundable.'
 expect_text out 'added at line 12: Customer may cancel at any time.'
 
+expect_exit 0 "$PROGRAM" -t examples/templates examples/forms/globex.txt
+
 expect_exit 2 "$PROGRAM" -t examples/templates missing
 expect_text err 'no such file or folder'
 
