@@ -6,6 +6,7 @@ import cores
 import io
 import system
 import ./dates
+import ./export
 import ./form { Form }
 import ./reading { Reading }
 import ./template { Template }
@@ -15,13 +16,18 @@ import ./text_report
 data Options {
   forms: Files,              // a form, or a folder of them
   templates: Files,          // a template, or a folder of them
+  format: Format = :text,    // how to write the report
   date_order: dates.Order?,  // how to read a date such as 03/04/2026
 }
 
+type Format = text | json
 type Files = List<cli.File> where it.size > 0
 
 Options is cli.Cli {
-  forms as "FORM", templates as "-t --templates PATH", date_order as "--date-order"
+  forms as "FORM",
+  templates as "-t --templates PATH",
+  format as "--format",
+  date_order as "--date-order"
 }
 
 const needs_review: u8 = 1
@@ -79,6 +85,13 @@ fn read_form(input: Input, templates: [Template], date_order: dates.Order?) -> O
   :read(input.name, reading.read(Form(source, date_order), templates))
 }
 
+fn render(readings: [(Text, Reading)], format: Format) -> Text {
+  match format {
+    :text => readings.map(((name, found)) => text_report.render(name, found)).join("\n")
+    :json => export.to_json(readings.map(((name, found)) => export.form_entry(name, found)))
+  }
+}
+
 fn complain(problem: Problem) -> u8 {
   io.report(bad_input, "unfill: {system.unquoted_line(problem.message)}")
 }
@@ -100,7 +113,7 @@ fn run(options: Options) -> u8 {
     }
   }
 
-  report = readings.map(((name, found)) => text_report.render(name, found)).join("\n")
+  report = render(readings, options.format)
   io.with_stdout(add => add(report)) catch e {
     return io.report(lost_output, "unfill: the output is incomplete: {e}")
   }

@@ -1,4 +1,5 @@
 // These tests run the real main on a simulated machine.
+import json
 import server/scenarios { CommandResult, run_command, start_command, write_file }
 
 fn with_tool(scene: fn()) {
@@ -39,6 +40,26 @@ test "it exits with 0 only if every form is clean" with scenarios {
       == CommandResult { stdout: clean_report }
     expect run_command("-t templates/ forms")
       == CommandResult { exit_code: 1, stdout: "{clean_report}\n{review_report}" }
+  })
+}
+
+test "JSON has each blank's exact text, and a value only where the field is certain"
+    with scenarios {
+  with_tool(() => {
+    report = json.parse(run_command("-t templates --format json forms").stdout)
+    (clean, changed) = (report.root().item(0), report.root().item(1))
+    expect clean.at("fields").item(0).at("value").text() == "Acme\n  Co"
+    who = clean.at("fields").item(0).at("blanks").item(0).at("found")
+    expect (who.at("text").text(), who.at("start").int(), who.at("end").int())
+      == ("Acme\n  Co", 0, 9)
+    expect clean.at("fields").item(1).at("normalized").text() == "5.00"
+    expect clean.at("fields").item(1).at("currency").text() == "$"
+
+    fee = changed.at("fields").item(1)
+    expect fee.at("status").text() == "conflict" and fee.at("value").opt_text() is none
+    expect fee.at("blanks").items().map(blank => blank.at("found").at("text").text())
+      == ["$5", "$6"]
+    expect changed.at("changes").item(0).at("found").at("text").text() == "No refunds."
   })
 }
 

@@ -1,4 +1,5 @@
 // A stretch of a form. This is the only way that a form's own text gets into a report.
+import json { Json }
 import ./form { Form }
 
 // `start` and `end` are byte offsets, and `line` is where it starts.
@@ -8,6 +9,8 @@ pub type Quote {
   pub readonly start: Size,
   pub readonly end: Size,
 }
+
+pub Quote is Json
 
 // The tokens from `first` up to `end`.
 pub data Span { first: Size, end: Size }
