@@ -9,6 +9,7 @@ import ./dates
 import ./export
 import ./form { Form }
 import ./reading { Reading }
+import ./sheet
 import ./template { Template }
 import ./text_report
 
@@ -20,7 +21,7 @@ data Options {
   date_order: dates.Order?,  // how to read a date such as 03/04/2026
 }
 
-type Format = text | json
+type Format = text | json | csv
 type Files = List<cli.File> where it.size > 0
 
 Options is cli.Cli {
@@ -88,6 +89,7 @@ fn read_form(input: Input, templates: [Template], date_order: dates.Order?) -> O
 fn render(readings: [(Text, Reading)], format: Format) -> Text {
   match format {
     :text => readings.map(((name, found)) => text_report.render(name, found)).join("\n")
+    :csv => sheet.render(readings.map(((name, found)) => export.form_entry(name, found)))
     :json => export.to_json(readings.map(((name, found)) => export.form_entry(name, found)))
   }
 }

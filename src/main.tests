@@ -1,4 +1,5 @@
 // These tests run the real main on a simulated machine.
+import csv
 import json
 import server/scenarios { CommandResult, run_command, start_command, write_file }
 
@@ -60,6 +61,37 @@ test "JSON has each blank's exact text, and a value only where the field is cert
     expect fee.at("blanks").items().map(blank => blank.at("found").at("text").text())
       == ["$5", "$6"]
     expect changed.at("changes").item(0).at("found").at("text").text() == "No refunds."
+  })
+}
+
+fn sheet_rows(arguments: Str) -> List<Text> {
+  stdout = run_command("-t templates --format csv {arguments}").stdout
+  csv.rows(stdout, ',').map(row => row.join("|"))
+}
+
+test "CSV has one row for a certain field, and one for each blank of any other" with scenarios {
+  with_tool(() => {
+    expect sheet_rows("forms") == [
+      "form|item|name|status|line|text|normalized|currency|expected",
+      "forms/a.txt|template|templates/order.txt|clean|||||",
+      "forms/a.txt|field|who|certain|1|Acme\n  Co|Acme Co||",
+      "forms/a.txt|field|fee|certain|2|$5|5.00|$|",
+      "forms/a.txt|field|day|certain|2|2026-03-04|2026-03-04||",
+      "forms/late/b.txt|template|templates/order.txt|review|||||",
+      "forms/late/b.txt|field|who|certain|1|Bo|Bo||",
+      "forms/late/b.txt|field|fee|conflict|1|$5|||",
+      "forms/late/b.txt|field|fee|conflict|1|$6|||",
+      "forms/late/b.txt|field|day|unclear|1|03/04/2026|||",
+      "forms/late/b.txt|change||added|2|No refunds.|||",
+    ]
+  })
+}
+
+test "a form can't put a formula in the spreadsheet" with scenarios {
+  with_tool(() => {
+    write_file("evil", "=SUM(A1) will pay -$5 on 2026-03-04. The total is -$5.")
+    expect sheet_rows("evil")[2..4]
+      == ["evil|field|who|certain|1|'=SUM(A1)|'=SUM(A1)||", "evil|field|fee|certain|1|-$5|-5.00|$|"]
   })
 }
 
