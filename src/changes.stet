@@ -4,6 +4,7 @@ import ./layout
 import ./moves { Move, Pairing }
 import ./quote { Quote, Span }
 import ./template { Step }
+import ./tokens { Token }
 
 pub type Change =
   | added(Wording)
@@ -64,7 +65,7 @@ fn split_path(pairing: Pairing, path: [Move]) -> List<Sentence> {
 
     if is_cut
         or role is :boundary
-        or (is_addition and layout.starts_sentence(pairing.form.tokens, move.from.token)) {
+        or (is_addition and starts_addition(pairing.form.tokens, move.from.token)) {
       parts.push(Sentence { is_addition, moves: [] })
     }
 
@@ -73,6 +74,14 @@ fn split_path(pairing: Pairing, path: [Move]) -> List<Sentence> {
   }
 
   parts
+}
+
+// A line that ends in a lowercase word goes on, however short it is.
+fn starts_addition(found: [Token], at: Size) -> Bool {
+  goes_on = found[at].gap is :line
+    and found[at - 1].is_lowercase()
+    and not layout.starts_with_label(found[at..])
+  layout.starts_sentence(found, at) and not goes_on
 }
 
 // A blank that was left empty isn't a change of wording.

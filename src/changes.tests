@@ -24,6 +24,11 @@ test "each added sentence is reported whole, though it begins like its neighbor"
   expect changes_in(terms, source) == ["1 + The fee is\nwaived.", "2 + Really."]
 }
 
+test "an added sentence stays whole on short lines" {
+  source = "The fee is due in 30 days. The fee is final. Taxes are extra.\nWe repay\nCustomer."
+  expect changes_in(terms, source) == ["2 + We repay\nCustomer."]
+}
+
 test "a removed sentence is reported where it would have been" {
   expect changes_in(terms, "The fee is due in 30 days.\nTaxes are extra.")
     == ["2 - The fee is final."]

@@ -1,20 +1,20 @@
 // Works out where a text's sentences end, and which of its line breaks somebody meant. These are
 // guesses, so nothing relies on them to notice a change. They decide how far a blank may reach,
 // and how a change is divided into sentences.
-import ./tokens { Token }
+import ./tokens { Gap, Token }
 
 // Whether a sentence ends. After "Inc." it's `possible`.
 pub type Stop = no | possible | sure
 
-// Returns the text's tokens, with each deliberate line break as a `line`.
+// Returns the text's tokens, with each deliberate line break as a `line` or a `row`.
 pub fn read(source: Str, has_marks: Bool = false) -> List<Token> {
   var found = tokens.scan(source, has_marks)
   lines = split_lines(found)
   page_width = lines.filter(line => line.could_be_full()).map(line => line.width).max() else 0
   for index in 1..lines.size {
     edit first = found[lines[index].first]
-    if first.gap is :wrap and ends_on_purpose(lines[index - 1], lines[index], page_width) {
-      first.gap = :line
+    if first.gap is :wrap {
+      first.gap = break_between(lines[index - 1], lines[index], page_width)
     }
   }
 
@@ -67,13 +67,14 @@ fn describe_line(line: [Token], first: Size) -> Line {
 
 fn end_column(token: Token) -> Int { token.column + token.width }
 
-fn ends_on_purpose(line: Line, next: Line, page_width: Int) -> Bool {
-  if next.has_bullet or next.has_columns { return true }
-  if next.indent > line.indent { return false }
+fn break_between(line: Line, next: Line, page_width: Int) -> Gap {
+  if next.has_bullet or next.has_columns { return :row }
+  if next.indent > line.indent { return :wrap }
 
   // The next word would have fitted with room to spare. The margin is for text that was wrapped
   // in a proportional font, whose full lines differ in length.
-  line.has_columns or (line.width + 1 + next.first_word_width) * 5 <= page_width * 4
+  had_room = (line.width + 1 + next.first_word_width) * 5 <= page_width * 4
+  if had_room or line.has_columns { :line } else { :wrap }
 }
 
 const abbreviations = Set.of(
@@ -124,7 +125,7 @@ fn is_abbreviation(before: [Token]) -> Bool {
 // A sentence begins after a stop. So does a heading, or a line of its own such as "Total: $5".
 pub fn starts_sentence(found: [Token], at: Size) -> Bool {
   token = found.get(at) else return true
-  token.gap is :paragraph
+  token.gap is :row | :paragraph
     or (token.gap is :line and not token.is_lowercase())
     or stop_before(found, at) is :sure
 }

@@ -1,6 +1,6 @@
 // The first word of each line that follows a deliberate break.
 fn deliberate(source: Str) -> Text {
-  read(source).filter(token => token.gap is :line).map(token => token.key).join(" ")
+  read(source).filter(token => token.gap is :line | :row).map(token => token.key).join(" ")
 }
 
 fn sentence_starts(source: Str) -> Text {

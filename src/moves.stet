@@ -209,8 +209,11 @@ fn Pairing.cost_of_continuing(self, blank: Blank, token: Size) -> Int? {
 
   if facts.follows_sentence { return none }
   if not gap.is_deliberate { return 0 }
-  if blank.is_repeated or (blank.ends_line and facts.starts_statement) { return none }
-  if blank.starts_line or blank.ends_line { value_on_new_line } else { 0 }
+  if (blank.is_repeated and gap is :row) or (blank.ends_line and facts.starts_statement) {
+    return none
+  }
+
+  if blank.is_repeated or blank.starts_line or blank.ends_line { value_on_new_line } else { 0 }
 }
 
 fn Pairing.cost_of_another_row(self, block: Block, token: Size) -> Int {

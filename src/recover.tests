@@ -130,6 +130,15 @@ test "a name on the next line may be part of a value" {
     == ["who ambiguous=Acme\nHoldings"]
 }
 
+test "a row may be broken in the middle of a name" {
+  marked =
+    `You order all of the following:\n{{repeat items}}\n- {{product}}: {{count: number}}\n{{end}}`
+  expect read(marked, "You order all of the following:\n- Pro\nPlan: 2")
+    == ["items[1].product=Pro\nPlan", "items[1].count=2"]
+  expect read(marked, "You order all of the following:\n- Setup\n- Plan: 2")
+    .has("items[1].product=Plan")
+}
+
 test "a value that may hide a sentence isn't certain" {
   hiding = each(
     "Acme Inc. Refunds are due",

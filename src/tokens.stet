@@ -12,6 +12,7 @@ pub table Gap | breaks_line: Bool | is_deliberate: Bool {
   space       | false             | false
   wrap        | true              | false
   line        | true              | true
+  row         | true              | true  // A line break before a bullet or a table's row.
   paragraph   | true              | true
 }
 
