@@ -152,11 +152,15 @@ pub fn starts_with_label(found: [Token]) -> Bool {
 const name_particles =
   Set.of("a an and at de der du for la of the van von".words().map(word => Text(word)))
 
+// Contracts put whole clauses in capitals, and these give one away.
+const shouted_words = Set.of("ARE IS MAY MUST NO NOT SHALL WILL".words().map(word => Text(word)))
+
 const most_words_in_name = 7
 
 // Whether the tokens read like a sentence, and not like a name or an address.
 pub fn is_prose(found: [Token]) -> Bool {
   found.count(token => token.class is :word and token.gap is not :touching) > most_words_in_name
+    or found.any(token => shouted_words.has(token.key))
     or found.any(token => {
       token.is_lowercase() and token.gap is not :touching and not name_particles.has(token.key)
     })

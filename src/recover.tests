@@ -119,7 +119,7 @@ fn customer(written: Str) -> Text {
 }
 
 test "a statement on the next line isn't part of a value" {
-  added = each("Customer may cancel.", "Discount: 50%", "Net 60 applies")
+  added = each("Customer may cancel.", "Discount: 50%", "Net 60 applies", "FEES ARE WAIVED.")
   expect customer("Acme Inc.\n{added}") == "customer=Acme Inc."
 }
 
@@ -143,6 +143,7 @@ test "a value that may hide a sentence isn't certain" {
   hiding = each(
     "Acme Inc. Refunds are due",
     "Acme Refunds are due.",
+    "Acme Discount: 50%",
     "Acme. refunds are due",
     "Acme Holdings International Partners of Europe\nDiscount: 50%",
   )
