@@ -9,10 +9,10 @@ pub data Form { source: Text, tokens: List<Token>, facts: List<Facts>, date_orde
 
 // What's known about one token.
 pub data Facts {
-  follows_sentence: Bool,  // A sentence or a paragraph surely ends before it.
-  starts_sentence: Bool,   // The same, but a line of its own counts too.
-  may_start_sentence: Bool,
-  starts_statement: Bool,  // It starts a deliberate line that says something of its own.
+  follows_sentence: Bool,    // A sentence or a paragraph surely ends before it.
+  follows_break: Bool,       // The same, but a deliberate line break counts too.
+  may_start_addition: Bool,  // The same, but so does a wrap before a capital.
+  starts_statement: Bool,    // It starts a deliberate line that says something of its own.
   is_currency: Bool,
   typed_values: List<(Kind, Size)>,  // Each typed value that could start here, and where it ends.
   rejoined: Text?,  // If it's the first half of a word that's hyphenated over two lines, the word.
@@ -20,17 +20,23 @@ pub data Facts {
 
 pub fn Form.new(take source: Text, date_order: dates.Order? = none) -> Form {
   found = layout.read(source)
-  facts = List.filled_by(found.size, at => Facts {
-    follows_sentence: found[at].gap is :paragraph or layout.stop_before(found, at) is :sure,
-    starts_sentence: layout.starts_sentence(found, at),
-    may_start_sentence: layout.may_start_sentence(found, at),
+  facts = List.filled_by(found.size, at => Facts(found, at, date_order))
+  Form { source, tokens: found, facts, date_order }
+}
+
+fn Facts.new(found: [Token], at: Size, date_order: dates.Order?) -> Facts {
+  token = found[at]
+  follows_sentence = token.gap is :paragraph or layout.stop_before(found, at) is :sure
+  follows_break = follows_sentence or token.gap.is_deliberate
+  Facts {
+    follows_sentence,
+    follows_break,
+    may_start_addition: follows_break or (token.gap.breaks_line and not token.is_lowercase()),
     starts_statement: starts_statement(found, at),
-    is_currency: amounts.currency_of(found[at].key) is not none,
+    is_currency: amounts.currency_of(token.key) is not none,
     typed_values: typed_values(found, at, date_order),
     rejoined: rejoined(found[at..]),
-  })
-
-  Form { source, tokens: found, facts, date_order }
+  }
 }
 
 fn starts_statement(found: [Token], at: Size) -> Bool {

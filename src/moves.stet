@@ -174,12 +174,12 @@ fn Pairing.unexplained(self, token: Size, cost: Int) -> Int {
 }
 
 fn Pairing.cost_of_edge(self, token: Size) -> Int {
-  if @form.facts.get(token)?.may_start_sentence == false { edge_in_mid_sentence } else { 0 }
+  if @form.facts.get(token)?.may_start_addition == false { edge_in_mid_sentence } else { 0 }
 }
 
 // It's unlikely that one of the form's sentences ends in the middle of one of the template's.
 fn Pairing.cost_of_adding_word(self, token: Size) -> Int {
-  is_at_stop = @form.facts[token..].first_items(2).any(facts => facts.starts_sentence)
+  is_at_stop = @form.facts[token..].first_items(2).any(facts => facts.follows_break)
   @unexplained(token, added_word) + if is_at_stop { new_addition } else { 0 }
 }
 

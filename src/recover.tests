@@ -120,7 +120,8 @@ fn customer(written: Str) -> Text {
 
 test "a statement on the next line isn't part of a value" {
   added = each("Customer may cancel.", "Discount: 50%", "Net 60 applies", "FEES ARE WAIVED.")
-  expect customer("Acme Inc.\n{added}") == "customer=Acme Inc."
+  name = each("Acme Inc.", "5 Oak Ave. Suite 4")
+  expect customer("{name}\n{added}") == "customer={name}"
 }
 
 test "a name on the next line may be part of a value" {
@@ -131,10 +132,11 @@ test "a name on the next line may be part of a value" {
 }
 
 test "a row may be broken in the middle of a name" {
+  name = each("Pro\nPlan", "Pro\nplan")
   marked =
     `You order all of the following:\n{{repeat items}}\n- {{product}}: {{count: number}}\n{{end}}`
-  expect read(marked, "You order all of the following:\n- Pro\nPlan: 2")
-    == ["items[1].product=Pro\nPlan", "items[1].count=2"]
+  expect read(marked, "You order all of the following:\n- {name}: 2")
+    == ["items[1].product={name}", "items[1].count=2"]
   expect read(marked, "You order all of the following:\n- Setup\n- Plan: 2")
     .has("items[1].product=Plan")
 }
