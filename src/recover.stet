@@ -18,8 +18,7 @@ data Visit {
   step: Size,
   blank: Blank,
   span: Span,
-  rival_span: Span? = none,           // All that rival readings put in this blank.
-  touches_empty_blank: Bool = false,  // It may have taken what was meant for that one.
+  rival_span: Span? = none,  // All that rival readings put in this blank.
 }
 
 // The rows that a reading is in, outermost first. Each is a repeat's name and a row's number.
@@ -68,7 +67,6 @@ pub fn clauses(template: Template, alignment: Alignment) -> List<Clause> {
 
 pub fn fields(pairing: Pairing, alignment: Alignment, changes: [Change]) -> List<Field> {
   var visits = list_visits(pairing.template, alignment.path)
-  note_empty_neighbors(edit visits, pairing.template)
   add_rivals(edit visits, pairing.template, alignment.rivals)
   notes = TokenNotes(pairing, alignment, changes)
 
@@ -105,19 +103,6 @@ fn list_visits(template: Template, path: [Move]) -> List<Visit> {
   visits
 }
 
-fn note_empty_neighbors(edit visits: [Visit], template: Template) {
-  for at in 1..visits.size {
-    (before, after) = (visits[at - 1].step, visits[at].step)
-    if before >= after
-        or template.steps[before..after].any(step => step.role is :word(_) | :boundary) {
-      continue
-    }
-
-    if visits[at].span.is_empty() { visits[at - 1].touches_empty_blank = true }
-    if visits[at - 1].span.is_empty() { visits[at].touches_empty_blank = true }
-  }
-}
-
 // In a repeat, a rival's value counts against the nearest row.
 fn add_rivals(edit visits: [Visit], template: Template, rivals: [Move]) {
   var by_step = Map<Size, List<Size>>()
@@ -144,6 +129,8 @@ type TokenNotes {
   is_contested: List<Bool>,  // A rival reading makes something else of it.
   is_in_altered_sentence: List<Bool>,
   is_fragment: List<Bool>,  // It was added, but not as a part of a statement.
+  // Something of the template's is missing just before it, with no break to stand in its place.
+  follows_loss: List<Bool>,
 }
 
 fn TokenNotes.new(pairing: Pairing, alignment: Alignment, changes: [Change]) -> TokenNotes {
@@ -153,10 +140,17 @@ fn TokenNotes.new(pairing: Pairing, alignment: Alignment, changes: [Change]) -> 
     is_contested: unmarked,
     is_in_altered_sentence: unmarked,
     is_fragment: unmarked,
+    follows_loss: unmarked,
   }
 
   for rival in alignment.rivals {
     notes.is_contested[rival.from.token..rival.to.token].fill(true)
+  }
+
+  for move in alignment.path {
+    if move.action is :drop and pairing.form.facts.get(move.from.token)?.follows_break == false {
+      notes.follows_loss[move.from.token] = true
+    }
   }
 
   for change in changes {
@@ -184,10 +178,12 @@ fn Visit.doubtful_span(self, found: [Token], notes: TokenNotes) -> Span? {
     disputed
   }
 
+  // If the word or the value next to it is gone, a text value may have taken what replaced that.
+  touches_loss = [@span.first, @span.end].any(edge => notes.follows_loss.get(edge) == true)
   is_doubtful = @rival_span is not none
     or notes.is_contested[@span.first..@span.end].has(true)
     or widest != @span
-    or (is_text and (@touches_empty_blank or overruns.may_run_on(found, @span, @blank)))
+    or (is_text and (touches_loss or overruns.may_run_on(found, @span, @blank)))
   if is_doubtful { widest } else { none }
 }
 

@@ -96,6 +96,11 @@ test "a value in an altered sentence isn't certain" {
     == ["fee ambiguous=$5 less $2", "days=30"]
 }
 
+test "a text value isn't certain if the word that ends it was replaced" {
+  expect read(`Title: {{title}}\nDate: {{day: date}}`, "Title: CFO Signed: 2026-01-02")
+    == ["title ambiguous=CFO Signed", "day reworded=2026-01-02"]
+}
+
 test "an empty blank doesn't take the wording after it" {
   expect read(`Name: {{name}}\nTitle: {{title}}`, "Name:\nTitle: CEO")
     == ["name missing=", "title=CEO"]
