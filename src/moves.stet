@@ -1,6 +1,7 @@
 // The moves that a reading of a form can make along a template, and what each one costs. The
 // cheapest reading wins, so these costs decide how every form is read.
 import ./form { Form }
+import ./kinds { Kind }
 import ./template { Blank, Block, Template }
 
 // Any reading that costs no more than this above the best is a rival, and what they disagree on is
@@ -8,7 +9,7 @@ import ./template { Blank, Block, Template }
 // America" may be a name, or a name and an optional "of {{city}}".
 pub const doubt = 70
 
-// Fixed wording and typed values are free. A token that nothing explains costs the same in a blank
+// Fixed wording is free. A token that nothing explains costs the same in a blank
 // as in an added sentence, so that a long addition gains nothing by posing as a value.
 pub const free_token = 60
 const new_addition = 100
@@ -19,6 +20,12 @@ const edge_in_mid_sentence = 80
 
 // A short line next to a value could be more of the value or an addition, so these are rivals.
 const value_on_new_line = new_addition - 10
+
+// The most that a typed value saves over leaving its tokens unexplained. Without these limits, of
+// two dates that could fill a blank, the one with more tokens would win outright.
+const date_saving = 120
+const amount_saving = 180
+const part_of_amount_saving = 100  // As with the "$5" in "$5 USD".
 
 // These are more than `doubt` above `free_token`, so that they don't rival a plain value.
 const added_word = 140
@@ -112,7 +119,8 @@ pub inline fn Pairing.each_move(self, from: Place, visit: fn(Move)) {
         }
 
         for (kind, end) in @form.facts[token].typed_values {
-          if kind == blank.kind { visit(move(:fill, from, end, step + 1, cost)) }
+          if kind != blank.kind { continue }
+          visit(move(:fill, from, end, step + 1, cost + @cost_of_typed_value(kind, token, end)))
         }
       }
 
@@ -192,6 +200,20 @@ fn Pairing.cost_of_starting(self, blank: Blank, at: Place) -> Int? {
   }
 
   if @template.steps[at.step - 1].role is :word(_) { missing_space } else { none }
+}
+
+fn Pairing.cost_of_typed_value(self, kind: Kind, first: Size, end: Size) -> Int {
+  var saving = if kind is :date { date_saving } else { amount_saving }
+  for start in max(end - kinds.longest_typed_value, 0)..=first {
+    for (other_kind, other_end) in @form.facts[start].typed_values {
+      is_longer = other_end >= end and other_end - start > end - first
+      if other_kind == kind and is_longer { saving = part_of_amount_saving }
+    }
+  }
+
+  var unexplained = 0
+  for token in first..end { unexplained += @unexplained(token, free_token) }
+  max(unexplained - saving, 0)
 }
 
 fn cost_of_leaving_empty(blank: Blank) -> Int {

@@ -42,6 +42,23 @@ test "neither side of an ambiguous boundary is certain" {
     == ["a ambiguous=Smith and Sons", "b ambiguous=Sons and Acme"]
 }
 
+test "two values that could fill one blank are rivals, however they're written" {
+  date = each("1 March 2026", "01.03.2026", "1st day of March, 2026")
+  expect read(`For {{a}} {{day: date}} {{b}}`, "For A {date} B 2026-01-02 C")[1]
+    .starts_with("day ambiguous")
+  amount = each("$5", "$5 USD", "($5)")
+  expect read(`For {{a}} {{fee: money}} {{b}}`, "For A {amount} B $6 C")[1]
+    .starts_with("fee ambiguous")
+}
+
+test "the template may have an amount's currency or parentheses" {
+  expect read(`Pay ${{fee: money}} now.`, "Pay $5 now.") == ["fee=5"]
+  expect read(`Pay {{fee: money}} USD now.`, "Pay $5 USD now.") == ["fee=$5"]
+  expect read(`Pay {{words}} ({{fee: money}}) now.`, "Pay Five ($5) now.")
+    == ["words=Five", "fee=$5"]
+  expect read(`Pay {{fee: money}} {{reason}}`, "Pay $5 USD Rent") == ["fee=$5 USD", "reason=Rent"]
+}
+
 test "a space, a type or a line can settle a boundary" {
   expect read(`By {{a}} {{b}}.`, "By Mary-Jane O'Brien.") == ["a=Mary-Jane", "b=O'Brien"]
   expect read(`Buy {{a}} {{b: money}}.`, "Buy Office 365 USD 50.") == ["a=Office 365", "b=USD 50"]
