@@ -101,53 +101,26 @@ pub fn Pairing.goal(self) -> Place {
 // the start of another row goes back in the template, and no move goes back in the form.
 pub inline fn Pairing.each_move(self, from: Place, visit: fn(Move)) {
   Place { token, step } = from
-  role = (@template.steps.get(step) else return).role
-  has_token = token < @form.tokens.size
-  match role {
+  match (@template.steps.get(step) else return).role {
     :word(number) => {
-      if has_token and @words[token] == number { visit(move(:keep, from, token + 1, step + 1, 0)) }
-      if has_token and @rejoined_words[token] == number {
-        visit(move(:keep, from, token + form.hyphenated_size, step + 1, 0))
-      }
-
-      visit(move(:drop, from, token, step + 1, removed_word))
+      @moves_at_word(from, number, visit)
+      @edits_at_wording(from, visit)
     }
     :blank(blank) => {
-      if has_token and @cost_of_starting(blank, from) is some(cost) {
-        if blank.kind.is_free {
-          visit(move(:fill, from, token + 1, step + 1, cost + @unexplained(token, free_token)))
-        }
-
-        for (kind, end) in @form.facts[token].typed_values {
-          if kind != blank.kind { continue }
-          visit(move(:fill, from, end, step + 1, cost + @cost_of_typed_value(kind, token, end)))
-        }
-      }
-
-      next = step + if blank.kind.is_free { 2 } else { 1 }
-      visit(move(:drop, from, token, next, cost_of_leaving_empty(blank)))
+      @moves_at_blank(from, blank, visit)
+      @edits_at_wording(from, visit)
     }
-    :inside_blank => {
-      :blank(blank) = @template.steps[step - 1].role else panic("a blank comes before its inside")
-      if has_token and @cost_of_continuing(blank, token) is some(cost) {
-        visit(move(:fill, from, token + 1, step, cost + @unexplained(token, free_token)))
-      }
-
-      cost = if blank.kind is :passage and blank.ends_line { @cost_of_edge(token) } else { 0 }
-      visit(move(:pass, from, token, step + 1, cost))
-    }
+    :inside_blank => @moves_inside_blank(from, visit)
     :boundary => {
       visit(move(:pass, from, token, step + 2, 0))
-      if has_token {
-        cost = new_addition + @cost_of_edge(token) + @unexplained(token, free_token)
-        visit(move(:add, from, token + 1, step + 1, cost))
-      }
+      if not @has_token(from) { return }
+      cost = new_addition + @cost_of_edge(token) + @unexplained(token, free_token)
+      visit(move(:add, from, token + 1, step + 1, cost))
     }
     :inside_addition => {
       visit(move(:pass, from, token, step + 1, @cost_of_edge(token)))
-      if has_token {
-        visit(move(:add, from, token + 1, step, @unexplained(token, free_token)))
-      }
+      if not @has_token(from) { return }
+      visit(move(:add, from, token + 1, step, @unexplained(token, free_token)))
     }
     :open(index) => {
       block = @template.blocks[index]
@@ -157,18 +130,61 @@ pub inline fn Pairing.each_move(self, from: Place, visit: fn(Move)) {
     :close(index) => {
       block = @template.blocks[index]
       visit(move(:pass, from, token, step + 1, 0))
-      if block.is_repeat and has_token {
+      if block.is_repeat and @has_token(from) {
         visit(move(:enter, from, token, block.open + 1, @cost_of_another_row(block, token)))
       }
     }
   }
+}
 
+fn Pairing.has_token(self, at: Place) -> Bool { at.token < @form.tokens.size }
+
+inline fn Pairing.moves_at_word(self, from: Place, number: Size, visit: fn(Move)) {
+  Place { token, step } = from
+  if @has_token(from) {
+    if @words[token] == number { visit(move(:keep, from, token + 1, step + 1, 0)) }
+    if @rejoined_words[token] == number {
+      visit(move(:keep, from, token + form.hyphenated_size, step + 1, 0))
+    }
+  }
+
+  visit(move(:drop, from, token, step + 1, removed_word))
+}
+
+inline fn Pairing.moves_at_blank(self, from: Place, blank: Blank, visit: fn(Move)) {
+  Place { token, step } = from
+  if @has_token(from) and @cost_of_starting(blank, from) is some(cost) {
+    if blank.kind.is_free {
+      visit(move(:fill, from, token + 1, step + 1, cost + @unexplained(token, free_token)))
+    }
+
+    for (kind, end) in @form.facts[token].typed_values {
+      if kind != blank.kind { continue }
+      visit(move(:fill, from, end, step + 1, cost + @cost_of_typed_value(kind, token, end)))
+    }
+  }
+
+  next = step + if blank.kind.is_free { 2 } else { 1 }
+  visit(move(:drop, from, token, next, cost_of_leaving_empty(blank)))
+}
+
+inline fn Pairing.moves_inside_blank(self, from: Place, visit: fn(Move)) {
+  Place { token, step } = from
+  :blank(blank) = @template.steps[step - 1].role else panic("a blank comes before its inside")
+  if @has_token(from) and @cost_of_continuing(blank, token) is some(cost) {
+    visit(move(:fill, from, token + 1, step, cost + @unexplained(token, free_token)))
+  }
+
+  cost = if blank.kind is :passage and blank.ends_line { @cost_of_edge(token) } else { 0 }
+  visit(move(:pass, from, token, step + 1, cost))
+}
+
+inline fn Pairing.edits_at_wording(self, from: Place, visit: fn(Move)) {
+  Place { token, step } = from
   if @runs[step] is some(run) { visit(move(:drop, from, token, run.end, run.cost)) }
 
   // What's added before a sentence's first word belongs to the boundary there.
-  if has_token
-      and role is :word(_) | :blank(_)
-      and @template.steps[step - 1].role is not :inside_addition {
+  if @has_token(from) and @template.steps[step - 1].role is not :inside_addition {
     visit(move(:add, from, token + 1, step, @cost_of_adding_word(token)))
   }
 }
