@@ -17,3 +17,30 @@
 5. Wrapping the lines at another width isn't a change of wording.
 6. Each form is read by the template that it follows most closely, and I'm told if there's a tie or
    if none fits.
+
+## Other rules
+- Spacing, curly quotes, kinds of dash, ligatures and the length of a line such as `_____` aren't
+  wording. Nor is a form's hyphen that splits a word over two lines.
+- A line break counts as deliberate if the next word would have fitted with room to spare, or if the
+  next line is a bullet or a table's row. Such a break can end a `text` value that's in a repeat or
+  at the edge of a template's line. So a value that's broken by hand onto short lines may be
+  ambiguous, and its other lines may be shown as added.
+- A blank can't take a part of a word or of a number. `Q{{quarter: number}}` works, but
+  `INV{{id: code}}` doesn't match `INVABC`.
+- Where a form can be read in two ways, the one with more of the template's words and typed values
+  wins. If it only wins by one word or number, what they disagree on is ambiguous. An amount with a
+  currency wins over a bare number.
+- A form with under half of its closest template's fixed wording follows no template, and gives no
+  values. If templates tie, the form is read by the closest or else the first, and needs review.
+- A sentence that was moved or mostly rewritten is shown as one removed and one added, and its
+  values are missing. An optional clause that was heavily rewritten is absent, and shown as added.
+- Page headers and footers that the template doesn't have are changes.
+- Amounts and dates agree if they mean the same: `$1,200.00` agrees with `USD 1200` and `1200`.
+  Texts have to match, capitals and all, apart from wrapping and a final period.
+- A name that's used both inside and outside a repeat is one field, which every row has to agree with.
+- In `1,200` the comma separates thousands. `1.200` is 1.2 as a number, in dollars and in pounds, and
+  unclear as any other money. A two-digit year is in the 2000s. Month names, abbreviations and
+  sentences are taken to be English.
+- A folder stands for every file in it and below it, apart from hidden ones. A form that can't be
+  read is named on standard error, and the others are still reported.
+- In CSV, a cell that a spreadsheet would run as a formula has a `'` put before it.
