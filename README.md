@@ -25,7 +25,7 @@ Templates and forms are UTF-8 files, or folders of them, and `--templates` can b
 
 | Option | |
 |-|-|
-| `--format csv` | A row for each value, clause and change. The `normalized` column has `12000.00` or `2026-03-01`, and only for a certain value, so it's safe to add up. |
+| `--format csv` | A row for each value, clause and change. The `normalized` column has `12000.00` or `2026-03-01`, and is empty unless the value is certain. |
 | `--format json` | The same, with every blank's exact text and its byte offsets. Only a certain field has a `value`, which is exact, and a `normalized`. |
 | `--date-order mdy` or `dmy` | How to read a date such as 03/04/2026. |
 
