@@ -147,3 +147,149 @@ test "a reader that goes away ends the tool with 141" with scenarios {
     expect process.wait_for_exit(1m) == 141
   })
 }
+
+fn expect_report(marked: Str, source: Str, expected: CommandResult) {
+  with_tool(() => {
+    write_file("t.txt", marked)
+    write_file("f.txt", source)
+    expect run_command("--templates t.txt f.txt") == expected
+  })
+}
+
+test "a price with spaces is read whole from a table's cell" with scenarios {
+  marked = `
+    ORDER FORM
+
+    Product    Quantity    Unit price    Amount
+    {{repeat items}}
+    {{product}}    {{qty: number}}    {{unit: money}}    {{amount: money}}
+    {{end}}
+
+    Fees are not refundable.
+    `
+  source = """
+    ORDER FORM
+
+    Product    Quantity    Unit price    Amount
+    Premium Support    1    3 000,00 €    3 000,00 €
+    Analytics 360    25    500,00 €    12 500,00 €
+
+    Fees are not refundable.
+    """
+  stdout = """
+    f.txt: follows t.txt
+      items[1].product  certain  line 4  "Premium Support"
+      items[1].qty      certain  line 4  "1"
+      items[1].unit     certain  line 4  "3 000,00 €"
+      items[1].amount   certain  line 4  "3 000,00 €"
+      items[2].product  certain  line 5  "Analytics 360"
+      items[2].qty      certain  line 5  "25"
+      items[2].unit     certain  line 5  "500,00 €"
+      items[2].amount   certain  line 5  "12 500,00 €"
+
+    """
+  expect_report(marked, source, CommandResult { stdout })
+}
+
+test "a group of digits that could be in a name or a price makes both ambiguous" with scenarios {
+  marked = `
+    ORDER FORM
+
+    Item: {{name}} {{price: money}}
+
+    Fees are not refundable.
+    `
+  source = """
+    ORDER FORM
+
+    Item: Support 1 200,00 €
+
+    Fees are not refundable.
+    """
+  stdout = """
+    f.txt: follows t.txt, but needs review
+      name   ambiguous  line 3  somewhere in "Support 1"
+      price  ambiguous  line 3  somewhere in "1 200,00 €"
+
+    """
+  expect_report(marked, source, CommandResult { exit_code: 1, stdout })
+}
+
+test "a price with spaces agrees with one that means the same" with scenarios {
+  marked = `
+    ORDER FORM
+
+    Total: {{total: money}}
+
+    Customer will pay the sum of {{total}} on signing.
+    `
+  source = """
+    ORDER FORM
+
+    Total: 1\u{202f}250\u{202f}000,50\u{a0}€
+
+    Customer will pay the sum of EUR 1,250,000.50 on signing.
+    """
+  stdout = """
+    f.txt: follows t.txt
+      total  certain  line 3  "1\u{202f}250\u{202f}000,50\u{a0}€"
+
+    """
+  expect_report(marked, source, CommandResult { stdout })
+}
+
+test "a price with spaces may be wrapped, and conflicts with another" with scenarios {
+  marked = `
+    ORDER FORM
+
+    Total: {{total: money}}
+
+    Customer will pay the sum of {{total}} on signing.
+    `
+  source = """
+    ORDER FORM
+
+    Total: SEK 12 500
+
+    Customer will pay the sum of SEK 12
+    900 on signing.
+    """
+  stdout = """
+    f.txt: follows t.txt, but needs review
+      total  conflict  line 3  "SEK 12 500"
+                       line 5  "SEK 12\\n900"
+
+    """
+  expect_report(marked, source, CommandResult { exit_code: 1, stdout })
+}
+
+test "a number before a price, a code with an underscore and a signature line are fine"
+    with scenarios {
+  marked = `
+    ORDER FORM
+
+    Item: {{name}} {{seats: number}} {{price: money}}
+
+    PO number: {{po: code}}
+
+    Signature: ________
+    `
+  source = """
+    ORDER FORM
+
+    Item: Office 365 250 $1,200.00
+
+    PO number: PO_4417
+
+    Signature: ______________
+    """
+  stdout = """
+    f.txt: follows t.txt
+      name   certain  line 3  "Office 365"
+      seats  certain  line 3  "250"
+      price  certain  line 3  "$1,200.00"
+      po     certain  line 5  "PO_4417"
+
+    """
+  expect_report(marked, source, CommandResult { stdout })
+}
