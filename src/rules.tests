@@ -1,11 +1,8 @@
 // Tests the rules in NOTES.md on generated templates and forms.
 import ./form { Form }
-import ./reading { Reading }
+import ./helpers { Width, certain_values, read, wrap }
+import ./reading
 import ./template
-
-fn read(marked: Str, source: Str) -> Reading {
-  reading.read(Form(source), [template.parse("t", marked)])
-}
 
 fn without_spaces(text: Str) -> Text { text.words().list().join("") }
 
@@ -102,7 +99,6 @@ table Product | text: Str {
 
 data Item { product: Product, seats: u8, cents: u32 }
 type Items = List<Item> where 1 <= it.size <= 4
-type Width = Int where 20 <= it <= 120
 data Order { customer: Customer, items: Items, renews: Bool }
 
 fn Item.price(self) -> Text {
@@ -124,33 +120,6 @@ fn Order.values(self) -> List<Text> {
 
   if @renews { values.push("March 1, 2027") }
   values
-}
-
-// Wraps each line by itself, as an editor or a mail program does.
-fn wrap(text: Str, width: Width) -> Text {
-  var wrapped = ""
-  for line in text.lines() {
-    var column = 0
-    for word in line.words() {
-      fits = column + 1 + word.char_count() <= width
-      if column > 0 {
-        wrapped += if fits { " " } else { "\n" }
-      }
-
-      column = word.char_count() + if column > 0 and fits { column + 1 } else { 0 }
-      wrapped += word
-    }
-
-    wrapped += "\n"
-  }
-
-  wrapped
-}
-
-fn certain_values(found: Reading) -> List<Text> {
-  found.fields.filter(field => field.status() is :certain).map(field => {
-    (field.findings[0].quote()?.text else "").words().list().join(" ")
-  })
 }
 
 test "a form at any width gives back its values, and no change" (filled: Order, width: Width) {

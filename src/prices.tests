@@ -1,0 +1,212 @@
+// Tests on generated forms that a part of an amount is never given as a certain price.
+import ./fields { Field }
+import ./helpers { Width, certain_values, read, wrap }
+import ./reading { Reading }
+
+// In running text, against a model that tries every way to share the words among the blanks.
+
+table Digits | text: Str | may_lead: Bool | may_follow: Bool {
+  short      | "7"       | true           | false
+  three      | "250"     | true           | true
+  zeros      | "000"     | false          | true
+  decimals   | "500,50"  | false          | true
+}
+
+type Word = name | times | euro | digits(Digits)
+
+fn Word.text(self) -> Str {
+  match self {
+    :name => "Ann"
+    :times => "x"
+    :euro => "€"
+    :digits(digits) => digits.text
+  }
+}
+
+type Groups = Int where 0 <= it <= 3
+
+type Part =
+  | text_blank(Word)
+  | number_blank(Digits)
+  | money_blank(groups: Groups, last: Digits, has_currency: Bool)
+  | optional_quantity(is_present: Bool)
+
+type Parts = List<Part> where it.size <= 4
+
+fn Part.marked(self, at: Size) -> Text {
+  match self {
+    :text_blank(_) => "\{\{f{at}}}"
+    :number_blank(_) => "\{\{f{at}: number}}"
+    :money_blank(_, _, _) => "\{\{f{at}: money}}"
+    :optional_quantity(_) => "\{\{optional o{at}}}x \{\{f{at}: number}}\{\{end}}"
+  }
+}
+
+fn Part.words(self) -> List<Word> {
+  match self {
+    :text_blank(word) => [word]
+    :number_blank(digits) => [:digits(digits)]
+    :money_blank(groups, last, has_currency) => {
+      var words = List.filled(if last.may_follow { groups } else { 0 }, Word.digits(:three))
+      words.push(:digits(last))
+      if has_currency { words.push(:euro) }
+      words
+    }
+    :optional_quantity(is_present) => if is_present { [:times, :digits(:short)] } else { [] }
+  }
+}
+
+fn is_amount(words: [Word]) -> Bool {
+  bare = match words {
+    [:euro, ..] => words[1..]
+    [.., :euro] => words[..words.size - 1]
+    else => words
+  }
+
+  [:digits(first), ..] = bare else return false
+  (bare.size == 1 or first.may_lead)
+    and bare[1..].all(word => word is :digits(digits) and digits.may_follow)
+    and not bare[..bare.size - 1].has(:digits(:decimals))
+}
+
+// Each way to fit the words exactly, as the first word of each part and then the end.
+fn exact_fits(parts: [Part], words: [Word], at: Size) -> List<List<Size>> {
+  var fits = List<List<Size>>()
+  if parts.is_empty() and at == words.size { fits.push([at]) }
+  part = parts.first() else return fits
+  for end in at..=words.size {
+    is_fit = match part {
+      :text_blank(_) => end > at
+      :number_blank(_) => words[at..end] is [:digits(_)]
+      :money_blank(_, _, _) => is_amount(words[at..end])
+      :optional_quantity(_) => words[at..end] is [] | [:times, :digits(_)]
+    }
+
+    if not is_fit { continue }
+    for rest in exact_fits(parts[1..], words, end) { fits.push([at] + rest) }
+  }
+
+  fits
+}
+
+fn text_of(words: [Word]) -> Text { words.map(word => word.text()).join(" ") }
+
+fn source_of(words: [Word]) -> Text { "Order {text_of(words)} now" }
+
+fn read_parts(parts: [Part], words: [Word], width: Width) -> Reading {
+  marked = List.filled_by(parts.size, at => parts[at].marked(at)).join(" ")
+  read("Order {marked} now", wrap(source_of(words), width))
+}
+
+fn field_at(found: Reading, at: Size) -> Field {
+  found.fields.first_where(field => field.name == "f{at}") else panic("it's reported")
+}
+
+fn quoted(field: Field) -> Text {
+  (field.findings[0].quote()?.text else panic("it's filled")).replace("\n", " ")
+}
+
+test "a price isn't certain if the form also fits with more of its digits" (
+  parts: Parts,
+  width: Width,
+) {
+  words = parts.flat_map(part => part.words())
+  found = read_parts(parts, words, width)
+  for at, part in parts {
+    if part is not :money_blank(_, _, _) { continue }
+    field = field_at(found, at)
+    if field.status() is not :certain { continue }
+    quote = field.findings[0].quote() else panic("it's filled")
+    first = source_of(words)[..quote.start].words().count() - 1
+    end = first + quote.text.words().count()
+    for fit in exact_fits(parts, words, 0) {
+      for edge in [first, end] {
+        if not fit[at] < edge < fit[at + 1] { continue }
+        expect words[edge - 1..edge + 1] is not [:digits(_), :digits(_)]
+      }
+    }
+  }
+}
+
+test "a blank beside a bare amount is certain exactly when every way to read the form agrees on it" (
+  drawn: Parts,
+  width: Width,
+) {
+  // A currency, or a clause's wording, can make one way win over the others.
+  parts = drawn.filter(part => part is not :optional_quantity(_) | :text_blank(:euro))
+  words = parts.flat_map(part => part.words()).filter(word => word is not :euro)
+  found = read_parts(parts, words, width)
+  expect found.changes.is_empty()
+  fits = exact_fits(parts, words, 0)
+  for at in 0..parts.size {
+    field = field_at(found, at)
+    is_settled = fits.all(fit => fit[at..at + 2] == fits[0][at..at + 2])
+    expect field.status() == if is_settled { :certain } else { :ambiguous }
+    first = fits.map(fit => fit[at]).min() else panic("the form fits as it was written")
+    end = fits.map(fit => fit[at + 1]).max() else panic("the form fits as it was written")
+    expect quoted(field) == text_of(words[first..end])
+  }
+}
+
+// On amounts of any size, however they're written.
+
+table Space | text: Str {
+  ordinary  | " "
+  no_break  | "\u{a0}"
+  thin      | "\u{2009}"
+  narrow    | "\u{202f}"
+}
+
+table Style | before: Str | after: Str | sign: Str {
+  bare      | ""          | ""         | ""
+  euros     | ""          | " €"       | ""
+  crowns    | "SEK "      | ""         | ""
+  negative  | "-"         | " PLN"     | "-"
+  credit    | "(USD $"    | ")"        | "-"
+}
+
+table Cents | text: Str | meaning: Str {
+  absent    | ""        | "00"
+  comma     | ",50"     | "50"
+  period    | ".05"     | "05"
+}
+
+type Units = Int where it >= 1
+data Amount { units: Units, cents: Cents, space: Space, style: Style }
+
+fn Amount.text(self) -> Text {
+  "{@style.before}{@units.with_commas().replace(",", @space.text)}{@cents.text}{@style.after}"
+}
+
+fn Amount.meaning(self) -> Text { "{@style.sign}{@units}.{@cents.meaning}" }
+
+fn meanings(found: Reading) -> List<Text> {
+  found.fields.filter_map(field => field.value()).flat_map(value => value.readings)
+}
+
+test "an amount in a sentence is read whole at any width" (amount: Amount, width: Width) {
+  source = wrap("The total fee is {amount.text()} a year.", width)
+  found = read(`The total fee is {{total: money}} a year.`, source)
+  expect found.verdict() == :clean and meanings(found) == [amount.meaning()]
+}
+
+data Row { is_numbered: Bool, quantity: u8, unit: Amount, amount: Amount }
+type Rows = List<Row> where 1 <= it.size <= 3
+
+fn Row.cells(self) -> List<Text> {
+  [if @is_numbered { "Office 365" } else { "Support" }, "{@quantity}", @unit.text(), @amount.text()]
+}
+
+test "an amount that fills a cell is read whole" (rows: Rows) {
+  divider = each("\t", "   ", " | ", "|")
+  blanks = `{{product}},{{quantity: number}},{{unit: money}},{{amount: money}}`
+  found = read(
+    "Items\n\{\{repeat items}}\n{blanks.replace(",", divider)}\n\{\{end}}\nThanks",
+    "Items\n{rows.map(row => row.cells().join(divider)).join("\n")}\nThanks",
+  )
+  expect found.verdict() == :clean
+  expect found.fields.map(field => quoted(field)) == rows.flat_map(row => row.cells())
+  for at, row in rows {
+    expect meanings(found)[4 * at + 2..4 * at + 4] == [row.unit.meaning(), row.amount.meaning()]
+  }
+}
