@@ -24,9 +24,11 @@ pub fn money(written: [Token]) -> Money? {
   var currency = reader.take_currency()
   if sign == "" { sign = reader.take_sign() }
 
-  digits = try reader.rest.first()
-  decimal = try parse_decimal(digits)
-  var tail = Reader { rest: reader.rest[1..] }
+  size = reader.rest.find_where(token => token.class is not :number) else reader.rest.size
+  groups = reader.rest[..size]
+  digits = try groups.first()
+  decimal = try if size == 1 { parse_decimal(digits) } else { parse_spaced(groups) }
+  var tail = Reader { rest: reader.rest[size..] }
   if tail.take_currency() is some(after) {
     if currency is some(before) and not stands_for(before, after) { return none }
     currency = after
@@ -34,7 +36,7 @@ pub fn money(written: [Token]) -> Money? {
 
   if not tail.rest.is_empty() { return none }
   var readings: List<Text> = [decimal.text(sign, places: 2)]
-  if could_group_by_period(digits.key) and currency is not some("$" | "USD" | "GBP") {
+  if size == 1 and could_group_by_period(digits.key) and currency is not some("$" | "USD" | "GBP") {
     readings.push(Digits { whole: digits.key.replace(".", ""), fraction: "" }.text(sign, places: 2))
   }
 
@@ -124,6 +126,36 @@ fn parse_decimal(token: Token) -> Digits? {
   parse_grouped(token.key, ',', '.') else parse_grouped(token.key, '.', ',')
 }
 
+// Reads 1 200,50 or 1 200.50.
+fn parse_spaced(groups: [Token]) -> Digits? {
+  if later_groups(groups)[1..].has(false) { return none }
+  written = groups.map(group => group.key).join("").replace(",", ".")
+  (whole, fraction) = written.cut('.')
+  Digits { whole, fraction: fraction else "" }
+}
+
+// Says of each token whether it could go on with the digits before it, as the 200 of 1 200 does.
+pub fn later_groups(found: [Token]) -> List<Bool> {
+  var is_later = List.filled(found.size, false)
+  for at in 1..found.size {
+    before = found[at - 1].key
+    is_later[at] = is_spaced_group(found[at])
+      and before.bytes.all(byte => byte.is_digit())
+      and (is_later[at - 1] or is_first_group(before))
+  }
+
+  is_later
+}
+
+// Three digits and any decimals, after a single space or line break.
+fn is_spaced_group(token: Token) -> Bool {
+  if token.class is not :number or token.gap is :touching | :spacing | :paragraph { return false }
+  parts = token.key.split_in(decimal_points).list()
+  parts[0].size == 3 and parts.size <= 2
+}
+
+const decimal_points = ascii_set(".,")
+
 fn parse_grouped(written: Str, separator: Ascii, point: Ascii) -> Digits? {
   (grouped, after_point) = written.cut(point)
   fraction = after_point else ""
@@ -134,10 +166,10 @@ fn parse_grouped(written: Str, separator: Ascii, point: Ascii) -> Digits? {
 }
 
 fn are_thousands(groups: [Str]) -> Bool {
-  groups[0].size <= 3
-    and not groups[0].starts_with("0")
-    and groups[1..].all(group => group.size == 3)
+  is_first_group(groups[0]) and groups[1..].all(group => group.size == 3)
 }
+
+fn is_first_group(digits: Str) -> Bool { digits.size <= 3 and not digits.starts_with("0") }
 
 // In much of the world, 1.200 is twelve hundred.
 fn could_group_by_period(written: Str) -> Bool {

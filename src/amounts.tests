@@ -25,6 +25,22 @@ test "a period before three digits is a decimal point only in dollars and pounds
   expect read_money("€0.125") == "0.125 EUR"
 }
 
+test "single spaces may set an amount's thousands apart" {
+  space = each(" ", "\u{a0}", "\u{2009}", "\u{202f}", "\n", " \r\n  ")
+  expect read_money("12{space}000{space}500,5 €") == "12000500.50 EUR"
+  expect read_money("1{space}200.125") == "1200.125 -"
+  expect read_money("1{space}200,125") == "1200.125 -"
+  expect number(tokens.scan("1{space}200")) is none
+  expect percent(tokens.scan("1{space}200%")) is none
+}
+
+test "no other spacing or grouping joins digits" {
+  expect read_money("1{each("  ", "\t", " \u{a0}", "\u{2003}", "\n\n")}200") == "none"
+  written =
+    each("0 200", "01 200", "1234 200", "1 20", "1 2000", "1,5 200", "1 200,5 300", "1 200,000.50")
+  expect read_money(written) == "none"
+}
+
 test "what isn't money" {
   written =
     each("", "$", "$1,23.00", "1.2.3", "- $5", "-($5)", "€5 USD", "$5 $", "A $5", "$5 million")

@@ -25,7 +25,9 @@ pub fn readings(written: [Token], order: Order?) -> List<time.Date> {
 }
 
 // A line may wrap inside 2026-03-04, but "1 - 2 - 30" isn't a date.
-fn is_unbroken(written: [Token]) -> Bool { written[1..].all(token => token.gap is not :space) }
+fn is_unbroken(written: [Token]) -> Bool {
+  written[1..].all(token => token.gap is not :space | :spacing)
+}
 
 fn numeric(first: Str, second: Str, third: Str, order: Order?) -> List<time.Date> {
   var dates = List<time.Date>()

@@ -14,17 +14,19 @@ pub data Facts {
   may_start_addition: Bool,  // The same, but so does a wrap before a capital.
   starts_statement: Bool,    // It starts a deliberate line that says something of its own.
   is_currency: Bool,
+  is_later_group: Bool,  // It could go on with the digits before it, as the 200 of 1 200 does.
   typed_values: List<(Kind, Size)>,  // Each typed value that could start here, and where it ends.
   rejoined: Text?,  // If it's the first half of a word that's hyphenated over two lines, the word.
 }
 
 pub fn Form.new(take source: Text, date_order: dates.Order? = none) -> Form {
   found = layout.read(source)
-  facts = List.filled_by(found.size, at => Facts(found, at, date_order))
+  later_groups = amounts.later_groups(found)
+  facts = List.filled_by(found.size, at => Facts(found, later_groups, at, date_order))
   Form { source, tokens: found, facts, date_order }
 }
 
-fn Facts.new(found: [Token], at: Size, date_order: dates.Order?) -> Facts {
+fn Facts.new(found: [Token], later_groups: [Bool], at: Size, date_order: dates.Order?) -> Facts {
   token = found[at]
   follows_sentence = token.gap is :paragraph or layout.stop_before(found, at) is :sure
   follows_break = follows_sentence or token.gap.is_deliberate
@@ -34,7 +36,8 @@ fn Facts.new(found: [Token], at: Size, date_order: dates.Order?) -> Facts {
     may_start_addition: follows_break or (token.gap.breaks_line and not token.is_lowercase()),
     starts_statement: starts_statement(found, at),
     is_currency: amounts.currency_of(token.key) is not none,
-    typed_values: typed_values(found, at, date_order),
+    is_later_group: later_groups[at],
+    typed_values: typed_values(found, later_groups, at, date_order),
     rejoined: rejoined(found[at..]),
   }
 }
@@ -49,14 +52,27 @@ fn starts_statement(found: [Token], at: Size) -> Bool {
 
 // Every typed value has a digit among its first few tokens, as "(USD $5)" does.
 const tokens_before_digit = 4
+const tokens_after_digits = 3  // As in "(5 US$)".
 
-fn typed_values(found: [Token], at: Size, date_order: dates.Order?) -> List<(Kind, Size)> {
+fn typed_values(
+  found: [Token],
+  later_groups: [Bool],
+  at: Size,
+  date_order: dates.Order?,
+) -> List<(Kind, Size)> {
   var values = List<(Kind, Size)>()
   digit = found[at..].first_items(tokens_before_digit + 1)
       .find_where(token => token.class is :number)
     else return values
-  for end in at + digit + 1..=min(at + kinds.longest_typed_value, found.size) {
+
+  // An amount may have any number of groups. Only its short parts are listed beside the whole, or
+  // a long run of digits would be slow.
+  var digits_end = at + digit + 1
+  while not later_groups[at + digit] and later_groups.get(digits_end) == true { digits_end += 1 }
+  short_end = at + kinds.longest_typed_value
+  for end in at + digit + 1..=min(max(short_end, digits_end + tokens_after_digits), found.size) {
     if end > at + 1 and found[end - 1].gap is :paragraph { break }
+    if short_end < end < digits_end { continue }
     for kind in Kind.all {
       if not kind.is_free and kind.read(found[at..end], date_order) is not none {
         values.push((kind, end))

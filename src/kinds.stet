@@ -18,7 +18,8 @@ pub table Kind | is_free: Bool {
 // 03/04/2026 has more than one.
 pub data Meaning { readings: List<Text>, currency: Text? = none }
 
-// No date or amount has more tokens than "24 th day of Mar . , 2026".
+// Only an amount with spaces between its thousands has more tokens than "24 th day of Mar . ,
+// 2026".
 pub const longest_typed_value = 8
 
 // Returns none unless all of the tokens make one value of this kind.

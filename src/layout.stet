@@ -47,7 +47,8 @@ fn split_lines(found: [Token]) -> List<Line> {
 }
 
 fn describe_line(line: [Token], first: Size) -> Line {
-  word_size = line[1..].find_where(token => token.gap is :space).map(at => at + 1) else line.size
+  word_size =
+    line[1..].find_where(token => token.gap is not :touching).map(at => at + 1) else line.size
   var has_columns = false
   for at in 1..line.size {
     if line[at].column - end_column(line[at - 1]) >= column_gap or line[at].key == "|" {

@@ -18,6 +18,9 @@ const new_addition = 100
 // its first and last words could as well belong to a value next to it.
 const edge_in_mid_sentence = 80
 
+// Without this, "$12 500 plus tax" could pass for "$12" and an addition.
+const edge_in_mid_amount = 80
+
 // A short line next to a value could be more of the value or an addition, so these are rivals.
 const value_on_new_line = new_addition - 10
 
@@ -114,11 +117,11 @@ pub inline fn Pairing.each_move(self, from: Place, visit: fn(Move)) {
     :boundary => {
       visit(move(:pass, from, token, step + 2, 0))
       if not @has_token(from) { return }
-      cost = new_addition + @cost_of_edge(token) + @unexplained(token, free_token)
+      cost = new_addition + @cost_of_addition_edge(token) + @unexplained(token, free_token)
       visit(move(:add, from, token + 1, step + 1, cost))
     }
     :inside_addition => {
-      visit(move(:pass, from, token, step + 1, @cost_of_edge(token)))
+      visit(move(:pass, from, token, step + 1, @cost_of_addition_edge(token)))
       if not @has_token(from) { return }
       visit(move(:add, from, token + 1, step, @unexplained(token, free_token)))
     }
@@ -201,6 +204,11 @@ fn Pairing.cost_of_edge(self, token: Size) -> Int {
   if @form.facts.get(token)?.may_start_addition == false { edge_in_mid_sentence } else { 0 }
 }
 
+fn Pairing.cost_of_addition_edge(self, token: Size) -> Int {
+  cuts_amount = @form.facts.get(token)?.is_later_group == true
+  @cost_of_edge(token) + if cuts_amount { edge_in_mid_amount } else { 0 }
+}
+
 // It's unlikely that one of the form's sentences ends in the middle of one of the template's.
 fn Pairing.cost_of_adding_word(self, token: Size) -> Int {
   is_at_stop = @form.facts[token..].first_items(2).any(facts => facts.follows_break)
@@ -218,18 +226,26 @@ fn Pairing.cost_of_starting(self, blank: Blank, at: Place) -> Int? {
   if @template.steps[at.step - 1].role is :word(_) { missing_space } else { none }
 }
 
+// A group of digits costs the same in an amount as in a text beside it, so the two are rivals.
 fn Pairing.cost_of_typed_value(self, kind: Kind, first: Size, end: Size) -> Int {
   var saving = if kind is :date { date_saving } else { amount_saving }
-  for start in max(end - kinds.longest_typed_value, 0)..=first {
+  groups = @count_later_groups(first, end)
+  for start in max(end - groups - kinds.longest_typed_value, 0)..=first {
     for (other_kind, other_end) in @form.facts[start].typed_values {
       is_longer = other_end >= end and other_end - start > end - first
-      if other_kind == kind and is_longer { saving = part_of_amount_saving }
+      if other_kind == kind and is_longer and @count_later_groups(start, other_end) == groups {
+        saving = part_of_amount_saving
+      }
     }
   }
 
   var unexplained = 0
   for token in first..end { unexplained += @unexplained(token, free_token) }
-  max(unexplained - saving, 0)
+  max(unexplained - saving, groups * free_token)
+}
+
+fn Pairing.count_later_groups(self, first: Size, end: Size) -> Int {
+  @form.facts[first + 1..end].count(facts => facts.is_later_group)
 }
 
 fn cost_of_leaving_empty(blank: Blank) -> Int {

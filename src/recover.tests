@@ -192,3 +192,22 @@ test "a row that doesn't fit isn't hidden in a product's name" {
   ]
   expect read(table, "Items\nWidget 5 free\nBox 1 $20\nThanks")[0].contains("ambiguous")
 }
+
+test "an amount may have any number of groups" {
+  digits = "1" + " 000".repeat(30)
+  expect read(`Pay {{fee: money}} now.`, "Pay ({digits} US$) now.") == ["fee=({digits} US$)"]
+  expect read(`Buy {{a}} {{b: money}}.`, "Buy Box {digits} €.")[1] == "b ambiguous={digits} €"
+}
+
+test "digits that only fit the blanks in one way are certain" {
+  expect read(table, "Items\nBox 2 500,00 €\nThanks")
+    == ["items[1].product=Box", "items[1].count=2", "items[1].price=500,00 €"]
+  expect read(`On {{day: date}} {{fee: money}}.`, "On 2026-03-12 500 €.")
+    == ["day=2026-03-12", "fee=500 €"]
+}
+
+test "an addition doesn't take the end of an amount" {
+  marked = `The total fee is {{fee: money}}`
+  expect read(marked, "The total fee is $12 500 plus tax") == ["fee reworded=$12 500"]
+  expect read(marked, "The total fee is $12\n500 plus tax") == ["fee ambiguous=$12\n500"]
+}

@@ -9,7 +9,8 @@ pub type Class = word | number | symbol | mark
 // that may only be there because the line was full, and a `line` is one that somebody meant.
 pub table Gap | breaks_line: Bool | is_deliberate: Bool {
   touching    | false             | false
-  space       | false             | false
+  space       | false             | false  // One ordinary, no-break or thin space.
+  spacing     | false             | false  // Anything else within a line, such as a tab.
   wrap        | true              | false
   line        | true              | true
   row         | true              | true  // A line break before a bullet or a table's row.
@@ -50,7 +51,10 @@ pub fn scan(source: Str, has_marks: Bool = false) -> List<Token> {
       column = 0
       at += size
     } else if character.is_space() {
-      if gap is :touching { gap = :space }
+      if not gap.breaks_line {
+        gap = if gap is :touching and is_plain_space(character) { :space } else { :spacing }
+      }
+
       column += if character == '\t' { tab_width } else { 1 }
       at += size
     } else if unicode.is_default_ignorable(character) {
@@ -106,6 +110,8 @@ fn number_size(rest: Str) -> Size {
 
   size
 }
+
+fn is_plain_space(character: Char) -> Bool { character is ' ' | '\u{a0}' | '\u{2009}' | '\u{202f}' }
 
 fn is_wide(character: Char) -> Bool { unicode.char_width(character) == 2 }
 
