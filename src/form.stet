@@ -15,6 +15,8 @@ pub data Facts {
   starts_statement: Bool,    // It starts a deliberate line that says something of its own.
   is_currency: Bool,
   is_later_group: Bool,  // It could go on with the digits before it, as the 200 of 1 200 does.
+  // It and the token before are in an amount that fills a cell.
+  is_inside_cell_amount: Bool = false,
   typed_values: List<(Kind, Size)>,  // Each typed value that could start here, and where it ends.
   rejoined: Text?,  // If it's the first half of a word that's hyphenated over two lines, the word.
 }
@@ -22,7 +24,8 @@ pub data Facts {
 pub fn Form.new(take source: Text, date_order: dates.Order? = none) -> Form {
   found = layout.read(source)
   later_groups = amounts.later_groups(found)
-  facts = List.filled_by(found.size, at => Facts(found, later_groups, at, date_order))
+  var facts = List.filled_by(found.size, at => Facts(found, later_groups, at, date_order))
+  keep_cells_whole(edit facts, found)
   Form { source, tokens: found, facts, date_order }
 }
 
@@ -81,6 +84,30 @@ fn typed_values(
   }
 
   values
+}
+
+// An amount that fills a table's cell is read whole, so no other amount may have a part of it.
+fn keep_cells_whole(edit facts: [Facts], found: [Token]) {
+  for first in 0..found.size {
+    end = layout.cell_end(found, first) else continue
+    if not facts[first].typed_values.has((:money, end)) { continue }
+    for at in first + 1..end { facts[at].is_inside_cell_amount = true }
+  }
+
+  for first in 0..found.size {
+    facts[first].typed_values = facts[first].typed_values.filter(
+      ((kind, end)) => kind is not :money or not cuts_cell(facts, first, end)
+    )
+  }
+}
+
+// All of a cell's digits may do without its currency or parentheses, which the template may have.
+fn cuts_cell(facts: [Facts], first: Size, end: Size) -> Bool {
+  [first, end].any(edge => {
+    facts.get(edge)?.is_inside_cell_amount == true
+      and (facts[edge].is_later_group
+        or facts[first + 1..end].any(inner => not inner.is_inside_cell_amount))
+  })
 }
 
 // A hyphenated word is three tokens: its first half, the hyphen and its second half.

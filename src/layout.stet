@@ -51,9 +51,7 @@ fn describe_line(line: [Token], first: Size) -> Line {
     line[1..].find_where(token => token.gap is not :touching).map(at => at + 1) else line.size
   var has_columns = false
   for at in 1..line.size {
-    if line[at].column - end_column(line[at - 1]) >= column_gap or line[at].key == "|" {
-      has_columns = true
-    }
+    if has_column_gap(line[at - 1], line[at]) or line[at].key == "|" { has_columns = true }
   }
 
   Line {
@@ -67,6 +65,25 @@ fn describe_line(line: [Token], first: Size) -> Line {
 }
 
 fn end_column(token: Token) -> Int { token.column + token.width }
+
+fn has_column_gap(before: Token, token: Token) -> Bool {
+  not token.gap.breaks_line and token.column - end_column(before) >= column_gap
+}
+
+// If a table's cell starts at this token, returns where it ends. A line by itself is one cell.
+pub fn cell_end(found: [Token], first: Size) -> Size? {
+  if not found[first].gap.is_deliberate and not divides_cells(found, first) { return none }
+  var end = first + 1
+  while end < found.size and not found[end].gap.breaks_line and not divides_cells(found, end) {
+    end += 1
+  }
+
+  end
+}
+
+fn divides_cells(found: [Token], at: Size) -> Bool {
+  has_column_gap(found[at - 1], found[at]) or found[at - 1].key == "|" or found[at].key == "|"
+}
 
 fn break_between(line: Line, next: Line, page_width: Int) -> Gap {
   if next.has_bullet or next.has_columns { return :row }

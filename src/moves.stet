@@ -18,7 +18,8 @@ const new_addition = 100
 // its first and last words could as well belong to a value next to it.
 const edge_in_mid_sentence = 80
 
-// Without this, "$12 500 plus tax" could pass for "$12" and an addition.
+// Without this, "$12 500 plus tax" could pass for "$12" and an addition, and a cell's "1 000" for
+// the end of a name and a number.
 const edge_in_mid_amount = 80
 
 // A short line next to a value could be more of the value or an addition, so these are rivals.
@@ -216,14 +217,19 @@ fn Pairing.cost_of_adding_word(self, token: Size) -> Int {
 }
 
 // Where the template has a space before a blank, a value can't start in the middle of "X-200".
-// It may touch fixed wording, as in "Total:$5".
+// It may touch fixed wording, as in "Total:$5", or share a cell's amount with it.
 fn Pairing.cost_of_starting(self, blank: Blank, at: Place) -> Int? {
   if blank.kind is :passage and blank.starts_line { return @cost_of_edge(at.token) }
-  if @form.tokens[at.token].gap is not :touching or not @template.steps[at.step].is_spaced {
-    return 0
+  follows_word = @template.steps[at.step - 1].role is :word(_)
+  if @form.tokens[at.token].gap is :touching and @template.steps[at.step].is_spaced {
+    return if follows_word { missing_space } else { none }
   }
 
-  if @template.steps[at.step - 1].role is :word(_) { missing_space } else { none }
+  if @form.facts[at.token].is_inside_cell_amount and not follows_word {
+    edge_in_mid_amount
+  } else {
+    0
+  }
 }
 
 // A group of digits costs the same in an amount as in a text beside it, so the two are rivals.

@@ -211,3 +211,21 @@ test "an addition doesn't take the end of an amount" {
   expect read(marked, "The total fee is $12 500 plus tax") == ["fee reworded=$12 500"]
   expect read(marked, "The total fee is $12\n500 plus tax") == ["fee ambiguous=$12\n500"]
 }
+
+test "no other blank takes a part of an amount that fills a cell" {
+  expect read(table, "Items\nBox    2 500,00 €\nThanks")[1..]
+    == ["items[1].count missing=", "items[1].price=2 500,00 €"]
+  expect read(table, "Items\nBox    1 000    $5\nThanks")[..2]
+    == ["items[1].product ambiguous=Box    1", "items[1].count ambiguous=1 000"]
+  expect read(`Pay {{a: money}} {{b: money}}`, "Pay\t500 €\t600") == ["a=500 €", "b=600"]
+}
+
+test "a cell's currency may be the template's, or have a cell of its own" {
+  expect read(`Pay {{fee: money}} €`, "Pay\t1 200 €") == ["fee=1 200"]
+  expect read(`Pay ${{fee: money}}`, "Pay\t$1 200") == ["fee=1 200"]
+  expect read(`Pay {{fee: money}}`, "Pay\t$\t1 200") == ["fee=$\t1 200"]
+}
+
+test "two numbers on a line of their own are still two" {
+  expect read(`Size:\n\n{{a: number}} {{b: number}}`, "Size:\n\n365 250") == ["a=365", "b=250"]
+}
