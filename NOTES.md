@@ -7,6 +7,8 @@
   until it's told the order.
 - Is a change of capitals a change of wording? Here it is, since "Services" and "services" can mean
   different things in a contract.
+- Under a quantity and then a price, is `2 500,00 €` two at 500, or 2,500 with the quantity left out?
+  Outside a table's cell it's two at 500, and certain, since only that way fills both blanks.
 
 ## Rules that must always hold
 1. Every value that I'm given is an exact stretch of the form's text.
@@ -17,6 +19,8 @@
 5. Wrapping the lines at another width isn't a change of wording.
 6. Each form is read by the template that it follows most closely, and I'm told if there's a tie or
    if none fits.
+7. A part of an amount is never given to me as a certain price when the whole amount would fit that
+   blank too.
 
 ## Other rules
 - Spacing, curly quotes, kinds of dash, ligatures and the length of a line such as `_____` aren't
@@ -27,9 +31,13 @@
   ambiguous, and its other lines may be shown as added.
 - A blank can't take a part of a word or of a number. `Q{{quarter: number}}` works, but
   `INV{{id: code}}` doesn't match `INVABC`.
+- A deliberate line break keeps digits apart if the form fits that way. An amount that only fits by
+  going on over one is ambiguous in a repeat or at the edge of a template's line. A table's row may have
+  been wrapped, so there a break only keeps digits apart if the template's line breaks too.
+- An amount that's alone on a deliberate line fills a cell.
 - Where a form can be read in two ways, the one with more of the template's words and typed values
   wins. If it only wins by one word or number, what they disagree on is ambiguous. An amount with a
-  currency wins over a bare number.
+  currency wins over a bare number, so `Support SEK 12 500` isn't ambiguous. Rule 7 outranks these.
 - A form with under half of its closest template's fixed wording follows no template, and gives no
   values. If templates tie, the form is read by the closest or else the first, and needs review.
 - A sentence that was moved or mostly rewritten is shown as one removed and one added, and its

@@ -41,13 +41,20 @@ A template is the form's own wording, with these marks. examples/templates has t
 | `{{scope: passage}}` | Any number of lines or sentences, such as notes or a postal address. |
 | `{{po: code}}` | Anything without a space, such as a reference or an e-mail address. |
 | `{{seats: number}}`, `{{uplift: percent}}` | `1,000` or `2.5`; `5%` or `5 percent`. |
-| `{{total: money}}` | `$1,200.50`, `USD 1200`, `1.200,50 €`, `-$50`, `($50)` or a bare amount. |
+| `{{total: money}}` | `$1,200.50`, `USD 1200`, `1.200,50 €`, `1 200,50 €`, `-$50`, `($50)` or a bare amount. |
 | `{{start: date}}` | `2026-03-01`, `March 1, 2026`, `1st day of March, 2026`, `1-Mar-26` or `3/1/2026`. |
 | `{{optional renewal}}…{{end}}` | A clause that a form may leave out. |
 | `{{repeat items}}…{{end}}` | One or more rows, whose fields are named as in `items[2].price`. Put it inside an optional to allow none. |
 
 Clauses and repeats can be nested. Blanks with the same name are one field, and its type only has to
 be given once.
+
+An amount's thousands may be set apart by single spaces, which can be ordinary, no-break, thin or
+narrow no-break, or a place where the line was wrapped. A tab or several spaces never join digits,
+and `number` and `percent` blanks take no spaces between digits. An amount that fills a table's cell
+is read whole. A cell has a tab, three or more spaces, a `|` or the edge of its row on each side.
+Elsewhere, if a group of digits fits both in the amount and in the blank beside it, as the 1 of
+`Support 1 200,00 €` does, both blanks are ambiguous.
 
 ## How far to trust a value
 | Status | |

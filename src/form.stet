@@ -14,7 +14,8 @@ pub data Facts {
   may_start_addition: Bool,  // The same, but so does a wrap before a capital.
   starts_statement: Bool,    // It starts a deliberate line that says something of its own.
   is_currency: Bool,
-  is_later_group: Bool,  // It could go on with the digits before it, as the 200 of 1 200 does.
+  is_later_group: Bool,     // It could go on with the digits before it, as the 200 of 1 200 does.
+  is_detached_group: Bool,  // The same, but after a deliberate break or the end of a table's row.
   // It and the token before are in an amount that fills a cell.
   is_inside_cell_amount: Bool = false,
   typed_values: List<(Kind, Size)>,  // Each typed value that could start here, and where it ends.
@@ -29,6 +30,11 @@ pub fn Form.new(take source: Text, date_order: dates.Order? = none) -> Form {
   Form { source, tokens: found, facts, date_order }
 }
 
+// Whether the digits of a value go on over a line break that may not be a wrap.
+pub fn Form.has_detached_group(self, first: Size, end: Size) -> Bool {
+  @facts[first + 1..end].any(facts => facts.is_detached_group)
+}
+
 fn Facts.new(found: [Token], later_groups: [Bool], at: Size, date_order: dates.Order?) -> Facts {
   token = found[at]
   follows_sentence = token.gap is :paragraph or layout.stop_before(found, at) is :sure
@@ -40,6 +46,7 @@ fn Facts.new(found: [Token], later_groups: [Bool], at: Size, date_order: dates.O
     starts_statement: starts_statement(found, at),
     is_currency: amounts.currency_of(token.key) is not none,
     is_later_group: later_groups[at],
+    is_detached_group: later_groups[at] and token.gap.is_deliberate,
     typed_values: typed_values(found, later_groups, at, date_order),
     rejoined: rejoined(found[at..]),
   }
@@ -92,6 +99,7 @@ fn keep_cells_whole(edit facts: [Facts], found: [Token]) {
     end = layout.cell_end(found, first) else continue
     if not facts[first].typed_values.has((:money, end)) { continue }
     for at in first + 1..end { facts[at].is_inside_cell_amount = true }
+    if facts.get(end)?.is_later_group == true { facts[end].is_detached_group = true }
   }
 
   for first in 0..found.size {

@@ -81,6 +81,12 @@ pub fn cell_end(found: [Token], first: Size) -> Size? {
   end
 }
 
+// A line break beside a table's row is taken to be deliberate, but the row may have been too wide.
+pub fn may_wrap_row(found: [Token], at: Size) -> Bool {
+  first = found[..at].find_last_where(token => token.gap.breaks_line) else return false
+  found[at].gap is :row or describe_line(found[first..at], first).has_columns
+}
+
 fn divides_cells(found: [Token], at: Size) -> Bool {
   has_column_gap(found[at - 1], found[at]) or found[at - 1].key == "|" or found[at].key == "|"
 }

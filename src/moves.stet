@@ -2,6 +2,7 @@
 // cheapest reading wins, so these costs decide how every form is read.
 import ./form { Form }
 import ./kinds { Kind }
+import ./layout
 import ./template { Blank, Block, Template }
 
 // Any reading that costs no more than this above the best is a rival, and what they disagree on is
@@ -141,6 +142,24 @@ pub inline fn Pairing.each_move(self, from: Place, visit: fn(Move)) {
   }
 }
 
+// If the move fills a money blank, returns each of its edges where the digits could go on.
+pub fn Pairing.cuts_in_amount(self, filling: Move) -> List<Size> {
+  :blank(blank) = @template.steps[filling.from.step].role else return []
+  if filling.action is not :fill or blank.kind is not :money { return [] }
+  var cuts = List<Size>()
+  for (edge, is_line_edge) in [
+    (filling.from.token, blank.starts_line),
+    (filling.to.token, blank.ends_line),
+  ] {
+    facts = @form.facts.get(edge) else continue
+    is_settled =
+      facts.is_detached_group and (is_line_edge or not layout.may_wrap_row(@form.tokens, edge))
+    if facts.is_later_group and not is_settled { cuts.push(edge) }
+  }
+
+  cuts
+}
+
 fn Pairing.has_token(self, at: Place) -> Bool { at.token < @form.tokens.size }
 
 inline fn Pairing.moves_at_word(self, from: Place, number: Size, visit: fn(Move)) {
@@ -206,7 +225,8 @@ fn Pairing.cost_of_edge(self, token: Size) -> Int {
 }
 
 fn Pairing.cost_of_addition_edge(self, token: Size) -> Int {
-  cuts_amount = @form.facts.get(token)?.is_later_group == true
+  cuts_amount =
+    @form.facts.get(token) is some(facts) and facts.is_later_group and not facts.is_detached_group
   @cost_of_edge(token) + if cuts_amount { edge_in_mid_amount } else { 0 }
 }
 
@@ -247,7 +267,8 @@ fn Pairing.cost_of_typed_value(self, kind: Kind, first: Size, end: Size) -> Int 
 
   var unexplained = 0
   for token in first..end { unexplained += @unexplained(token, free_token) }
-  max(unexplained - saving, groups * free_token)
+  line_cost = if @form.has_detached_group(first, end) { value_on_new_line } else { 0 }
+  max(unexplained - saving, groups * free_token) + line_cost
 }
 
 fn Pairing.count_later_groups(self, first: Size, end: Size) -> Int {
@@ -273,7 +294,7 @@ fn Pairing.cost_of_continuing(self, blank: Blank, token: Size) -> Int? {
     return none
   }
 
-  if blank.is_repeated or blank.starts_line or blank.ends_line { value_on_new_line } else { 0 }
+  if blank.is_bounded_by_lines() { value_on_new_line } else { 0 }
 }
 
 fn Pairing.cost_of_another_row(self, block: Block, token: Size) -> Int {

@@ -1,13 +1,13 @@
 // Recovers the fields and the optional clauses from an alignment.
 import ./changes { Change, Wording }
 import ./fields { Field, Finding }
+import ./form { Form }
 import ./layout
 import ./moves { Move, Pairing }
 import ./overruns
 import ./quote { Quote, Span }
 import ./search { Alignment }
 import ./template { Blank, Template }
-import ./tokens { Token }
 
 pub type Presence = present | absent | ambiguous
 pub data Clause { name: Text, presence: Presence }
@@ -168,8 +168,9 @@ fn TokenNotes.new(pairing: Pairing, alignment: Alignment, changes: [Change]) -> 
 }
 
 // Returns all that the blank's value might be, if its edges are in doubt.
-fn Visit.doubtful_span(self, found: [Token], notes: TokenNotes) -> Span? {
+fn Visit.doubtful_span(self, form: Form, notes: TokenNotes) -> Span? {
   if @rival_span is none and @span.is_empty() { return none }
+  found = form.tokens
   is_text = @blank.kind is :text
   disputed = @span.joined_with(@rival_span else @span)
   widest = if is_text {
@@ -180,16 +181,21 @@ fn Visit.doubtful_span(self, found: [Token], notes: TokenNotes) -> Span? {
 
   // If the word or the value next to it is gone, a text value may have taken what replaced that.
   touches_loss = [@span.first, @span.end].any(edge => notes.follows_loss.get(edge) == true)
+  may_be_two_amounts = @blank.kind is :money
+    and @blank.is_bounded_by_lines()
+    and not @span.is_empty()
+    and form.has_detached_group(@span.first, @span.end)
   is_doubtful = @rival_span is not none
     or notes.is_contested[@span.first..@span.end].has(true)
     or widest != @span
+    or may_be_two_amounts
     or (is_text and (touches_loss or overruns.may_run_on(found, @span, @blank)))
   if is_doubtful { widest } else { none }
 }
 
 fn Visit.finding(self, pairing: Pairing, notes: TokenNotes) -> Finding {
   form = pairing.form
-  if @doubtful_span(form.tokens, notes) is some(span) { return :ambiguous(Quote(form, span)) }
+  if @doubtful_span(form, notes) is some(span) { return :ambiguous(Quote(form, span)) }
   if @span.is_empty() { return :missing }
 
   quote = Quote(form, @span)

@@ -229,3 +229,40 @@ test "a cell's currency may be the template's, or have a cell of its own" {
 test "two numbers on a line of their own are still two" {
   expect read(`Size:\n\n{{a: number}} {{b: number}}`, "Size:\n\n365 250") == ["a=365", "b=250"]
 }
+
+// A long line makes the breaks before it deliberate.
+fn read_short_lines(marked: Str, source: Str) -> List<Text> {
+  terms = "\n\nThe fee is due in full on the first day of the term, and is not refundable."
+  read(marked + terms, source + terms)
+}
+
+test "a deliberate break or a row's end keeps the next digits out of an amount" {
+  expect read_short_lines(`Fee: {{fee: money}}\n{{street}}`, "Fee: $100\n250 Oak Road")
+    == ["fee=$100", "street=250 Oak Road"]
+  expect read_short_lines(`Fee: {{fee: money}}`, "Fee: $100\n250 seats are free.") == ["fee=$100"]
+  indent = each("", "  ")
+  expect read(table, "Items\nBox    1    $500\n{indent}365 Suite 2 $7\nThanks")[2..4]
+    == ["items[1].price=$500", "items[2].product=365 Suite"]
+}
+
+test "an amount that's broken by hand is only certain in the middle of a template's line" {
+  fee = each("SEK 12\n500", "12\n500,00 €")
+  expect read_short_lines(`Pay {{fee: money}} now.`, "Pay {fee} now.") == ["fee={fee}"]
+  expect read_short_lines(`Fee: {{fee: money}}`, "Fee: {fee}") == ["fee ambiguous={fee}"]
+}
+
+test "a row that's wrapped in the middle of an amount gives no part of it as certain" {
+  fee = each("SEK 12\n500", "12\n500,00 €")
+  expect read(table, "Items\nBox    1    {fee}\nThanks")[2] == "items[1].price ambiguous={fee}"
+  marked = `Buy    {{product}}    {{count: number}}    {{unit: money}}    {{amount: money}}`
+  expect read(marked, "Buy    Box    1    3\n000 €    9 €")[2] == "unit ambiguous=3\n000 €"
+  expect read(marked, "Buy    Box    1    €3\n000    9 €")[2] == "unit=€3\n000"
+}
+
+test "wording or a currency doesn't make a part of an amount certain if the whole fits too" {
+  marked = `Buy {{a}}{{optional several}} at a count of {{count: number}}{{end}} {{fee: money}}.`
+  expect read(marked, "Buy Box at a count of 1 200 €.")[1..3]
+    == ["count ambiguous=1", "fee ambiguous=1 200 €"]
+  expect read(`Pay {{a: money}} {{b}} {{c: money}}.`, "Pay 250 € 7 000.")[1..]
+    == ["b ambiguous=7", "c ambiguous=7 000"]
+}

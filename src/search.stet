@@ -4,7 +4,8 @@ import ./moves { Move, Pairing, Place }
 
 pub data Alignment {
   path: List<Move>,
-  rivals: List<Move>,  // The moves off the path that are part of a reading within `moves.doubt`.
+  // The moves off the path that are part of a reading within `moves.doubt`, and `longer_amounts`.
+  rivals: List<Move>,
 }
 
 const unreached = Int.max_value()
@@ -37,10 +38,15 @@ fn Row.lower(edit self, step: Size, cost: Int) -> Bool {
 // Returns the cost of the cheapest reading, or none if that's over the limit.
 pub fn cheapest(pairing: Pairing, limit: Int) -> Int? {
   goal = pairing.goal()
-  costs_from_start(pairing, limit, keeps_rows: false)[goal.token].get(goal.step)
+  costs_from_start(pairing, limit, keeps_rows: false, move => move.cost)[goal.token].get(goal.step)
 }
 
-fn costs_from_start(pairing: Pairing, limit: Int, keeps_rows: Bool) -> List<Row> {
+fn costs_from_start(
+  pairing: Pairing,
+  limit: Int,
+  keeps_rows: Bool,
+  cost_of: fn(Move) -> Int,
+) -> List<Row> {
   var rows = List.filled(pairing.goal().token + 1, Row {})
   _ = rows[0].lower(0, 0)
   for token in 0..rows.size {
@@ -50,7 +56,7 @@ fn costs_from_start(pairing: Pairing, limit: Int, keeps_rows: Bool) -> List<Row>
       var next_step = step + 1
       if rows[token].get(step) is some(so_far) {
         pairing.each_move(Place { token, step }, move => {
-          cost = so_far + move.cost
+          cost = so_far + cost_of(move)
           if cost <= limit
               and rows[move.to.token].lower(move.to.step, cost)
               and move.to.token == token {
@@ -67,7 +73,12 @@ fn costs_from_start(pairing: Pairing, limit: Int, keeps_rows: Bool) -> List<Row>
 }
 
 // Gives the cost of the rest of the way, but only from places on a reading within the limit.
-fn costs_to_goal(pairing: Pairing, from_start: [Row], limit: Int) -> List<Row> {
+fn costs_to_goal(
+  pairing: Pairing,
+  from_start: [Row],
+  limit: Int,
+  cost_of: fn(Move) -> Int,
+) -> List<Row> {
   goal = pairing.goal()
   var rows = List.filled(from_start.size, Row {})
   _ = rows[goal.token].lower(goal.step, 0)
@@ -80,7 +91,7 @@ fn costs_to_goal(pairing: Pairing, from_start: [Row], limit: Int) -> List<Row> {
         so_far = reached.get(step) else continue
         pairing.each_move(Place { token, step }, move => {
           if move.to.step < step { goes_back = true }
-          rest = move.cost + (rows[move.to.token].get(move.to.step) else return)
+          rest = cost_of(move) + (rows[move.to.token].get(move.to.step) else return)
           if so_far + rest <= limit and rows[token].lower(step, rest) { has_changed = true }
         })
       }
@@ -95,23 +106,59 @@ fn costs_to_goal(pairing: Pairing, from_start: [Row], limit: Int) -> List<Row> {
 // `cost` is what `cheapest` returned.
 pub fn align(pairing: Pairing, cost: Int) -> Alignment {
   limit = cost + moves.doubt
-  from_start = costs_from_start(pairing, limit, keeps_rows: true)
-  to_goal = costs_to_goal(pairing, from_start, limit)
+  from_start = costs_from_start(pairing, limit, keeps_rows: true, move => move.cost)
+  to_goal = costs_to_goal(pairing, from_start, limit, move => move.cost)
   path = cheapest_path(pairing, to_goal)
 
   on_path = Set.of(path)
-  var rivals = List<Move>()
+  rivals = moves_within(pairing, from_start, to_goal, limit, move => move.cost)
+    .filter(move => not on_path.has(move))
+  Alignment { path, rivals: rivals + longer_amounts(pairing, on_path) }
+}
+
+fn moves_within(
+  pairing: Pairing,
+  from_start: [Row],
+  to_goal: [Row],
+  limit: Int,
+  cost_of: fn(Move) -> Int,
+) -> List<Move> {
+  var found = List<Move>()
   for token, row in to_goal {
     for step in row.first..row.end() {
       so_far = from_start[token].get(step) else continue
       pairing.each_move(Place { token, step }, move => {
         rest = to_goal[move.to.token].get(move.to.step) else return
-        if so_far + move.cost + rest <= limit and not on_path.has(move) { rivals.push(move) }
+        if so_far + cost_of(move) + rest <= limit { found.push(move) }
       })
     }
   }
 
-  Alignment { path, rivals }
+  found
+}
+
+// Where the best reading gives a blank a part of an amount, finds the moves that give it more.
+// However costly their readings are, they count if the form fits them without another edit.
+fn longer_amounts(pairing: Pairing, on_path: Set<Move>) -> List<Move> {
+  var cuts = Set<Place>()
+  for move in on_path {
+    for token in pairing.cuts_in_amount(move) { cuts.add(Place { token, step: move.from.step }) }
+  }
+
+  if cuts.is_empty() { return [] }
+  from_start = costs_from_start(pairing, 0, keeps_rows: true, move => new_edits(move, on_path))
+  to_goal = costs_to_goal(pairing, from_start, 0, move => new_edits(move, on_path))
+  moves_within(pairing, from_start, to_goal, 0, move => new_edits(move, on_path)).filter(move => {
+    for token in move.from.token + 1..move.to.token {
+      if cuts.has(Place { token, step: move.from.step }) { return true }
+    }
+
+    false
+  })
+}
+
+fn new_edits(move: Move, on_path: Set<Move>) -> Int {
+  if move.action is :add | :drop and not on_path.has(move) { 1 } else { 0 }
 }
 
 fn cheapest_path(pairing: Pairing, to_goal: [Row]) -> List<Move> {

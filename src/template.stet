@@ -31,6 +31,9 @@ pub data Blank {
   ends_line: Bool,
 }
 
+// Whether a deliberate line break could be where its value starts or ends.
+pub fn Blank.is_bounded_by_lines(self) -> Bool { @is_repeated or @starts_line or @ends_line }
+
 // An optional clause or a repeat. `open` and `close` are steps.
 pub data Block { name: Text, is_repeat: Bool, starts_line: Bool, open: Size, close: Size }
 
