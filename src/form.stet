@@ -75,14 +75,15 @@ fn typed_values(
       .find_where(token => token.class is :number)
     else return values
 
-  // An amount may have any number of groups. Only its short parts are listed beside the whole, or
-  // a long run of digits would be slow.
+  // An amount may have any number of groups. To list every part of a long one would be slow, so a
+  // part has to be short, or else start and end near where the whole does.
+  reach = kinds.longest_typed_value
+  is_near_start = later_groups[..at + digit + 1].last_items(reach).has(false)
   var digits_end = at + digit + 1
-  while not later_groups[at + digit] and later_groups.get(digits_end) == true { digits_end += 1 }
-  short_end = at + kinds.longest_typed_value
-  for end in at + digit + 1..=min(max(short_end, digits_end + tokens_after_digits), found.size) {
+  while is_near_start and later_groups.get(digits_end) == true { digits_end += 1 }
+  for end in at + digit + 1..=min(max(at + reach, digits_end + tokens_after_digits), found.size) {
     if end > at + 1 and found[end - 1].gap is :paragraph { break }
-    if short_end < end < digits_end { continue }
+    if at + reach < end < digits_end - reach { continue }
     for kind in Kind.all {
       if not kind.is_free and kind.read(found[at..end], date_order) is not none {
         values.push((kind, end))

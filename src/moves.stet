@@ -255,13 +255,13 @@ fn Pairing.cost_of_starting(self, blank: Blank, at: Place) -> Int? {
 // A group of digits costs the same in an amount as in a text beside it, so the two are rivals.
 fn Pairing.cost_of_typed_value(self, kind: Kind, first: Size, end: Size) -> Int {
   var saving = if kind is :date { date_saving } else { amount_saving }
-  groups = @count_later_groups(first, end)
+  groups = @form.facts[first + 1..end].count(facts => facts.is_later_group)
   for start in max(end - groups - kinds.longest_typed_value, 0)..=first {
     for (other_kind, other_end) in @form.facts[start].typed_values {
       is_longer = other_end >= end and other_end - start > end - first
-      if other_kind == kind and is_longer and @count_later_groups(start, other_end) == groups {
-        saving = part_of_amount_saving
-      }
+      has_more_digits = (start < first and @form.facts[first].is_later_group)
+        or (other_end > end and @form.facts[end].is_later_group)
+      if other_kind == kind and is_longer and not has_more_digits { saving = part_of_amount_saving }
     }
   }
 
@@ -269,10 +269,6 @@ fn Pairing.cost_of_typed_value(self, kind: Kind, first: Size, end: Size) -> Int 
   for token in first..end { unexplained += @unexplained(token, free_token) }
   line_cost = if @form.has_detached_group(first, end) { value_on_new_line } else { 0 }
   max(unexplained - saving, groups * free_token) + line_cost
-}
-
-fn Pairing.count_later_groups(self, first: Size, end: Size) -> Int {
-  @form.facts[first + 1..end].count(facts => facts.is_later_group)
 }
 
 fn cost_of_leaving_empty(blank: Blank) -> Int {

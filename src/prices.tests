@@ -121,8 +121,8 @@ test "a price isn't certain if the form also fits with more of its digits" (
     end = first + quote.text.words().count()
     for fit in exact_fits(parts, words, 0) {
       for edge in [first, end] {
-        if not fit[at] < edge < fit[at + 1] { continue }
-        expect words[edge - 1..edge + 1] is not [:digits(_), :digits(_)]
+        is_inside = fit[at] < edge < fit[at + 1]
+        expect not (is_inside and words[edge - 1..edge + 1] is [:digits(_), :digits(_)])
       }
     }
   }

@@ -197,6 +197,10 @@ test "an amount may have any number of groups" {
   digits = "1" + " 000".repeat(30)
   expect read(`Pay {{fee: money}} now.`, "Pay ({digits} US$) now.") == ["fee=({digits} US$)"]
   expect read(`Buy {{a}} {{b: money}}.`, "Buy Box {digits} €.")[1] == "b ambiguous={digits} €"
+  expect read(`Buy {{a: number}} {{b: money}}.`, "Buy 7 25{digits}.") == ["a=7", "b=25{digits}"]
+  nine = "250 250 000 250 250 250 250 250 250"
+  expect read(`Pay {{a: money}} {{b: money}} {{c: money}}.`, "Pay {nine} 250 000.")[0]
+    == "a ambiguous={nine}"
 }
 
 test "digits that only fit the blanks in one way are certain" {
