@@ -293,3 +293,59 @@ test "a number before a price, a code with an underscore and a signature line ar
     """
   expect_report(marked, source, CommandResult { stdout })
 }
+
+test "a blank that holds only underscores is missing" with scenarios {
+  marked = `
+    ORDER FORM
+
+    PO number: {{po: code}}
+
+    Title: {{title}}
+
+    The total fee is {{total: money}}.
+    `
+  source = """
+    ORDER FORM
+
+    PO number: ________
+
+    Title: ____________
+
+    The total fee is $900.
+    """
+  stdout = """
+    f.txt: follows t.txt, but needs review
+      po     missing          no value
+      title  missing          no value
+      total  certain  line 7  "$900"
+      altered at line 3: PO number: [-\{\{po}}-] \{+________+}
+      altered at line 5: Title: [-\{\{title}}-] \{+____________+}
+
+    """
+  expect_report(marked, source, CommandResult { exit_code: 1, stdout })
+}
+
+test "a blank that holds only a mark is missing" with scenarios {
+  marked = `
+    ORDER FORM
+
+    Customer: {{customer}}
+
+    The total fee is {{total: money}}.
+    `
+  source = """
+    ORDER FORM
+
+    Customer: \{\{customer}}
+
+    The total fee is $900.
+    """
+  stdout = """
+    f.txt: follows t.txt, but needs review
+      customer  missing          no value
+      total     certain  line 5  "$900"
+      altered at line 3: Customer: [-\{\{customer}}-] \{+\{\{customer}}+}
+
+    """
+  expect_report(marked, source, CommandResult { exit_code: 1, stdout })
+}
