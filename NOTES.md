@@ -21,6 +21,7 @@
    if none fits.
 7. A part of an amount is never given to me as a certain price when the whole amount would fit that
    blank too.
+8. A form with an unfilled blank is never called clean, and that blank never has a value.
 
 ## Other rules
 - Spacing, curly quotes, kinds of dash, ligatures and the length of a line such as `_____` aren't
@@ -42,6 +43,10 @@
   values. If templates tie, the form is read by the closest or else the first, and needs review.
 - A sentence that was moved or mostly rewritten is shown as one removed and one added, and its
   values are missing. An optional clause that was heavily rewritten is absent, and shown as added.
+- An unfilled blank is reported as a date blank with that text is. So if it's the whole of its
+  sentence, its underscores or mark are shown as added, and not as altered.
+- A blank also counts as unfilled if it has underscores or a mark at one end, and the rest could be
+  the text of a neighbor that's missing, as with a name and a price in `____ $____`.
 - Page headers and footers that the template doesn't have are changes.
 - Amounts and dates agree if they mean the same: `$1,200.00` agrees with `USD 1200` and `1200`.
   Texts have to match, capitals and all, apart from wrapping and a final period.

@@ -64,11 +64,16 @@ Elsewhere, if a group of digits fits both in the amount and in the blank beside 
 | `ambiguous` | It could start or end in more than one place. The stretch that it lies in is shown. |
 | `unclear` | Its text could mean two things, as `03/04/2026` and `€1.200` can. |
 | `reworded` | Its sentence was altered, so it may not mean what the template says. |
-| `missing` | A blank is empty, holds something of the wrong type, or was removed with its sentence. |
+| `missing` | A blank is empty or unfilled, holds something of the wrong type, or was removed with its sentence. |
 
 Words that are typed into a `text` or `passage` blank are its value. So "Acme or its affiliates" is
 reported as the customer, and not as a change. A `text` value that seems to hold a whole sentence is
 marked as ambiguous.
+
+A blank is unfilled if, spacing apart, it holds only underscores, or only one mark from `{{` to `}}`.
+It's then missing, that text is shown as a change, and the form needs review. No other stand-in is
+noticed: in a `text`, `passage` or `code` blank, `TBD`, `N/A` or `[Name]` is a value, and its form
+can be clean.
 
 ## What's proved and what's tested
 Proved:
@@ -80,7 +85,9 @@ Proved:
 - A form isn't called clean if a change, a tie or a doubtful blank or clause was found in it.
 
 Only tested: choosing the template, aligning the wording, finding the changes and the ambiguous
-boundaries, reading dates and amounts, and writing the reports. Ambiguity is compared with a model
-that tries every reading of small forms. Generated orders are wrapped at many widths and edited. A
-script reads 500 forms of 1,500 words against ten templates, which takes about a second on four
-cores. A form of 5,000 rows or 20,000 words takes about ten seconds and 400 MB.
+boundaries, reading dates and amounts, finding unfilled blanks, and writing the reports. Ambiguity,
+including that of amounts with spaces, is compared with models that try every reading of small
+forms. Generated orders are wrapped at many widths, edited and left partly unfilled. A script reads
+500 forms of 1,500 words against ten templates, which takes about a second on four cores. A form of
+5,000 rows or 20,000 words takes about ten seconds and 400 MB. A form with an unfilled blank is
+aligned again, so it takes longer.

@@ -3,6 +3,8 @@
 import ./form { Form }
 import ./kinds { Kind }
 import ./layout
+import ./quote { Span }
+import ./stand_ins
 import ./template { Blank, Block, Template }
 
 // Any reading that costs no more than this above the best is a rival, and what they disagree on is
@@ -59,6 +61,7 @@ pub data Place { token: Size, step: Size }
 pub type Action =
   | keep   // The form has the template's word.
   | fill   // The tokens are a blank's value, or a part of it.
+  | hold   // The tokens are a stand-in for a blank's value.
   | add    // The token isn't in the template.
   | drop   // The steps aren't in the form.
   | enter  // A clause or a row begins.
@@ -71,22 +74,45 @@ pub data Move { action: Action, from: Place, to: Place, cost: Int }
 pub type Pairing {
   pub readonly form: read Form,
   pub readonly template: read Template,
-  words: List<Size?>,  // Each token's number in the template's vocabulary.
+  pub readonly stand_ins: List<Span?>,  // By token.
+  words: List<Size?>,                   // Each token's number in the template's vocabulary.
   rejoined_words: List<Size?>,
-  runs: List<Run?>,  // By the step that starts the run.
+  runs: List<Run?>,                     // By the step that starts the run.
+  pub seeks_stand_ins: Bool,            // Whether a blank of any type may hold a stand-in.
+  is_refused: List<Bool>,               // No free blank may take these tokens.
+  unfilled_places: Set<Place> = Set(),  // No value may start at these.
 }
+
+// A blank that holds only a stand-in. In `row`, a reading comes to the blank just once.
+pub data Unfilled { step: Size, stand_in: Span, row: Span }
 
 // Wording with no boundary or block mark in it, which is usually a whole sentence.
 data Run { end: Size, cost: Int }
 
-pub fn Pairing.new(form: Form, template: Template) -> Pairing {
+pub fn Pairing.new(form: Form, template: Template, seeks_stand_ins: Bool = false) -> Pairing {
   Pairing {
     form,
     template,
+    seeks_stand_ins,
+    stand_ins: stand_ins.by_token(form.tokens),
     words: form.tokens.map(token => template.vocabulary.get(token.key)),
     rejoined_words: form.facts.map(facts => template.vocabulary.get(try facts.rejoined)),
     runs: List.filled_by(template.steps.size, step => run_from(template, step)),
+    is_refused: List.filled(form.tokens.size, false),
   }
+}
+
+// From now on the blank takes no value, and its stand-in can't pass for a part of another's.
+pub fn Pairing.leave_unfilled(edit self, blank: Unfilled) {
+  @is_refused[blank.stand_in.first..blank.stand_in.end].fill(true)
+  for token in blank.row.first..blank.row.end {
+    @unfilled_places.add(Place { token, step: blank.step })
+  }
+}
+
+pub fn Pairing.is_at_unfilled(self, at: Place) -> Bool {
+  is_inside = @template.steps[at.step].role is :inside_blank
+  @unfilled_places.has(Place { ..at, step: if is_inside { at.step - 1 } else { at.step } })
 }
 
 fn run_from(template: Template, start: Size) -> Run? {
@@ -176,8 +202,15 @@ inline fn Pairing.moves_at_word(self, from: Place, number: Size, visit: fn(Move)
 
 inline fn Pairing.moves_at_blank(self, from: Place, blank: Blank, visit: fn(Move)) {
   Place { token, step } = from
+  next = step + if blank.kind.is_free { 2 } else { 1 }
   if @has_token(from) and @cost_of_starting(blank, from) is some(cost) {
-    if blank.kind.is_free {
+    if @seeks_stand_ins and @stand_ins[token] is some(whole) {
+      for end in stand_ins.ends_from(@form.tokens, whole, token) {
+        visit(move(:hold, from, end, next, cost + (end - token) * free_token))
+      }
+    }
+
+    if blank.kind.is_free and not @is_refused[token] and not @is_at_unfilled(from) {
       visit(move(:fill, from, token + 1, step + 1, cost + @unexplained(token, free_token)))
     }
 
@@ -187,7 +220,6 @@ inline fn Pairing.moves_at_blank(self, from: Place, blank: Blank, visit: fn(Move
     }
   }
 
-  next = step + if blank.kind.is_free { 2 } else { 1 }
   visit(move(:drop, from, token, next, cost_of_leaving_empty(blank)))
 }
 
@@ -279,6 +311,7 @@ fn cost_of_leaving_empty(blank: Blank) -> Int {
 fn Pairing.cost_of_continuing(self, blank: Blank, token: Size) -> Int? {
   gap = @form.tokens[token].gap
   facts = @form.facts[token]
+  if @is_refused[token] { return none }
   if blank.kind is :passage { return 0 }
   if blank.kind is :code {
     return if gap is :touching { 0 } else { none }

@@ -4,8 +4,9 @@ import ./fields { Field }
 import ./form { Form }
 import ./moves { Move, Pairing }
 import ./recover { Clause }
-import ./search
+import ./search { Alignment }
 import ./template { Template }
+import ./unfilled
 
 pub data Reading {
   template: Text,
@@ -44,11 +45,11 @@ pub fn Reading.verdict(self) -> Verdict {
 pub fn read(form: Form, templates: [Template]) -> Reading {
   require not templates.is_empty()
 
-  pairings = templates.map(template => Pairing(form, template))
+  pairings = templates.map(template => Pairing(form, template, seeks_stand_ins: true))
   ranked = closest(pairings)
   (index, cost) = ranked[0]
   pairing = pairings[index]
-  alignment = search.align(pairing, cost)
+  alignment = align(pairing, cost)
   var reading = Reading {
     template: pairing.template.name,
     tied_with: ranked[1..].map(((other, _)) => templates[other].name),
@@ -60,6 +61,31 @@ pub fn read(form: Form, templates: [Template]) -> Reading {
   reading.fields = recover.fields(pairing, alignment, reading.changes)
   reading.clauses = recover.clauses(pairing.template, alignment)
   reading
+}
+
+// In the first alignment any blank may hold a stand-in, which shows the ones that are unfilled. The
+// form is then aligned again, and a free blank refuses its stand-in just as a date blank does.
+fn align(take pairing: Pairing, cost: Int) -> Alignment {
+  var alignment = search.align(pairing, cost)
+  pairing.seeks_stand_ins = false
+  var typed = unfilled.find(pairing, alignment.path, is_free: false)
+  loop {
+    var blanks = unfilled.find(pairing, alignment.path, is_free: true)
+    if blanks.is_empty() and not alignment.path.any(move => move.action is :hold) {
+      if typed.is_empty() or alignment.path.any(move => move.action is :drop) { return alignment }
+
+      // Nothing seems to be missing, so a text has taken a whole clause such as "on ____".
+      blanks = replace(edit typed, [])
+    }
+
+    for blank in blanks { pairing.leave_unfilled(blank) }
+
+    // A rival may have put the stand-in in another blank, so what was in doubt stays so.
+    earlier = alignment.rivals.filter(rival => not pairing.is_at_unfilled(rival.from))
+    (_, new_cost) = closest([copy pairing])[0]
+    alignment = search.align(pairing, new_cost)
+    alignment.rivals.append(earlier)
+  }
 }
 
 // Enough for a few edits. Any start gives the same answer.

@@ -109,7 +109,7 @@ fn add_rivals(edit visits: [Visit], template: Template, rivals: [Move]) {
   for index, visit in visits { by_step.get_or_insert(visit.step, []).push(index) }
 
   for rival in rivals {
-    if rival.action is not :fill { continue }
+    if rival.action is not :fill | :hold { continue }
     is_inside = template.steps[rival.from.step].role is :inside_blank
 
     // A blank that has no visit is in a clause that the best reading leaves out.
@@ -120,6 +120,9 @@ fn add_rivals(edit visits: [Visit], template: Template, rivals: [Move]) {
     nearest = indexes[max(after - 1, 0)..].first_items(2)
         .min_by(index => visits[index].span.distance_to(span))
       else panic("a step that's listed has a visit")
+
+    // Both have no value.
+    if rival.action is :hold and visits[nearest].span.is_empty() { continue }
     visits[nearest].rival_span = span.joined_with(visits[nearest].rival_span else span)
   }
 }

@@ -15,7 +15,7 @@ fn walk(marked: Str, source: Str) -> Text {
     text = form.tokens[move.from.token..move.to.token].map(token => token.key).join("")
     match move.action {
       :keep => some(text)
-      :fill => "[{text}]"
+      :fill | :hold => "[{text}]"
       :add => "+{text}"
       :drop => "-"
       :enter | :skip | :pass => none

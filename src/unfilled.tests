@@ -53,7 +53,7 @@ table Divider | text: Str {
 data Slot { divider: Divider, filling: Filling, stand_in: StandIn? }
 type Slots = List<Slot> where 1 <= it.size <= 4
 
-test "an unfilled blank has no value, whatever is beside it" (slots: Slots, is_row: Bool) {
+fn expect_no_values(slots: [Slot], is_row: Bool) {
   var marked = "Item", written = "Item"
   for at, slot in slots {
     marked += "{slot.divider.text}\{\{f{at}: {slot.filling.name}}}"
@@ -67,4 +67,75 @@ test "an unfilled blank has no value, whatever is beside it" (slots: Slots, is_r
     expect found.verdict() == :review
     expect found.fields.all(field => not field.name.ends_with("f{at}") or field.value() is none)
   }
+}
+
+test "an unfilled blank has no value, whatever is beside it" (slots: Slots, is_row: Bool) {
+  expect_no_values(slots, is_row)
+}
+
+test "an unfilled blank doesn't take its neighbor's text" {
+  cases: List<List<(Divider, Filling, StandIn?)>> = [
+    [(:paragraph, :passage, :typed_mark), (:paragraph, :money, :line)],
+    [(:label, :text, none), (:paragraph, :code, :spaced_mark)],
+    [(:space, :passage, :spaced_mark), (:paragraph, :money, :line), (:label, :money, :spaced_mark)],
+    [(:paragraph, :passage, :line), (:paragraph, :text, :underscore), (:paragraph, :text, none)],
+    [
+      (:label, :passage, none),
+      (:paragraph, :code, :spaced_mark),
+      (:paragraph, :code, none),
+      (:paragraph, :code, :typed_mark),
+    ],
+    [(:comma, :money, :mark), (:comma, :code, none), (:paragraph, :text, :mark)],
+    [(:space, :passage, none), (:paragraph, :code, :dashed), (:paragraph, :text, none)],
+    [
+      (:label, :code, :dashed),
+      (:space, :code, :dashed),
+      (:paragraph, :text, :line),
+      (:paragraph, :text, none),
+    ],
+  ]
+  for slots in cases {
+    expect_no_values(
+      slots.map(((divider, filling, stand_in)) => Slot { divider, filling, stand_in }),
+      is_row: false,
+    )
+  }
+}
+
+// The verdict, and then each field's status.
+fn statuses(marked: Str, source: Str) -> Text {
+  found = read(document(marked.replace(`\n`, "\n")), document(source))
+  "{found.verdict().name}: {found.fields.map(field => field.status().name).join(" ")}"
+}
+
+test "anything else is still a value" {
+  value =
+    each("PO_4417", "__Ann__", "____ Ann", "TBD", "N/A", "[Name]", `{{a}} {{b}}`, `Dr {{a}}`, `{a}`)
+  expect statuses(`Name: {{name}}`, "Name: {value}") == "clean: certain"
+}
+
+test "the template's own line isn't a stand-in" {
+  marked = `By: ________ {{name}}`
+  expect statuses(marked, "By: ____ Ann") == "clean: certain"
+  expect statuses(marked, "By: ____ ____") == "review: missing"
+}
+
+test "an unfilled blank is missing beside a date or a price that's drawn in" {
+  expect statuses(`By {{name}} {{day: date}}`, "By ____ __/__/____") == "review: missing missing"
+  expect statuses(`{{fee: money}} {{name}}`, "$____ ____") == "review: missing missing"
+}
+
+test "an unfilled blank in one row leaves the other rows their values" {
+  marked = `{{repeat rows}}\n- {{product}}: {{price: money}}\n{{end}}`
+  expect statuses(marked, "- Box: $1\n- ____: $2\n- Pen: $3")
+    == "review: certain certain missing reworded certain certain"
+}
+
+test "a field has no value if one of its blanks is unfilled" {
+  expect statuses(`For {{who}}. We bill {{who}}.`, "For Ann. We bill ____.") == "review: missing"
+}
+
+test "a text doesn't hide an unfilled date in a clause" {
+  expect statuses(`By {{name}}{{optional dated}} on {{day: date}}{{end}}`, "By Ann on ____")
+    == "review: ambiguous"
 }

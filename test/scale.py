@@ -42,7 +42,7 @@ def run(label, forms):
 
 
 def values(report):
-    return {field["name"]: field["normalized"] for field in report["fields"]}
+    return {field["name"]: field.get("normalized") for field in report["fields"]}
 
 
 # Ten templates of about 1,500 words, which differ in one sentence near the end.
@@ -75,3 +75,12 @@ assert report["template"] == "templates/3" and len(report["changes"]) == 1000
 
 [report] = run("unrelated", [" ".join(sentence() for _ in range(500))])
 assert report["verdict"] == "unmatched"
+
+# Each price could start at the quantity before it, and one product is unfilled.
+rows = [f"Plan {row % 999 + 1} 500,00 €" for row in range(2000)]
+rows[1000] = "________    1    1 200,00 €"
+total = "1" + " 250" * 2000
+[report] = run("spaced", [document("{{customer}}", "\n".join(rows), total, " ".join(versions[0]))])
+found = values(report)
+assert found["customer"] is None and found["items[1001].product"] is None
+assert found["items[2000].price"] == "500.00" and found["total"] == total.replace(" ", "") + ".00"
