@@ -257,9 +257,12 @@ fn Pairing.cost_of_edge(self, token: Size) -> Int {
 }
 
 fn Pairing.cost_of_addition_edge(self, token: Size) -> Int {
-  cuts_amount =
-    @form.facts.get(token) is some(facts) and facts.is_later_group and not facts.is_detached_group
-  @cost_of_edge(token) + if cuts_amount { edge_in_mid_amount } else { 0 }
+  @cost_of_edge(token) + @cost_of_cutting_amount(token)
+}
+
+fn Pairing.cost_of_cutting_amount(self, token: Size) -> Int {
+  facts = @form.facts.get(token) else return 0
+  if facts.is_later_group and not facts.is_detached_group { edge_in_mid_amount } else { 0 }
 }
 
 // It's unlikely that one of the form's sentences ends in the middle of one of the template's.
@@ -328,5 +331,5 @@ fn Pairing.cost_of_continuing(self, blank: Blank, token: Size) -> Int? {
 
 fn Pairing.cost_of_another_row(self, block: Block, token: Size) -> Int {
   is_mid_line = block.starts_line and not @form.tokens[token].gap.breaks_line
-  entering_block + if is_mid_line { row_in_mid_line } else { 0 }
+  entering_block + if is_mid_line { row_in_mid_line + @cost_of_cutting_amount(token) } else { 0 }
 }

@@ -210,6 +210,11 @@ test "digits that only fit the blanks in one way are certain" {
     == ["day=2026-03-12", "fee=500 €"]
 }
 
+test "the end of an amount isn't taken for another row" {
+  expect read(`Buy:\n{{repeat rows}}\n{{a}} {{b: money}}\n{{end}}`, "Buy:\nBox SEK 1 200 000")
+    == ["rows[1].a=Box", "rows[1].b=SEK 1 200 000"]
+}
+
 test "an addition doesn't take the end of an amount" {
   marked = `The total fee is {{fee: money}}`
   expect read(marked, "The total fee is $12 500 plus tax") == ["fee reworded=$12 500"]
