@@ -43,8 +43,9 @@
   values. If templates tie, the form is read by the closest or else the first, and needs review.
 - A sentence that was moved or mostly rewritten is shown as one removed and one added, and its
   values are missing. An optional clause that was heavily rewritten is absent, and shown as added.
-- An unfilled blank is reported as a date blank with that text is. So if it's the whole of its
-  sentence, its underscores or mark are shown as added, and not as altered.
+- An unfilled blank is reported as a date blank with that text is. So its sentence is usually
+  shown as altered, but may be shown as added if the blank is all or most of it, or if it's one of
+  several unfilled rows.
 - A blank also counts as unfilled if it has underscores or a mark at one end, and the rest could be
   the text of a neighbor that's missing, as with a name and a price in `____ $____`.
 - Page headers and footers that the template doesn't have are changes.
