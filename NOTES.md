@@ -34,8 +34,15 @@
   `INV{{id: code}}` doesn't match `INVABC`.
 - A deliberate line break keeps digits apart if the form fits that way. An amount that only fits by
   going on over one is ambiguous in a repeat or at the edge of a template's line. A table's row may have
-  been wrapped, so there a break only keeps digits apart if the template's line breaks too.
-- An amount that's alone on a deliberate line fills a cell.
+  been wrapped, so there a break only keeps digits apart if the template's line breaks too, and
+  the next digits couldn't be the rest of a wrapped cell.
+- A row of a repeat may have been wrapped inside a cell if its line is nearly as wide as the form's
+  widest, and the two lines don't have too many cells for one row. A value that goes on over such a
+  break is ambiguous, and isn't a change. So a line with no period beside such a row may be taken
+  into its ambiguous name, and not shown as added.
+- An amount that's alone on a deliberate line, or on any line of a table, fills a cell.
+- Rows are numbered by the best reading. If an ambiguous row isn't really one, the numbers of the
+  later rows are off, though their values are right.
 - Where a form can be read in two ways, the one with more of the template's words and typed values
   wins. If it only wins by one word or number, what they disagree on is ambiguous. An amount with a
   currency wins over a bare number, so `Support SEK 12 500` isn't ambiguous. Rule 7 outranks these.

@@ -54,10 +54,20 @@ fn Facts.new(found: [Token], later_groups: [Bool], at: Size, date_order: dates.O
 
 fn starts_statement(found: [Token], at: Size) -> Bool {
   if not found[at].gap.is_deliberate { return false }
-  end = at
-    + 1
-    + (found[at + 1..].find_where(token => token.gap.is_deliberate) else found.size - at - 1)
+
+  // The rest of a cell, such as "Support plan", may read like prose, but has no label or period.
+  if found[at].may_continue_cell {
+    end = next_where(found, at, token => token.gap.breaks_line and not token.is_lowercase())
+    return layout.starts_with_label(found[at..end]) or layout.stop_before(found, end) is :sure
+  }
+
+  end = next_where(found, at, token => token.gap.is_deliberate)
   layout.is_statement(found[at..end]) or layout.stop_before(found, end) is :sure
+}
+
+// The first such token after `at`, or else the end.
+fn next_where(found: [Token], at: Size, is_wanted: fn(Token) -> Bool) -> Size {
+  at + 1 + (found[at + 1..].find_where(is_wanted) else found.size - at - 1)
 }
 
 // Every typed value has a digit among its first few tokens, as "(USD $5)" does.
@@ -98,7 +108,8 @@ fn typed_values(
 fn keep_cells_whole(edit facts: [Facts], found: [Token]) {
   for first in 0..found.size {
     end = layout.cell_end(found, first) else continue
-    if not facts[first].typed_values.has((:money, end)) { continue }
+    is_rest = is_rest_of_cell_amount(facts, found, first, end)
+    if not is_rest and not facts[first].typed_values.has((:money, end)) { continue }
     for at in first + 1..end { facts[at].is_inside_cell_amount = true }
     if facts.get(end)?.is_later_group == true { facts[end].is_detached_group = true }
   }
@@ -108,6 +119,15 @@ fn keep_cells_whole(edit facts: [Facts], found: [Token]) {
       ((kind, end)) => kind is not :money or not cuts_cell(facts, first, end)
     )
   }
+}
+
+// Whether this cell and the last one on the line before would make one amount.
+fn is_rest_of_cell_amount(facts: [Facts], found: [Token], first: Size, end: Size) -> Bool {
+  found[first].is_in_table
+    and found[first].gap.breaks_line
+    and any start in max(first - kinds.longest_typed_value, 0)..first {
+      facts[start].typed_values.has((:money, end)) and layout.cell_end(found, start) == first
+    }
 }
 
 // All of a cell's digits may do without its currency or parentheses, which the template may have.

@@ -9,22 +9,26 @@ pub fn read(marked: Str, source: Str) -> Reading {
 
 pub type Width = Int where 20 <= it <= 120
 
-// Wraps each line by itself, as an editor or a mail program does.
+// Wraps each line by itself, as an editor or a mail program does. The spacing within a line is
+// kept.
 pub fn wrap(text: Str, width: Width) -> Text {
   var wrapped = ""
   for line in text.lines() {
-    var column = 0
+    var current = "", rest = line
     for word in line.words() {
-      fits = column + 1 + word.char_count() <= width
-      if column > 0 {
-        wrapped += if fits { " " } else { "\n" }
+      (spacing, after) = rest.cut_text(word)
+      rest = after else panic("the word is in the line")
+      if current.is_empty() {
+        current = word
+      } else if "{current}{spacing}{word}".replace("\t", "    ").char_count() <= width {
+        current += "{spacing}{word}"
+      } else {
+        wrapped += "{current}\n"
+        current = word
       }
-
-      column = word.char_count() + if column > 0 and fits { column + 1 } else { 0 }
-      wrapped += word
     }
 
-    wrapped += "\n"
+    wrapped += "{current}\n"
   }
 
   wrapped

@@ -11,14 +11,30 @@ pub fn read(source: Str, has_marks: Bool = false) -> List<Token> {
   var found = tokens.scan(source, has_marks)
   lines = split_lines(found)
   page_width = lines.filter(line => line.could_be_full()).map(line => line.width).max() else 0
+  table_width = lines.filter(line => line.has_columns).map(line => line.width).max() else 0
   for index in 1..lines.size {
-    edit first = found[lines[index].first]
+    (line, next) = (lines[index - 1], lines[index])
+    edit first = found[next.first]
     if first.gap is :wrap {
-      first.gap = break_between(lines[index - 1], lines[index], page_width)
+      first.gap = break_between(line, next, page_width)
+      first.may_continue_cell = first.gap.is_deliberate
+        and not next.has_bullet
+        and not line.had_room_for(next, max(page_width, table_width))
     }
   }
 
+  mark_tables(edit found, lines)
   found
+}
+
+// A table goes from its first row to the end of its paragraph, since its last may be wrapped.
+fn mark_tables(edit found: [Token], lines: [Line]) {
+  var is_in_table = false
+  for index, line in lines {
+    is_in_table = line.has_columns or (is_in_table and found[line.first].gap is not :paragraph)
+    end = lines.get(index + 1)?.first else found.size
+    for edit token in found[line.first..end] { token.is_in_table = is_in_table }
+  }
 }
 
 data Line {
@@ -72,7 +88,9 @@ fn has_column_gap(before: Token, token: Token) -> Bool {
 
 // If a table's cell starts at this token, returns where it ends. A line by itself is one cell.
 pub fn cell_end(found: [Token], first: Size) -> Size? {
-  if not found[first].gap.is_deliberate and not divides_cells(found, first) { return none }
+  gap = found[first].gap
+  starts_line = gap.is_deliberate or (gap.breaks_line and found[first].is_in_table)
+  if not starts_line and not divides_cells(found, first) { return none }
   var end = first + 1
   while end < found.size and not found[end].gap.breaks_line and not divides_cells(found, end) {
     end += 1
@@ -87,6 +105,22 @@ pub fn may_wrap_row(found: [Token], at: Size) -> Bool {
   found[at].gap is :row or describe_line(found[first..at], first).has_columns
 }
 
+// Counts the edges between cells on the line before a break, and on the line after. A | has two.
+pub fn cell_edges_around(found: [Token], at: Size) -> (Int, Int) {
+  first = found[..at].find_last_where(token => token.gap.breaks_line) else 0
+  size = found[at + 1..].find_where(token => token.gap.breaks_line) else found.size - at - 1
+  (cell_edges(found[first..at]), cell_edges(found[at..at + 1 + size]))
+}
+
+fn cell_edges(line: [Token]) -> Int {
+  var edges = 0
+  for at in 1..line.size {
+    if divides_cells(line, at) { edges += 1 }
+  }
+
+  edges
+}
+
 fn divides_cells(found: [Token], at: Size) -> Bool {
   has_column_gap(found[at - 1], found[at]) or found[at - 1].key == "|" or found[at].key == "|"
 }
@@ -94,11 +128,13 @@ fn divides_cells(found: [Token], at: Size) -> Bool {
 fn break_between(line: Line, next: Line, page_width: Int) -> Gap {
   if next.has_bullet or next.has_columns { return :row }
   if next.indent > line.indent { return :wrap }
+  if line.had_room_for(next, page_width) or line.has_columns { :line } else { :wrap }
+}
 
-  // The next word would have fitted with room to spare. The margin is for text that was wrapped
-  // in a proportional font, whose full lines differ in length.
-  had_room = (line.width + 1 + next.first_word_width) * 5 <= page_width * 4
-  if had_room or line.has_columns { :line } else { :wrap }
+// Whether the next word would have fitted with room to spare. The margin is for text that was
+// wrapped in a proportional font, whose full lines differ in length.
+fn Line.had_room_for(self, next: Line, page_width: Int) -> Bool {
+  (@width + 1 + next.first_word_width) * 5 <= page_width * 4
 }
 
 const abbreviations = Set.of(

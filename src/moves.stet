@@ -25,6 +25,10 @@ const edge_in_mid_sentence = 80
 // the end of a name and a number.
 const edge_in_mid_amount = 80
 
+// Without this, a reading of a wrapped table could gain by taking the 365 of a cell's "Office 365"
+// for the next column's number.
+const column_in_mid_cell = free_token
+
 // A short line next to a value could be more of the value or an addition, so these are rivals.
 const value_on_new_line = new_addition - 10
 
@@ -174,8 +178,8 @@ pub fn Pairing.cuts_in_amount(self, filling: Move) -> List<Size> {
   if filling.action is not :fill or blank.kind is not :money { return [] }
   var cuts = List<Size>()
   for (edge, is_line_edge) in [
-    (filling.from.token, blank.starts_line),
-    (filling.to.token, blank.ends_line),
+    (filling.from.token, blank.starts_line()),
+    (filling.to.token, blank.ends_line()),
   ] {
     facts = @form.facts.get(edge) else continue
     is_settled =
@@ -230,7 +234,7 @@ inline fn Pairing.moves_inside_blank(self, from: Place, visit: fn(Move)) {
     visit(move(:fill, from, token + 1, step, cost + @unexplained(token, free_token)))
   }
 
-  cost = if blank.kind is :passage and blank.ends_line { @cost_of_edge(token) } else { 0 }
+  cost = if blank.kind is :passage and blank.ends_line() { @cost_of_edge(token) } else { 0 }
   visit(move(:pass, from, token, step + 1, cost))
 }
 
@@ -274,17 +278,17 @@ fn Pairing.cost_of_adding_word(self, token: Size) -> Int {
 // Where the template has a space before a blank, a value can't start in the middle of "X-200".
 // It may touch fixed wording, as in "Total:$5", or share a cell's amount with it.
 fn Pairing.cost_of_starting(self, blank: Blank, at: Place) -> Int? {
-  if blank.kind is :passage and blank.starts_line { return @cost_of_edge(at.token) }
+  if blank.kind is :passage and blank.starts_line() { return @cost_of_edge(at.token) }
   follows_word = @template.steps[at.step - 1].role is :word(_)
   if @form.tokens[at.token].gap is :touching and @template.steps[at.step].is_spaced {
     return if follows_word { missing_space } else { none }
   }
 
-  if @form.facts[at.token].is_inside_cell_amount and not follows_word {
-    edge_in_mid_amount
-  } else {
-    0
-  }
+  if follows_word { return 0 }
+  token = @form.tokens[at.token]
+  splits_cell = blank.position.starts_column and token.is_in_table and token.gap is :space
+  cost = if splits_cell { column_in_mid_cell } else { 0 }
+  if @form.facts[at.token].is_inside_cell_amount { cost + edge_in_mid_amount } else { cost }
 }
 
 // A group of digits costs the same in an amount as in a text beside it, so the two are rivals.
@@ -302,7 +306,11 @@ fn Pairing.cost_of_typed_value(self, kind: Kind, first: Size, end: Size) -> Int 
 
   var unexplained = 0
   for token in first..end { unexplained += @unexplained(token, free_token) }
-  line_cost = if @form.has_detached_group(first, end) { value_on_new_line } else { 0 }
+  is_broken_by_hand = any token in first + 1..end {
+    @form.facts[token].is_detached_group and not @form.tokens[token].may_continue_cell
+  }
+
+  line_cost = if is_broken_by_hand { value_on_new_line } else { 0 }
   max(unexplained - saving, groups * free_token) + line_cost
 }
 
@@ -322,11 +330,17 @@ fn Pairing.cost_of_continuing(self, blank: Blank, token: Size) -> Int? {
 
   if facts.follows_sentence { return none }
   if not gap.is_deliberate { return 0 }
-  if (blank.is_repeated and gap is :row) or (blank.ends_line and facts.starts_statement) {
-    return none
-  }
-
+  if blank.ends_line() and facts.starts_statement { return none }
+  if @may_be_wrapped_cell(blank, token) { return 0 }
+  if blank.is_repeated and gap is :row { return none }
   if blank.is_bounded_by_lines() { value_on_new_line } else { 0 }
+}
+
+// The two lines aren't one row if either has more cells than the template does on that side.
+fn Pairing.may_be_wrapped_cell(self, blank: Blank, token: Size) -> Bool {
+  if not blank.is_repeated or not @form.tokens[token].may_continue_cell { return false }
+  (before, after) = layout.cell_edges_around(@form.tokens, token)
+  before <= blank.position.before and after <= blank.position.after
 }
 
 fn Pairing.cost_of_another_row(self, block: Block, token: Size) -> Int {

@@ -13,12 +13,13 @@ pub fn may_run_on(found: [Token], span: Span, blank: Blank) -> Bool {
   if is_prose and layout.stop_before(found, span.end) is :sure { return true }
   for at in 1..value.size {
     if is_prose and layout.stop_before(found, span.first + at) is not :no { return true }
-    if blank.ends_line and value[at - 1].key == ":" and value[at].gap is not :touching {
+    if blank.ends_line() and value[at - 1].key == ":" and value[at].gap is not :touching {
       return true
     }
 
     if not value[at].gap.breaks_line { continue }
-    if blank.ends_line and layout.is_statement(value[at..]) { return true }
+    if blank.ends_line() and layout.is_statement(value[at..]) { return true }
+    if blank.is_repeated and value[at].may_continue_cell { return true }
     if blank.is_repeated and value[..at].any(token => could_fill_a_column(token)) { return true }
   }
 

@@ -27,12 +27,17 @@ pub data Blank {
   kind: Kind,
   row_depth: Size,  // How many of the repeats around it give it a separate value in each row.
   is_repeated: Bool,
-  starts_line: Bool,
-  ends_line: Bool,
+  position: Position,
 }
 
+// Where a token is in the template's line. `before` and `after` count the tokens on each side.
+pub data Position { before: Size, after: Size, starts_column: Bool }
+
+pub fn Blank.starts_line(self) -> Bool { @position.before == 0 }
+pub fn Blank.ends_line(self) -> Bool { @position.after == 0 }
+
 // Whether a deliberate line break could be where its value starts or ends.
-pub fn Blank.is_bounded_by_lines(self) -> Bool { @is_repeated or @starts_line or @ends_line }
+pub fn Blank.is_bounded_by_lines(self) -> Bool { @is_repeated or @starts_line() or @ends_line() }
 
 // An optional clause or a repeat. `open` and `close` are steps.
 pub data Block { name: Text, is_repeat: Bool, starts_line: Bool, open: Size, close: Size }
@@ -46,6 +51,7 @@ pub fn parse(name: Str, source: Str) -> Template {
     kinds: declared_kinds(wording),
   }
 
+  positions = positions_in_lines(wording)
   for at in 0..=wording.size {
     on_new_line = wording.get(at)?.gap.is_deliberate else true
     is_boundary =
@@ -59,8 +65,7 @@ pub fn parse(name: Str, source: Str) -> Template {
     }
 
     token = wording.get(at) else break
-    ends_line = wording.get(at + 1)?.gap.is_deliberate else true
-    builder.add_wording(token, source[token.start..token.end], on_new_line, ends_line)
+    builder.add_wording(token, source[token.start..token.end], positions[at])
   }
 
   builder.finish()
@@ -88,6 +93,20 @@ fn separate_blocks(found: [Token]) -> (List<Token>, List<List<(Mark, Int)>>) {
   }
 
   (wording, marks_before)
+}
+
+fn positions_in_lines(wording: [Token]) -> List<Position> {
+  var positions = List<Position>()
+  for end in 1..=wording.size {
+    if wording.get(end)?.gap.is_deliberate == false { continue }
+    line = wording[positions.size..end]
+    for before, token in line {
+      after = line.size - before - 1
+      positions.push(Position { before, after, starts_column: token.gap is :spacing })
+    }
+  }
+
+  positions
 }
 
 // A name has one type throughout a template, so it only has to be given once.
@@ -123,7 +142,7 @@ fn Builder.add_boundary(edit self) {
   @add(:inside_addition)
 }
 
-fn Builder.add_wording(edit self, token: Token, text: Str, starts_line: Bool, ends_line: Bool) {
+fn Builder.add_wording(edit self, token: Token, text: Str, position: Position) {
   is_spaced = token.gap is not :touching
   if token.class is not :mark {
     next_number = @template.vocabulary.size
@@ -137,7 +156,7 @@ fn Builder.add_wording(edit self, token: Token, text: Str, starts_line: Bool, en
   repeats =
     @open_blocks.map(((block, _)) => block).filter(block => @template.blocks[block].is_repeat)
   is_repeated = not repeats.is_empty()
-  blank = Blank { name, kind, row_depth: 0, is_repeated, starts_line, ends_line }
+  blank = Blank { name, kind, row_depth: 0, is_repeated, position }
 
   @mentions.push(Mention { step: @template.steps.size, name, repeats })
   @template.steps.push(Step { role: :blank(blank), text: "\{\{{name}}}", is_spaced })

@@ -46,9 +46,9 @@ test "a name in a repeat has a value for each row, unless it's also outside" {
 
 test "a blank knows if it's in a repeat or at a line's edge" {
   found = blanks(`{{a}} and {{b}} and {{repeat r}}{{c}}{{end}} and {{d}}`)
-  expect found.map(blank => blank.starts_line) == [true, false, false, false]
+  expect found.map(blank => blank.starts_line()) == [true, false, false, false]
   expect found.map(blank => blank.is_repeated) == [false, false, true, false]
-  expect found.map(blank => blank.ends_line) == [false, false, false, true]
+  expect found.map(blank => blank.ends_line()) == [false, false, false, true]
 }
 
 test "a mistake is refused with its line" {

@@ -26,6 +26,9 @@ pub data Token {
   line: Int,
   column: Int,  // `column` and `width` count characters.
   width: Int,
+  is_in_table: Bool = false,
+  // It starts a line beside a table's row, but the line before is full, so a cell may go on here.
+  may_continue_cell: Bool = false,
 }
 
 pub fn Token.is_lowercase(self) -> Bool {

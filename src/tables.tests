@@ -1,0 +1,175 @@
+// Tests rules 3, 5 and 7 on tables whose rows were wrapped like any other lines.
+import ./helpers { Width, read, wrap }
+import ./reading { Reading }
+
+table Column | heading: Str | kind: Str {
+  product    | "Product"    | "text"
+  quantity   | "Quantity"   | "number"
+  unit       | "Unit price" | "money"
+  amount     | "Amount"     | "money"
+}
+
+type Order = product_first | quantity_first | product_last | two_columns
+
+table columns_in(order: Order) -> List<Column> {
+  :product_first  => [:product, :quantity, :unit, :amount]
+  :quantity_first => [:quantity, :product, :amount]
+  :product_last   => [:amount, :product]
+  :two_columns    => [:product, :amount]
+}
+
+table Divider | text: Str {
+  spaces      | "    "
+  tab         | "\t"
+  bar         | " | "
+}
+
+table Product     | text: Str {
+  short           | "Support"
+  lowercase       | "Premium care Support plan"
+  long            | "Enterprise Analytics Platform"
+  ends_in_digits  | "Office 365"
+  opens_in_digits | "365 Suite"
+}
+
+table Digits | text: Str {
+  few        | "5"
+  three      | "250"
+  commas     | "12,500.50"
+  spaced     | "12 500"
+  millions   | "1 250 000"
+  billions   | "250 000 250 000"
+}
+
+table Style | before: Str | after: Str {
+  bare      | ""          | ""
+  dollars   | "$"         | ""
+  euros     | ""          | " €"
+  crowns    | "SEK "      | ""
+}
+
+data Amount { digits: Digits, style: Style }
+data Row { product: Product, quantity: u8, unit: Amount, amount: Amount }
+type Rows = List<Row> where 1 <= it.size <= 3
+data Table { order: Order, divider: Divider, rows: Rows }
+
+fn Amount.text(self) -> Text { "{@style.before}{@digits.text}{@style.after}" }
+
+fn Row.cell(self, column: Column) -> Text {
+  match column {
+    :product => @product.text
+    :quantity => "{@quantity}"
+    :unit => @unit.text()
+    :amount => @amount.text()
+  }
+}
+
+fn Table.line(self, cell: fn(Column) -> Text) -> Text {
+  columns_in(@order).map(column => cell(column)).join(@divider.text)
+}
+
+fn Table.document(self, body: Str) -> Text {
+  "ORDER FORM\n\n{@line(column => column.heading)}\n{body}\nTaxes: none\n\n"
+    + "Fees are not refundable, and are due within thirty days of the invoice date."
+}
+
+fn Table.read(self, source: Str) -> Reading {
+  blanks = @line(column => "\{\{{column.name}: {column.kind}}}")
+  read(@document("\{\{repeat items}}\n{blanks}\n\{\{end}}"), source)
+}
+
+fn Table.source(self) -> Text {
+  @document(@rows.map(row => @line(column => row.cell(column))).join("\n"))
+}
+
+fn Table.cells(self) -> Map<Text, Text> {
+  var cells = Map<Text, Text>()
+  for at, row in @rows {
+    for column in columns_in(@order) { cells["items[{at + 1}].{column.name}"] = row.cell(column) }
+  }
+
+  cells
+}
+
+// Each field's stretch of the form, with a ? before it if it isn't certain.
+fn shown(found: Reading) -> Map<Text, Text> {
+  Map.of(found.fields, field => {
+    text = (field.findings[0].quote()?.text else "").replace("\n", " ")
+    (field.name, if field.status() is :certain { text } else { "?{text}" })
+  })
+}
+
+test "a wrapped table has no change, and each certain value is a whole cell" (filled: Table) {
+  cells = filled.cells()
+  for width in 20..=60 by 4 {
+    found = filled.read(wrap(filled.source(), width))
+    expect found.changes.is_empty()
+    values = shown(found)
+    for name, text in values {
+      if text.starts_with("?") { continue }
+
+      // An ambiguous row that isn't really one puts the later rows' numbers off.
+      is_renumbered = values.size > cells.size and found.verdict() == :review
+      expect cells.get(name) == text
+        or (is_renumbered
+          and cells.any((other, cell) => { cell == text and other.cut('.').1 == name.cut('.').1 }))
+    }
+
+    expect cells.keys().all(name => values.has(name))
+  }
+}
+
+test "a table that's only wrapped between its cells is clean" (filled: Table, width: Width) {
+  // Where bare digits meet at a break, they could be one amount or a part of the name.
+  rows = filled.rows.map(row => Row {
+    ..row,
+    product: if row.product is :ends_in_digits | :opens_in_digits { :short } else { row.product },
+    unit: Amount { ..row.unit, style: :euros },
+    amount: Amount { ..row.amount, style: :euros },
+  })
+
+  // No line is wrapped at a no-break space.
+  plain = Table { ..filled, rows, divider: :bar }
+  var source = plain.source()
+  for _, cell in plain.cells() { source = source.replace(cell, cell.replace(" ", "\u{a0}")) }
+  found = plain.read(wrap(source, width))
+  expect found.verdict() == :clean and shown(found).size == plain.cells().size
+}
+
+fn read_rows(order: Order, rows: Str) -> Reading {
+  empty = Amount { digits: :few, style: :bare }
+  row = Row { product: :short, quantity: 1, unit: empty, amount: empty }
+  layout = Table { order, divider: :spaces, rows: [row] }
+  layout.read(wrap(layout.document(rows), 30))
+}
+
+test "the rest of a wrapped price isn't taken for the next row's quantity" {
+  found = read_rows(:quantity_first, "25    Premium Support    $12 500\n250    Box    $5")
+  expect shown(found)["items[1].amount"].starts_with("?$12 500")
+  expect found.verdict() == :review
+}
+
+test "the groups of a wrapped price don't pass for a row of their own" {
+  found = read_rows(:product_first, "Office 365    1    250\n000 250 000    1 250\n000 €")
+  expect found.fields.size == 4 and shown(found)["items[1].product"] != "Office"
+}
+
+test "a row may start with digits that could go on with the price above" {
+  found = read_rows(:quantity_first, "1    Premium Support    $12\n500    Box    $5")
+  expect found.verdict() == :clean and shown(found)["items[1].amount"] == "$12"
+}
+
+test "the first line of a wrapped name isn't an addition" {
+  found = read_rows(:two_columns, "Enterprise Analytics Platform Plus    $5")
+  expect found.changes.is_empty()
+  expect shown(found).values() == ["?Enterprise Analytics Platform Plus", "$5"]
+}
+
+test "a full row isn't joined to the next, or to a sentence" {
+  unpriced = read_rows(:quantity_first, "1    Premium Support    TBD\n2    Box    $5")
+  expect unpriced.changes is [:added(row)] and row.quote.text == "1    Premium Support    TBD"
+  extra = read_rows(:two_columns, "Premium Support    $5    free\nBox    $6")
+  expect extra.changes.size == 1 and shown(extra)["items[2].product"] == "Box"
+  added = read_rows(:product_last, "$5    Premium Support Plus\nYou may cancel.")
+  expect added.changes is [:added(_)]
+}
