@@ -45,7 +45,10 @@
   later rows are off, though their values are right.
 - Where a form can be read in two ways, the one with more of the template's words and typed values
   wins. If it only wins by one word or number, what they disagree on is ambiguous. An amount with a
-  currency wins over a bare number, so `Support SEK 12 500` isn't ambiguous. Rule 7 outranks these.
+  currency wins over a bare number, so `Support SEK 12 500` isn't ambiguous. A date or a percentage
+  counts as two words, however it's written, and a sign adds nothing. Rule 7 outranks these.
+- A reading that leaves a blank empty can win that way over one that fills them all. The form then
+  needs review.
 - A form with under half of its closest template's fixed wording follows no template, and gives no
   values. If templates tie, the form is read by the closest or else the first, and needs review.
 - A sentence that was moved or mostly rewritten is shown as one removed and one added, and its

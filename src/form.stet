@@ -14,6 +14,7 @@ pub data Facts {
   may_start_addition: Bool,  // The same, but so does a wrap before a capital.
   starts_statement: Bool,    // It starts a deliberate line that says something of its own.
   is_currency: Bool,
+  is_date: Bool,
   is_later_group: Bool,     // It could go on with the digits before it, as the 200 of 1 200 does.
   is_detached_group: Bool,  // The same, but after a deliberate break or the end of a table's row.
   // It and the token before are in an amount that fills a cell.
@@ -39,15 +40,17 @@ fn Facts.new(found: [Token], later_groups: [Bool], at: Size, date_order: dates.O
   token = found[at]
   follows_sentence = token.gap is :paragraph or layout.stop_before(found, at) is :sure
   follows_break = follows_sentence or token.gap.is_deliberate
+  values = typed_values(found, later_groups, at, date_order)
   Facts {
     follows_sentence,
     follows_break,
     may_start_addition: follows_break or (token.gap.breaks_line and not token.is_lowercase()),
     starts_statement: starts_statement(found, at),
     is_currency: amounts.currency_of(token.key) is not none,
+    is_date: values.has((:date, at + 1)),
     is_later_group: later_groups[at],
     is_detached_group: later_groups[at] and token.gap.is_deliberate,
-    typed_values: typed_values(found, later_groups, at, date_order),
+    typed_values: values,
     rejoined: rejoined(found[at..]),
   }
 }

@@ -33,9 +33,10 @@ const column_in_mid_cell = free_token
 const value_on_new_line = new_addition - 10
 
 // The most that a typed value saves over leaving its tokens unexplained. Without these limits, of
-// two dates that could fill a blank, the one with more tokens would win outright.
-const date_saving = 120
-const amount_saving = 180
+// two values that could fill a blank, the one with more tokens would win outright.
+const number_saving = free_token
+const date_or_percent_saving = 120
+const amount_saving = 180          // If it has a currency.
 const part_of_amount_saving = 100  // As with the "$5" in "$5 USD".
 
 // These are more than `doubt` above `free_token`, so that they don't rival a plain value.
@@ -50,6 +51,9 @@ const removed_run_word = 40
 // more likely not to be a row at all.
 const empty_blank = 80
 const empty_amount_in_row = 200
+
+// A date such as 01.03.2026 is just one token, and has to save as much as any other.
+const stray_date = date_or_percent_saving - free_token
 
 // These settle "Widget USD 50", "Add-on - Pro" and "Office 365 Suite 5".
 const stray_currency = 60
@@ -253,7 +257,8 @@ fn move(action: Action, from: Place, token: Size, step: Size, cost: Int) -> Move
 }
 
 fn Pairing.unexplained(self, token: Size, cost: Int) -> Int {
-  if @form.facts[token].is_currency { cost + stray_currency } else { cost }
+  facts = @form.facts[token]
+  cost + if facts.is_currency { stray_currency } else if facts.is_date { stray_date } else { 0 }
 }
 
 fn Pairing.cost_of_edge(self, token: Size) -> Int {
@@ -293,14 +298,16 @@ fn Pairing.cost_of_starting(self, blank: Blank, at: Place) -> Int? {
 
 // A group of digits costs the same in an amount as in a text beside it, so the two are rivals.
 fn Pairing.cost_of_typed_value(self, kind: Kind, first: Size, end: Size) -> Int {
-  var saving = if kind is :date { date_saving } else { amount_saving }
+  var saving = @most_saved(kind, first, end)
   groups = @form.facts[first + 1..end].count(facts => facts.is_later_group)
   for start in max(end - groups - kinds.longest_typed_value, 0)..=first {
     for (other_kind, other_end) in @form.facts[start].typed_values {
       is_longer = other_end >= end and other_end - start > end - first
       has_more_digits = (start < first and @form.facts[first].is_later_group)
         or (other_end > end and @form.facts[end].is_later_group)
-      if other_kind == kind and is_longer and not has_more_digits { saving = part_of_amount_saving }
+      if other_kind == kind and is_longer and not has_more_digits {
+        saving = min(saving, part_of_amount_saving)
+      }
     }
   }
 
@@ -312,6 +319,12 @@ fn Pairing.cost_of_typed_value(self, kind: Kind, first: Size, end: Size) -> Int 
 
   line_cost = if is_broken_by_hand { value_on_new_line } else { 0 }
   max(unexplained - saving, groups * free_token) + line_cost
+}
+
+fn Pairing.most_saved(self, kind: Kind, first: Size, end: Size) -> Int {
+  if kind is :date | :percent { return date_or_percent_saving }
+  has_currency = @form.facts[first..end].any(facts => facts.is_currency)
+  if has_currency { amount_saving } else { number_saving }
 }
 
 fn cost_of_leaving_empty(blank: Blank) -> Int {
