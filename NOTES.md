@@ -60,7 +60,8 @@
   the text of a neighbor that's missing, as with a name and a price in `____ $____`.
 - Page headers and footers that the template doesn't have are changes.
 - Amounts and dates agree if they mean the same: `$1,200.00` agrees with `USD 1200` and `1200`.
-  Texts have to match, capitals and all, apart from wrapping and a final period.
+  Texts have to match, capitals and all, apart from wrapping and a final period. A line break
+  between two Chinese or Japanese characters stands for no space.
 - A name that's used both inside and outside a repeat is one field, which every row has to agree with.
 - In `1,200` the comma separates thousands. `1.200` is 1.2 as a number, in dollars and in pounds, and
   unclear as any other money. A two-digit year is in the 2000s. Month names, abbreviations and

@@ -45,8 +45,21 @@ pub fn money(written: [Token]) -> Money? {
 
 // Whether two amounts could be in one currency. An amount that names none could be in any.
 pub fn could_share_currency(a: Text?, b: Text?) -> Bool {
+  claim result == is_one_currency(a, b)
+
   (some(first), some(second)) = (a, b) else return true
   first == second or stands_for(first, second) or stands_for(second, first)
+}
+
+// Only a bare "$" or "¥" can be the same as another currency, so USD is never taken for CAD or EUR.
+pub spec fn is_one_currency(a: Text?, b: Text?) -> Bool {
+  (some(first), some(second)) = (a, b) else return true
+  first == second or is_symbol_of(first, second) or is_symbol_of(second, first)
+}
+
+pub spec fn is_symbol_of(symbol: Str, code: Str) -> Bool {
+  (symbol == "$" and code is "AUD" | "CAD" | "HKD" | "MXN" | "NZD" | "SGD" | "USD")
+    or (symbol == "¥" and code is "CNY" | "JPY")
 }
 
 table stands_for(symbol: Str, code: Str) -> Bool {

@@ -42,12 +42,20 @@ pub fn Kind.read(self, written: [Token], order: dates.Order?) -> Meaning? {
 fn on_one_line(written: [Token]) -> Text {
   var text = ""
   for at, token in written {
-    // A line that wraps in "Smith-Jones" doesn't put a space there.
+    // A line that wraps in "Smith-Jones" or "東京商事" doesn't put a space there.
     is_split_compound = token.gap is :wrap
       and at >= 2
       and written[at - 1].key == "-"
       and written[at - 1].gap is :touching
-    if at > 0 and token.gap is not :touching and not is_split_compound { text += " " }
+    is_split_name = token.gap.breaks_line
+      and token.gap is not :paragraph
+      and at > 0
+      and written[at - 1].is_unspaced_script()
+      and token.is_unspaced_script()
+    if at > 0 and token.gap is not :touching and not is_split_compound and not is_split_name {
+      text += " "
+    }
+
     text += token.key
   }
 
@@ -57,7 +65,35 @@ fn on_one_line(written: [Token]) -> Text {
 // Whether two values could mean the same. A final period is ignored, since a name such as
 // "Acme Inc." gives its period up to the sentence that it ends.
 pub fn Meaning.agrees_with(self, other: Meaning) -> Bool {
+  claim result
+    == (amounts.is_one_currency(@currency, other.currency) and any ours in @readings {
+      any theirs in other.readings { without_period(ours.bytes) == without_period(theirs.bytes) }
+    })
+
   amounts.could_share_currency(@currency, other.currency) and @readings.any(ours => {
     other.readings.any(theirs => ours.trim_suffix(".") == theirs.trim_suffix("."))
   })
+}
+
+pub spec fn without_period(text: [u8]) -> [u8] {
+  if text.last() == '.' { text[..text.size - 1] } else { text }
+}
+
+// Which of two values comes first in the form makes no difference.
+pub proof fn agreement_is_mutual(a: Meaning, b: Meaning) {
+  claim a.agrees_with(b) == b.agrees_with(a)
+}
+
+// Two values that each have one meaning, such as 1200.00 and 1200.01, never pass for the same if
+// they differ in more than a final period. And a value never conflicts with itself.
+pub proof fn only_equal_values_agree(a: Meaning, b: Meaning) {
+  require a.readings.size == 1, b.readings.size == 1
+
+  spec ours = a.readings[0].bytes
+  spec theirs = b.readings[0].bytes
+  claim if a.agrees_with(b) {
+    ours == theirs or ours == theirs + ['.'] or theirs == ours + ['.']
+  }
+
+  claim a.agrees_with(a)
 }

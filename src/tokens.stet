@@ -39,6 +39,11 @@ pub fn Token.is_capitalized(self) -> Bool {
   @key.chars.first() is some(letter) and unicode.is_upper(letter)
 }
 
+// Chinese and Japanese have no spaces between words. Korean is as wide, but has them.
+pub fn Token.is_unspaced_script(self) -> Bool {
+  @key.chars.first() is some(letter) and is_wide(letter) and letter is not '\u{ac00}'..='\u{d7a3}'
+}
+
 const tab_width = 4
 
 // Three or more of one of these draw a line, whose length doesn't matter.

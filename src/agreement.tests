@@ -1,0 +1,140 @@
+// Tests rule 2 on pairs of values whose meanings are drawn first, and then written in any way.
+import ./helpers { Width, read, wrap }
+
+fn expect_agreement(kind: Str, first: Str, second: Str, is_same: Bool, width: Width) {
+  source = wrap("We agree on \"{first}\" here, and so on \"{second}\" below.", width)
+  found = read("We agree on \"\{\{f: {kind}}}\" here, and so on \"\{\{f}}\" below.", source)
+  [field] = found.fields else panic("both blanks are one field")
+  expect field.status() == if is_same { :certain } else { :conflict }
+  expect found.verdict() == if is_same { :clean } else { :review }
+  texts = field.findings.map(finding => (finding.quote()?.text else "").replace("\n", " "))
+  expect texts == [first.replace("\n", " "), second.replace("\n", " ")]
+}
+
+// These are all different, but share their digits.
+table Magnitude | plain: Str | padded: Str | commas: Str | european: Str {
+  twelve        | "12"       | "012.00"    | "12.0"      | "12,00"
+  hundreds      | "120"      | "120.00"    | "120.0"     | "120,0"
+  thousands     | "1200"     | "1200.00"   | "1,200"     | "1.200,00"
+  and_cents     | "1200.05"  | "1200.0500" | "1,200.05"  | "1.200,05"
+  and_tenths    | "1200.5"   | "1200.50"   | "1,200.50"  | "1200,5"
+  fraction      | "1.2"      | "1.20"      | "01.2"      | "1,20"
+}
+
+type Spelling = plain | padded | commas | european
+data Number { magnitude: Magnitude, is_negative: Bool, spelling: Spelling }
+
+fn Number.sign(self) -> Str {
+  if @is_negative { "-" } else { "" }
+}
+
+fn Number.digits(self) -> Str {
+  match @spelling {
+    :plain => @magnitude.plain
+    :padded => @magnitude.padded
+    :commas => @magnitude.commas
+    :european => @magnitude.european
+  }
+}
+
+fn Number.equals(self, other: Number) -> Bool {
+  @magnitude == other.magnitude and @is_negative == other.is_negative
+}
+
+test "numbers and percentages conflict exactly when they differ" (a: Number, drawn: Number) {
+  b = each(drawn, Number { ..a, spelling: drawn.spelling })
+  (first, second) = ("{a.sign()}{a.digits()}", "{b.sign()}{b.digits()}")
+  expect_agreement("number", first, second, a.equals(b), 80)
+  expect_agreement("percent", "{first}%", "{second} percent", a.equals(b), 80)
+}
+
+// `could_be` has each currency that it may stand for.
+table Currency | before: Str | after: Str | could_be: Str {
+  unnamed      | ""          | ""         | "USD CAD AUD EUR GBP JPY CNY INR"
+  dollar       | "$"         | ""         | "USD CAD AUD"
+  us_code      | "USD "      | ""         | "USD"
+  us_prefix    | "US$"       | ""         | "USD"
+  canadian     | "C$"        | ""         | "CAD"
+  dollar_cad   | "$"         | " CAD"     | "CAD"
+  australian   | "A$"        | ""         | "AUD"
+  euro         | ""          | " €"       | "EUR"
+  euro_code    | "EUR "      | ""         | "EUR"
+  pound        | "£"         | ""         | "GBP"
+  pound_code   | ""          | " GBP"     | "GBP"
+  yen_or_yuan  | "¥"         | ""         | "JPY CNY"
+  yen          | "JPY "      | ""         | "JPY"
+  yuan         | "CNY "      | ""         | "CNY"
+  rupee        | "₹"         | ""         | "INR"
+}
+
+fn amount(number: Number, currency: Currency) -> Text {
+  "{number.sign()}{currency.before}{number.digits()}{currency.after}"
+}
+
+test "amounts conflict exactly when they differ" (a: Number, drawn: Number, unit: Currency) {
+  b = each(drawn, Number { ..a, spelling: drawn.spelling })
+  expect_agreement("money", amount(a, unit), amount(b, unit), a.equals(b), 80)
+}
+
+test "or when no currency fits both" {
+  twelve = Number { magnitude: :twelve, is_negative: false, spelling: :plain }
+  (a, b) = (each(Currency.all), each(Currency.all))
+  is_same = a.could_be.words().any(code => b.could_be.contains(code))
+  expect_agreement("money", amount(twelve, a), amount(twelve, b), is_same, 80)
+}
+
+table Month | number: Int | full: Str   | short: Str {
+  january   | 1           | "January"   | "Jan"
+  june      | 6           | "June"      | "Jun"
+  july      | 7           | "July"      | "Jul"
+  september | 9           | "September" | "Sept"
+}
+
+// No day could be a month, so each date has one meaning.
+type Day = Int where 24 <= it <= 25
+type Year = Int where 2025 <= it <= 2026
+data Date { year: Year, month: Month, day: Day }
+type DateStyle = iso | month_first | day_first | legal | short | slashes | dots
+
+fn Date.text(self, style: DateStyle) -> Text {
+  match style {
+    :iso => "{@year}-{@month.number.zero_pad(2)}-{@day}"
+    :month_first => "{@month.short}. {@day}, {@year}"
+    :day_first => "{@day} {@month.full} {@year}"
+    :legal => "{@day}th day of {@month.full}, {@year}"
+    :short => "{@day}-{@month.short}-{@year - 2000}"
+    :slashes => "{@month.number}/{@day}/{@year}"
+    :dots => "{@day}.{@month.number}.{@year}"
+  }
+}
+
+test "dates conflict exactly when they differ" (
+  a: Date,
+  drawn: Date,
+  styles: [DateStyle; 2],
+  width: Width,
+) {
+  b = each(a, drawn)
+  expect_agreement("date", a.text(styles[0]), b.text(styles[1]), a == b, width)
+}
+
+const names: [Str] = [
+  "Acme", "ACME", "Acme Ltd", "AcmeLtd", "Acme-Ltd", "Acme Ltd Two", "Ltd Acme", "Acmé", "Acme 2",
+]
+
+test "texts conflict exactly when they differ" (width: Width) {
+  (a, b) = (each(names), each(names))
+  expect_agreement(each("text", "passage"), a, b, a == b, width)
+}
+
+test "wrapping doesn't make a text differ" {
+  (whole, wrapped) = each(
+    ("Smith-Jones Ltd", "Smith-\nJones Ltd"),
+    ("Smith-Jones Ltd", "Smith-Jones\nLtd"),
+    ("東京商事", "東京\n商事"),
+    ("서울 상사", "서울\n상사"),
+  )
+  source = "We agree on \"{whole}\" here, and so on \"{wrapped}\" below."
+  found = read(`We agree on "{{f}}" here, and so on "{{f}}" below.`, source)
+  expect found.fields[0].value()?.readings == [whole]
+}
