@@ -45,7 +45,18 @@ pub fn Reading.verdict(self) -> Verdict {
 pub fn read(form: Form, templates: [Template]) -> Reading {
   require not templates.is_empty()
 
-  pairings = templates.map(template => Pairing(form, template, seeks_stand_ins: true))
+  // No template is closer than the one that's named, and every one that's about as close is named.
+  claim any cost: Int {
+    any chosen in templates {
+      chosen.name == result.template and has_cost(first_pairing(form, chosen), cost)
+    }
+      and every other in templates {
+        costs_over(first_pairing(form, other), cost + moves.doubt)
+          or (result.names(other) and costs_over(first_pairing(form, other), cost - 1))
+      }
+  }
+
+  pairings = templates.map(template => first_pairing(form, template))
   ranked = closest(pairings)
   (index, cost) = ranked[0]
   pairing = pairings[index]
@@ -61,6 +72,14 @@ pub fn read(form: Form, templates: [Template]) -> Reading {
   reading.fields = recover.fields(pairing, alignment, reading.changes)
   reading.clauses = recover.clauses(pairing.template, alignment)
   reading
+}
+
+spec fn Reading.names(self, template: Template) -> Bool {
+  @template == template.name or @tied_with.has(template.name)
+}
+
+fn first_pairing(form: Form, template: Template) -> Pairing {
+  Pairing(form, template, seeks_stand_ins: true)
 }
 
 // In the first alignment any blank may hold a stand-in, which shows the ones that are unfilled. The
@@ -88,23 +107,70 @@ fn align(take pairing: Pairing, cost: Int) -> Alignment {
   }
 }
 
+spec fn has_cost(pairing: Pairing, cost: Int) -> Bool {
+  any limit: Int {
+    search.cheapest(pairing, limit) returns _ and search.cheapest(pairing, limit) == cost
+  }
+}
+
+// The search finds a higher cost, or finds none though it goes at least this far.
+spec fn costs_over(pairing: Pairing, cost: Int) -> Bool {
+  any limit: Int {
+    search.cheapest(pairing, limit) returns _
+      and (search.cheapest(pairing, limit) else limit + 1) > cost
+  }
+}
+
 // Enough for a few edits. Any start gives the same answer.
 const first_limit = 1000
 
 // Returns the index and the cost of the closest template and of its rivals, the cheapest first.
 // The limit doubles until one fits, so the templates that are far off are never searched in full.
 fn closest(pairings: [Pairing]) -> List<(Size, Int)> {
+  claim not result.is_empty()
+  claim every (index, cost) in result {
+    index < pairings.size
+      and costs_over(pairings[index], result[0].1 - 1)
+      and result[0].1 <= cost <= result[0].1 + moves.doubt
+      and has_cost(pairings[index], cost)
+  }
+
+  claim every index, pairing in pairings {
+    result.any(entry => entry.0 == index) or costs_over(pairing, result[0].1 + moves.doubt)
+  }
+
   var limit = first_limit
   loop {
     var found = List<(Size, Int)>(), best = limit
     for index, pairing in pairings {
+      invariant best <= limit and (best == limit or found.any(entry => entry.1 == best))
+      invariant every (earlier, cost) in found {
+        earlier < index and best <= cost and has_cost(pairings[earlier], cost)
+      }
+
+      invariant every earlier in 0..index {
+        found.any(entry => entry.0 == earlier) or costs_over(pairings[earlier], best + moves.doubt)
+      }
+
       cost = search.cheapest(pairing, best + moves.doubt) else continue
       found.push((index, cost))
       best = min(best, cost)
     }
 
     if found.any(((_, cost)) => cost <= limit) {
-      return found.filter(((_, cost)) => cost <= best + moves.doubt).sorted_by(((_, cost)) => cost)
+      close = found.filter(((_, cost)) => cost <= best + moves.doubt)
+      ranked = close.sorted_by(((_, cost)) => cost)
+      prove found.any(entry => entry.1 == best)
+      prove every entry in found {
+        if entry.1 <= best + moves.doubt { ranked.has(entry) }
+      }
+
+      prove ranked[0].1 == best
+      prove every entry in found {
+        entry.1 <= best + moves.doubt or costs_over(pairings[entry.0], best + moves.doubt)
+      }
+
+      return ranked
     }
 
     limit *= 2
