@@ -13,7 +13,16 @@ pub type Change =
 
 pub data Wording { span: Span, quote: Quote }
 
+pub spec fn Change.is_from(self, source: Str) -> Bool {
+  match self {
+    :added(found) | :altered(_, found, _) => found.quote.is_from(source)
+    :removed(_, _) => true
+  }
+}
+
 pub fn find(pairing: Pairing, path: [Move]) -> List<Change> {
+  claim every change in result { change.is_from(pairing.form.source) }
+
   sentences(pairing, path).filter_map(sentence => sentence.change(pairing))
 }
 
@@ -92,6 +101,8 @@ fn is_edit(move: Move, steps: [Step]) -> Bool {
 }
 
 fn Sentence.change(self, pairing: Pairing) -> Change? {
+  claim if result is some(change) { change.is_from(pairing.form.source) }
+
   form = pairing.form
   steps = pairing.template.steps
   if not @moves.any(move => is_edit(move, steps)) { return none }

@@ -49,7 +49,27 @@ pub data ChangeEntry {
 FormEntry is Json
 FieldEntry is Json { kind as "type" }
 
+pub spec fn FormEntry.is_from(self, source: Str) -> Bool {
+  every field in @fields {
+    every blank in field.blanks {
+      if (blank.found else blank.within) is some(quote) { quote.is_from(source) }
+    }
+  }
+    and every change in @changes {
+      if change.found is some(quote) { quote.is_from(source) }
+    }
+}
+
 pub fn form_entry(form: Str, reading: Reading) -> FormEntry {
+  // Nothing is left out, and the record quotes a form as exactly as the reading does.
+  claim result.verdict == reading.verdict()
+  claim result.template == reading.template and result.tied_with == reading.tied_with
+  claim result.fields == reading.fields.map(field => field_entry(field))
+  claim result.changes == reading.changes.map(change => change_entry(change))
+  claim every source: Text {
+    if reading.is_from(source) { result.is_from(source) }
+  }
+
   FormEntry {
     form,
     verdict: reading.verdict(),
@@ -105,6 +125,12 @@ fn blank_entry(finding: Finding, field_status: Status) -> BlankEntry {
 }
 
 fn change_entry(change: Change) -> ChangeEntry {
+  claim match change {
+    :added(found) => result.found == found.quote and result.expected is none
+    :removed(expected, _) => result.found is none and result.expected == expected
+    :altered(expected, found, _) => result.found == found.quote and result.expected == expected
+  }
+
   match change {
     :added(found) => ChangeEntry { change: "added", line: found.quote.line, found: found.quote }
     :removed(expected, line) => ChangeEntry { change: "removed", line, expected }

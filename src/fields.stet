@@ -38,6 +38,17 @@ pub fn Finding.status(self) -> Status {
 // A field has a finding for each of its blanks, in the form's order.
 pub data Field { name: Text, kind: Kind, findings: List<Finding> }
 
+pub spec fn Finding.is_from(self, source: Str) -> Bool {
+  match self {
+    :certain(quote, _) | :reworded(quote, _) | :ambiguous(quote) => quote.is_from(source)
+    :missing => true
+  }
+}
+
+pub spec fn Field.is_from(self, source: Str) -> Bool {
+  every finding in @findings { finding.is_from(source) }
+}
+
 fn disagree(a: Finding, b: Finding) -> Bool {
   a.meaning() is some(ours) and b.meaning() is some(theirs) and not ours.agrees_with(theirs)
 }

@@ -24,6 +24,8 @@ pub data Facts {
 }
 
 pub fn Form.new(take source: Text, date_order: dates.Order? = none) -> Form {
+  claim result.source == old source
+
   found = layout.read(source)
   later_groups = amounts.later_groups(found)
   var facts = List.filled_by(found.size, at => Facts(found, later_groups, at, date_order))

@@ -82,6 +82,11 @@ fn load_template(input: Input) -> Template {
 type Outcome = read(name: Text, Reading) | unreadable(Problem)
 
 fn read_form(input: Input, templates: [Template], date_order: dates.Order?) -> Outcome {
+  // What's quoted is the file's own bytes.
+  claim if result is :read(_, found) {
+    any io.read_text(path, _) returned source { path == input.path and found.is_from(source) }
+  }
+
   source = input.read() catch problem { return :unreadable(problem) }
   :read(input.name, reading.read(Form(source, date_order), templates))
 }

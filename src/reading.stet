@@ -45,6 +45,9 @@ pub fn Reading.verdict(self) -> Verdict {
 pub fn read(form: Form, templates: [Template]) -> Reading {
   require not templates.is_empty()
 
+  // Every value and every change is an exact stretch of this form.
+  claim result.is_from(form.source)
+
   // No template is closer than the one that's named, and every one that's about as close is named.
   claim any cost: Int {
     any chosen in templates {
@@ -72,6 +75,11 @@ pub fn read(form: Form, templates: [Template]) -> Reading {
   reading.fields = recover.fields(pairing, alignment, reading.changes)
   reading.clauses = recover.clauses(pairing.template, alignment)
   reading
+}
+
+pub spec fn Reading.is_from(self, source: Str) -> Bool {
+  every field in @fields { field.is_from(source) }
+    and every change in @changes { change.is_from(source) }
 }
 
 spec fn Reading.names(self, template: Template) -> Bool {

@@ -66,12 +66,16 @@ pub fn clauses(template: Template, alignment: Alignment) -> List<Clause> {
 }
 
 pub fn fields(pairing: Pairing, alignment: Alignment, changes: [Change]) -> List<Field> {
+  claim every field in result { field.is_from(pairing.form.source) }
+
   var visits = list_visits(pairing.template, alignment.path)
   add_rivals(edit visits, pairing.template, alignment.rivals)
   notes = TokenNotes(pairing, alignment, changes)
 
   var found = Map<Text, Field>()
   for visit in visits {
+    invariant every _, field in found { field.is_from(pairing.form.source) }
+
     edit field = found.get_or_insert(visit.name, Field {
       name: visit.name,
       kind: visit.blank.kind,
@@ -197,6 +201,8 @@ fn Visit.doubtful_span(self, form: Form, notes: TokenNotes) -> Span? {
 }
 
 fn Visit.finding(self, pairing: Pairing, notes: TokenNotes) -> Finding {
+  claim result.is_from(pairing.form.source)
+
   form = pairing.form
   if @doubtful_span(form, notes) is some(span) { return :ambiguous(Quote(form, span)) }
   if @span.is_empty() { return :missing }
