@@ -5,7 +5,24 @@ import ./kinds { Kind }
 import ./layout
 import ./tokens { Token }
 
-pub data Form { source: Text, tokens: List<Token>, facts: List<Facts>, date_order: dates.Order? }
+pub type Form {
+  pub readonly source: Text,
+  pub readonly tokens: List<Token>,
+  pub readonly facts: List<Facts>,
+  pub readonly date_order: dates.Order?,
+}
+  claim tokens.are_in_order(@tokens)
+  claim @facts.size == @tokens.size and every at, facts in @facts { facts.is_about(@tokens, at) }
+
+pub spec fn Facts.is_about(self, found: [Token], at: Int) -> Bool {
+  every (_, end) in @typed_values { at < end }
+    and if @rejoined is some(word) {
+      0 <= at < found.size - 2
+        and found[at + 1].key == "-"
+        and found[at + 2].gap.breaks_line
+        and word.bytes == found[at].key.bytes + found[at + 2].key.bytes
+    }
+}
 
 // What's known about one token.
 pub data Facts {
@@ -39,6 +56,8 @@ pub fn Form.has_detached_group(self, first: Size, end: Size) -> Bool {
 }
 
 fn Facts.new(found: [Token], later_groups: [Bool], at: Size, date_order: dates.Order?) -> Facts {
+  claim result.is_about(found, at)
+
   token = found[at]
   follows_sentence = token.gap is :paragraph or layout.stop_before(found, at) is :sure
   follows_break = follows_sentence or token.gap.is_deliberate
@@ -85,6 +104,8 @@ fn typed_values(
   at: Size,
   date_order: dates.Order?,
 ) -> List<(Kind, Size)> {
+  claim every (_, end) in result { at < end }
+
   var values = List<(Kind, Size)>()
   digit = found[at..].first_items(tokens_before_digit + 1)
       .find_where(token => token.class is :number)
@@ -111,6 +132,9 @@ fn typed_values(
 
 // An amount that fills a table's cell is read whole, so no other amount may have a part of it.
 fn keep_cells_whole(edit facts: [Facts], found: [Token]) {
+  proved require every at, known in facts { known.is_about(found, at) }
+  claim every at, known in facts { known.is_about(found, at) }
+
   for first in 0..found.size {
     end = layout.cell_end(found, first) else continue
     is_rest = is_rest_of_cell_amount(facts, found, first, end)

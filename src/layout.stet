@@ -8,6 +8,8 @@ pub type Stop = no | possible | sure
 
 // Returns the text's tokens, with each deliberate line break as a `line` or a `row`.
 pub fn read(source: Str, has_marks: Bool = false) -> List<Token> {
+  claim tokens.are_in_order(result)
+
   var found = tokens.scan(source, has_marks)
   lines = split_lines(found)
   page_width = lines.filter(line => line.could_be_full()).map(line => line.width).max() else 0
@@ -29,6 +31,10 @@ pub fn read(source: Str, has_marks: Bool = false) -> List<Token> {
 
 // A table goes from its first row to the end of its paragraph, since its last may be wrapped.
 fn mark_tables(edit found: [Token], lines: [Line]) {
+  claim every at, token in found {
+    token.start == (old found)[at].start and token.end == (old found)[at].end
+  }
+
   var is_in_table = false
   for index, line in lines {
     is_in_table = line.has_columns or (is_in_table and found[line.first].gap is not :paragraph)

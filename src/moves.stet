@@ -90,6 +90,8 @@ pub type Pairing {
   is_refused: List<Bool>,               // No free blank may take these tokens.
   unfilled_places: Set<Place> = Set(),  // No value may start at these.
 }
+  claim @words == @form.tokens.map(token => @template.vocabulary.get(token.key))
+  claim @rejoined_words == @form.facts.map(facts => @template.vocabulary.get(try facts.rejoined))
 
 // A blank that holds only a stand-in. In `row`, a reading comes to the blank just once.
 pub data Unfilled { step: Size, stand_in: Span, row: Span }

@@ -1,6 +1,7 @@
 // Finds the cheapest reading of a form, and the readings that rival it. It's an edit distance over
 // a table of places, which only visits the places that can be reached within a limit.
 import ./moves { Move, Pairing, Place }
+import ./walks
 
 pub data Alignment {
   path: List<Move>,
@@ -105,6 +106,8 @@ fn costs_to_goal(
 
 // `cost` is what `cheapest` returned.
 pub fn align(pairing: Pairing, cost: Int) -> Alignment {
+  claim walks.is_walk(pairing.form, pairing.template, result.path)
+
   limit = cost + moves.doubt
   from_start = costs_from_start(pairing, limit, keeps_rows: true, move => move.cost)
   to_goal = costs_to_goal(pairing, from_start, limit, move => move.cost)
@@ -162,10 +165,18 @@ fn new_edits(move: Move, on_path: Set<Move>) -> Int {
 }
 
 fn cheapest_path(pairing: Pairing, to_goal: [Row]) -> List<Move> {
+  claim walks.is_walk(pairing.form, pairing.template, result)
+
   var path = List<Move>(), at = Place { token: 0, step: 0 }
   while at != pairing.goal() {
+    invariant walks.leads_to(pairing.form, pairing.template, path, at.token, at.step)
+
     var chosen: Move? = none
     pairing.each_move(at, move => {
+      invariant if chosen is some(best) {
+        best.from == at and walks.is_fair(pairing.form, pairing.template, best)
+      }
+
       rest = to_goal[move.to.token].get(move.to.step) else return
       if chosen is none and to_goal[at.token].get(at.step) == move.cost + rest { chosen = move }
     })

@@ -49,10 +49,22 @@ const tab_width = 4
 // Three or more of one of these draw a line, whose length doesn't matter.
 const rule_characters = ascii_set("_-=*.")
 
+pub spec fn are_in_order(found: [Token]) -> Bool {
+  every later in 0..found.size {
+    every at in 0..=later {
+      found[at].start <= found[later].start and found[at].end <= found[later].end
+    }
+  }
+}
+
 // Every single line break comes out as a `wrap`. The layout module finds the deliberate ones.
 pub fn scan(source: Str, has_marks: Bool = false) -> List<Token> {
+  claim are_in_order(result)
+
   var found = List<Token>(), at = 0, line = 1, column = 0, gap = Gap.paragraph
   while source.decode_char(at) is some((character, size)) {
+    invariant are_in_order(found) and every token in found { token.start <= at and token.end <= at }
+
     if character == '\n' or (character == '\r' and source.get(at + 1) != '\n') {
       gap = if gap.breaks_line { :paragraph } else { :wrap }
       line += 1
