@@ -3,8 +3,9 @@ import ./form { Form }
 import ./layout
 import ./moves { Move, Pairing }
 import ./quote { Quote, Span }
-import ./template { Step }
+import ./template { Step, Template }
 import ./tokens { Token }
+import ./walks
 
 pub type Change =
   | added(Wording)
@@ -20,28 +21,100 @@ pub spec fn Change.is_from(self, source: Str) -> Bool {
   }
 }
 
+pub spec fn Change.shows(self, form: Form, token: Int) -> Bool {
+  self is :added(found) | :altered(_, found, _) and found.quote.shows(form, token)
+}
+
+pub spec fn Change.expects(self, step: Step) -> Bool {
+  self is :removed(expected, _) | :altered(expected, _, _)
+    and has_part(expected.bytes, step.text.bytes)
+}
+
+pub spec fn has_part(text: [u8], part: [u8]) -> Bool {
+  any at in 0..=text.size { appears_at(text, part, at) }
+}
+
+// Whether a token that the move adds is quoted, and each word that it drops is given as expected.
+pub spec fn show_edits(changes: [Change], form: Form, template: Template, move: Move) -> Bool {
+  if move.action is :add {
+    return any change in changes { change.shows(form, move.from.token) }
+  }
+
+  move.action is not :drop or every at in move.from.step..move.to.step {
+    if template.steps.get(at) is some(step) and step.role is :word(_) {
+      any change in changes { change.expects(step) }
+    }
+  }
+}
+
 pub fn find(pairing: Pairing, path: [Move]) -> List<Change> {
+  proved require every move in path { walks.is_fair(pairing.form, pairing.template, move) }
+  claim every move in path { show_edits(result, pairing.form, pairing.template, move) }
   claim every change in result { change.is_from(pairing.form.source) }
 
-  sentences(pairing, path).filter_map(sentence => sentence.change(pairing))
+  var found = List<Change>()
+  all = sentences(pairing, path)
+  for at, sentence in all {
+    invariant every change in found { change.is_from(pairing.form.source) }
+    invariant every earlier in all[..at] {
+      every move in earlier.moves {
+        if move.action is not :add or move.from.token < move.to.token {
+          show_edits(found, pairing.form, pairing.template, move)
+        }
+      }
+    }
+
+    if sentence.change(pairing) is some(change) { found.push(change) }
+  }
+
+  found
 }
 
 // One of the template's sentences, or else some of what was added between two of them.
 data Sentence { is_addition: Bool, moves: List<Move> }
 
 fn Sentence.span(self) -> Span {
-  Span { first: @moves[0].from.token, end: @moves[@moves.size - 1].to.token }
+  claim every move in @moves {
+    result.first <= move.from.token and move.to.token <= result.end
+  }
+
+  first = @moves.map(move => move.from.token).min() else panic("a sentence has a move")
+  end = @moves.map(move => move.to.token).max() else panic("a sentence has a move")
+  Span { first, end }
+}
+
+// An addition has no template's wording to show, so nothing may be dropped in it.
+spec fn Sentence.is_sound(self) -> Bool {
+  if @is_addition {
+    every move in @moves { move.action is :add }
+  }
+}
+
+spec fn have_move(parts: [Sentence], move: Move) -> Bool {
+  any part in parts { part.moves.has(move) }
 }
 
 fn Sentence.has_tokens(self) -> Bool { @moves.any(move => move.action is not :drop) }
 
 fn sentences(pairing: Pairing, path: [Move]) -> List<Sentence> {
+  proved require every move in path { walks.is_fair(pairing.form, pairing.template, move) }
+  claim every sentence in result { sentence.is_sound() }
+  claim every move in path {
+    if move.action is :add | :drop { have_move(result, move) }
+  }
+
   found = pairing.form.tokens
   parts = split_path(pairing, path)
 
   // An addition that doesn't stand alone in the form is a part of the sentence beside it.
   var joined = List<Sentence>(), prefix = List<Move>()
   for at, part in parts {
+    invariant every sentence in joined { sentence.is_sound() }
+    invariant prefix.is_empty() or parts.get(at)?.is_addition == false
+    invariant every earlier in parts[..at] {
+      every move in earlier.moves { have_move(joined, move) or prefix.has(move) }
+    }
+
     span = part.span()
     if not part.is_addition {
       joined.push(Sentence { is_addition: false, moves: replace(edit prefix, []) + part.moves })
@@ -63,8 +136,19 @@ fn sentences(pairing: Pairing, path: [Move]) -> List<Sentence> {
 
 // Cuts the path at the template's boundaries, and an addition at the form's own.
 fn split_path(pairing: Pairing, path: [Move]) -> List<Sentence> {
+  proved require every move in path { walks.is_fair(pairing.form, pairing.template, move) }
+  claim every part in result { part.is_sound() }
+  claim every move in path {
+    if move.action is :add | :drop { have_move(result, move) }
+  }
+
   var parts = List<Sentence>(), is_cut = true
-  for move in path {
+  for at, move in path {
+    invariant every part in parts { part.is_sound() }
+    invariant every earlier in path[..at] {
+      if earlier.action is :add | :drop { have_move(parts, earlier) }
+    }
+
     role = pairing.template.steps[move.from.step].role
     is_addition = role is :boundary | :inside_addition
     if move.action is :enter | :skip | :pass {
@@ -73,6 +157,7 @@ fn split_path(pairing: Pairing, path: [Move]) -> List<Sentence> {
     }
 
     if is_cut
+        or parts[parts.size - 1].is_addition != is_addition
         or role is :boundary
         or (is_addition and starts_addition(pairing.form.tokens, move.from.token)) {
       parts.push(Sentence { is_addition, moves: [] })
@@ -101,7 +186,23 @@ fn is_edit(move: Move, steps: [Step]) -> Bool {
 }
 
 fn Sentence.change(self, pairing: Pairing) -> Change? {
+  proved require @is_sound()
   claim if result is some(change) { change.is_from(pairing.form.source) }
+  claim every move in @moves {
+    if move.action is :add and move.from.token < move.to.token {
+      result is some(change) and change.shows(pairing.form, move.from.token)
+    }
+  }
+
+  claim every move in @moves {
+    every at in move.from.step..move.to.step {
+      if move.action is :drop
+          and pairing.template.steps.get(at) is some(step)
+          and step.role is :word(_) {
+        result is some(change) and change.expects(step)
+      }
+    }
+  }
 
   form = pairing.form
   steps = pairing.template.steps
@@ -123,9 +224,43 @@ fn Sentence.change(self, pairing: Pairing) -> Change? {
 
 // The sentence as the template has it, less any clause that the form leaves out.
 fn Sentence.expected(self, steps: [Step]) -> Text {
+  claim every move in @moves {
+    every at in move.from.step..move.to.step { has_part(result.bytes, steps[at].text.bytes) }
+  }
+
   var text = ""
-  for move in @moves { text += template_text(steps[move.from.step..move.to.step]) }
-  text.trim_start()
+  for index, move in @moves {
+    invariant every earlier in @moves[..index] {
+      every at in earlier.from.step..earlier.to.step {
+        at < steps.size and has_part(text.bytes, steps[at].text.bytes)
+      }
+    }
+
+    add_steps(edit text, steps[move.from.step..move.to.step])
+  }
+
+  text
+}
+
+fn add_steps(edit text: Text, steps: [Step]) {
+  claim every part: Text {
+    if has_part((old text).bytes, part.bytes) { has_part(text.bytes, part.bytes) }
+  }
+
+  claim every step in steps { has_part(text.bytes, step.text.bytes) }
+
+  for at, step in steps {
+    invariant every part: Text {
+      if has_part((old text).bytes, part.bytes) { has_part(text.bytes, part.bytes) }
+    }
+
+    invariant every earlier in steps[..at] { has_part(text.bytes, earlier.text.bytes) }
+
+    if step.is_spaced and not text.is_empty() { text += " " }
+    spec start = text.size
+    text += step.text
+    prove appears_at(text.bytes, step.text.bytes, start)
+  }
 }
 
 // Shows the edits in place, as in "within 30 [-days-] {+weeks+}".

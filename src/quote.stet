@@ -28,6 +28,9 @@ pub fn Span.distance_to(self, other: Span) -> Int { max(@first - other.end, othe
 pub fn Quote.new(form: Form, span: Span) -> Quote {
   require span.first < span.end
   claim result.is_from(form.source)
+  claim result.start == form.tokens[span.first].start
+    and result.end == form.tokens[span.end - 1].end
+  claim every at in span.first..span.end { result.shows(form, at) }
 
   first = form.tokens[span.first]
   end = form.tokens[span.end - 1].end
@@ -36,6 +39,11 @@ pub fn Quote.new(form: Form, span: Span) -> Quote {
 
 pub spec fn Quote.is_from(self, source: Str) -> Bool {
   @start <= @end <= source.size and @text.bytes == source.bytes[@start..@end]
+}
+
+// Whether the whole of this token is in the quote.
+pub spec fn Quote.shows(self, form: Form, at: Int) -> Bool {
+  form.tokens.get(at) is some(token) and @start <= token.start and token.end <= @end
 }
 
 test "a quote keeps the form's own spacing" {
