@@ -1,4 +1,5 @@
 // A field, and whether what was found for it can be trusted.
+import ./form { Form }
 import ./kinds { Kind, Meaning }
 import ./quote { Quote }
 
@@ -47,6 +48,10 @@ pub spec fn Finding.is_from(self, source: Str) -> Bool {
 
 pub spec fn Field.is_from(self, source: Str) -> Bool {
   every finding in @findings { finding.is_from(source) }
+}
+
+pub spec fn Finding.shows(self, form: Form, token: Int) -> Bool {
+  self is :certain(quote, _) | :reworded(quote, _) | :ambiguous(quote) and quote.shows(form, token)
 }
 
 fn disagree(a: Finding, b: Finding) -> Bool {

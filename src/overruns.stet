@@ -33,6 +33,8 @@ fn could_fill_a_column(token: Token) -> Bool {
 // Returns the value with the fragments next to it in its paragraph, which may be the rest of it.
 // `is_fragment` marks the tokens of additions that don't read as statements of their own.
 pub fn with_fragments(found: [Token], span: Span, is_fragment: [Bool]) -> Span {
+  claim result.first <= span.first and span.end <= result.end
+
   var first = span.first, end = span.end
   while first > 0 and is_fragment[first - 1] and found[first].gap is not :paragraph { first -= 1 }
 

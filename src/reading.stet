@@ -7,6 +7,7 @@ import ./recover { Clause }
 import ./search { Alignment }
 import ./template { Template }
 import ./unfilled
+import ./walks
 
 pub data Reading {
   template: Text,
@@ -93,6 +94,8 @@ fn first_pairing(form: Form, template: Template) -> Pairing {
 // In the first alignment any blank may hold a stand-in, which shows the ones that are unfilled. The
 // form is then aligned again, and a free blank refuses its stand-in just as a date blank does.
 fn align(take pairing: Pairing, cost: Int) -> Alignment {
+  claim walks.is_final((old pairing).form, (old pairing).template, result.path)
+
   var alignment = search.align(pairing, cost)
   pairing.seeks_stand_ins = false
   var typed = unfilled.find(pairing, alignment.path, is_free: false)

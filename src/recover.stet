@@ -8,6 +8,7 @@ import ./overruns
 import ./quote { Quote, Span }
 import ./search { Alignment }
 import ./template { Blank, Template }
+import ./walks
 
 pub type Presence = present | absent | ambiguous
 pub data Clause { name: Text, presence: Presence }
@@ -65,16 +66,57 @@ pub fn clauses(template: Template, alignment: Alignment) -> List<Clause> {
   found
 }
 
+// Whether each token that the move puts in a blank is quoted, and a blank that it drops is doubted.
+pub spec fn show_blanks(found: [Field], form: Form, template: Template, move: Move) -> Bool {
+  if move.action is :fill {
+    return every token in move.from.token..move.to.token {
+      any field in found {
+        any finding in field.findings { finding.shows(form, token) }
+      }
+    }
+  }
+
+  not drops_blank(template, move) or any field in found {
+    any finding in field.findings { finding is :missing | :ambiguous(_) }
+  }
+}
+
+pub spec fn drops_blank(template: Template, move: Move) -> Bool {
+  move.action is :drop
+    and any at in move.from.step..move.to.step { template.steps.get(at)?.role is some(:blank(_)) }
+}
+
+spec fn is_for(finding: Finding, form: Form, span: Span) -> Bool {
+  if span.first == span.end { return finding is :missing | :ambiguous(_) }
+  every token in span.first..span.end { finding.shows(form, token) }
+}
+
+spec fn cover(visits: [Visit], template: Template, move: Move) -> Bool {
+  if move.action is :fill {
+    return move.from.token == move.to.token or any visit in visits {
+      visit.span.first <= move.from.token and move.to.token <= visit.span.end
+    }
+  }
+
+  not drops_blank(template, move) or any visit in visits { visit.span.first == visit.span.end }
+}
+
 pub fn fields(pairing: Pairing, alignment: Alignment, changes: [Change]) -> List<Field> {
+  proved require walks.is_final(pairing.form, pairing.template, alignment.path)
+  claim every move in alignment.path { show_blanks(result, pairing.form, pairing.template, move) }
   claim every field in result { field.is_from(pairing.form.source) }
 
-  var visits = list_visits(pairing.template, alignment.path)
+  var visits = list_visits(pairing, alignment.path)
   add_rivals(edit visits, pairing.template, alignment.rivals)
   notes = TokenNotes(pairing, alignment, changes)
 
   var found = Map<Text, Field>()
-  for visit in visits {
+  for at, visit in visits {
     invariant every _, field in found { field.is_from(pairing.form.source) }
+    invariant every earlier in visits[..at] {
+      found.get(earlier.name) is some(field)
+        and any finding in field.findings { is_for(finding, pairing.form, earlier.span) }
+    }
 
     edit field = found.get_or_insert(visit.name, Field {
       name: visit.name,
@@ -88,16 +130,42 @@ pub fn fields(pairing: Pairing, alignment: Alignment, changes: [Change]) -> List
   found.values()
 }
 
-fn list_visits(template: Template, path: [Move]) -> List<Visit> {
+fn list_visits(pairing: Pairing, path: [Move]) -> List<Visit> {
+  proved require walks.is_final(pairing.form, pairing.template, path)
+  claim every move in path { cover(result, pairing.template, move) }
+
+  template = pairing.template
   var visits = List<Visit>(), rows = Rows {}
-  for move in path {
+  for at, move in path {
+    invariant every visit in visits {
+      visit.span.first <= visit.span.end <= walks.place_at(path, at).token
+    }
+
+    invariant every earlier in path[..at] { cover(visits, template, earlier) }
+
     rows.follow(template, move)
     if move.action is not :fill | :drop { continue }
     if template.steps[move.from.step].role is :inside_blank {
-      visits[visits.size - 1].span.end = move.to.token
+      edit span = visits[visits.size - 1].span
+      if span.is_empty() { panic("a blank's inside follows its first token") }
+      span.end = move.to.token
     }
 
     for step in move.from.step..move.to.step {
+      invariant every visit in visits { visit.span.first <= visit.span.end <= move.to.token }
+      invariant every earlier in path[..at] { cover(visits, template, earlier) }
+      invariant if template.steps.get(move.from.step)?.role is some(:inside_blank) {
+        cover(visits, template, move)
+      }
+
+      invariant every passed in move.from.step..step {
+        if template.steps.get(passed)?.role is some(:blank(_)) {
+          any visit in visits {
+            visit.span.first == move.from.token and visit.span.end == move.to.token
+          }
+        }
+      }
+
       :blank(blank) = template.steps[step].role else continue
       span = Span { first: move.from.token, end: move.to.token }
       visits.push(Visit { name: rows.qualify(blank.name, blank.row_depth), step, blank, span })
@@ -109,6 +177,8 @@ fn list_visits(template: Template, path: [Move]) -> List<Visit> {
 
 // In a repeat, a rival's value counts against the nearest row.
 fn add_rivals(edit visits: [Visit], template: Template, rivals: [Move]) {
+  claim every at, visit in visits { visit.span == (old visits)[at].span }
+
   var by_step = Map<Size, List<Size>>()
   for index, visit in visits { by_step.get_or_insert(visit.step, []).push(index) }
 
@@ -202,6 +272,7 @@ fn Visit.doubtful_span(self, form: Form, notes: TokenNotes) -> Span? {
 
 fn Visit.finding(self, pairing: Pairing, notes: TokenNotes) -> Finding {
   claim result.is_from(pairing.form.source)
+  claim is_for(result, pairing.form, @span)
 
   form = pairing.form
   if @doubtful_span(form, notes) is some(span) { return :ambiguous(Quote(form, span)) }

@@ -9,6 +9,11 @@ pub spec fn is_walk(form: Form, template: Template, path: [Move]) -> Bool {
   leads_to(form, template, path, form.tokens.size, template.steps.size)
 }
 
+// Nothing reports a `hold`, so the walk that a report is made from has none.
+pub spec fn is_final(form: Form, template: Template, path: [Move]) -> Bool {
+  is_walk(form, template, path) and every move in path { move.action is not :hold }
+}
+
 pub spec fn leads_to(form: Form, template: Template, path: [Move], token: Int, step: Int) -> Bool {
   end = place_at(path, path.size)
   end.token == token and end.step == step and every at, move in path {
