@@ -92,6 +92,9 @@ pub type Pairing {
 }
   claim @words == @form.tokens.map(token => @template.vocabulary.get(token.key))
   claim @rejoined_words == @form.facts.map(facts => @template.vocabulary.get(try facts.rejoined))
+  claim every step, run in @runs {
+    if run is some(whole) { step < whole.end }
+  }
 
 // A blank that holds only a stand-in. In `row`, a reading comes to the blank just once.
 pub data Unfilled { step: Size, stand_in: Span, row: Span }

@@ -35,6 +35,16 @@ pub fn Reading.verdict(self) -> Verdict {
       and every clause in @clauses { clause.presence is :present | :absent }
   }
 
+  // Nor is anyone sent to review a form in which nothing was found.
+  claim if result is :review {
+    not @changes.is_empty()
+      or not @tied_with.is_empty()
+      or any field in @fields { field.value() is none }
+      or any clause in @clauses { clause.presence is :ambiguous }
+  }
+
+  claim (result is :unmatched) == (@percent_found < 50)
+
   if @percent_found < least_percent_found { return :unmatched }
   is_clean = @changes.is_empty()
     and @tied_with.is_empty()
@@ -48,6 +58,32 @@ pub fn read(form: Form, templates: [Template]) -> Reading {
 
   // Every value and every change is an exact stretch of this form.
   claim result.is_from(form.source)
+
+  // Each token of the form is the template's next word, or is shown in a value or a change. Each
+  // word that the template requires is there, or is shown in a change.
+  claim if result.verdict() is not :unmatched {
+    any chosen in templates {
+      chosen.name == result.template and any path: List<Move> {
+        walks.is_final(form, chosen, path) and every move in path {
+          changes.show_edits(result.changes, form, chosen, move)
+            and recover.show_blanks(result.fields, form, chosen, move)
+        }
+      }
+    }
+  }
+
+  // So a clean form is its template, word for word, with something in every blank.
+  claim if result.verdict() is :clean {
+    any chosen in templates {
+      chosen.name == result.template and any path: List<Move> {
+        walks.is_final(form, chosen, path)
+          and every move in path { move.action is not :add | :drop }
+      }
+    }
+  }
+
+  // A form that follows no template gives no values.
+  claim if result.verdict() is :unmatched { result.fields.is_empty() }
 
   // No template is closer than the one that's named, and every one that's about as close is named.
   claim any cost: Int {

@@ -39,7 +39,7 @@ pub spec fn is_fair(form: Form, template: Template, move: Move) -> Bool {
       tokens >= 0 and ((role is :blank(_) and steps == 1) or (role is :inside_blank and steps == 0))
     :hold => role is :blank(_)
     :add => tokens == 1 and steps == if role is :boundary { 1 } else { 0 }
-    :drop => tokens == 0 and role is :word(_) | :blank(_)
+    :drop => tokens == 0 and steps >= 1 and role is :word(_) | :blank(_)
     :pass => tokens == 0 and match role {
       :boundary => steps == 2  // Its `inside_addition` is next.
       :inside_blank | :inside_addition | :close(_) => steps == 1
