@@ -1,7 +1,12 @@
 // Tests rules 1 and 4 on forms that were edited at random, by reading only what's reported.
+import csv
+import json
 import ./changes { Change }
+import ./export
 import ./helpers { Width, read, wrap }
 import ./reading { Reading }
+import ./sheet
+import ./text_report
 
 // Each word and symbol here has spaces around it, so the test needs none of the program's tokens.
 const opening = `Fees are due {{optional cash}} in cash {{end}} from {{who}} . Taxes are extra .`
@@ -184,4 +189,46 @@ test "the check notices a change that's left out of a report" {
   expect_nothing_hidden(source, found)
   written = form_words(source, Reading { ..found, changes: [] })
   expect not is_accounted_for(required_words(found)[0], written, [])
+}
+
+test "all three reports show each value with its status, and each change" (edits: Edits) {
+  found = read_order("{heading}\n\n{edited(edits)}")
+  entries = [export.form_entry("f", found)]
+  terminal = text_report.render("f", found)
+  rows = csv.rows(sheet.render(entries), ',')
+  parsed = json.parse(export.to_json(entries))
+  record = parsed.root().item(0)
+
+  for at, field in found.fields {
+    // This template has each field once.
+    text = field.findings[0].quote()?.text
+    status = field.status().name
+    line = terminal.lines().first_where(line => line.starts_with("  {field.name} ")) else ""
+    expect line.words().get(1) == status
+    if text is some(quoted) { expect line.contains(json.quote(quoted)) }
+    expect rows.any(
+      cells => cells[2] == field.name and cells[3] == status and cells[5] == (text else "")
+    )
+
+    entry = record.at("fields").item(at)
+    place = entry.at("blanks").item(0).at(if status == "ambiguous" { "within" } else { "found" })
+    if text is some(quoted) { expect place.at("text").text() == quoted }
+    expect entry.at("value").opt_text() == if status == "certain" { text } else { none }
+  }
+
+  changes = rows.filter(cells => cells[1] == "change")
+  expect changes.size == found.changes.size
+  for at, change in found.changes {
+    (expected, text, shown): (Text, Text, Text) = match change {
+      :added(wording) => ("", wording.quote.text, wording.quote.text.words().list().join(" "))
+      :removed(expected, _) => (expected, "", expected)
+      :altered(expected, wording, redline) => (expected, wording.quote.text, redline)
+    }
+
+    expect terminal.contains(": {shown}\n")
+    expect (changes[at][8], changes[at][5]) == (expected, text)
+    entry = record.at("changes").item(at)
+    expect (entry.at("expected").opt_text() else "") == expected
+    if not text.is_empty() { expect entry.at("found").at("text").text() == text }
+  }
 }
