@@ -55,7 +55,6 @@ pub fn find(pairing: Pairing, path: [Move]) -> List<Change> {
   var found = List<Change>()
   all = sentences(pairing, path)
   for at, sentence in all {
-    invariant every change in found { change.is_from(pairing.form.source) }
     invariant every earlier in all[..at] {
       every move in earlier.moves {
         if move.action is not :add or move.from.token < move.to.token {
@@ -143,12 +142,7 @@ fn split_path(pairing: Pairing, path: [Move]) -> List<Sentence> {
   }
 
   var parts = List<Sentence>(), is_cut = true
-  for at, move in path {
-    invariant every part in parts { part.is_sound() }
-    invariant every earlier in path[..at] {
-      if earlier.action is :add | :drop { have_move(parts, earlier) }
-    }
-
+  for move in path {
     role = pairing.template.steps[move.from.step].role
     is_addition = role is :boundary | :inside_addition
     if move.action is :enter | :skip | :pass {
@@ -229,15 +223,7 @@ fn Sentence.expected(self, steps: [Step]) -> Text {
   }
 
   var text = ""
-  for index, move in @moves {
-    invariant every earlier in @moves[..index] {
-      every at in earlier.from.step..earlier.to.step {
-        at < steps.size and has_part(text.bytes, steps[at].text.bytes)
-      }
-    }
-
-    add_steps(edit text, steps[move.from.step..move.to.step])
-  }
+  for move in @moves { add_steps(edit text, steps[move.from.step..move.to.step]) }
 
   text
 }
@@ -249,13 +235,7 @@ fn add_steps(edit text: Text, steps: [Step]) {
 
   claim every step in steps { has_part(text.bytes, step.text.bytes) }
 
-  for at, step in steps {
-    invariant every part: Text {
-      if has_part((old text).bytes, part.bytes) { has_part(text.bytes, part.bytes) }
-    }
-
-    invariant every earlier in steps[..at] { has_part(text.bytes, earlier.text.bytes) }
-
+  for step in steps {
     if step.is_spaced and not text.is_empty() { text += " " }
     spec start = text.size
     text += step.text

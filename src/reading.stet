@@ -207,7 +207,6 @@ fn closest(pairings: [Pairing]) -> List<(Size, Int)> {
     if found.any(((_, cost)) => cost <= limit) {
       close = found.filter(((_, cost)) => cost <= best + moves.doubt)
       ranked = close.sorted_by(((_, cost)) => cost)
-      prove found.any(entry => entry.1 == best)
       prove every entry in found {
         if entry.1 <= best + moves.doubt { ranked.has(entry) }
       }

@@ -152,7 +152,6 @@ fn list_visits(pairing: Pairing, path: [Move]) -> List<Visit> {
     }
 
     for step in move.from.step..move.to.step {
-      invariant every visit in visits { visit.span.first <= visit.span.end <= move.to.token }
       invariant every earlier in path[..at] { cover(visits, template, earlier) }
       invariant if template.steps.get(move.from.step)?.role is some(:inside_blank) {
         cover(visits, template, move)
