@@ -14,32 +14,40 @@ pub fn read(source: Str, has_marks: Bool = false) -> List<Token> {
   lines = split_lines(found)
   page_width = lines.filter(line => line.could_be_full()).map(line => line.width).max() else 0
   table_width = lines.filter(line => line.has_columns).map(line => line.width).max() else 0
+  widest = max(page_width, table_width)
   for index in 1..lines.size {
     (line, next) = (lines[index - 1], lines[index])
     edit first = found[next.first]
     if first.gap is :wrap {
       first.gap = break_between(line, next, page_width)
-      first.may_continue_cell = first.gap.is_deliberate
-        and not next.has_bullet
-        and not line.had_room_for(next, max(page_width, table_width))
+      first.may_continue_cell =
+        first.gap.is_deliberate and not next.has_bullet and not line.had_room_for(next, widest)
     }
   }
 
-  mark_tables(edit found, lines)
+  mark_tables(edit found, lines, widest)
   found
 }
 
-// A table goes from its first row to the end of its paragraph, since its last may be wrapped.
-fn mark_tables(edit found: [Token], lines: [Line]) {
+// A row may have been wrapped, so the lines that are joined to it by full ones are in its table
+// too.
+fn mark_tables(edit found: [Token], lines: [Line], page_width: Int) {
   claim every at, token in found {
     token.start == (old found)[at].start and token.end == (old found)[at].end
   }
 
-  var is_in_table = false
+  var first: Size = 0, has_columns = false
   for index, line in lines {
-    is_in_table = line.has_columns or (is_in_table and found[line.first].gap is not :paragraph)
+    if line.has_columns { has_columns = true }
+    if lines.get(index + 1) is some(next)
+        and found[next.first].gap is not :paragraph
+        and not line.had_room_for(next, page_width) {
+      continue
+    }
+
     end = lines.get(index + 1)?.first else found.size
-    for edit token in found[line.first..end] { token.is_in_table = is_in_table }
+    for edit token in found[first..end] { token.is_in_table = has_columns }
+    (first, has_columns) = (end, false)
   }
 }
 
