@@ -65,6 +65,7 @@ pub fn form_entry(form: Str, reading: Reading) -> FormEntry {
   claim result.verdict == reading.verdict()
   claim result.template == reading.template and result.tied_with == reading.tied_with
   claim result.fields == reading.fields.map(field => field_entry(field))
+  claim result.clauses == reading.clauses
   claim result.changes == reading.changes.map(change => change_entry(change))
   claim every source: Text {
     if reading.is_from(source) { result.is_from(source) }
