@@ -37,10 +37,10 @@
   been wrapped, so there a break only keeps digits apart if the template's line breaks too, and
   the next digits couldn't be the rest of a wrapped cell.
 - A row of a repeat may have been wrapped inside a cell if its line is nearly as wide as the form's
-  widest, and the two lines don't have too many cells for one row. A value that goes on over such a
-  break is ambiguous, and isn't a change. So a line with no period beside such a row may be taken
-  into its ambiguous name, and not shown as added.
-- An amount that's alone on a deliberate line, or on any line of a table, fills a cell.
+  widest, and the two lines don't have too many cells for one row. If a name or an amount's digits go on
+  over such a break, the value is ambiguous, and isn't a change. So a line with no period beside such
+  a row may be taken into its ambiguous name, and not shown as added.
+- An amount that's alone on a deliberate line, or on a line of a wrapped row, fills a cell.
 - Rows are numbered by the best reading. If an ambiguous row isn't really one, the numbers of the
   later rows are off, though their values are right.
 - Where a form can be read in two ways, the one with more of the template's words and typed values

@@ -76,18 +76,43 @@ noticed: in a `text`, `passage` or `code` blank, `TBD`, `N/A` or `[Name]` is a v
 can be clean.
 
 ## What's proved and what's tested
-Proved:
-- The one function that quotes a form returns exactly the bytes between the offsets that it reports.
-- A field is in conflict exactly when two of its values disagree. It has a value exactly when all of
-  its blanks are certain and agree. What counts as agreeing is only tested.
-- The record behind the JSON and the CSV has the text of every blank of a field, and a value only if
-  the field is certain. It never calls a blank certain if it's ambiguous or its field is in conflict.
-- A form isn't called clean if a change, a tie or a doubtful blank or clause was found in it.
+The rules are numbered as in NOTES.md. The proofs say what a run reports if it finishes. That it
+never crashes or hangs is only tested.
 
-Only tested: choosing the template, aligning the wording, finding the changes and the ambiguous
-boundaries, reading dates and amounts, finding unfilled blanks, and writing the reports. Ambiguity,
-including that of amounts with spaces, is compared with models that try every reading of small
-forms. Generated orders are wrapped at many widths, edited and left partly unfilled. A script reads
-500 forms of 1,500 words against ten templates, which takes about a second on four cores. A form of
-5,000 rows or 20,000 words takes about ten seconds and 400 MB. A form with an unfilled blank is
-aligned again, so it takes longer.
+Proved:
+- **Exact values (rule 1).** Every value and every quoted change in a form's reading, and in the
+  record behind the JSON and the CSV, is the bytes of that form's file between its two offsets. Line
+  numbers are only tested.
+- **Fields that appear twice (rule 2).** A field is in conflict exactly when two of its values
+  disagree, and has a value exactly when all of its blanks are certain and agree. Two values agree
+  exactly when they could be in one currency and have a standard form in common, a final period
+  apart. The record has the text of every blank, and a value only if the field is certain. It never
+  calls a blank certain if it's ambiguous or its field is in conflict. Working out a value's standard
+  form, and which blanks are one field, is only tested.
+- **No hidden change (rule 4).** If a form follows a template, each of its words is the template's
+  next one, or is quoted in a value or a change. Each word that the template requires is there, or is
+  in the wording that some change gives as expected. So a clean form is its template word for word,
+  with something in every blank. Splitting text into words, reading a template's marks, dividing the
+  changes into sentences and drawing the redlines are only tested. One step, that a value's later
+  words follow its first, is checked on every call.
+- **The closest template (rule 6).** The search finds no template closer than the one that's named,
+  and every one that it finds about as close is named as a tie. A form that follows no template gives
+  no values. That the search measures closeness rightly, and how much of the wording a form has, are
+  only tested.
+- **The verdict.** A form that follows a template is clean exactly when no change, tie, or doubtful
+  field or clause was found in it.
+
+Only tested, on generated forms as well as examples:
+- **Ambiguous boundaries and parts of amounts (rules 3 and 7),** against models that try every
+  exact reading of small forms, with every type of blank, clauses and repeats. The models have no
+  readings with a change or an empty blank, so those have only examples.
+- **Wrapping (rule 5),** on orders and on tables with columns, at many widths.
+- **Unfilled blanks (rule 8),** beside any neighbors, and against a date blank's report.
+- **What the proofs leave out.** Values are written in many ways and compared. Forms are edited at
+  random, and each word has to be accounted for, in order. The choice of template is compared with a
+  count of the changed words, and with a plain search. All three reports have to show each value and
+  change.
+
+A script reads 500 forms of 1,500 words against ten templates, which takes a second or two on four
+cores. A form of 5,000 rows or 20,000 words takes about ten seconds and 400 MB. A form with an
+unfilled blank is aligned again, so it takes longer.
