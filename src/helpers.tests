@@ -39,3 +39,17 @@ pub fn certain_values(found: Reading) -> List<Text> {
     (field.findings[0].quote()?.text else "").words().list().join(" ")
   })
 }
+
+// The verdict, and then each field's status.
+pub fn statuses(found: Reading) -> Text {
+  "{found.verdict().name}: {found.fields.map(field => field.status().name).join(" ")}"
+}
+
+// Reads the middle of an order. Its long last line makes the breaks before it deliberate.
+pub fn read_middle(marked: Str, source: Str) -> Reading {
+  read(in_order_form(marked.replace(`\n`, "\n")), in_order_form(source))
+}
+
+pub fn in_order_form(middle: Str) -> Text {
+  "ORDER FORM\n\n{middle}\n\nThe Master Agreement governs, whatever else was said or written before."
+}
