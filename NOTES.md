@@ -41,6 +41,10 @@
   over such a break, the value is ambiguous, and isn't a change. So a line with no period beside such
   a row may be taken into its ambiguous name, and not shown as added.
 - An amount that's alone on a deliberate line, or on a line of a wrapped row, fills a cell.
+- Where the template has columns, a `text` value that covers several of the form's cells is
+  ambiguous. So is a name and a number with one space between them in a row that has columns
+  elsewhere, since `Office 365` may be all of the name, with the quantity left out.
+- A price with no currency is ambiguous if the `text` value beside it has a number and a currency.
 - Rows are numbered by the best reading. If an ambiguous row isn't really one, the numbers of the
   later rows are off, though their values are right.
 - Where a form can be read in two ways, the one with more of the template's words and typed values

@@ -56,6 +56,9 @@ is read whole. A cell has a tab, three or more spaces, a `|` or the edge of its 
 Elsewhere, if a group of digits fits both in the amount and in the blank beside it, as the 1 of
 `Support 1 200,00 €` does, both blanks are ambiguous.
 
+So are an amount and a text beside it that may hold its minus sign or its "million", and a text and
+a typed value that share a table's cell, as `up to 2` does in a column of numbers.
+
 ## How far to trust a value
 | Status | |
 |-|-|

@@ -87,6 +87,13 @@ pub fn currency_of(key: Str) -> Text? {
   }
 }
 
+// Returns the currency, if that's all that the tokens are, as with US$.
+pub fn whole_currency(written: [Token]) -> Text? {
+  var reader = Reader { rest: written }
+  currency = try reader.take_currency()
+  if reader.rest.is_empty() { currency } else { none }
+}
+
 table dollar_code(prefix: Str) -> Str? {
   "US" or "USD"        => "USD"
   "C" or "CA" or "CAD" => "CAD"

@@ -123,19 +123,20 @@ pub fn may_wrap_row(found: [Token], at: Size) -> Bool {
 pub fn cell_edges_around(found: [Token], at: Size) -> (Int, Int) {
   first = found[..at].find_last_where(token => token.gap.breaks_line) else 0
   size = found[at + 1..].find_where(token => token.gap.breaks_line) else found.size - at - 1
-  (cell_edges(found[first..at]), cell_edges(found[at..at + 1 + size]))
+  (cell_edges(found[first..at]).size, cell_edges(found[at..at + 1 + size]).size)
 }
 
-fn cell_edges(line: [Token]) -> Int {
-  var edges = 0
+// Each token but the first that starts a cell or is a |.
+pub fn cell_edges(line: [Token]) -> List<Size> {
+  var edges = List<Size>()
   for at in 1..line.size {
-    if divides_cells(line, at) { edges += 1 }
+    if divides_cells(line, at) { edges.push(at) }
   }
 
   edges
 }
 
-fn divides_cells(found: [Token], at: Size) -> Bool {
+pub fn divides_cells(found: [Token], at: Size) -> Bool {
   has_column_gap(found[at - 1], found[at]) or found[at - 1].key == "|" or found[at].key == "|"
 }
 

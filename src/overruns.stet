@@ -6,11 +6,13 @@ import ./quote { Span }
 import ./template { Blank }
 import ./tokens { Token }
 
-// Whether the value looks as if it ran on into a sentence, a line or a row that isn't part of it.
+// Whether the value looks as if it ran on into a sentence, a line, a row or a cell that isn't its
+// own.
 pub fn may_run_on(found: [Token], span: Span, blank: Blank) -> Bool {
   value = found[span.first..span.end]
   is_prose = layout.is_prose(value)
   if is_prose and layout.stop_before(found, span.end) is :sure { return true }
+  if blank.position.is_in_table and not layout.cell_edges(value).is_empty() { return true }
   for at in 1..value.size {
     if is_prose and layout.stop_before(found, span.first + at) is not :no { return true }
     if blank.ends_line() and value[at - 1].key == ":" and value[at].gap is not :touching {

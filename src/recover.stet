@@ -6,6 +6,7 @@ import ./layout
 import ./moves { Move, Pairing }
 import ./overruns
 import ./quote { Quote, Span }
+import ./seams
 import ./search { Alignment }
 import ./template { Blank, Template }
 import ./walks
@@ -21,6 +22,10 @@ data Visit {
   span: Span,
   rival_span: Span? = none,  // All that rival readings put in this blank.
 }
+
+fn Visit.add_rival(edit self, span: Span) { @rival_span = span.joined_with(@rival_span else span) }
+
+fn Visit.side(self) -> seams.Side { seams.Side { blank: @blank, span: @span } }
 
 // The rows that a reading is in, outermost first. Each is a repeat's name and a row's number.
 type Rows { open: List<(Text, Int)> = [] }
@@ -108,6 +113,7 @@ pub fn fields(pairing: Pairing, alignment: Alignment, changes: [Change]) -> List
 
   var visits = list_visits(pairing, alignment.path)
   add_rivals(edit visits, pairing.template, alignment.rivals)
+  doubt_seams(edit visits, pairing.form)
   notes = TokenNotes(pairing, alignment, changes)
 
   var found = Map<Text, Field>()
@@ -196,7 +202,22 @@ fn add_rivals(edit visits: [Visit], template: Template, rivals: [Move]) {
 
     // Both have no value.
     if rival.action is :hold and visits[nearest].span.is_empty() { continue }
-    visits[nearest].rival_span = span.joined_with(visits[nearest].rival_span else span)
+    visits[nearest].add_rival(span)
+  }
+}
+
+fn doubt_seams(edit visits: [Visit], form: Form) {
+  claim every at, visit in visits { visit.span == (old visits)[at].span }
+
+  for at in 1..visits.size {
+    (left, right) = (visits[at - 1].side(), visits[at].side())
+    if left.span.is_empty() or right.span.is_empty() { continue }
+    disputed = seams.disputed(form.tokens, left, right) else continue
+    for near in max(at - 2, 0)..min(at + 2, visits.size) {
+      // A free value on the far side could take the disputed tokens too.
+      could_take = visits[near].blank.kind.is_free and visits[near].span.distance_to(disputed) == 0
+      if at - 1 <= near <= at or could_take { visits[near].add_rival(disputed) }
+    }
   }
 }
 

@@ -27,6 +27,11 @@ test "a quantity isn't certain if it shares a cell with the name" {
     == "review: ambiguous ambiguous certain"
 }
 
+test "a name's number isn't a certain price in place of one that can't be read" {
+  expect read_row(`{{product}} {{price: money}} {{note}}`, "Office 365 (1 k €) Gold")
+    == "review: ambiguous ambiguous ambiguous"
+}
+
 test "a name doesn't hide a cell that was added to its row" {
   expect read_row(`{{product}} | {{count: number}} | {{price: money}}`, "Support | 10 | 20 | $500")
     == "review: ambiguous certain certain"

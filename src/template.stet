@@ -31,7 +31,7 @@ pub data Blank {
 }
 
 // Where a token is in the template's line. `before` and `after` count the tokens on each side.
-pub data Position { before: Size, after: Size, starts_column: Bool }
+pub data Position { before: Size, after: Size, starts_column: Bool, is_in_table: Bool }
 
 pub fn Blank.starts_line(self) -> Bool { @position.before == 0 }
 pub fn Blank.ends_line(self) -> Bool { @position.after == 0 }
@@ -102,7 +102,12 @@ fn positions_in_lines(wording: [Token]) -> List<Position> {
     line = wording[positions.size..end]
     for before, token in line {
       after = line.size - before - 1
-      positions.push(Position { before, after, starts_column: token.gap is :spacing })
+      positions.push(Position {
+        before,
+        after,
+        starts_column: token.gap is :spacing,
+        is_in_table: token.is_in_table,
+      })
     }
   }
 

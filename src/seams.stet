@@ -1,0 +1,76 @@
+// A seam is where two values meet. A free blank takes any words, so the best reading may give it a
+// part of the typed value beside it, and no rival shows that unless the whole would fit the type.
+import ./amounts
+import ./layout
+import ./quote { Span }
+import ./template { Blank }
+import ./tokens { Token }
+
+pub data Side { blank: Blank, span: Span }
+
+// Returns the tokens that could belong to either value. Neither value is empty.
+pub fn disputed(found: [Token], left: Side, right: Side) -> Span? {
+  (free, typed) = if left.blank.kind.is_free { (left, right) } else { (right, left) }
+  if not free.blank.kind.is_free or typed.blank.kind.is_free { return none }
+
+  // The template may have the currency, as in ${{price: money}}.
+  between = found[left.span.end..right.span.first]
+  if not between.is_empty() and amounts.whole_currency(between) is none { return none }
+  edge = if left.blank.kind.is_free { left.span.end } else { right.span.first }
+  if found[edge].gap.is_deliberate or layout.divides_cells(found, edge) { return none }
+
+  cut = if left.blank.kind.is_free { prefix(found, free, typed) } else { scale(found, typed, free) }
+  if cut is not none or free.blank.kind is not :text { return cut }
+
+  is_bare_number = between.is_empty()
+    and found[typed.span.first..typed.span.end] is [only]
+    and only.class is :number
+  if is_bare_number and typed.blank.kind is :money and has_price(found, free) {
+    return free.span.joined_with(typed.span)
+  }
+
+  if found[edge].gap is not :touching | :space { return none }
+  if overhang(found, free, typed) is some(part) { return part }
+
+  // Where a column should start, the 365 of "Office 365" may be the name's, and its cell empty.
+  is_mid_cell = right.blank.position.starts_column and found[edge].is_in_table
+  if is_bare_number and is_mid_cell { typed.span } else { none }
+}
+
+// The free value's last token, if it may be a minus sign or the C of C$.
+fn prefix(found: [Token], free: Side, typed: Side) -> Span? {
+  last = free.span.end - 1
+  is_sign = found[last].key == "-" and typed.blank.kind is not :date
+  is_currency =
+    free.span.end < typed.span.first and amounts.money(found[last..typed.span.end]) is not none
+  if is_sign or is_currency { Span { first: last, end: last + 1 } } else { none }
+}
+
+const scale_words =
+  Set.of("thousand million billion trillion k m mm mn bn mio mrd".words().map(word => Text(word)))
+
+// The free value's first token, if it may multiply the amount.
+fn scale(found: [Token], typed: Side, free: Side) -> Span? {
+  first = free.span.first
+  is_scale = typed.blank.kind is :money and scale_words.has(found[first].key.lower_ascii())
+  if is_scale { Span { first, end: first + 1 } } else { none }
+}
+
+// Whether a text may hold the real price, written in a way that can't be read.
+fn has_price(found: [Token], text: Side) -> Bool {
+  value = found[text.span.first..text.span.end]
+  value.any(token => token.class is :number)
+    and value.any(token => amounts.currency_of(token.key) is not none)
+}
+
+// If a row's text reaches out of its own cell, returns the part that's in the typed value's.
+fn overhang(found: [Token], text: Side, typed: Side) -> Span? {
+  if not text.blank.is_repeated and not text.blank.position.is_in_table { return none }
+  Span { first, end } = text.span
+  edges = layout.cell_edges(found[first..end])
+  if first < typed.span.first {
+    Span { first: first + try edges.last(), end }
+  } else {
+    Span { first, end: first + try edges.first() }
+  }
+}
