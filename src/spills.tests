@@ -1,5 +1,5 @@
 // Tests that words which were added to one line don't pass for the value on the line beside it.
-import ./helpers { read_middle, statuses }
+import ./helpers { Width, in_order_form, read, read_middle, statuses, wrap }
 import ./reading { Reading }
 
 fn redlines(found: Reading) -> List<Text> {
@@ -28,4 +28,66 @@ test "a condition before a sentence doesn't go into the passage above it" {
 test "a word before a line doesn't go into the name above it" {
   found = read_middle(`Customer: {{customer}}\nNet 30`, "Customer: Acme\nNot Net 30")
   expect redlines(found) == [`{+Not+} Net 30`]
+}
+
+// On drawn forms, in which a free blank has lines of its own beside a line that's edited.
+
+table Line | marked: Str                 | written: Str {
+  heading  | "Terms"                     | "Terms"
+  sentence | "Fees are final."           | "Fees are final."
+  price    | `Total: {{total: money}}`   | "Total: $5"
+  opening  | `{{days: number}} days net` | "30 days net"
+}
+
+table Value | kind: Str | text: Str {
+  name      | "text"    | "Acme Ltd"
+  phrase    | "passage" | "Data move"
+  sentences | "passage" | "Move the billing data. Train two of the administrators."
+  lines     | "passage" | "12 Oak Road\nLeeds"
+  parts     | "passage" | "Move it.\n\nTest it."
+}
+
+table Addition | text: Str {
+  word         | "Not"
+  lowercase    | "per month"
+  condition    | "Only if Vendor agrees,"
+  sentence     | "We may quit."
+}
+
+data Layout { line: Line, value: Value, is_value_first: Bool }
+
+// The addition goes at the end of the line that faces the value.
+fn Layout.read(self, divider: Str, addition: Str, width: Width) -> Reading {
+  blank = "\{\{value: {@value.kind}}}"
+  (marked, source) = if @is_value_first {
+    ("{blank}{divider}{@line.marked}", "{@value.text}{divider}{addition} {@line.written}")
+  } else {
+    ("{@line.marked}{divider}{blank}", "{@line.written} {addition}{divider}{@value.text}")
+  }
+
+  read(in_order_form(marked), wrap(in_order_form(source), width))
+}
+
+fn expect_addition_shown(layout: Layout, divider: Str, addition: Addition, width: Width) {
+  expect layout.read(divider, "", width).verdict() == :clean
+  found = layout.read(divider, addition.text, width)
+  expect found.changes.any(change => {
+    change is :added(wording) | :altered(_, wording, _)
+      and wording.quote.text.replace("\n", " ").contains(addition.text)
+  })
+}
+
+test "words that are added to a line are a change, whatever blank is on the next" (
+  layout: Layout,
+  addition: Addition,
+) {
+  expect_addition_shown(layout, each("\n", "\n\n"), addition, 120)
+}
+
+test "so they are at any width, if the blank is in another paragraph" (
+  layout: Layout,
+  addition: Addition,
+  width: Width,
+) {
+  expect_addition_shown(layout, "\n\n", addition, width)
 }
