@@ -30,6 +30,10 @@
   next line is a bullet or a table's row. Such a break can end a `text` value that's in a repeat or
   at the edge of a template's line. So a value that's broken by hand onto short lines may be
   ambiguous, and its other lines may be shown as added.
+- If the template breaks its line or paragraph at a `text` or `passage` blank, and the form has such a
+  break inside the value but not at its edge, the words beyond the break are shown as a change, and
+  the value is ambiguous. A break after a full line only counts if it ends a sentence, so that a form
+  may run the template's lines together. A value may also start right after a label's colon.
 - A blank can't take a part of a word or of a number. `Q{{quarter: number}}` works, but
   `INV{{id: code}}` doesn't match `INVABC`.
 - A deliberate line break keeps digits apart if the form fits that way. An amount that only fits by

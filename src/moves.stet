@@ -115,9 +115,12 @@ pub fn Pairing.new(form: Form, template: Template, seeks_stand_ins: Bool = false
   }
 }
 
+// From now on no free blank takes these tokens.
+pub fn Pairing.refuse(edit self, first: Size, end: Size) { @is_refused[first..end].fill(true) }
+
 // From now on the blank takes no value, and its stand-in can't pass for a part of another's.
 pub fn Pairing.leave_unfilled(edit self, blank: Unfilled) {
-  @is_refused[blank.stand_in.first..blank.stand_in.end].fill(true)
+  @refuse(blank.stand_in.first, blank.stand_in.end)
   for token in blank.row.first..blank.row.end {
     @unfilled_places.add(Place { token, step: blank.step })
   }

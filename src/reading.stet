@@ -5,6 +5,7 @@ import ./form { Form }
 import ./moves { Move, Pairing }
 import ./recover { Clause }
 import ./search { Alignment }
+import ./spills
 import ./template { Template }
 import ./unfilled
 import ./walks
@@ -128,7 +129,8 @@ fn first_pairing(form: Form, template: Template) -> Pairing {
 }
 
 // In the first alignment any blank may hold a stand-in, which shows the ones that are unfilled. The
-// form is then aligned again, and a free blank refuses its stand-in just as a date blank does.
+// form is then aligned again, and a free blank refuses its stand-in just as a date blank does. It
+// refuses a spill from another line too, which is then a change.
 fn align(take pairing: Pairing, cost: Int) -> Alignment {
   claim walks.is_final((old pairing).form, (old pairing).template, result.path)
 
@@ -137,7 +139,10 @@ fn align(take pairing: Pairing, cost: Int) -> Alignment {
   var typed = unfilled.find(pairing, alignment.path, is_free: false)
   loop {
     var blanks = unfilled.find(pairing, alignment.path, is_free: true)
-    if blanks.is_empty() and not alignment.path.any(move => move.action is :hold) {
+    spilled = spills.find(pairing, alignment.path)
+    if blanks.is_empty()
+        and spilled.is_empty()
+        and not alignment.path.any(move => move.action is :hold) {
       if typed.is_empty() or alignment.path.any(move => move.action is :drop) { return alignment }
 
       // Nothing seems to be missing, so a text has taken a whole clause such as "on ____".
@@ -145,9 +150,11 @@ fn align(take pairing: Pairing, cost: Int) -> Alignment {
     }
 
     for blank in blanks { pairing.leave_unfilled(blank) }
+    for move in spilled { pairing.refuse(move.from.token, move.to.token) }
 
-    // A rival may have put the stand-in in another blank, so what was in doubt stays so.
-    earlier = alignment.rivals.filter(rival => not pairing.is_at_unfilled(rival.from))
+    // A rival may have put the stand-in in another blank, so what was in doubt stays so. And
+    // a spill may have been a part of its value after all.
+    earlier = (alignment.rivals + spilled).filter(rival => not pairing.is_at_unfilled(rival.from))
     (_, new_cost) = closest([copy pairing])[0]
     alignment = search.align(pairing, new_cost)
     alignment.rivals.append(earlier)

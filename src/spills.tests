@@ -30,6 +30,11 @@ test "a word before a line doesn't go into the name above it" {
   expect redlines(found) == [`{+Not+} Net 30`]
 }
 
+test "a word after a line isn't taken for the name below it" {
+  found = read_middle(`Terms\n\n{{customer}}`, "Terms Not\n\nAcme Ltd")
+  expect redlines(found) == [`Terms {+Not+}`] and statuses(found) == "review: ambiguous"
+}
+
 // On drawn forms, in which a free blank has lines of its own beside a line that's edited.
 
 table Line | marked: Str                 | written: Str {
@@ -54,10 +59,10 @@ table Addition | text: Str {
   sentence     | "We may quit."
 }
 
-data Layout { line: Line, value: Value, is_value_first: Bool }
+data Page { line: Line, value: Value, is_value_first: Bool }
 
 // The addition goes at the end of the line that faces the value.
-fn Layout.read(self, divider: Str, addition: Str, width: Width) -> Reading {
+fn Page.read(self, divider: Str, addition: Str, width: Width) -> Reading {
   blank = "\{\{value: {@value.kind}}}"
   (marked, source) = if @is_value_first {
     ("{blank}{divider}{@line.marked}", "{@value.text}{divider}{addition} {@line.written}")
@@ -68,9 +73,9 @@ fn Layout.read(self, divider: Str, addition: Str, width: Width) -> Reading {
   read(in_order_form(marked), wrap(in_order_form(source), width))
 }
 
-fn expect_addition_shown(layout: Layout, divider: Str, addition: Addition, width: Width) {
-  expect layout.read(divider, "", width).verdict() == :clean
-  found = layout.read(divider, addition.text, width)
+fn expect_addition_shown(page: Page, divider: Str, addition: Addition, width: Width) {
+  expect page.read(divider, "", width).verdict() == :clean
+  found = page.read(divider, addition.text, width)
   expect found.changes.any(change => {
     change is :added(wording) | :altered(_, wording, _)
       and wording.quote.text.replace("\n", " ").contains(addition.text)
@@ -78,16 +83,16 @@ fn expect_addition_shown(layout: Layout, divider: Str, addition: Addition, width
 }
 
 test "words that are added to a line are a change, whatever blank is on the next" (
-  layout: Layout,
+  page: Page,
   addition: Addition,
 ) {
-  expect_addition_shown(layout, each("\n", "\n\n"), addition, 120)
+  expect_addition_shown(page, each("\n", "\n\n"), addition, 120)
 }
 
 test "so they are at any width, if the blank is in another paragraph" (
-  layout: Layout,
+  page: Page,
   addition: Addition,
   width: Width,
 ) {
-  expect_addition_shown(layout, "\n\n", addition, width)
+  expect_addition_shown(page, "\n\n", addition, width)
 }

@@ -31,7 +31,14 @@ pub data Blank {
 }
 
 // Where a token is in the template's line. `before` and `after` count the tokens on each side.
-pub data Position { before: Size, after: Size, starts_column: Bool, is_in_table: Bool }
+pub data Position {
+  before: Size,
+  after: Size,
+  starts_column: Bool,
+  is_in_table: Bool,
+  starts_paragraph: Bool,
+  ends_paragraph: Bool,
+}
 
 pub fn Blank.starts_line(self) -> Bool { @position.before == 0 }
 pub fn Blank.ends_line(self) -> Bool { @position.after == 0 }
@@ -107,6 +114,8 @@ fn positions_in_lines(wording: [Token]) -> List<Position> {
         after,
         starts_column: token.gap is :spacing,
         is_in_table: token.is_in_table,
+        starts_paragraph: token.gap is :paragraph,
+        ends_paragraph: after == 0 and wording.get(end)?.gap == :paragraph,
       })
     }
   }
