@@ -61,6 +61,10 @@
   values. If templates tie, the form is read by the closest or else the first, and needs review.
 - A sentence that was moved or mostly rewritten is shown as one removed and one added, and its
   values are missing. An optional clause that was heavily rewritten is absent, and shown as added.
+- If the `text`, `passage` or `code` value next to an absent clause has half of that clause's wording,
+  both are ambiguous. A clause that was rewritten more than that can pass for a part of a passage.
+- If one value has three quarters of the wording that the template requires, the file is taken to
+  hold two forms, and all of its values are ambiguous.
 - An unfilled blank is reported as a date blank with that text is. So its sentence is usually
   shown as altered, but may be shown as added if the blank is all or most of it, or if it's one of
   several unfilled rows.

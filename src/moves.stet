@@ -78,6 +78,23 @@ pub type Action =
 
 pub data Move { action: Action, from: Place, to: Place, cost: Int }
 
+// What a reading puts in a free blank. Each token has a move of its own, from `first_move` on.
+pub data FreeValue { blank: Blank, span: Span, first_move: Size }
+
+pub fn free_values(template: Template, path: [Move]) -> List<FreeValue> {
+  var values = List<FreeValue>()
+  for at, move in path {
+    :blank(blank) = template.steps[move.from.step].role else continue
+    if move.action is not :fill or not blank.kind.is_free { continue }
+    last = path[at..].first_where(later => later.action is :pass)
+      else panic("a reading leaves each blank")
+    span = Span { first: move.from.token, end: last.to.token }
+    values.push(FreeValue { blank, span, first_move: at })
+  }
+
+  values
+}
+
 // A form and a template, with what the moves need to look up quickly.
 pub type Pairing {
   pub readonly form: read Form,

@@ -6,6 +6,7 @@ import ./moves { Move, Pairing }
 import ./recover { Clause }
 import ./search { Alignment }
 import ./spills
+import ./swallowed
 import ./template { Template }
 import ./unfilled
 import ./walks
@@ -101,7 +102,7 @@ pub fn read(form: Form, templates: [Template]) -> Reading {
   ranked = closest(pairings)
   (index, cost) = ranked[0]
   pairing = pairings[index]
-  alignment = align(pairing, cost)
+  var alignment = align(pairing, cost)
   var reading = Reading {
     template: pairing.template.name,
     tied_with: ranked[1..].map(((other, _)) => templates[other].name),
@@ -109,6 +110,7 @@ pub fn read(form: Form, templates: [Template]) -> Reading {
   }
 
   if reading.percent_found < least_percent_found { return reading }
+  alignment.rivals.append(swallowed.rivals(pairing, alignment.path))
   reading.changes = changes.find(pairing, alignment.path)
   reading.fields = recover.fields(pairing, alignment, reading.changes)
   reading.clauses = recover.clauses(pairing.template, alignment)

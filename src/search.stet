@@ -5,7 +5,8 @@ import ./walks
 
 pub data Alignment {
   path: List<Move>,
-  // The moves off the path that are part of a reading within `moves.doubt`, and `longer_amounts`.
+  // The moves off the path that are part of a reading within `moves.doubt`, and those of
+  // costlier readings that a rule finds just as likely.
   rivals: List<Move>,
 }
 

@@ -8,24 +8,21 @@ import ./tokens { Token }
 
 // Returns the moves that put a spill in a blank.
 pub fn find(pairing: Pairing, path: [Move]) -> List<Move> {
-  steps = pairing.template.steps
+  found = pairing.form.tokens
   var spilled = List<Move>()
-  for at, move in path {
-    :blank(blank) = steps[move.from.step].role else continue
-    if move.action is not :fill or not blank.kind.is_free { continue }
-    size = path[at..].find_where(later => steps[later.to.step].role is not :inside_blank)
-      else panic("a reading leaves each blank")
-    value = Span { first: move.from.token, end: path[at + size].to.token }
+  for value in moves.free_values(pairing.template, path) {
+    after = value.first_move + value.span.end - value.span.first
 
     // If all of the value is a spill, the real one was taken for an addition beside it.
     reach = Span {
-      first: path[..at].last_where(earlier => is_wording(earlier))?.to.token else 0,
-      end: path[at + size..].first_where(later => is_wording(later))?.from.token
-        else pairing.form.tokens.size,
+      first: path[..value.first_move].last_where(move => is_wording(move))?.to.token else 0,
+      end: path[after..].first_where(move => is_wording(move))?.from.token else found.size,
     }
 
-    own = own_lines(pairing.form.tokens, blank, value, reach)
-    spilled.append(path[at..at + size].filter(part => not (own.first <= part.from.token < own.end)))
+    own = own_lines(found, value.blank, value.span, reach)
+    for move in path[value.first_move..after] {
+      if not (own.first <= move.from.token < own.end) { spilled.push(move) }
+    }
   }
 
   spilled
