@@ -34,6 +34,9 @@
   break inside the value but not at its edge, the words beyond the break are shown as a change, and
   the value is ambiguous. A break after a full line only counts if it ends a sentence, so that a form
   may run the template's lines together. A value may also start right after a label's colon.
+- A period doesn't settle a boundary between blanks unless the template has it, since it may be an
+  abbreviation's. Even then, a passage's first or last sentence may be a part of the name beside it
+  if it has no lowercase word, and both are ambiguous.
 - A blank can't take a part of a word or of a number. `Q{{quarter: number}}` works, but
   `INV{{id: code}}` doesn't match `INVABC`.
 - A deliberate line break keeps digits apart if the form fits that way. An amount that only fits by

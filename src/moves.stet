@@ -106,6 +106,7 @@ pub type Pairing {
   pub seeks_stand_ins: Bool,            // Whether a blank of any type may hold a stand-in.
   is_refused: List<Bool>,               // No free blank may take these tokens.
   unfilled_places: Set<Place> = Set(),  // No value may start at these.
+  pub open_stops: Set<Size> = Set(),    // A text may go on here, though a sentence seems to end.
 }
   claim @words == @form.tokens.map(token => @template.vocabulary.get(token.key))
   claim @rejoined_words == @form.facts.map(facts => @template.vocabulary.get(try facts.rejoined))
@@ -366,7 +367,7 @@ fn Pairing.cost_of_continuing(self, blank: Blank, token: Size) -> Int? {
     return if gap is :touching { 0 } else { none }
   }
 
-  if facts.follows_sentence { return none }
+  if facts.follows_sentence and not @open_stops.has(token) { return none }
   if not gap.is_deliberate { return 0 }
   if blank.ends_line() and facts.starts_statement { return none }
   if @may_be_wrapped_cell(blank, token) { return 0 }

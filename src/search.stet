@@ -1,6 +1,7 @@
 // Finds the cheapest reading of a form, and the readings that rival it. It's an edit distance over
 // a table of places, which only visits the places that can be reached within a limit.
 import ./moves { Move, Pairing, Place }
+import ./stops
 import ./walks
 
 pub data Alignment {
@@ -115,8 +116,8 @@ pub fn align(pairing: Pairing, cost: Int) -> Alignment {
   path = cheapest_path(pairing, to_goal)
 
   on_path = Set.of(path)
-  rivals = moves_within(pairing, from_start, to_goal, limit, move => move.cost)
-    .filter(move => not on_path.has(move))
+  close = moves_within(pairing, from_start, to_goal, limit, move => move.cost)
+  rivals = (close + longer_texts(pairing, path, limit)).filter(move => not on_path.has(move))
   Alignment { path, rivals: rivals + longer_amounts(pairing, on_path) }
 }
 
@@ -139,6 +140,17 @@ fn moves_within(
   }
 
   found
+}
+
+// The moves of the readings that are close if the doubtful periods end no sentence.
+fn longer_texts(pairing: Pairing, path: [Move], limit: Int) -> List<Move> {
+  doubtful = stops.doubtful(pairing, path)
+  if doubtful.is_empty() { return [] }
+  var opened = copy pairing
+  opened.open_stops = Set.of(doubtful)
+  from_start = costs_from_start(opened, limit, keeps_rows: true, move => move.cost)
+  to_goal = costs_to_goal(opened, from_start, limit, move => move.cost)
+  moves_within(opened, from_start, to_goal, limit, move => move.cost)
 }
 
 // Where the best reading gives a blank a part of an amount, finds the moves that give it more.
