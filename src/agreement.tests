@@ -138,3 +138,11 @@ test "wrapping doesn't make a text differ" {
   found = read(`We agree on "{{f}}" here, and so on "{{f}}" below.`, source)
   expect found.fields[0].value()?.readings == [whole]
 }
+
+test "a currency in the template's wording is the amount's too" {
+  found = read(
+    `Total: ${{total: money}}. Customer will pay {{total}} on signing.`,
+    "Total: $5,000. Customer will pay €5,000 on signing.",
+  )
+  expect found.fields[0].status() == :conflict
+}
