@@ -146,3 +146,25 @@ test "a currency in the template's wording is the amount's too" {
   )
   expect found.fields[0].status() == :conflict
 }
+
+test "it makes no difference whether the template or the blank has the currency" {
+  (a, b) = (each(Currency.all), each(Currency.all))
+  (first, second) = ("{a.before}12{a.after}", "{b.before}12{b.after}")
+  (fixed, other) = ("{a.before}\{\{f: money}}{a.after}", "{b.before}\{\{f}}{b.after}")
+  source = "We agree on {first} here, and so on {second} below."
+  found = read("We agree on {fixed} here, and so on {each(other[..], `{{f}}`)} below.", source)
+  plain = read(`We agree on {{f: money}} here, and so on {{f}} below.`, source)
+  expect found.fields[0].status() == plain.fields[0].status()
+  expect found.fields[0].value() == plain.fields[0].value()
+}
+
+test "an amount doesn't get the currency of the one beside it, or of another line" {
+  (marked, source, currencies) = each(
+    (`Pay {{a: money}} ${{b: money}}`, "Pay 5 $6", "- $"),
+    (`Pay USD {{a: money}} EUR {{b: money}}`, "Pay USD 5 EUR 6", "USD -"),
+    (`Pay {{a: money}} €    {{b: money}} £`, "Pay 5 €    6 £", "EUR GBP"),
+    ("Pay \{\{a: money}}\n\nUSD only", "Pay 5\n\nUSD only", "-"),
+  )
+  expect read(marked, source).fields.map(field => field.value()?.currency else "-").join(" ")
+    == currencies
+}
