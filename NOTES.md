@@ -77,6 +77,8 @@
 - Amounts and dates agree if they mean the same: `$1,200.00` agrees with `USD 1200` and `1200`.
   Texts have to match, capitals and all, apart from wrapping and a final period. A line break
   between two Chinese or Japanese characters stands for no space.
+- A currency that the template has right beside a money blank is the amount's, unless the amount
+  names its own. Between two money blanks it goes with the closer one, or else with neither.
 - A name that's used both inside and outside a repeat is one field, which every row has to agree with.
 - In `1,200` the comma separates thousands. `1.200` is 1.2 as a number, in dollars and in pounds, and
   unclear as any other money. A two-digit year is in the 2000s. Month names, abbreviations and

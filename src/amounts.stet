@@ -87,6 +87,14 @@ pub fn currency_of(key: Str) -> Text? {
   }
 }
 
+// The first currency, unless the second says more, as CAD does after "$".
+pub fn fuller_currency(first: Text?, second: Text?) -> Text? {
+  ours = first else return second
+  if second is some(code) and stands_for(ours, code) { code } else { ours }
+}
+
+pub const longest_currency = 2  // In tokens.
+
 // Returns the currency, if that's all that the tokens are, as with US$.
 pub fn whole_currency(written: [Token]) -> Text? {
   var reader = Reader { rest: written }

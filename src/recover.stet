@@ -1,4 +1,5 @@
 // Recovers the fields and the optional clauses from an alignment.
+import ./amounts
 import ./changes { Change, Wording }
 import ./fields { Field, Finding }
 import ./form { Form }
@@ -299,8 +300,9 @@ fn Visit.finding(self, pairing: Pairing, notes: TokenNotes) -> Finding {
   if @span.is_empty() { return :missing }
 
   quote = Quote(form, @span)
-  meaning = @blank.kind.read(form.tokens[@span.first..@span.end], form.date_order)
+  var meaning = @blank.kind.read(form.tokens[@span.first..@span.end], form.date_order)
     else panic("a blank is only filled by a value of its type")
+  meaning.currency = amounts.fuller_currency(meaning.currency, @blank.currency)
   if notes.is_in_altered_sentence[@span.first] {
     :reworded(quote, meaning)
   } else {

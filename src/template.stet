@@ -1,4 +1,5 @@
 // Turns a marked template into a list of steps, which a form is then walked along.
+import ./currencies
 import ./kinds { Kind }
 import ./layout
 import ./marks { Mark, Mistake }
@@ -28,6 +29,7 @@ pub data Blank {
   row_depth: Size,  // How many of the repeats around it give it a separate value in each row.
   is_repeated: Bool,
   position: Position,
+  currency: Text?,  // The one that the wording beside a money blank gives it.
 }
 
 // Where a token is in the template's line. `before` and `after` count the tokens on each side.
@@ -72,7 +74,8 @@ pub fn parse(name: Str, source: Str) -> Template {
     }
 
     token = wording.get(at) else break
-    builder.add_wording(token, source[token.start..token.end], positions[at])
+    currency = builder.currency_at(wording, marks_before, at)
+    builder.add_wording(token, source[token.start..token.end], positions[at], currency)
   }
 
   builder.finish()
@@ -156,7 +159,34 @@ fn Builder.add_boundary(edit self) {
   @add(:inside_addition)
 }
 
-fn Builder.add_wording(edit self, token: Token, text: Str, position: Position) {
+fn Builder.is_money(self, token: Token) -> Bool {
+  token.class is :mark and marks.read(token) is :blank(name, _) and @kinds.get(name) is some(:money)
+}
+
+fn Builder.currency_at(
+  self,
+  wording: [Token],
+  marks_before: [List<(Mark, Int)>],
+  at: Size,
+) -> Text? {
+  if not @is_money(wording[at]) { return none }
+  var first = at, end = at + 1
+  while not wording[first].gap.is_deliberate and marks_before[first].is_empty() { first -= 1 }
+  while wording.get(end)?.gap.is_deliberate == false and marks_before[end].is_empty() { end += 1 }
+  currencies.beside(
+    wording[first..end],
+    wording[first..end].map(token => @is_money(token)),
+    at - first,
+  )
+}
+
+fn Builder.add_wording(
+  edit self,
+  token: Token,
+  text: Str,
+  position: Position,
+  take currency: Text?,
+) {
   is_spaced = token.gap is not :touching
   if token.class is not :mark {
     next_number = @template.vocabulary.size
@@ -170,7 +200,7 @@ fn Builder.add_wording(edit self, token: Token, text: Str, position: Position) {
   repeats =
     @open_blocks.map(((block, _)) => block).filter(block => @template.blocks[block].is_repeat)
   is_repeated = not repeats.is_empty()
-  blank = Blank { name, kind, row_depth: 0, is_repeated, position }
+  blank = Blank { name, kind, row_depth: 0, is_repeated, position, currency }
 
   @mentions.push(Mention { step: @template.steps.size, name, repeats })
   @template.steps.push(Step { role: :blank(blank), text: "\{\{{name}}}", is_spaced })
