@@ -25,7 +25,8 @@
 
 ## Other rules
 - Spacing, curly quotes, kinds of dash, ligatures and the length of a line such as `_____` aren't
-  wording. Nor is a form's hyphen that splits a word over two lines.
+  wording. Nor is a form's hyphen, soft or not, that splits one of the template's words over two
+  lines. A `code` may be wrapped after a hyphen, but nowhere else.
 - A line break counts as deliberate if the next word would have fitted with room to spare, or if the
   next line is a bullet or a table's row. Such a break can end a `text` value that's in a repeat or
   at the edge of a template's line. So a value that's broken by hand onto short lines may be

@@ -43,10 +43,7 @@ fn on_one_line(written: [Token]) -> Text {
   var text = ""
   for at, token in written {
     // A line that wraps in "Smith-Jones" or "東京商事" doesn't put a space there.
-    is_split_compound = token.gap is :wrap
-      and at >= 2
-      and written[at - 1].key == "-"
-      and written[at - 1].gap is :touching
+    is_split_compound = tokens.is_after_hyphen(written, at)
     is_split_name = token.gap.breaks_line
       and token.gap is not :paragraph
       and at > 0
@@ -56,7 +53,7 @@ fn on_one_line(written: [Token]) -> Text {
       text += " "
     }
 
-    text += token.key
+    if not token.is_soft_hyphen { text += token.key }
   }
 
   text

@@ -17,9 +17,10 @@ pub fn read(source: Str, has_marks: Bool = false) -> List<Token> {
   widest = max(page_width, table_width)
   for index in 1..lines.size {
     (line, next) = (lines[index - 1], lines[index])
+    is_after_hyphen = tokens.is_after_hyphen(found, next.first)
     edit first = found[next.first]
     if first.gap is :wrap {
-      first.gap = break_between(line, next, page_width)
+      first.gap = break_between(line, next, page_width, is_after_hyphen)
       first.may_continue_cell =
         first.gap.is_deliberate and not next.has_bullet and not line.had_room_for(next, widest)
     }
@@ -140,9 +141,9 @@ pub fn divides_cells(found: [Token], at: Size) -> Bool {
   has_column_gap(found[at - 1], found[at]) or found[at - 1].key == "|" or found[at].key == "|"
 }
 
-fn break_between(line: Line, next: Line, page_width: Int) -> Gap {
+fn break_between(line: Line, next: Line, page_width: Int, is_after_hyphen: Bool) -> Gap {
   if next.has_bullet or next.has_columns { return :row }
-  if next.indent > line.indent { return :wrap }
+  if next.indent > line.indent or (is_after_hyphen and not line.has_columns) { return :wrap }
   if line.had_room_for(next, page_width) or line.has_columns { :line } else { :wrap }
 }
 
@@ -234,11 +235,18 @@ const most_words_in_name = 7
 
 // Whether the tokens read like a sentence, and not like a name or an address.
 pub fn is_prose(found: [Token]) -> Bool {
-  found.count(token => token.class is :word and token.gap is not :touching) > most_words_in_name
-    or found.any(token => shouted_words.has(token.key))
-    or found.any(token => {
-      token.is_lowercase() and token.gap is not :touching and not name_particles.has(token.key)
-    })
+  var words = 0
+  for at, token in found {
+    if shouted_words.has(token.key) { return true }
+    if token.class is not :word or token.gap is :touching or tokens.is_after_hyphen(found, at) {
+      continue
+    }
+
+    if token.is_lowercase() and not name_particles.has(token.key) { return true }
+    words += 1
+  }
+
+  words > most_words_in_name
 }
 
 // Whether the tokens say something of their own, and don't just continue a name.

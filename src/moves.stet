@@ -6,6 +6,7 @@ import ./layout
 import ./quote { Span }
 import ./stand_ins
 import ./template { Blank, Block, Template }
+import ./tokens
 
 // Any reading that costs no more than this above the best is a rival, and what they disagree on is
 // uncertain. It's just over `free_token`, so one matching word doesn't settle a question: "Bank of
@@ -364,7 +365,9 @@ fn Pairing.cost_of_continuing(self, blank: Blank, token: Size) -> Int? {
   if @is_refused[token] { return none }
   if blank.kind is :passage { return 0 }
   if blank.kind is :code {
-    return if gap is :touching { 0 } else { none }
+    is_wrapped = tokens.is_after_hyphen(@form.tokens, token)
+      and (gap is :wrap or @form.tokens[token].may_continue_cell)
+    return if gap is :touching or is_wrapped { 0 } else { none }
   }
 
   if facts.follows_sentence and not @open_stops.has(token) { return none }

@@ -26,6 +26,7 @@ pub data Token {
   line: Int,
   column: Int,  // `column` and `width` count characters.
   width: Int,
+  is_soft_hyphen: Bool,  // One is only a token at the end of a line, where it's seen as a hyphen.
   is_in_table: Bool = false,
   // It starts a line beside a table's row, but the line before is full, so a cell may go on here.
   may_continue_cell: Bool = false,
@@ -42,6 +43,16 @@ pub fn Token.is_capitalized(self) -> Bool {
 // Chinese and Japanese have no spaces between words. Korean is as wide, but has them.
 pub fn Token.is_unspaced_script(self) -> Bool {
   @key.chars.first() is some(letter) and is_wide(letter) and letter is not '\u{ac00}'..='\u{d7a3}'
+}
+
+// Whether a line was broken after a hyphen just before this token, as in "Smith-" and "Jones".
+pub fn is_after_hyphen(found: [Token], at: Size) -> Bool {
+  [.., stem, hyphen] = found[..at] else return false
+  found[at].gap.breaks_line
+    and found[at].gap is not :paragraph
+    and hyphen.key == "-"
+    and hyphen.gap is :touching
+    and stem.class is not :symbol
 }
 
 const tab_width = 4
@@ -77,14 +88,26 @@ pub fn scan(source: Str, has_marks: Bool = false) -> List<Token> {
 
       column += if character == '\t' { tab_width } else { 1 }
       at += size
-    } else if unicode.is_default_ignorable(character) {
+    } else if unicode.is_default_ignorable(character)
+        and not (gap is :touching and shows_soft_hyphen(source[at..])) {
       at += size
     } else {
       (class, length) = measure(source[at..], has_marks)
       text = source[at..at + length]
       width = text.char_count()
       key = key_of(text, class)
-      found.push(Token { key, class, gap, start: at, end: at + length, line, column, width })
+      found.push(Token {
+        key,
+        class,
+        gap,
+        start: at,
+        end: at + length,
+        line,
+        column,
+        width,
+        is_soft_hyphen: text == soft_hyphen,
+      })
+
       gap = :touching
       column += width
       at += length
@@ -102,7 +125,9 @@ fn measure(rest: Str, has_marks: Bool) -> (Class, Size) {
   if unicode.is_letter(first) {
     // Scripts with wide characters have no spaces, and are wrapped between any two.
     if is_wide(first) { return (:word, size) }
-    return (:word, unicode.split_prefix_where(rest, continues_word).0.size)
+    word = unicode.split_prefix_where(rest, continues_word).0
+    stem = word.trim_suffix(soft_hyphen)
+    return (:word, if shows_soft_hyphen(rest[stem.size..]) { stem.size } else { word.size })
   }
 
   if rule_characters.has(rest[0]) {
@@ -111,6 +136,14 @@ fn measure(rest: Str, has_marks: Bool) -> (Class, Size) {
   }
 
   (:symbol, size)
+}
+
+const soft_hyphen = "\u{ad}"
+
+// Whether the text begins with a soft hyphen that ends its line.
+fn shows_soft_hyphen(rest: Str) -> Bool {
+  after = rest.strip_prefix(soft_hyphen) else return false
+  after.get(after.skip(0, " ")) is some('\n' | '\r')
 }
 
 // A mark that isn't closed runs to the end of its line, for the template's reader to refuse.
@@ -161,7 +194,7 @@ fn plain_symbol(symbol: Str) -> Str {
   match symbol {
     "‘" | "’" => "'"
     "“" | "”" => "\""
-    "‐" | "‑" | "–" | "—" | "−" => "-"
+    "‐" | "‑" | "–" | "—" | "−" | "\u{ad}" => "-"
     "…" => "..."
     else => symbol
   }
