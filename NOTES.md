@@ -9,6 +9,23 @@
   different things in a contract.
 - Under a quantity and then a price, is `2 500,00 €` two at 500, or 2,500 with the quantity left out?
   Outside a table's cell it's two at 500, and certain, since only that way fills both blanks.
+- Should a value that reads like wording need review? `Acme never pays the fee` is clean, with the
+  customer `Acme never`, and so is a form with `Customer may cancel.` added at the end of a passage.
+  So is `Monthly Total:` for `Total:`, if it's right below a passage's full line with no period.
+  Doubting these would send most forms that have a passage to review.
+- Do any forms write numbers the European way? Then `1.200` seats is read as 1.2, `2,125 %` as 2125
+  and `1,250 €` as 1250, and `Pro 1 200 seats` has 200 seats, all certain. An option such as
+  `--date-order` could settle that, or they could all be unclear.
+- Can a date have a two-digit year first, or be before 2000? `26-03-01` is a certain 26 March 2001,
+  and `31-Dec-99` is in 2099. They could be unclear instead.
+- Are `......`, `-------` and `__/__/____` unfilled too? In a `text`, `passage` or `code` blank
+  they're certain values, as `TBD` is.
+- Is `Hold-` and `ings`, over two lines of a value, one word? The hyphen is kept unless it's a soft
+  one, so the name is normalized as `Hold-ings`, and conflicts with `Holdings`. Dropping it would
+  spoil `Add-on`. A date whose month is split is missing.
+- Could someone hide a change on purpose? Invisible characters aren't wording, so one that reverses
+  the text's direction can make `21 days` look like `12 days` in a clean form. They could be changes
+  instead, though forms in Hebrew or Arabic often have them.
 
 ## Rules that must always hold
 1. Every value that I'm given is an exact stretch of the form's text.
@@ -31,23 +48,23 @@
   next line is a bullet or a table's row. Such a break can end a `text` value that's in a repeat or
   at the edge of a template's line. So a value that's broken by hand onto short lines may be
   ambiguous, and its other lines may be shown as added.
-- If the template breaks its line or paragraph at a `text` or `passage` blank, and the form has such a
-  break inside the value but not at its edge, the words beyond the break are shown as a change, and
-  the value is ambiguous. A break after a full line only counts if it ends a sentence, so that a form
-  may run the template's lines together. A value may also start right after a label's colon.
+- If the template breaks its line or paragraph at a `text` or `passage` blank, and the form has such
+  a break inside the value but not at its edge, the words beyond the break are shown as a change,
+  and the value is ambiguous. A break after a full line only counts if it ends a sentence, so that a
+  form may run the template's lines together. A value may also start right after a label's colon.
 - A period doesn't settle a boundary between blanks unless the template has it, since it may be an
-  abbreviation's. Even then, a passage's first or last sentence may be a part of the name beside it
-  if it has no lowercase word, and both are ambiguous.
+  abbreviation's. Even then, if a passage's first or last sentence reads like a name and could be a
+  part of the `text` beside it, both are ambiguous.
 - A blank can't take a part of a word or of a number. `Q{{quarter: number}}` works, but
   `INV{{id: code}}` doesn't match `INVABC`.
 - A deliberate line break keeps digits apart if the form fits that way. An amount that only fits by
-  going on over one is ambiguous in a repeat or at the edge of a template's line. A table's row may have
-  been wrapped, so there a break only keeps digits apart if the template's line breaks too, and
+  going on over one is ambiguous in a repeat or at the edge of a template's line. A table's row may
+  have been wrapped, so there a break only keeps digits apart if the template's line breaks too, and
   the next digits couldn't be the rest of a wrapped cell.
 - A row of a repeat may have been wrapped inside a cell if its line is nearly as wide as the form's
-  widest, and the two lines don't have too many cells for one row. If a name or an amount's digits go on
-  over such a break, the value is ambiguous, and isn't a change. So a line with no period beside such
-  a row may be taken into its ambiguous name, and not shown as added.
+  widest, and the two lines don't have too many cells for one row. If a name or an amount's digits
+  go on over such a break, the value is ambiguous, and isn't a change. So a line with no period
+  beside such a row may be taken into its ambiguous name, and not shown as added.
 - An amount that's alone on a deliberate line, or on a line of a wrapped row, fills a cell.
 - Where the template has columns, a `text` value that covers several of the form's cells is
   ambiguous. So is a name and a number with one space between them in a row that has columns
@@ -65,8 +82,9 @@
   values. If templates tie, the form is read by the closest or else the first, and needs review.
 - A sentence that was moved or mostly rewritten is shown as one removed and one added, and its
   values are missing. An optional clause that was heavily rewritten is absent, and shown as added.
-- If the `text`, `passage` or `code` value next to an absent clause has half of that clause's wording,
-  both are ambiguous. A clause that was rewritten more than that can pass for a part of a passage.
+- If the `text`, `passage` or `code` value next to an absent clause has half of that clause's
+  wording, both are ambiguous. A clause that was rewritten more than that can pass for a part of a
+  passage.
 - If one value has three quarters of the wording that the template requires, the file is taken to
   hold two forms, and all of its values are ambiguous.
 - An unfilled blank is reported as a date blank with that text is. So its sentence is usually
@@ -85,5 +103,7 @@
   unclear as any other money. A two-digit year is in the 2000s. Month names, abbreviations and
   sentences are taken to be English.
 - A folder stands for every file in it and below it, apart from hidden ones. A form that can't be
-  read is named on standard error, and the others are still reported.
+  read is named on standard error, and the others are still reported. A folder that's empty or can't
+  be listed stops the run. A file that's named twice is read twice, so a form is reported twice, and
+  a template ties with itself.
 - In CSV, a cell that a spreadsheet would run as a formula has a `'` put before it.

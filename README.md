@@ -71,7 +71,8 @@ a typed value that share a table's cell, as `up to 2` does in a column of number
 
 Words that are typed into a `text` or `passage` blank are its value. So "Acme or its affiliates" is
 reported as the customer, and not as a change. A `text` value that seems to hold a whole sentence is
-marked as ambiguous.
+marked as ambiguous. A sentence that was added right before or after a passage, on a line of its own
+or on the passage's, is a part of the passage, so read those even in a clean form.
 
 A blank is unfilled if, spacing apart, it holds only underscores, or only one mark from `{{` to `}}`.
 It's then missing, that text is shown as a change, and the form needs review. No other stand-in is
@@ -91,13 +92,15 @@ Proved:
   exactly when they could be in one currency and have a standard form in common, a final period
   apart. The record has the text of every blank, and a value only if the field is certain. It never
   calls a blank certain if it's ambiguous or its field is in conflict. Working out a value's standard
-  form, and which blanks are one field, is only tested.
+  form and its currency, and which blanks are one field, is only tested.
 - **No hidden change (rule 4).** If a form follows a template, each of its words is the template's
-  next one, or is quoted in a value or a change. Each word that the template requires is there, or is
-  in the wording that some change gives as expected. So a clean form is its template word for word,
-  with something in every blank. Splitting text into words, reading a template's marks, dividing the
-  changes into sentences and drawing the redlines are only tested. One step, that a value's later
-  words follow its first, is checked on every call.
+  next one, or is quoted in a value or a change. Each word that the template requires is there, or
+  is in the wording that some change gives as expected. So a clean form is its template word for
+  word, with something in every blank. The proof lets a blank hold any words, and any optional
+  clause be left out, so it doesn't rule out a change that's hidden in a value. Noticing those,
+  saying which clauses are present, splitting text into words, reading a template's marks, dividing
+  the changes into sentences and drawing the redlines are only tested. One step, that a value's
+  later words follow its first, is checked on every call.
 - **The closest template (rule 6).** The search finds no template closer than the one that's named,
   and every one that it finds about as close is named as a tie. A form that follows no template gives
   no values. That the search measures closeness rightly, and how much of the wording a form has, are
@@ -109,7 +112,10 @@ Only tested, on generated forms as well as examples:
 - **Ambiguous boundaries and parts of amounts (rules 3 and 7),** against models that try every
   exact reading of small forms, with every type of blank, clauses and repeats. The models have no
   readings with a change or an empty blank, so those have only examples.
-- **Wrapping (rule 5),** on orders and on tables with columns, at many widths.
+- **What a `text` or a `passage` may not take:** an amount's sign or its "million", a part of
+  another cell, words that were added to the next line, a reworded clause, or a second form. An
+  abbreviation's period has to settle no boundary.
+- **Wrapping (rule 5),** on orders and on tables with columns, at many widths and at hyphens.
 - **Unfilled blanks (rule 8),** beside any neighbors, and against a date blank's report.
 - **What the proofs leave out.** Values are written in many ways and compared. Forms are edited at
   random, and each word has to be accounted for, in order. The choice of template is compared with a
@@ -118,4 +124,5 @@ Only tested, on generated forms as well as examples:
 
 A script reads 500 forms of 1,500 words against ten templates, which takes a second or two on four
 cores. A form of 5,000 rows or 20,000 words takes about ten seconds and 400 MB. A form with an
-unfilled blank is aligned again, so it takes longer.
+unfilled blank, or with words added beside a value, may be aligned again, so it takes longer. An
+unrelated document of 30,000 words takes about 15 seconds and 1.2 GB to rule out.
