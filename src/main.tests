@@ -349,3 +349,77 @@ test "a blank that holds only a mark is missing" with scenarios {
     """
   expect_report(marked, source, CommandResult { exit_code: 1, stdout })
 }
+
+const seats_template = `
+  ORDER FORM
+
+  The order is for {{seats: number}} seats.
+
+  Storage is limited to {{storage: number}} terabytes.
+
+  Fees rise by {{uplift: percent}} each year.
+  `
+
+test "a quantity or a percentage that may be European is unclear" with scenarios {
+  source = """
+    ORDER FORM
+
+    The order is for 1.200 seats.
+
+    Storage is limited to 2,5 terabytes.
+
+    Fees rise by 2,125 % each year.
+    """
+  stdout = """
+    f.txt: follows t.txt, but needs review
+      seats    unclear  line 3  "1.200", which is 1.2 or 1200
+      storage  certain  line 5  "2,5"
+      uplift   unclear  line 7  "2,125 %", which is 2.125 or 2125
+
+    """
+  expect_report(seats_template, source, CommandResult { exit_code: 1, stdout })
+}
+
+test "a quantity with a comma and a percentage with a period are certain" with scenarios {
+  source = """
+    ORDER FORM
+
+    The order is for 1,200 seats.
+
+    Storage is limited to 0.125 terabytes.
+
+    Fees rise by 2.125% each year.
+    """
+  stdout = """
+    f.txt: follows t.txt
+      seats    certain  line 3  "1,200"
+      storage  certain  line 5  "0.125"
+      uplift   certain  line 7  "2.125%"
+
+    """
+  expect_report(seats_template, source, CommandResult { stdout })
+}
+
+test "an unclear quantity agrees with one of its meanings, and stays unclear" with scenarios {
+  marked = `
+    ORDER FORM
+
+    Seats: {{seats: number}}
+
+    The order is for {{seats}} seats in all.
+    `
+  source = """
+    ORDER FORM
+
+    Seats: 1.200
+
+    The order is for 1200 seats in all.
+    """
+  stdout = """
+    f.txt: follows t.txt, but needs review
+      seats  unclear  line 3  "1.200", which is 1.2 or 1200
+                      line 5  "1200"
+
+    """
+  expect_report(marked, source, CommandResult { exit_code: 1, stdout })
+}
