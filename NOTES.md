@@ -39,6 +39,7 @@
 7. A part of an amount is never given to me as a certain price when the whole amount would fit that
    blank too.
 8. A form with an unfilled blank is never called clean, and that blank never has a value.
+9. A quantity written like `1.200`, or a percentage like `2,125 %`, is never certain.
 
 ## Other rules
 - Spacing, curly quotes, kinds of dash, ligatures and the length of a line such as `_____` aren't
