@@ -13,9 +13,8 @@
   customer `Acme never`, and so is a form with `Customer may cancel.` added at the end of a passage.
   So is `Monthly Total:` for `Total:`, if it's right below a passage's full line with no period.
   Doubting these would send most forms that have a passage to review.
-- Do any forms write numbers the European way? Then `1.200` seats is read as 1.2, `2,125 %` as 2125
-  and `1,250 €` as 1250, and `Pro 1 200 seats` has 200 seats, all certain. An option such as
-  `--date-order` could settle that, or they could all be unclear.
+- Do any forms write numbers the European way? Then `1,250 €` is read as 1250, and
+  `Pro 1 200 seats` has 200 seats, both certain.
 - Can a date have a two-digit year first, or be before 2000? `26-03-01` is a certain 26 March 2001,
   and `31-Dec-99` is in 2099. They could be unclear instead.
 - Are `......`, `-------` and `__/__/____` unfilled too? In a `text`, `passage` or `code` blank
@@ -100,9 +99,8 @@
 - A currency that the template has right beside a money blank is the amount's, unless the amount
   names its own. Between two money blanks it goes with the closer one, or else with neither.
 - A name that's used both inside and outside a repeat is one field, which every row has to agree with.
-- In `1,200` the comma separates thousands. `1.200` is 1.2 as a number, in dollars and in pounds, and
-  unclear as any other money. A two-digit year is in the 2000s. Month names, abbreviations and
-  sentences are taken to be English.
+- A two-digit year is in the 2000s.
+- Month names, abbreviations and sentences are taken to be English.
 - A folder stands for every file in it and below it, apart from hidden ones. A form that can't be
   read is named on standard error, and the others are still reported. A folder that's empty or can't
   be listed stops the run. A file that's named twice is read twice, so a form is reported twice, and

@@ -69,6 +69,16 @@ a typed value that share a table's cell, as `up to 2` does in a column of number
 | `reworded` | Its sentence was altered, so it may not mean what the template says. |
 | `missing` | A blank is empty or unfilled, holds something of the wrong type, or was removed with its sentence. |
 
+One to three digits that don't begin with 0, one separator and exactly three digits are read by the
+blank's type, with or without a sign. An unclear value is shown with both meanings. It agrees with a
+mention that has either one, and its field is still unclear.
+
+| Type | `1.200` | `1,200` |
+|-|-|-|
+| `number` | unclear: 1.2 or 1200 | 1200 |
+| `percent` | 1.2 | unclear: 1.2 or 1200 |
+| `money` | 1.20 if the blank has `$`, `USD`, `£` or `GBP`, and otherwise unclear | 1200.00 |
+
 Words that are typed into a `text` or `passage` blank are its value. So "Acme or its affiliates" is
 reported as the customer, and not as a change. A `text` value that seems to hold a whole sentence is
 marked as ambiguous. A sentence that was added right before or after a passage, on a line of its own
@@ -117,6 +127,7 @@ Only tested, on generated forms as well as examples:
   abbreviation's period has to settle no boundary.
 - **Wrapping (rule 5),** on orders and on tables with columns, at many widths and at hyphens.
 - **Unfilled blanks (rule 8),** beside any neighbors, and against a date blank's report.
+- **Doubtful separators (rule 9),** on drawn digits in each type of blank.
 - **What the proofs leave out.** Values are written in many ways and compared. Forms are edited at
   random, and each word has to be accounted for, in order. The choice of template is compared with a
   count of the changed words, and with a plain search. All three reports have to show each value and

@@ -1,12 +1,17 @@
 // Tests rule 2 on pairs of values whose meanings are drawn first, and then written in any way.
+import ./fields { Status }
 import ./helpers { Width, read, wrap }
 
 fn expect_agreement(kind: Str, first: Str, second: Str, is_same: Bool, width: Width) {
+  expect_status(kind, first, second, if is_same { :certain } else { :conflict }, width)
+}
+
+fn expect_status(kind: Str, first: Str, second: Str, status: Status, width: Width) {
   source = wrap("We agree on \"{first}\" here, and so on \"{second}\" below.", width)
   found = read("We agree on \"\{\{f: {kind}}}\" here, and so on \"\{\{f}}\" below.", source)
   [field] = found.fields else panic("both blanks are one field")
-  expect field.status() == if is_same { :certain } else { :conflict }
-  expect found.verdict() == if is_same { :clean } else { :review }
+  expect field.status() == status
+  expect found.verdict() == if status is :certain { :clean } else { :review }
   texts = field.findings.map(finding => (finding.quote()?.text else "").replace("\n", " "))
   expect texts == [first.replace("\n", " "), second.replace("\n", " ")]
 }
@@ -41,11 +46,21 @@ fn Number.equals(self, other: Number) -> Bool {
   @magnitude == other.magnitude and @is_negative == other.is_negative
 }
 
+// As a percentage, 1,200 may be 1.2 too.
+fn Number.as_percent(self) -> List<Number> {
+  if @digits() == "1,200" { [self, Number { ..self, magnitude: :fraction }] } else { [self] }
+}
+
 test "numbers and percentages conflict exactly when they differ" (a: Number, drawn: Number) {
   b = each(drawn, Number { ..a, spelling: drawn.spelling })
   (first, second) = ("{a.sign()}{a.digits()}", "{b.sign()}{b.digits()}")
   expect_agreement("number", first, second, a.equals(b), 80)
-  expect_agreement("percent", "{first}%", "{second} percent", a.equals(b), 80)
+
+  (ours, theirs) = (a.as_percent(), b.as_percent())
+  could_agree = ours.any(one => theirs.any(other => one.equals(other)))
+  agreed: Status = if ours.size == 1 and theirs.size == 1 { :certain } else { :unclear }
+  status = if could_agree { agreed } else { :conflict }
+  expect_status("percent", "{first}%", "{second} percent", status, 80)
 }
 
 // `could_be` has each currency that it may stand for.

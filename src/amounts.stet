@@ -4,16 +4,20 @@ import ./tokens { Token }
 // `readings` has each plain decimal that the text could mean, and usually there's just one.
 pub data Money { readings: List<Text>, currency: Text? }
 
-pub fn number(written: [Token]) -> Text? {
+// Returns each plain decimal that the tokens could mean, as `percent` does.
+pub fn number(written: [Token]) -> List<Text>? {
   var reader = Reader { rest: written }
   sign = reader.take_sign()
-  [digits] = reader.rest else return none
-  (try parse_decimal(digits)).text(sign, places: 0)
+  if reader.rest.size != 1 { return none }
+  (try meanings(reader.rest, doubted: '.')).map(digits => digits.text(sign, places: 0))
 }
 
-pub fn percent(written: [Token]) -> Text? {
-  if written.last()?.key is not some("%" | "percent") { return none }
-  number(written[..written.size - 1])
+pub fn percent(written: [Token]) -> List<Text>? {
+  var reader = Reader { rest: written }
+  sign = reader.take_sign()
+  [_, unit] = reader.rest else return none
+  if unit.key is not "%" | "percent" { return none }
+  (try meanings(reader.rest[..1], doubted: ',')).map(digits => digits.text(sign, places: 0))
 }
 
 pub fn money(written: [Token]) -> Money? {
@@ -25,9 +29,6 @@ pub fn money(written: [Token]) -> Money? {
   if sign == "" { sign = reader.take_sign() }
 
   size = reader.rest.find_where(token => token.class is not :number) else reader.rest.size
-  groups = reader.rest[..size]
-  digits = try groups.first()
-  decimal = try if size == 1 { parse_decimal(digits) } else { parse_spaced(groups) }
   var tail = Reader { rest: reader.rest[size..] }
   if tail.take_currency() is some(after) {
     if currency is some(before) and not stands_for(before, after) { return none }
@@ -35,12 +36,9 @@ pub fn money(written: [Token]) -> Money? {
   }
 
   if not tail.rest.is_empty() { return none }
-  var readings: List<Text> = [decimal.text(sign, places: 2)]
-  if size == 1 and could_group_by_period(digits.key) and currency is not some("$" | "USD" | "GBP") {
-    readings.push(Digits { whole: digits.key.replace(".", ""), fraction: "" }.text(sign, places: 2))
-  }
-
-  Money { readings, currency }
+  doubted: Ascii? = if currency is some("$" | "USD" | "GBP") { none } else { '.' }
+  found = try meanings(reader.rest[..size], doubted)
+  Money { readings: found.map(digits => digits.text(sign, places: 2)), currency }
 }
 
 // Whether two amounts could be in one currency. An amount that names none could be in any.
@@ -148,10 +146,24 @@ fn Digits.text(self, sign: Str, places: Size) -> Text {
   text
 }
 
+// Digits such as 1.200 have two meanings if their separator is doubted. The decimal one is first.
+fn meanings(groups: [Token], doubted: Ascii?) -> List<Digits>? {
+  first = try groups.first()
+  if first.class is not :number { return none }
+  if groups.size > 1 { return [try parse_spaced(groups)] }
+  if doubted is some(separator)
+      and first.key.cut(separator) is (whole, some(fraction))
+      and first.key.bytes.count(byte => not byte.is_digit()) == 1
+      and are_thousands([whole, fraction]) {
+    return [Digits { whole, fraction }, Digits { whole: whole + fraction, fraction: "" }]
+  }
+
+  [try parse_decimal(first.key)]
+}
+
 // Reads 1,200.50 or 1.200,50. Where both would do, as in 1,200, a comma separates thousands.
-fn parse_decimal(token: Token) -> Digits? {
-  if token.class is not :number { return none }
-  parse_grouped(token.key, ',', '.') else parse_grouped(token.key, '.', ',')
+fn parse_decimal(written: Str) -> Digits? {
+  parse_grouped(written, ',', '.') else parse_grouped(written, '.', ',')
 }
 
 // Reads 1 200,50 or 1 200.50.
@@ -198,9 +210,3 @@ fn are_thousands(groups: [Str]) -> Bool {
 }
 
 fn is_first_group(digits: Str) -> Bool { digits.size <= 3 and not digits.starts_with("0") }
-
-// In much of the world, 1.200 is twelve hundred.
-fn could_group_by_period(written: Str) -> Bool {
-  groups = written.split('.').list()
-  groups.size == 2 and not written.has(',') and are_thousands(groups)
-}

@@ -48,10 +48,10 @@ test "what isn't money" {
 }
 
 test "numbers and percentages" {
-  expect number(tokens.scan("1,000")) == "1000"
-  expect number(tokens.scan("-007.50")) == "-7.5"
+  expect number(tokens.scan("1,000")) == ["1000"]
+  expect number(tokens.scan("-007.50")) == ["-7.5"]
   expect number(tokens.scan("$5")) is none
-  expect percent(tokens.scan("12.0 %")) == "12"
+  expect percent(tokens.scan("12.0 %")) == ["12"]
   expect percent(tokens.scan("12")) is none
 }
 

@@ -15,7 +15,7 @@ pub table Kind | is_free: Bool {
 }
 
 // `readings` has each thing that a value could mean, in a standard form. Only a value such as
-// 03/04/2026 has more than one.
+// 03/04/2026 or 1.200 has more than one.
 pub data Meaning { readings: List<Text>, currency: Text? = none }
 
 // Only an amount with spaces between its thousands has more tokens than "24 th day of Mar . ,
@@ -26,8 +26,8 @@ pub const longest_typed_value = 8
 pub fn Kind.read(self, written: [Token], order: dates.Order?) -> Meaning? {
   match self {
     :text | :passage | :code => Meaning { readings: [on_one_line(written)] }
-    :number => Meaning { readings: [try amounts.number(written)] }
-    :percent => Meaning { readings: [try amounts.percent(written)] }
+    :number => Meaning { readings: try amounts.number(written) }
+    :percent => Meaning { readings: try amounts.percent(written) }
     :money => {
       money = try amounts.money(written)
       Meaning { readings: money.readings, currency: money.currency }
