@@ -423,3 +423,62 @@ test "an unclear quantity agrees with one of its meanings, and stays unclear" wi
     """
   expect_report(marked, source, CommandResult { exit_code: 1, stdout })
 }
+
+test "a group of digits that could be in a name or a quantity makes both ambiguous" with scenarios {
+  marked = `
+    ORDER FORM
+
+    Plan: {{plan}} {{seats: number}} seats
+
+    Fees are not refundable.
+    `
+  group = each("200", "000")
+  source = """
+    ORDER FORM
+
+    Plan: Pro 1 {group} seats
+
+    Fees are not refundable.
+    """
+  stdout = """
+    f.txt: follows t.txt, but needs review
+      plan   ambiguous  line 3  somewhere in "Pro 1"
+      seats  ambiguous  line 3  somewhere in "1 {group}"
+
+    """
+  expect_report(marked, source, CommandResult { exit_code: 1, stdout })
+}
+
+test "a quantity with spaces is read whole from a cell or a sentence" with scenarios {
+  marked = `
+    ORDER FORM
+
+    Product    Quantity    Amount
+    {{repeat items}}
+    {{product}}    {{qty: number}}    {{amount: money}}
+    {{end}}
+
+    The order is for {{seats: number}} seats in all, and its fees are not refundable for any reason.
+    `
+  source = """
+    ORDER FORM
+
+    Product    Quantity    Amount
+    Office 365    1 000    12 500,00 €
+    Office 365    250    500,00 €
+
+    The order is for 1\u{202f}250 seats in all, and its fees are not refundable for any reason.
+    """
+  stdout = """
+    f.txt: follows t.txt
+      items[1].product  certain  line 4  "Office 365"
+      items[1].qty      certain  line 4  "1 000"
+      items[1].amount   certain  line 4  "12 500,00 €"
+      items[2].product  certain  line 5  "Office 365"
+      items[2].qty      certain  line 5  "250"
+      items[2].amount   certain  line 5  "500,00 €"
+      seats             certain  line 7  "1\u{202f}250"
+
+    """
+  expect_report(marked, source, CommandResult { stdout })
+}
