@@ -35,7 +35,7 @@
 5. Wrapping the lines at another width isn't a change of wording.
 6. Each form is read by the template that it follows most closely, and I'm told if there's a tie or
    if none fits.
-7. A part of an amount is never given to me as a certain price when the whole amount would fit that
+7. A part of an amount or a quantity is never given to me as certain when the whole would fit that
    blank too.
 8. A form with an unfilled blank is never called clean, and that blank never has a value.
 9. A quantity written like `1.200`, or a percentage like `2,125 %`, is never certain.

@@ -1,7 +1,8 @@
-// Tests on generated forms that a part of an amount is never given as a certain price.
+// Tests on generated forms that a part of an amount or a quantity is never given as certain.
 import ./fields { Field }
-import ./helpers { Width, certain_values, read, wrap }
+import ./helpers { Width, certain_values, read, read_middle, wrap }
 import ./reading { Reading }
+import ./text_report
 
 // In running text, against a model that tries every way to share the words among the blanks.
 
@@ -27,7 +28,7 @@ type Groups = Int where 0 <= it <= 3
 
 type Part =
   | text_blank(Word)
-  | number_blank(Digits)
+  | number_blank(groups: Groups, last: Digits)
   | money_blank(groups: Groups, last: Digits, has_currency: Bool)
   | optional_quantity(is_present: Bool)
 
@@ -36,7 +37,7 @@ type Parts = List<Part> where it.size <= 4
 fn Part.marked(self, at: Size) -> Text {
   match self {
     :text_blank(_) => "\{\{f{at}}}"
-    :number_blank(_) => "\{\{f{at}: number}}"
+    :number_blank(_, _) => "\{\{f{at}: number}}"
     :money_blank(_, _, _) => "\{\{f{at}: money}}"
     :optional_quantity(_) => "\{\{optional o{at}}}x \{\{f{at}: number}}\{\{end}}"
   }
@@ -45,7 +46,7 @@ fn Part.marked(self, at: Size) -> Text {
 fn Part.words(self) -> List<Word> {
   match self {
     :text_blank(word) => [word]
-    :number_blank(digits) => [:digits(digits)]
+    :number_blank(groups, last) => Part.money_blank(groups, last, false).words()
     :money_blank(groups, last, has_currency) => {
       var words = List.filled(if last.may_follow { groups } else { 0 }, Word.digits(:three))
       words.push(:digits(last))
@@ -63,6 +64,10 @@ fn is_amount(words: [Word]) -> Bool {
     else => words
   }
 
+  is_number(bare)
+}
+
+fn is_number(bare: [Word]) -> Bool {
   [:digits(first), ..] = bare else return false
   (bare.size == 1 or first.may_lead)
     and bare[1..].all(word => word is :digits(digits) and digits.may_follow)
@@ -77,9 +82,9 @@ fn exact_fits(parts: [Part], words: [Word], at: Size) -> List<List<Size>> {
   for end in at..=words.size {
     is_fit = match part {
       :text_blank(_) => end > at
-      :number_blank(_) => words[at..end] is [:digits(_)]
+      :number_blank(_, _) => is_number(words[at..end])
       :money_blank(_, _, _) => is_amount(words[at..end])
-      :optional_quantity(_) => words[at..end] is [] | [:times, :digits(_)]
+      :optional_quantity(_) => end == at or (words[at] is :times and is_number(words[at + 1..end]))
     }
 
     if not is_fit { continue }
@@ -106,14 +111,18 @@ fn quoted(field: Field) -> Text {
   (field.findings[0].quote()?.text else panic("it's filled")).replace("\n", " ")
 }
 
-test "a price isn't certain if the form also fits with more of its digits" (
+test "a price or a quantity isn't certain if the form also fits with more of its digits" (
   parts: Parts,
   width: Width,
 ) {
   words = parts.flat_map(part => part.words())
   found = read_parts(parts, words, width)
   for at, part in parts {
-    if part is not :money_blank(_, _, _) { continue }
+    if part is :text_blank(_) { continue }
+    if part is :optional_quantity(_) and not found.fields.any(field => field.name == "f{at}") {
+      continue
+    }
+
     field = field_at(found, at)
     if field.status() is not :certain { continue }
     quote = field.findings[0].quote() else panic("it's filled")
@@ -190,14 +199,32 @@ test "an amount in a sentence is read whole at any width" (amount: Amount, width
   expect found.verdict() == :clean and meanings(found) == [amount.meaning()]
 }
 
-data Row { is_numbered: Bool, quantity: u8, unit: Amount, amount: Amount }
+data Quantity { units: u32, space: Space }
+
+fn Quantity.text(self) -> Text { Int(@units).with_commas().replace(",", @space.text) }
+
+test "so is a quantity" (quantity: Quantity, width: Width) {
+  (sign, fraction) = (each("", "-"), each("", ",5", ".25"))
+  source = wrap("The order is for {sign}{quantity.text()}{fraction} seats.", width)
+  found = read(`The order is for {{seats: number}} seats.`, source)
+  expect found.verdict() == :clean
+  expect meanings(found).map(meaning => meaning.to_float())
+    == ["{sign}{quantity.units}{fraction.replace(",", ".")}".to_float()]
+}
+
+data Row { is_numbered: Bool, quantity: Quantity, unit: Amount, amount: Amount }
 type Rows = List<Row> where 1 <= it.size <= 3
 
 fn Row.cells(self) -> List<Text> {
-  [if @is_numbered { "Office 365" } else { "Support" }, "{@quantity}", @unit.text(), @amount.text()]
+  [
+    if @is_numbered { "Office 365" } else { "Support" },
+    @quantity.text(),
+    @unit.text(),
+    @amount.text(),
+  ]
 }
 
-test "an amount that fills a cell is read whole" (rows: Rows) {
+test "an amount or a quantity that fills a cell is read whole" (rows: Rows) {
   divider = each("\t", "   ", " | ", "|")
   blanks = `{{product}},{{quantity: number}},{{unit: money}},{{amount: money}}`
   found = read(
@@ -207,6 +234,40 @@ test "an amount that fills a cell is read whole" (rows: Rows) {
   expect found.verdict() == :clean
   expect found.fields.map(field => quoted(field)) == rows.flat_map(row => row.cells())
   for at, row in rows {
-    expect meanings(found)[4 * at + 2..4 * at + 4] == [row.unit.meaning(), row.amount.meaning()]
+    expect meanings(found)[4 * at + 1..4 * at + 4]
+      == ["{row.quantity.units}", row.unit.meaning(), row.amount.meaning()]
   }
+}
+
+// On any mix of digits and words, which needn't fit the template.
+
+table Layout | marked: Str {
+  labeled    | `Order {{n: KIND}}`
+  sentence   | `Order {{n: KIND}} seats`
+  after_text | `Order {{a}} {{n: KIND}}`
+  over_text  | `Order {{n: KIND}}\n{{a}}`
+  pair       | `Order\n\n{{m: KIND}} {{n: KIND}}`
+  last_cell  | `Order\n{{repeat rows}}\n{{a}}    {{n: KIND}}\n{{end}}`
+  first_cell | `Order\n{{repeat rows}}\n{{n: KIND}}    {{a}}    {{fee: money}}\n{{end}}`
+}
+
+table Gap   | text: Str {
+  space     | " "
+  narrow    | "\u{202f}"
+  column    | "    "
+  line      | "\n"
+  indented  | "\n  "
+  paragraph | "\n\n"
+}
+
+type Pieces = List<(Gap, Digits?)> where it.size <= 8
+
+test "a quantity is found just where an amount with no currency is" (pieces: Pieces) {
+  marked = each(Layout.all).marked
+  words = pieces.map(((gap, digits)) => "{gap.text}{digits?.text else "seats"}")
+  reports = ["number", "money"].map(kind => {
+    text_report.render("f", read_middle(marked.replace("KIND", kind), "Order{words.join("")}"))
+  })
+
+  expect reports[0] == reports[1]
 }

@@ -49,7 +49,8 @@ table Style | before: Str | after: Str {
 }
 
 data Amount { digits: Digits, style: Style }
-data Row { product: Product, quantity: u8, unit: Amount, amount: Amount }
+type Quantity = small(u8) | written(Digits)
+data Row { product: Product, quantity: Quantity, unit: Amount, amount: Amount }
 type Rows = List<Row> where 1 <= it.size <= 3
 data Table { order: Order, divider: Divider, rows: Rows }
 
@@ -58,7 +59,10 @@ fn Amount.text(self) -> Text { "{@style.before}{@digits.text}{@style.after}" }
 fn Row.cell(self, column: Column) -> Text {
   match column {
     :product => @product.text
-    :quantity => "{@quantity}"
+    :quantity => match @quantity {
+      :small(count) => "{count}"
+      :written(digits) => digits.text
+    }
     :unit => @unit.text()
     :amount => @amount.text()
   }
@@ -138,7 +142,7 @@ test "a table that's only wrapped between its cells is clean" (filled: Table, wi
 
 fn read_rows(order: Order, rows: Str) -> Reading {
   empty = Amount { digits: :few, style: :bare }
-  row = Row { product: :short, quantity: 1, unit: empty, amount: empty }
+  row = Row { product: :short, quantity: :small(1), unit: empty, amount: empty }
   layout = Table { order, divider: :spaces, rows: [row] }
   layout.read(wrap(layout.document(rows), 30))
 }
