@@ -13,8 +13,7 @@
   customer `Acme never`, and so is a form with `Customer may cancel.` added at the end of a passage.
   So is `Monthly Total:` for `Total:`, if it's right below a passage's full line with no period.
   Doubting these would send most forms that have a passage to review.
-- Do any forms write numbers the European way? Then `1,250 €` is read as 1250, and
-  `Pro 1 200 seats` has 200 seats, both certain.
+- Do any forms write numbers the European way? Then `1,250 €` is read as a certain 1250.
 - Can a date have a two-digit year first, or be before 2000? `26-03-01` is a certain 26 March 2001,
   and `31-Dec-99` is in 2099. They could be unclear instead.
 - Are `......`, `-------` and `__/__/____` unfilled too? In a `text`, `passage` or `code` blank

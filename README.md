@@ -40,7 +40,7 @@ A template is the form's own wording, with these marks. examples/templates has t
 | `{{customer}}` | A blank for a phrase, such as a name. Its type is `text`. |
 | `{{scope: passage}}` | Any number of lines or sentences, such as notes or a postal address. |
 | `{{po: code}}` | Anything without a space, such as a reference or an e-mail address. |
-| `{{seats: number}}`, `{{uplift: percent}}` | `1,000` or `2.5`; `5%` or `5 percent`. |
+| `{{seats: number}}`, `{{uplift: percent}}` | `1,000`, `1 000` or `2.5`; `5%` or `5 percent`. |
 | `{{total: money}}` | `$1,200.50`, `USD 1200`, `1.200,50 €`, `1 200,50 €`, `-$50`, `($50)` or a bare amount. |
 | `{{start: date}}` | `2026-03-01`, `March 1, 2026`, `1st day of March, 2026`, `1-Mar-26` or `3/1/2026`. |
 | `{{optional renewal}}…{{end}}` | A clause that a form may leave out. |
@@ -49,15 +49,15 @@ A template is the form's own wording, with these marks. examples/templates has t
 Clauses and repeats can be nested. Blanks with the same name are one field, and its type only has to
 be given once.
 
-An amount's thousands may be set apart by single spaces, which can be ordinary, no-break, thin or
-narrow no-break, or a place where the line was wrapped. A tab or several spaces never join digits,
-and `number` and `percent` blanks take no spaces between digits. An amount that fills a table's cell
-is read whole. A cell has a tab, three or more spaces, a `|` or the edge of its row on each side.
-Elsewhere, if a group of digits fits both in the amount and in the blank beside it, as the 1 of
-`Support 1 200,00 €` does, both blanks are ambiguous.
+In a `money` or `number` blank, an amount's thousands may be set apart by single spaces, which can
+be ordinary, no-break, thin or narrow no-break, or a place where the line was wrapped. A tab or
+several spaces never join digits, and a `percent` takes no spaces between digits. An amount that
+fills a table's cell is read whole. A cell has a tab, three or more spaces, a `|` or the edge of its
+row on each side. Elsewhere, if a group of digits fits both in the amount and in the blank beside
+it, as in `Support 1 200,00 €`, `Pro 1 200` or `Office 365 250`, both blanks are ambiguous.
 
-So are an amount and a text beside it that may hold its minus sign or its "million", and a text and
-a typed value that share a table's cell, as `up to 2` does in a column of numbers.
+So are an amount and a text beside it that may hold its minus sign or a price's "million", and a
+text and a typed value that share a table's cell, as `up to 2` does in a column of numbers.
 
 ## How far to trust a value
 | Status | |
@@ -119,9 +119,9 @@ Proved:
   field or clause was found in it.
 
 Only tested, on generated forms as well as examples:
-- **Ambiguous boundaries and parts of amounts (rules 3 and 7),** against models that try every
-  exact reading of small forms, with every type of blank, clauses and repeats. The models have no
-  readings with a change or an empty blank, so those have only examples.
+- **Ambiguous boundaries and parts of prices or quantities (rules 3 and 7),** against models that
+  try every exact reading of small forms, with every type of blank, clauses and repeats. The models
+  have no readings with a change or an empty blank, so those have only examples.
 - **What a `text` or a `passage` may not take:** an amount's sign or its "million", a part of
   another cell, words that were added to the next line, a reworded clause, or a second form. An
   abbreviation's period has to settle no boundary.

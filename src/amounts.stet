@@ -8,7 +8,6 @@ pub data Money { readings: List<Text>, currency: Text? }
 pub fn number(written: [Token]) -> List<Text>? {
   var reader = Reader { rest: written }
   sign = reader.take_sign()
-  if reader.rest.size != 1 { return none }
   (try meanings(reader.rest, doubted: '.')).map(digits => digits.text(sign, places: 0))
 }
 

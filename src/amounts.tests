@@ -30,7 +30,7 @@ test "single spaces may set an amount's thousands apart" {
   expect read_money("12{space}000{space}500,5 €") == "12000500.50 EUR"
   expect read_money("1{space}200.125") == "1200.125 -"
   expect read_money("1{space}200,125") == "1200.125 -"
-  expect number(tokens.scan("1{space}200")) is none
+  expect number(tokens.scan("-1{space}200.125")) == ["-1200.125"]
   expect percent(tokens.scan("1{space}200%")) is none
 }
 

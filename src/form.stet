@@ -131,6 +131,7 @@ fn typed_values(
 }
 
 // An amount that fills a table's cell is read whole, so no other amount may have a part of it.
+// Every number could be money too, so it's enough to look for the cells that money fills.
 fn keep_cells_whole(edit facts: [Facts], found: [Token]) {
   proved require every at, known in facts { known.is_about(found, at) }
   claim every at, known in facts { known.is_about(found, at) }
@@ -145,7 +146,7 @@ fn keep_cells_whole(edit facts: [Facts], found: [Token]) {
 
   for first in 0..found.size {
     facts[first].typed_values = facts[first].typed_values.filter(
-      ((kind, end)) => kind is not :money or not cuts_cell(facts, first, end)
+      ((kind, end)) => not kind.is_amount() or not cuts_cell(facts, first, end)
     )
   }
 }

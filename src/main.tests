@@ -263,7 +263,7 @@ test "a price with spaces may be wrapped, and conflicts with another" with scena
   expect_report(marked, source, CommandResult { exit_code: 1, stdout })
 }
 
-test "a number before a price, a code with an underscore and a signature line are fine"
+test "a price after a doubtful number, a code with an underscore and a signature line are fine"
     with scenarios {
   marked = `
     ORDER FORM
@@ -284,14 +284,14 @@ test "a number before a price, a code with an underscore and a signature line ar
     Signature: ______________
     """
   stdout = """
-    f.txt: follows t.txt
-      name   certain  line 3  "Office 365"
-      seats  certain  line 3  "250"
-      price  certain  line 3  "$1,200.00"
-      po     certain  line 5  "PO_4417"
+    f.txt: follows t.txt, but needs review
+      name   ambiguous  line 3  somewhere in "Office 365"
+      seats  ambiguous  line 3  somewhere in "365 250"
+      price  certain    line 3  "$1,200.00"
+      po     certain    line 5  "PO_4417"
 
     """
-  expect_report(marked, source, CommandResult { stdout })
+  expect_report(marked, source, CommandResult { exit_code: 1, stdout })
 }
 
 test "a blank that holds only underscores is missing" with scenarios {

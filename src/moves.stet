@@ -44,6 +44,10 @@ const part_of_amount_saving = 100  // As with the "$5" in "$5 USD".
 const added_word = 140
 const removed_word = 100
 
+// Without this, a reading of a wrapped table could make another row out of the pieces of its
+// amounts, by leaving a name empty or by taking the word in "365 Suite" for an addition.
+const edit_in_wrapped_amount = 80
+
 // Removing a whole sentence is cheaper, so a rewritten one isn't matched by its "the" and "of".
 const removed_run = 50
 const removed_run_word = 40
@@ -203,10 +207,10 @@ pub inline fn Pairing.each_move(self, from: Place, visit: fn(Move)) {
   }
 }
 
-// If the move fills a money blank, returns each of its edges where the digits could go on.
+// If the move gives a blank an amount, returns each of its edges where the digits could go on.
 pub fn Pairing.cuts_in_amount(self, filling: Move) -> List<Size> {
   :blank(blank) = @template.steps[filling.from.step].role else return []
-  if filling.action is not :fill or blank.kind is not :money { return [] }
+  if filling.action is not :fill or not blank.kind.is_amount() { return [] }
   var cuts = List<Size>()
   for (edge, is_line_edge) in [
     (filling.from.token, blank.starts_line()),
@@ -255,7 +259,7 @@ inline fn Pairing.moves_at_blank(self, from: Place, blank: Blank, visit: fn(Move
     }
   }
 
-  visit(move(:drop, from, token, next, cost_of_leaving_empty(blank)))
+  visit(move(:drop, from, token, next, @cost_of_leaving_empty(blank, token)))
 }
 
 inline fn Pairing.moves_inside_blank(self, from: Place, visit: fn(Move)) {
@@ -304,7 +308,8 @@ fn Pairing.cost_of_cutting_amount(self, token: Size) -> Int {
 // It's unlikely that one of the form's sentences ends in the middle of one of the template's.
 fn Pairing.cost_of_adding_word(self, token: Size) -> Int {
   is_at_stop = @form.facts[token..].first_items(2).any(facts => facts.follows_break)
-  @unexplained(token, added_word) + if is_at_stop { new_addition } else { 0 }
+  cost = @unexplained(token, added_word) + @cost_of_edit_at_wrap(token - 1)
+  if is_at_stop { cost + new_addition } else { cost }
 }
 
 // Where the template has a space before a blank, a value can't start in the middle of "X-200".
@@ -354,8 +359,15 @@ fn Pairing.most_saved(self, kind: Kind, first: Size, end: Size) -> Int {
   if has_currency { amount_saving } else { number_saving }
 }
 
-fn cost_of_leaving_empty(blank: Blank) -> Int {
-  if blank.is_repeated and not blank.kind.is_free { empty_amount_in_row } else { empty_blank }
+fn Pairing.cost_of_leaving_empty(self, blank: Blank, token: Size) -> Int {
+  if not blank.is_repeated { return empty_blank }
+  if blank.kind.is_free { empty_blank + @cost_of_edit_at_wrap(token) } else { empty_amount_in_row }
+}
+
+fn Pairing.cost_of_edit_at_wrap(self, token: Int) -> Int {
+  group = @form.tokens.get(token) else return 0
+  is_cut = @form.facts[token].is_later_group and group.is_in_table and group.gap.breaks_line
+  if is_cut { edit_in_wrapped_amount } else { 0 }
 }
 
 // Only a passage may run on into another sentence, so no other blank can swallow an added one.

@@ -279,7 +279,7 @@ fn Visit.doubtful_span(self, form: Form, notes: TokenNotes) -> Span? {
 
   // If the word or the value next to it is gone, a text value may have taken what replaced that.
   touches_loss = [@span.first, @span.end].any(edge => notes.follows_loss.get(edge) == true)
-  may_be_two_amounts = @blank.kind is :money
+  may_be_two_amounts = @blank.kind.is_amount()
     and @blank.is_bounded_by_lines()
     and not @span.is_empty()
     and form.has_detached_group(@span.first, @span.end)

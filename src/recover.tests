@@ -197,7 +197,10 @@ test "an amount may have any number of groups" {
   digits = "1" + " 000".repeat(30)
   expect read(`Pay {{fee: money}} now.`, "Pay ({digits} US$) now.") == ["fee=({digits} US$)"]
   expect read(`Buy {{a}} {{b: money}}.`, "Buy Box {digits} €.")[1] == "b ambiguous={digits} €"
-  expect read(`Buy {{a: number}} {{b: money}}.`, "Buy 7 25{digits}.") == ["a=7", "b=25{digits}"]
+  pair = `Buy {{a: number}} {{b: money}}.`
+  expect read(pair, "Buy 7 2{digits}.") == ["a=7", "b=2{digits}"]
+  expect read(pair, "Buy 7 25{digits}.")
+    == ["a ambiguous=7 25{digits.trim_suffix(" 000")}", "b ambiguous=25{digits}"]
   nine = "250 250 000 250 250 250 250 250 250"
   expect read(`Pay {{a: money}} {{b: money}} {{c: money}}.`, "Pay {nine} 250 000.")[0]
     == "a ambiguous={nine}"
@@ -225,7 +228,7 @@ test "no other blank takes a part of an amount that fills a cell" {
   expect read(table, "Items\nBox    2 500,00 €\nThanks")[1..]
     == ["items[1].count missing=", "items[1].price=2 500,00 €"]
   expect read(table, "Items\nBox    1 000    $5\nThanks")[..2]
-    == ["items[1].product ambiguous=Box    1", "items[1].count ambiguous=1 000"]
+    == ["items[1].product=Box", "items[1].count=1 000"]
   expect read(`Pay {{a: money}} {{b: money}}`, "Pay\t500 €\t600") == ["a=500 €", "b=600"]
 }
 
@@ -235,8 +238,10 @@ test "a cell's currency may be the template's, or have a cell of its own" {
   expect read(`Pay {{fee: money}}`, "Pay\t$\t1 200") == ["fee=$\t1 200"]
 }
 
-test "two numbers on a line of their own are still two" {
-  expect read(`Size:\n\n{{a: number}} {{b: number}}`, "Size:\n\n365 250") == ["a=365", "b=250"]
+test "two numbers on a line of their own are two, unless they could be one" {
+  marked = `Size:\n\n{{a: number}} {{b: number}}`
+  expect read(marked, "Size:\n\n365 25") == ["a=365", "b=25"]
+  expect read(marked, "Size:\n\n365 250") == ["a ambiguous=365 250", "b ambiguous=365 250"]
 }
 
 // A long line makes the breaks before it deliberate.

@@ -103,7 +103,7 @@ fn shown(found: Reading) -> Map<Text, Text> {
   })
 }
 
-test "a wrapped table has no change, and each certain value is a whole cell" (filled: Table) {
+fn expect_whole_cells(filled: Table) {
   cells = filled.cells()
   for width in 20..=60 by 4 {
     found = filled.read(wrap(filled.source(), width))
@@ -121,6 +121,30 @@ test "a wrapped table has no change, and each certain value is a whole cell" (fi
 
     expect cells.keys().all(name => values.has(name))
   }
+}
+
+test "a wrapped table has no change, and each certain value is a whole cell" (filled: Table) {
+  expect_whole_cells(filled)
+}
+
+test "the groups of a wrapped quantity and two prices don't make a row with no name" {
+  huge = Amount { digits: :billions, style: :bare }
+  row = Row { product: :long, quantity: :written(:millions), unit: huge, amount: huge }
+  expect_whole_cells(Table { order: :product_first, divider: :spaces, rows: [row] })
+}
+
+test "nor do they make one with the digits of a name, and call the rest of it a change" {
+  (huge, crowns) =
+    (Amount { digits: :billions, style: :bare }, Amount { digits: :spaced, style: :crowns })
+  first = Row { product: :ends_in_digits, quantity: :small(19), unit: crowns, amount: huge }
+  second = Row {
+    product: :opens_in_digits,
+    quantity: :small(147),
+    unit: Amount { ..huge, digits: :millions },
+    amount: Amount { ..huge, style: :crowns },
+  }
+
+  expect_whole_cells(Table { order: :product_first, divider: :tab, rows: [first, second] })
 }
 
 test "a table that's only wrapped between its cells is clean" (filled: Table, width: Width) {
