@@ -482,3 +482,45 @@ test "a quantity with spaces is read whole from a cell or a sentence" with scena
     """
   expect_report(marked, source, CommandResult { stdout })
 }
+
+test "a blank that holds a dotted or dashed line is missing, but a lone dash is a value"
+    with scenarios {
+  marked = `
+    ORDER FORM
+
+    PO number: {{po: code}}
+
+    Name: {{name}}
+
+    Signed on: {{signed}}
+
+    Cost center: {{center}}
+
+    Fees are not refundable.
+    `
+  source = """
+    ORDER FORM
+
+    PO number: -------
+
+    Name: ......
+
+    Signed on: __/__/____
+
+    Cost center: -
+
+    Fees are not refundable.
+    """
+  stdout = """
+    f.txt: follows t.txt, but needs review
+      po      missing          no value
+      name    missing          no value
+      signed  missing          no value
+      center  certain  line 9  "-"
+      altered at line 3: PO number: [-\{\{po}}-] \{+-------+}
+      altered at line 5: Name: [-\{\{name}}-] \{+......+}
+      altered at line 7: Signed on: [-\{\{signed}}-] \{+__/__/____+}
+
+    """
+  expect_report(marked, source, CommandResult { exit_code: 1, stdout })
+}
