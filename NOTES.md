@@ -36,7 +36,8 @@
    if none fits.
 7. A part of an amount or a quantity is never given to me as certain when the whole would fit that
    blank too.
-8. A form with an unfilled blank is never called clean, and that blank never has a value.
+8. A form with an unfilled blank is never called clean, and that blank never has a value. A blank
+   that's left as a dotted or dashed line is unfilled.
 9. A quantity written like `1.200`, or a percentage like `2,125 %`, is never certain.
 
 ## Other rules

@@ -1,11 +1,15 @@
 // Tests on generated forms that an unfilled blank has no value, and its form isn't clean.
-import ./helpers { Width, read, wrap }
+import ./helpers { Width, certain_values, read, wrap }
 import ./text_report
 
 table StandIn | text: Str {
   underscore  | "_"
   line        | "________"
   dashed      | "__ _ ____"
+  periods     | "......"
+  spaced_dots | ". . . ."
+  dashes      | "- - - -"
+  date_line   | "__/__/____"
   mark        | `{{who}}`
   typed_mark  | `{{po: code}}`
   spaced_mark | `{{ billing_contact 2 }}`
@@ -34,6 +38,63 @@ test "an unfilled blank is reported as a date blank with that text is" (
 
   expect readings[0].verdict() == :review and readings[0].fields[0].findings == [:missing]
   expect text_report.render("f", readings[0]) == text_report.render("f", readings[1])
+}
+
+table Stroke  | text: Str  | is_dash: Bool {
+  underscore  | "_"        | false
+  period      | "."        | false
+  ellipsis    | "…"        | false
+  midline     | "⋯"        | false
+  slash       | "/"        | false
+  hyphen      | "-"        | true
+  en_dash     | "–"        | true
+  em_dash     | "—"        | true
+  figure_dash | "\u{2012}" | true
+  bar         | "\u{2015}" | true
+  minus       | "\u{2212}" | true
+  wide_hyphen | "\u{ff0d}" | true
+}
+
+type Times = Int where 1 <= it <= 4
+data Piece { is_spaced: Bool, stroke: Stroke, times: Times }
+type Line = List<Piece> where 1 <= it.size <= 5
+
+fn drawn(line: [Piece]) -> Text {
+  var text = ""
+  for piece in line {
+    if piece.is_spaced and not text.is_empty() { text += " " }
+    text += piece.stroke.text.repeat(piece.times)
+  }
+
+  text
+}
+
+fn expect_unfilled(line: Str, setting: Setting, width: Width) {
+  marked = document("{setting.before}\{\{f: {each("text", "passage", "code")}}}{setting.after}")
+  found = read(marked, wrap(document("{setting.before}{line}{setting.after}"), width))
+  expect found.verdict() == :review and found.fields[0].findings == [:missing]
+}
+
+test "any line of underscores, dots, slashes and dashes is unfilled, apart from a lone dash" (
+  line: Line,
+  setting: Setting,
+  width: Width,
+) {
+  if line is [only] and only.times == 1 and only.stroke.is_dash { return }
+  expect_unfilled(drawn(line), setting, width)
+}
+
+test "a lone dash of any kind is a value" (width: Width) {
+  (dash, setting) = (each(Stroke.all.filter(stroke => stroke.is_dash)).text, each(Setting.all))
+  marked = document("{setting.before}\{\{f: {each("text", "passage", "code")}}}{setting.after}")
+  found = read(marked, wrap(document("{setting.before}{dash}{setting.after}"), width))
+  expect found.verdict() == :clean and certain_values(found) == [dash]
+}
+
+test "so is each of two, in blanks side by side" {
+  (divider, kind) = (each(" ", "    ", " | ", " / ", "/", " - ", "\n", ". "), each("text", "code"))
+  marked = "Item \{\{a: {kind}}}{divider}\{\{b: {kind}}}"
+  expect statuses(marked, "Item -{divider}-") == "clean: certain certain"
 }
 
 table Filling | value: Str | is_free: Bool {
@@ -114,10 +175,17 @@ test "anything else is still a value" {
   expect statuses(`Name: {{name}}`, "Name: {value}") == "clean: certain"
 }
 
+test "so is a text that has dots, slashes or dashes in it" {
+  value =
+    each("n/a", "A / B", "-- none --", "... and so on ...", "https://a.example/", "(US).", "../a")
+  expect statuses(`Name: {{name}}`, "Name: {value}") == "clean: certain"
+}
+
 test "the template's own line isn't a stand-in" {
-  marked = `By: ________ {{name}}`
-  expect statuses(marked, "By: ____ Ann") == "clean: certain"
-  expect statuses(marked, "By: ____ ____") == "review: missing"
+  line = each("____", "....", "----")
+  marked = "By: {line}{line} \{\{name}}"
+  expect statuses(marked, "By: {line} Ann") == "clean: certain"
+  expect statuses(marked, "By: {line} {line}") == "review: missing"
 }
 
 test "an unfilled blank is missing beside a date or a price that's drawn in" {
@@ -136,6 +204,7 @@ test "a field has no value if one of its blanks is unfilled" {
 }
 
 test "a text doesn't hide an unfilled date in a clause" {
-  expect statuses(`By {{name}}{{optional dated}} on {{day: date}}{{end}}`, "By Ann on ____")
+  line = each("____", "......", "- - - -", "__/__/____", ".. / .. / ....")
+  expect statuses(`By {{name}}{{optional dated}} on {{day: date}}{{end}}`, "By Ann on {line}")
     == "review: ambiguous"
 }
