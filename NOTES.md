@@ -16,8 +16,6 @@
 - Do any forms write numbers the European way? Then `1,250 €` is read as a certain 1250.
 - Can a date have a two-digit year first, or be before 2000? `26-03-01` is a certain 26 March 2001,
   and `31-Dec-99` is in 2099. They could be unclear instead.
-- Are `......`, `-------` and `__/__/____` unfilled too? In a `text`, `passage` or `code` blank
-  they're certain values, as `TBD` is.
 - Is `Hold-` and `ings`, over two lines of a value, one word? The hyphen is kept unless it's a soft
   one, so the name is normalized as `Hold-ings`, and conflicts with `Holdings`. Dropping it would
   spoil `Add-on`. A date whose month is split is missing.
@@ -90,8 +88,12 @@
 - An unfilled blank is reported as a date blank with that text is. So its sentence is usually
   shown as altered, but may be shown as added if the blank is all or most of it, or if it's one of
   several unfilled rows.
-- A blank also counts as unfilled if it has underscores or a mark at one end, and the rest could be
-  the text of a neighbor that's missing, as with a name and a price in `____ $____`.
+- A blank also counts as unfilled if it has a drawn line or a mark at one end, and the rest could be
+  the text of a neighbor that's missing, as with a name and a price in `____ $____`. One period,
+  slash or dash isn't enough for that.
+- Dashes in separate cells or on separate lines are a value each, if each has a blank. With only a
+  space between them they could be one dashed line, which may leave their blanks in doubt.
+- The periods of `. . . .` end no sentence.
 - Page headers and footers that the template doesn't have are changes.
 - Amounts and dates agree if they mean the same: `$1,200.00` agrees with `USD 1200` and `1200`.
   Texts have to match, capitals and all, apart from wrapping and a final period. A line break

@@ -84,8 +84,9 @@ reported as the customer, and not as a change. A `text` value that seems to hold
 marked as ambiguous. A sentence that was added right before or after a passage, on a line of its own
 or on the passage's, is a part of the passage, so read those even in a clean form.
 
-A blank is unfilled if, spacing apart, it holds only underscores, or only one mark from `{{` to `}}`.
-It's then missing, that text is shown as a change, and the form needs review. No other stand-in is
+A blank is unfilled if, spacing apart, it holds only underscores, periods, ellipses, slashes and
+dashes of any kind, or only one mark from `{{` to `}}`. It's then missing, that text is shown as a
+change, and the form needs review. A lone dash means "none", and is a value. No other stand-in is
 noticed: in a `text`, `passage` or `code` blank, `TBD`, `N/A` or `[Name]` is a value, and its form
 can be clean.
 
@@ -126,7 +127,8 @@ Only tested, on generated forms as well as examples:
   another cell, words that were added to the next line, a reworded clause, or a second form. An
   abbreviation's period has to settle no boundary.
 - **Wrapping (rule 5),** on orders and on tables with columns, at many widths and at hyphens.
-- **Unfilled blanks (rule 8),** beside any neighbors, and against a date blank's report.
+- **Unfilled blanks (rule 8),** on any mix of a line's characters, beside any neighbors, and
+  against a date blank's report.
 - **Doubtful separators (rule 9),** on drawn digits in each type of blank.
 - **What the proofs leave out.** Values are written in many ways and compared. Forms are edited at
   random, and each word has to be accounted for, in order. The choice of template is compared with a

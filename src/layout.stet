@@ -173,7 +173,7 @@ pub fn stop_before(found: [Token], at: Size) -> Stop {
   next = found.get(at)
   if next?.gap is some(:touching) { return :no }
   last = found[..at].find_last_where(token => not is_closer(token)) else return :no
-  if found[last].key is not "." | "!" | "?" { return :no }
+  if found[last].key is not "." | "!" | "?" or is_in_dotted_line(found, last) { return :no }
 
   is_short_form = found[last].key == "." and is_abbreviation(found[..last])
   following = next else return if is_short_form { :possible } else { :sure }
@@ -182,6 +182,14 @@ pub fn stop_before(found: [Token], at: Size) -> Stop {
   }
 
   if is_short_form and not sentence_openers.has(following.key) { :possible } else { :sure }
+}
+
+// Whether the token is one of the periods in ". . . .", and not a word's.
+fn is_in_dotted_line(found: [Token], at: Size) -> Bool {
+  if found[at].key != "." { return false }
+  is_before_period = found.get(at + 1)?.key == "."
+  if found[at].gap is :touching { return is_before_period and found[at - 1].class is :symbol }
+  is_before_period or found.get(at - 1)?.key == "."
 }
 
 fn is_closer(token: Token) -> Bool {

@@ -57,6 +57,9 @@ const removed_run_word = 40
 const empty_blank = 80
 const empty_amount_in_row = 200
 
+// Dashes in two cells or on two lines are only one dashed line if that saves calling one a change.
+const lone_dash_in_line = doubt + 1
+
 // A date such as 01.03.2026 is just one token, and has to save as much as any other.
 const stray_date = date_or_percent_saving - free_token
 
@@ -245,7 +248,13 @@ inline fn Pairing.moves_at_blank(self, from: Place, blank: Blank, visit: fn(Move
   if @has_token(from) and @cost_of_starting(blank, from) is some(cost) {
     if @seeks_stand_ins and @stand_ins[token] is some(whole) {
       for end in stand_ins.ends_from(@form.tokens, whole, token) {
-        visit(move(:hold, from, end, next, cost + (end - token) * free_token))
+        held = cost + @cost_of_holding(token, end)
+        visit(move(:hold, from, end, next, held))
+
+        // The template's period may be the last one of a dotted line.
+        if @form.tokens[end - 1].key == "..." and @template.steps[next].text == "." {
+          visit(move(:hold, from, end, next + 1, held))
+        }
       }
     }
 
@@ -326,6 +335,14 @@ fn Pairing.cost_of_starting(self, blank: Blank, at: Place) -> Int? {
   splits_cell = blank.position.starts_column and token.is_in_table and token.gap is :space
   cost = if splits_cell { column_in_mid_cell } else { 0 }
   if @form.facts[at.token].is_inside_cell_amount { cost + edge_in_mid_amount } else { cost }
+}
+
+fn Pairing.cost_of_holding(self, first: Size, end: Size) -> Int {
+  held = @form.tokens[first..end]
+  may_mean_none = held.size > 1
+    and stand_ins.is_lone_dash(held[..1])
+    and (held[1].gap.is_deliberate or layout.divides_cells(held, 1))
+  held.size * free_token + if may_mean_none { lone_dash_in_line } else { 0 }
 }
 
 // A group of digits costs the same in an amount as in a text beside it, so the two are rivals.

@@ -24,16 +24,19 @@ fn stand_in_at(pairing: Pairing, path: [Move], at: Size) -> Span? {
     move => pairing.template.steps[move.to.step].role is not :inside_blank
   ) else panic("a reading leaves each blank")
   (first, end) = (path[at].from.token, path[at + size].to.token)
-  if found[first..end].all(token => stand_ins.is_underscores(token)) { return Span { first, end } }
+  if stand_ins.is_lone_dash(found[first..end]) { return none }
+  if found[first..end].all(token => stand_ins.is_stroke(token)) { return Span { first, end } }
 
   // If a neighbor is missing, the value may have its text too, as a name does in "___ $___".
-  if pairing.stand_ins[first] is some(opening) {
+  if pairing.stand_ins[first] is some(opening)
+      and not stand_ins.is_punctuation(found[first..opening.end]) {
     if end <= opening.end { return opening }
     next = path[at..].first_where(move => move.action is :keep | :drop)
     if next?.action == :drop { return opening }
   }
 
   closing = try pairing.stand_ins[end - 1]
+  if stand_ins.is_punctuation(found[closing.first..end]) { return none }
   previous = path[..at].last_where(move => move.action is :keep | :drop)
   if previous?.action == :drop { closing } else { none }
 }

@@ -1,5 +1,5 @@
 // Tests on generated forms that an unfilled blank has no value, and its form isn't clean.
-import ./helpers { Width, certain_values, read, wrap }
+import ./helpers { Width, certain_values, read, read_middle, wrap }
 import ./text_report
 
 table StandIn | text: Str {
@@ -84,6 +84,25 @@ test "any line of underscores, dots, slashes and dashes is unfilled, apart from 
   expect_unfilled(drawn(line), setting, width)
 }
 
+test "a line of spaced periods is one change, and not a sentence for each" (setting: Setting) {
+  marked = document("{setting.before}\{\{f}}{setting.after}")
+  expect read(marked, document("{setting.before}. . . . .{setting.after}")).changes.size == 1
+}
+
+test "a dashed line that's wrapped after its first dash isn't a lone dash" {
+  expect statuses(`PO: {{po: code}}`, "PO: -\n{each("-", "- - - -")}") == "review: missing"
+}
+
+test "a dotted line may run into its sentence's period" {
+  line = each("......", ". . . .")
+  found = read(document(`For {{who}} {{po: code}}.`), document("For Acme Inc. {line}."))
+  expect found.verdict() == :review and found.fields[1].value() is none
+}
+
+test "a value's own period doesn't make a line with the template's dash" {
+  expect statuses(`Cap: {{cap: passage}} - yearly`, "Cap Up 5%. - yearly") == "review: reworded"
+}
+
 test "a lone dash of any kind is a value" (width: Width) {
   (dash, setting) = (each(Stroke.all.filter(stroke => stroke.is_dash)).text, each(Setting.all))
   marked = document("{setting.before}\{\{f: {each("text", "passage", "code")}}}{setting.after}")
@@ -95,6 +114,14 @@ test "so is each of two, in blanks side by side" {
   (divider, kind) = (each(" ", "    ", " | ", " / ", "/", " - ", "\n", ". "), each("text", "code"))
   marked = "Item \{\{a: {kind}}}{divider}\{\{b: {kind}}}"
   expect statuses(marked, "Item -{divider}-") == "clean: certain certain"
+}
+
+test "dashes in two cells or lines aren't one line, unless there's just one blank for them" {
+  block = read_middle(`By:\n{{name}}\n{{title}}\n{{fax: code}}`, "By:\nAnn Lee\n-\n-")
+  expect certain_values(block) == ["Ann Lee", "-", "-"]
+  expect statuses(`PO: {{po: code}}`, "PO: -    -") == "review: missing"
+  expect statuses(`{{po: code}}    {{center: code}}    {{product}}`, "-    -    Premium Support")
+    == "clean: certain certain certain"
 }
 
 table Filling | value: Str | is_free: Bool {
