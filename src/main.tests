@@ -524,3 +524,29 @@ test "a blank that holds a dotted or dashed line is missing, but a lone dash is 
     """
   expect_report(marked, source, CommandResult { exit_code: 1, stdout })
 }
+
+test "a form whose text may be reversed is refused, and the rest are still read" with scenarios {
+  with_tool(() => {
+    write_file(
+      "t.txt",
+      "ORDER FORM\n\nInvoices are due in 21 days.\n\nThe total fee is \{\{total: money}}.\n",
+    )
+    write_file(
+      "e.txt",
+      "ORDER FORM\n\nInvoices are due in \u{202e}21\u{202c} days.\n\nThe total fee is $700.\n",
+    )
+    write_file(
+      "f.txt",
+      "ORDER FORM\n\nInvoices are due in \u{200e}21 days.\n\nThe total fee is $900.\n",
+    )
+    expect run_command("--templates t.txt e.txt f.txt") == CommandResult {
+      exit_code: 2,
+      stdout: "f.txt: follows t.txt\n  total  certain  line 5  \"$900\"\n",
+      stderr: refusal("e.txt", 3),
+    }
+  })
+}
+
+fn refusal(name: Str, line: Int) -> Text {
+  "unfill: {name}: line {line} has an invisible character that can change the text's direction\n"
+}
