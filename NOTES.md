@@ -37,6 +37,7 @@
 8. A form with an unfilled blank is never called clean, and that blank never has a value. A blank
    that's left as a dotted or dashed line is unfilled.
 9. A quantity written like `1.200`, or a percentage like `2,125 %`, is never certain.
+10. A form with U+061C, U+200F, U+202B, U+202E or U+2067 in it never gives me a value.
 
 ## Other rules
 - Spacing, curly quotes, kinds of dash, ligatures and the length of a line such as `_____` aren't

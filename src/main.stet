@@ -6,12 +6,16 @@ import cores
 import io
 import system
 import ./dates
+import ./direction
 import ./export
 import ./form { Form }
 import ./reading { Reading }
 import ./sheet
 import ./template { Template }
 import ./text_report
+
+// No value is ever read from a form whose text may be shown reversed.
+claim before reading.read(filled, _) { not direction.may_be_reversed(filled.source) }
 
 // Recovers the values from finished order forms, and shows any wording that was changed.
 data Options {
