@@ -19,9 +19,6 @@
 - Is `Hold-` and `ings`, over two lines of a value, one word? The hyphen is kept unless it's a soft
   one, so the name is normalized as `Hold-ings`, and conflicts with `Holdings`. Dropping it would
   spoil `Add-on`. A date whose month is split is missing.
-- Could someone hide a change on purpose? Invisible characters aren't wording, so one that reverses
-  the text's direction can make `21 days` look like `12 days` in a clean form. They could be changes
-  instead, though forms in Hebrew or Arabic often have them.
 
 ## Rules that must always hold
 1. Every value that I'm given is an exact stretch of the form's text.

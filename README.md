@@ -32,6 +32,12 @@ Templates and forms are UTF-8 files, or folders of them, and `--templates` can b
 It exits with 0 if every form is clean, 1 if any needs review or follows no template, 2 if an input
 is wrong or can't be read, and 3 if the output was lost.
 
+A form is refused, whatever its language, if it has U+061C, U+200F, U+202B, U+202E or U+2067
+anywhere. These invisible characters change the text's direction, so `21 days` can look like
+`12 days`. Like any form that can't be read, it gives no values, and the others are still reported.
+Standard error names it and its first such line. Other invisible characters, and any in a template,
+aren't wording.
+
 ## Marking a template
 A template is the form's own wording, with these marks. examples/templates has two.
 
@@ -116,6 +122,9 @@ Proved:
   and every one that it finds about as close is named as a tie. A form that follows no template gives
   no values. That the search measures closeness rightly, and how much of the wording a form has, are
   only tested.
+- **Reversed text (rule 10).** No form with one of the five direction characters is ever matched to
+  a template, so none gives a value. The message, its line number, the exit code and that other forms
+  are still read are only tested.
 - **The verdict.** A form that follows a template is clean exactly when no change, tie, or doubtful
   field or clause was found in it.
 

@@ -92,6 +92,11 @@ fn read_form(input: Input, templates: [Template], date_order: dates.Order?) -> O
   }
 
   source = input.read() catch problem { return :unreadable(problem) }
+  if direction.first_reversed_line(source) is some(line) {
+    reason = "line {line} has an invisible character that can change the text's direction"
+    return :unreadable(Problem { message: "{input.name}: {reason}" })
+  }
+
   :read(input.name, reading.read(Form(source, date_order), templates))
 }
 
