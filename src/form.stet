@@ -55,6 +55,12 @@ pub fn Form.has_detached_group(self, first: Size, end: Size) -> Bool {
   @facts[first + 1..end].any(facts => facts.is_detached_group)
 }
 
+// Whether a table's line breaks just before this token, in what may be an amount's digits.
+pub fn Form.may_wrap_amount(self, at: Int) -> Bool {
+  group = @tokens.get(at) else return false
+  @facts[at].is_later_group and group.is_in_table and group.gap.breaks_line
+}
+
 fn Facts.new(found: [Token], later_groups: [Bool], at: Size, date_order: dates.Order?) -> Facts {
   claim result.is_about(found, at)
 

@@ -382,9 +382,7 @@ fn Pairing.cost_of_leaving_empty(self, blank: Blank, token: Size) -> Int {
 }
 
 fn Pairing.cost_of_edit_at_wrap(self, token: Int) -> Int {
-  group = @form.tokens.get(token) else return 0
-  is_cut = @form.facts[token].is_later_group and group.is_in_table and group.gap.breaks_line
-  if is_cut { edit_in_wrapped_amount } else { 0 }
+  if @form.may_wrap_amount(token) { edit_in_wrapped_amount } else { 0 }
 }
 
 // Only a passage may run on into another sentence, so no other blank can swallow an added one.

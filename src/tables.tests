@@ -201,3 +201,14 @@ test "a full row isn't joined to the next, or to a sentence" {
   added = read_rows(:product_last, "$5    Premium Support Plus\nYou may cancel.")
   expect added.changes is [:added(_)]
 }
+
+test "a part of a wrapped amount isn't certain because it fell into another column" {
+  heading = "ORDER FORM\n\nProduct\tQuantity\tUnit price\tTax\tAmount"
+  blanks = `{{product}},{{count: number}},{{unit: money}},{{tax: money}},{{amount: money}}`
+  row = "365 Suite\t250 000 250 000\tSEK 12 500\t250 000 250 000 €\t250 000 250 000 €"
+  found = read(
+    "{heading}\n\{\{repeat items}}\n{blanks.replace(",", "\t")}\n\{\{end}}",
+    wrap("{heading}\n{row}", 20),
+  )
+  expect shown(found).all((_, text) => text.starts_with("?") or row.split('\t').has(text))
+}
