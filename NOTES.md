@@ -1,24 +1,8 @@
 # Notes
 
 ## Open questions
-- The spec doesn't say how templates are marked. This program has its own marks, which README.md
-  describes. If the team's templates are already marked another way, they need converting.
-- Is `03/04/2026` in March or in April? The program doesn't guess. It marks such a date as unclear
-  until it's told the order.
-- Is a change of capitals a change of wording? Here it is, since "Services" and "services" can mean
-  different things in a contract.
-- Under a quantity and then a price, is `2 500,00 €` two at 500, or 2,500 with the quantity left out?
-  Outside a table's cell it's two at 500, and certain, since only that way fills both blanks.
-- Should a value that reads like wording need review? `Acme never pays the fee` is clean, with the
-  customer `Acme never`, and so is a form with `Customer may cancel.` added at the end of a passage.
-  So is `Monthly Total:` for `Total:`, if it's right below a passage's full line with no period.
-  Doubting these would send most forms that have a passage to review.
-- Do any forms write numbers the European way? Then `1,250 €` is read as a certain 1250.
-- Can a date have a two-digit year first, or be before 2000? `26-03-01` is a certain 26 March 2001,
-  and `31-Dec-99` is in 2099. They could be unclear instead.
-- Is `Hold-` and `ings`, over two lines of a value, one word? The hyphen is kept unless it's a soft
-  one, so the name is normalized as `Hold-ings`, and conflicts with `Holdings`. Dropping it would
-  spoil `Add-on`. A date whose month is split is missing.
+- Does any template put its own `%` after a `number` blank? Rule 9 goes by the blank's type, so
+  `2,125 %` is a certain 2125 there. Such a blank should be marked as a `percent`.
 
 ## Rules that must always hold
 1. Every value that I'm given is an exact stretch of the form's text.
@@ -73,7 +57,9 @@
   currency wins over a bare number, so `Support SEK 12 500` isn't ambiguous. A date or a percentage
   counts as two words, however it's written, and a sign adds nothing. Rule 7 outranks these.
 - A reading that leaves a blank empty can win that way over one that fills them all. The form then
-  needs review.
+  needs review. So can one that makes a false row from the digits of a table whose cells were
+  wrapped. Rarely, that shows a false change, or gives a cell or a part of one as certain in the
+  wrong column.
 - A form with under half of its closest template's fixed wording follows no template, and gives no
   values. If templates tie, the form is read by the closest or else the first, and needs review.
 - A sentence that was moved or mostly rewritten is shown as one removed and one added, and its
@@ -99,7 +85,7 @@
 - A currency that the template has right beside a money blank is the amount's, unless the amount
   names its own. Between two money blanks it goes with the closer one, or else with neither.
 - A name that's used both inside and outside a repeat is one field, which every row has to agree with.
-- A two-digit year is in the 2000s.
+- A date whose month is hyphenated over two lines is missing.
 - Month names, abbreviations and sentences are taken to be English.
 - A folder stands for every file in it and below it, apart from hidden ones. A form that can't be
   read is named on standard error, and the others are still reported. A folder that's empty or can't

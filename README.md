@@ -2,7 +2,7 @@
 
 Reads finished order forms against the templates that they were made from. For each form it finds
 the closest template, recovers the filled-in values, and shows the sentences that were added,
-removed or altered, however the lines were wrapped.
+removed or altered, however the lines were wrapped. Capitals count as wording.
 
     stet release -o out/unfill
     out/unfill --templates examples/templates examples/forms
@@ -27,7 +27,7 @@ Templates and forms are UTF-8 files, or folders of them, and `--templates` can b
 |-|-|
 | `--format csv` | A row for each value, clause and change. The `normalized` column has `12000.00` or `2026-03-01`, and is empty unless the value is certain. |
 | `--format json` | The same, with every blank's exact text and its byte offsets. Only a certain field has a `value`, which is exact, and a `normalized`. |
-| `--date-order mdy` or `dmy` | How to read a date such as 03/04/2026. |
+| `--date-order mdy` or `dmy` | How to read a date such as 03/04/2026. The order is never guessed. |
 
 It exits with 0 if every form is clean, 1 if any needs review or follows no template, 2 if an input
 is wrong or can't be read, and 3 if the output was lost.
@@ -87,14 +87,29 @@ mention that has either one, and its field is still unclear.
 
 Words that are typed into a `text` or `passage` blank are its value. So "Acme or its affiliates" is
 reported as the customer, and not as a change. A `text` value that seems to hold a whole sentence is
-marked as ambiguous. A sentence that was added right before or after a passage, on a line of its own
-or on the passage's, is a part of the passage, so read those even in a clean form.
+marked as ambiguous.
 
 A blank is unfilled if, spacing apart, it holds only underscores, periods, ellipses, slashes and
 dashes of any kind, or only one mark from `{{` to `}}`. It's then missing, that text is shown as a
-change, and the form needs review. A lone dash means "none", and is a value. No other stand-in is
-noticed: in a `text`, `passage` or `code` blank, `TBD`, `N/A` or `[Name]` is a value, and its form
-can be clean.
+change, and the form needs review. A lone dash means "none", and is a value.
+
+## Where a clean form can be wrong
+- **Words in or beside a free blank can be its value.** That's a `text`, `passage` or `code` blank.
+  `Acme never pays the fee` gives the customer `Acme never`. A sentence that was added right before
+  or after a passage is a part of it, so read passages even in a clean form. So is the first word of
+  `Monthly Total:` for `Total:`, right below a passage's full line with no period.
+- **Other stand-ins are values** in a free blank, such as `TBD`, `N/A`, `[Name]`, `__/__/20__`, or a
+  line of stars or box-drawing characters.
+- **A quantity may be a price's thousands.** Outside a cell, `2 500,00 €` under a quantity and a
+  price is two at 500, if only that fills every blank. It may be 2,500 with the quantity left out.
+- **An amount's comma before three digits sets thousands apart.** `1,250 €` is 1250, and so is
+  `1,250` in a `number` blank. A period there is a decimal point in `$1.250` and `1.250%`.
+- **A two-digit year comes last, and is in the 2000s.** `26-03-01` is 26 March 2001, and `31-Dec-99`
+  is in 2099.
+- **A hard hyphen that ends a line stays in its value.** `Hold-` above `ings` is `Hold-ings`, which
+  conflicts with `Holdings`.
+- **A text can take what a number or a percentage can't hold.** Beside a `text` blank,
+  `1.5 million users` is a quantity of 1.5, and `Pro 1 200%` is 200 percent.
 
 ## What's proved and what's tested
 The rules are numbered as in NOTES.md. The proofs say what a run reports if it finishes. That it
