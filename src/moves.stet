@@ -247,14 +247,8 @@ inline fn Pairing.moves_at_blank(self, from: Place, blank: Blank, visit: fn(Move
   next = step + if blank.kind.is_free { 2 } else { 1 }
   if @has_token(from) and @cost_of_starting(blank, from) is some(cost) {
     if @seeks_stand_ins and @stand_ins[token] is some(whole) {
-      for end in stand_ins.ends_from(@form.tokens, whole, token) {
-        held = cost + @cost_of_holding(token, end)
-        visit(move(:hold, from, end, next, held))
-
-        // The template's period may be the last one of a dotted line.
-        if @form.tokens[end - 1].key == "..." and @template.steps[next].text == "." {
-          visit(move(:hold, from, end, next + 1, held))
-        }
+      for (to, held) in @holds(whole, token, next) {
+        visit(move(:hold, from, to.token, to.step, cost + held))
       }
     }
 
@@ -335,6 +329,22 @@ fn Pairing.cost_of_starting(self, blank: Blank, at: Place) -> Int? {
   splits_cell = blank.position.starts_column and token.is_in_table and token.gap is :space
   cost = if splits_cell { column_in_mid_cell } else { 0 }
   if @form.facts[at.token].is_inside_cell_amount { cost + edge_in_mid_amount } else { cost }
+}
+
+// Each place that a blank can reach by holding a share of a stand-in, and what that costs.
+fn Pairing.holds(self, whole: Span, first: Size, next_step: Size) -> List<(Place, Int)> {
+  var all = List<(Place, Int)>()
+  for end in stand_ins.ends_from(@form.tokens, whole, first) {
+    cost = @cost_of_holding(first, end)
+    all.push((Place { token: end, step: next_step }, cost))
+
+    // The template's period may be the last one of a dotted line.
+    if @form.tokens[end - 1].key == "..." and @template.steps[next_step].text == "." {
+      all.push((Place { token: end, step: next_step + 1 }, cost))
+    }
+  }
+
+  all
 }
 
 fn Pairing.cost_of_holding(self, first: Size, end: Size) -> Int {
