@@ -97,9 +97,11 @@ change, and the form needs review. A lone dash means "none", and is a value.
 - **Words in or beside a free blank can be its value.** That's a `text`, `passage` or `code` blank.
   `Acme never pays the fee` gives the customer `Acme never`. A sentence that was added right before
   or after a passage is a part of it, so read passages even in a clean form. So is the first word of
-  `Monthly Total:` for `Total:`, right below a passage's full line with no period.
+  `Monthly Total:` for `Total:`, right below a passage's full line with no period, and so is an
+  optional clause beside it that was more than half rewritten.
 - **Other stand-ins are values** in a free blank, such as `TBD`, `N/A`, `[Name]`, `__/__/20__`, or a
-  line of stars or box-drawing characters.
+  line of stars or box-drawing characters. So is a drawn line with words beside it that the blank
+  could hold, as in `...... Ann`.
 - **A quantity may be a price's thousands.** Outside a cell, `2 500,00 €` under a quantity and a
   price is two at 500, if only that fills every blank. It may be 2,500 with the quantity left out.
 - **An amount's comma before three digits sets thousands apart.** `1,250 €` is 1250, and so is
@@ -138,8 +140,8 @@ Proved:
   no values. That the search measures closeness rightly, and how much of the wording a form has, are
   only tested.
 - **Reversed text (rule 10).** No form with one of the five direction characters is ever matched to
-  a template, so none gives a value. The message, its line number, the exit code and that other forms
-  are still read are only tested.
+  a template, so none gives a value. The message, its line number, the exit code and that other
+  forms are still read are only tested.
 - **The verdict.** A form that follows a template is clean exactly when no change, tie, or doubtful
   field or clause was found in it.
 
