@@ -1,15 +1,15 @@
 # Notes
 
 ## Open questions
-- Does any template put its own `%` after a `number` blank? Rule 9 goes by the blank's type, so
-  `2,125 %` is a certain 2125 there. Such a blank should be marked as a `percent`.
+None.
 
 ## Rules that must always hold
 1. Every value that I'm given is an exact stretch of the form's text.
 2. If a field appears twice and the two disagree, I see both, and neither is called certain.
 3. If the boundary between two blanks is ambiguous, neither is called certain.
 4. No changed wording gets past me: each word of the form is the template's, or is shown to me in a
-   value or a change, and each word that the template requires is there or is shown as removed.
+   value, a change or a margin, and each word that the template requires is there or is shown as
+   removed.
 5. Wrapping the lines at another width isn't a change of wording.
 6. Each form is read by the template that it follows most closely, and I'm told if there's a tie or
    if none fits.
@@ -19,6 +19,9 @@
    that's left as a dotted or dashed line is unfilled.
 9. A quantity written like `1.200`, or a percentage like `2,125 %`, is never certain.
 10. A form with U+061C, U+200F, U+202B, U+202E or U+2067 in it never gives me a value.
+11. A form whose page numbers show a lost, repeated or misplaced page is never clean.
+12. Only a whole line that fits a margin is set aside, and I'm shown each one.
+13. Apart from their own fields, margins never change how a form is read.
 
 ## Other rules
 - Spacing, curly quotes, kinds of dash, ligatures and the length of a line such as `_____` aren't
@@ -58,8 +61,9 @@
   counts as two words, however it's written, and a sign adds nothing. Rule 7 outranks these.
 - A reading that leaves a blank empty can win that way over one that fills them all. The form then
   needs review. So can one that makes a false row from the digits of a table whose cells were
-  wrapped. Rarely, that shows a false change, or gives a cell or a part of one as certain in the
-  wrong column.
+  wrapped. Rarely, that shows a false change.
+- If a table's row was wrapped where an amount's digits could go on, no part of that amount is
+  certain, even if the rest of the row has to be ambiguous too.
 - A form with under half of its closest template's fixed wording follows no template, and gives no
   values. If templates tie, the form is read by the closest or else the first, and needs review.
 - A sentence that was moved or mostly rewritten is shown as one removed and one added, and its
@@ -78,7 +82,16 @@
 - Dashes in separate cells or on separate lines are a value each, if each has a blank. With only a
   space between them they could be one dashed line, which may leave their blanks in doubt.
 - The periods of `. . . .` end no sentence.
-- Page headers and footers that the template doesn't have are changes.
+- Page headers and footers that neither the template nor `--margins` has are changes.
+- In a margins file, a field's type only has to be given on one line, and `{{page}}` and `{{pages}}`
+  take none. A file with no nonblank line describes no margin.
+- A form's line that one line of the margins file doesn't fit, because of an unfilled blank or two
+  ways to divide it, may still fit a later one. Where the file has a space between two blanks, the
+  form needs one too. A line whose last blank is a `code` that ends in a hyphen counts as wrapped,
+  if another line is right below it.
+- A margin's text and offsets leave out the spacing at its ends.
+- Page numbers may have leading zeros, and are shown as they're written. If a margin has `{{page}}`
+  twice, both have to be right.
 - Amounts and dates agree if they mean the same: `$1,200.00` agrees with `USD 1200` and `1200`.
   Texts have to match, capitals and all, apart from wrapping and a final period. A line break
   between two Chinese or Japanese characters stands for no space.

@@ -106,6 +106,8 @@ change, and the form needs review. A lone dash means "none", and is a value.
   price is two at 500, if only that fills every blank. It may be 2,500 with the quantity left out.
 - **An amount's comma before three digits sets thousands apart.** `1,250 €` is 1250, and so is
   `1,250` in a `number` blank. A period there is a decimal point in `$1.250` and `1.250%`.
+- **A `number` blank is read as a number before the template's own `%` too.** Under
+  `{{rate: number}} %`, `2,125 %` is a certain 2125. Mark such a blank as a `percent`.
 - **A two-digit year comes last, and is in the 2000s.** `26-03-01` is 26 March 2001, and `31-Dec-99`
   is in 2099.
 - **A hard hyphen that ends a line stays in its value.** `Hold-` above `ings` is `Hold-ings`, which
