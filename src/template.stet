@@ -127,7 +127,7 @@ fn positions_in_lines(wording: [Token]) -> List<Position> {
 }
 
 // A name has one type throughout a template, so it only has to be given once.
-fn declared_kinds(wording: [Token]) -> Map<Text, Kind> {
+pub fn declared_kinds(wording: [Token]) -> Map<Text, Kind> {
   var declared = Map<Text, Kind>()
   for token in wording {
     if token.class is :mark and marks.read(token) is :blank(name, some(kind)) {
