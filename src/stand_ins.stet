@@ -9,6 +9,13 @@ pub fn is_lone_dash(found: [Token]) -> Bool {
   found is [only] and only.width == 1 and is_dash(only)
 }
 
+// Whether a blank that holds just these tokens is unfilled.
+pub fn is_only_stand_in(found: [Token], span: Span) -> Bool {
+  value = found[span.first..span.end]
+  is_line = value.all(token => is_stroke(token)) and not is_lone_dash(value)
+  is_line or by_token(found)[span.first] == span
+}
+
 // Underscores, periods, ellipses and slashes, with their wide and mathematical forms.
 const strokes_besides_dashes = "_＿.．․‥⋯/\\\u{ff0f}\u{2044}\u{2215}"
 
