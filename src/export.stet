@@ -16,6 +16,7 @@ pub data FormEntry {
   fields: List<FieldEntry>,
   clauses: List<Clause>,
   changes: List<ChangeEntry>,
+  margins: List<Quote>,
 }
 
 // `value` is the exact text of the field's first blank, and `normalized` is what it means.
@@ -80,6 +81,7 @@ pub fn form_entry(form: Str, reading: Reading) -> FormEntry {
     fields: reading.fields.map(field => field_entry(field)),
     clauses: reading.clauses,
     changes: reading.changes.map(change => change_entry(change)),
+    margins: reading.margins,
   }
 }
 

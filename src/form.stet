@@ -3,11 +3,14 @@ import ./amounts
 import ./dates
 import ./kinds { Kind }
 import ./layout
+import ./margins { Margin }
+import ./patterns { Pattern }
 import ./tokens { Token }
 
 pub type Form {
   pub readonly source: Text,
-  pub readonly tokens: List<Token>,
+  pub readonly tokens: List<Token>,  // Those of every line but the margins.
+  pub readonly margins: List<Margin>,
   pub readonly facts: List<Facts>,
   pub readonly date_order: dates.Order?,
 }
@@ -40,14 +43,19 @@ pub data Facts {
   rejoined: Text?,  // If it's the first half of a word that's hyphenated over two lines, the word.
 }
 
-pub fn Form.new(take source: Text, date_order: dates.Order? = none) -> Form {
+pub fn Form.new(
+  take source: Text,
+  date_order: dates.Order? = none,
+  margin_patterns: [Pattern] = [],
+) -> Form {
   claim result.source == old source
 
-  found = layout.read(source)
+  (body, aside) = margins.set_aside(source, margin_patterns, date_order)
+  found = layout.arrange(body)
   later_groups = amounts.later_groups(found)
   var facts = List.filled_by(found.size, at => Facts(found, later_groups, at, date_order))
   keep_cells_whole(edit facts, found)
-  Form { source, tokens: found, facts, date_order }
+  Form { source, tokens: found, margins: aside, facts, date_order }
 }
 
 // Whether the digits of a value go on over a line break that may not be a wrap.

@@ -1,10 +1,16 @@
 // What the tests on generated forms share.
 import ./form { Form }
+import ./patterns
 import ./reading { Reading }
 import ./template
 
 pub fn read(marked: Str, source: Str) -> Reading {
   reading.read(Form(source), [template.parse("t", marked)])
+}
+
+pub fn read_paged(marked: Str, margins: Str, source: Str) -> Reading {
+  templates = [template.parse("t", marked)]
+  reading.read(Form(source, none, patterns.parse(margins, templates)), templates)
 }
 
 pub type Width = Int where 20 <= it <= 120

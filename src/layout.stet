@@ -6,11 +6,14 @@ import ./tokens { Gap, Token }
 // Whether a sentence ends. After "Inc." it's `possible`.
 pub type Stop = no | possible | sure
 
-// Returns the text's tokens, with each deliberate line break as a `line` or a `row`.
 pub fn read(source: Str, has_marks: Bool = false) -> List<Token> {
   claim tokens.are_in_order(result)
 
-  var found = tokens.scan(source, has_marks)
+  arrange(tokens.scan(source, has_marks))
+}
+
+// Returns the tokens with each deliberate line break as a `line` or a `row`.
+pub fn arrange(take found: List<Token>) -> List<Token> {
   lines = split_lines(found)
   page_width = lines.filter(line => line.could_be_full()).map(line => line.width).max() else 0
   table_width = lines.filter(line => line.has_columns).map(line => line.width).max() else 0

@@ -9,6 +9,8 @@ import ./dates
 import ./direction
 import ./export
 import ./form { Form }
+import ./marks { Mistake }
+import ./patterns { Pattern }
 import ./reading { Reading }
 import ./sheet
 import ./template { Template }
@@ -21,6 +23,7 @@ claim before reading.read(filled, _) { not direction.may_be_reversed(filled.sour
 data Options {
   forms: Files,              // a form, or a folder of them
   templates: Files,          // a template, or a folder of them
+  margins: cli.File?,        // a file with a line for each page header or footer
   format: Format = :text,    // how to write the report
   date_order: dates.Order?,  // how to read a date such as 03/04/2026
 }
@@ -31,6 +34,7 @@ type Files = List<cli.File> where it.size > 0
 Options is cli.Cli {
   forms as "FORM",
   templates as "-t --templates PATH",
+  margins as "--margins FILE",
   format as "--format",
   date_order as "--date-order"
 }
@@ -78,14 +82,28 @@ fn Input.read(self) -> Text {
 
 fn load_template(input: Input) -> Template {
   source = input.read()
-  template.parse(input.name, source) catch mistake {
-    fail Problem { message: "{input.name}:{mistake.line}: {mistake.message}" }
-  }
+  template.parse(input.name, source) catch mistake { fail input.problem(mistake) }
+}
+
+fn load_margins(named: cli.File?, templates: [Template]) -> List<Pattern> {
+  file = named else return []
+  input = Input { name: file.text(), path: file.path() }
+  source = input.read()
+  patterns.parse(source, templates) catch mistake { fail input.problem(mistake) }
+}
+
+fn Input.problem(self, mistake: Mistake) -> Problem {
+  Problem { message: "{@name}:{mistake.line}: {mistake.message}" }
 }
 
 type Outcome = read(name: Text, Reading) | unreadable(Problem)
 
-fn read_form(input: Input, templates: [Template], date_order: dates.Order?) -> Outcome {
+fn read_form(
+  input: Input,
+  templates: [Template],
+  margins: [Pattern],
+  date_order: dates.Order?,
+) -> Outcome {
   // What's quoted is the file's own bytes.
   claim if result is :read(_, found) {
     any io.read_text(path, _) returned source { path == input.path and found.is_from(source) }
@@ -97,7 +115,7 @@ fn read_form(input: Input, templates: [Template], date_order: dates.Order?) -> O
     return :unreadable(Problem { message: "{input.name}: {reason}" })
   }
 
-  :read(input.name, reading.read(Form(source, date_order), templates))
+  :read(input.name, reading.read(Form(source, date_order, margins), templates))
 }
 
 fn render(readings: [(Text, Reading)], format: Format) -> Text {
@@ -114,8 +132,10 @@ fn complain(problem: Problem) -> u8 {
 
 fn run(options: Options) -> u8 {
   templates = list_inputs(options.templates).map(input => load_template(input))
+  margins = load_margins(options.margins, templates)
   date_order = options.date_order
-  outcomes = cores.map(list_inputs(options.forms), input => read_form(input, templates, date_order))
+  outcomes =
+    cores.map(list_inputs(options.forms), input => read_form(input, templates, margins, date_order))
 
   // One unreadable form doesn't hold up the rest.
   var readings = List<(Text, Reading)>(), exit_code: u8 = 0

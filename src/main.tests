@@ -606,3 +606,68 @@ test "that holds inside a word and in any language, but not for a template" with
     expect run_command("-t t g").exit_code == 0
   })
 }
+
+const paged_template = `
+  ORDER FORM
+
+  Order number: {{order: code}}
+
+  This order is between Northwind and {{customer}} for the services. The total fee is {{total: money}} for the term. Fees are not refundable.
+
+  {{optional renewal}}This order renews each year.{{end}}
+
+  Signed on {{signed: date}}.
+  `
+
+const page_margins = `
+  Page {{page}} of {{pages}}
+
+  Envelope ID: {{envelope: code}}
+  Northwind order {{order: code}}
+  `
+
+fn with_margins(marked: Str, margins: Str, source: Str, scene: fn()) {
+  with_tool(() => {
+    write_file("t.txt", marked)
+    write_file("m.txt", margins)
+    write_file("f.txt", source)
+    scene()
+  })
+}
+
+fn run_paged(format: Format = :text) -> CommandResult {
+  run_command("--templates t.txt --margins m.txt --format {format.name} f.txt")
+}
+
+test "a mistake in the margins file, or having none there, stops the run" with scenarios {
+  with_margins(paged_template, "Page \{\{page}}\nNote: \{\{note: passage}}\n", "ORDER FORM", () => {
+    stderr = "unfill: m.txt:2: note has to be a code, a number or a date in a margin\n"
+    expect run_paged() == CommandResult { exit_code: 2, stderr }
+    expect run_command("-t t.txt --margins gone f.txt")
+      == CommandResult { exit_code: 2, stderr: "unfill: gone: no such file or folder\n" }
+  })
+}
+
+test "each report shows every margin" with scenarios {
+  with_margins(
+    "Fees are due.",
+    "Draft – v2",
+    "Fees are\n\n\u{c} Draft - v2 \ndue.\nDraft-v2",
+    () => {
+      expect run_paged() == CommandResult { stdout: "f.txt: follows t.txt\n  margin lines: 3, 5\n" }
+      expect csv.rows(run_paged(:csv).stdout, ',')[2..].map(row => row.join("|"))
+        == ["f.txt|margin|||3|Draft - v2|||", "f.txt|margin|||5|Draft-v2|||"]
+      report = json.parse(run_paged(:json).stdout)
+      margins = report.root().item(0).at("margins").items().list()
+      expect margins.map(margin => margin.at("text").text()) == ["Draft - v2", "Draft-v2"]
+      expect ["line", "start", "end"].map(key => margins[0].at(key).int()) == [3, 12, 22]
+    },
+  )
+}
+
+test "a form that follows no template reports nothing from its margins" with scenarios {
+  with_margins(paged_template, page_margins, "Envelope ID: 7F\nHello\nPage 2 of 3", () => {
+    format = each(Format.all)
+    expect run_paged(format) == run_command("--templates t.txt --format {format.name} f.txt")
+  })
+}

@@ -1,6 +1,7 @@
 // A stretch of a form. This is the only way that a form's own text gets into a report.
 import json { Json }
 import ./form { Form }
+import ./tokens { Token }
 
 // `start` and `end` are byte offsets, and `line` is where it starts.
 pub type Quote {
@@ -32,9 +33,14 @@ pub fn Quote.new(form: Form, span: Span) -> Quote {
     and result.end == form.tokens[span.end - 1].end
   claim every at in span.first..span.end { result.shows(form, at) }
 
-  first = form.tokens[span.first]
-  end = form.tokens[span.end - 1].end
-  Quote { text: form.source[first.start..end], line: first.line, start: first.start, end }
+  Quote.of(form.source, form.tokens, span)
+}
+
+// `found` has tokens of the source.
+pub fn Quote.of(source: Str, found: [Token], span: Span) -> Quote {
+  first = found[span.first]
+  end = found[span.end - 1].end
+  Quote { text: source[first.start..end], line: first.line, start: first.start, end }
 }
 
 pub spec fn Quote.is_from(self, source: Str) -> Bool {

@@ -3,6 +3,7 @@ import ./changes { Change }
 import ./fields { Field }
 import ./form { Form }
 import ./moves { Move, Pairing }
+import ./quote { Quote }
 import ./recover { Clause }
 import ./search { Alignment }
 import ./spills
@@ -18,6 +19,7 @@ pub data Reading {
   fields: List<Field> = [],
   clauses: List<Clause> = [],
   changes: List<Change> = [],
+  margins: List<Quote> = [],
 }
 
 // A form with less of its closest template than this is some other document.
@@ -114,6 +116,7 @@ pub fn read(form: Form, templates: [Template]) -> Reading {
   reading.changes = changes.find(pairing, alignment.path)
   reading.fields = recover.fields(pairing, alignment, reading.changes)
   reading.clauses = recover.clauses(pairing.template, alignment)
+  reading.margins = form.margins.map(margin => margin.quote)
   reading
 }
 

@@ -1,4 +1,4 @@
-// The report for a spreadsheet, with a row for each form, value, clause and change.
+// The report for a spreadsheet, with a row for each form, value, clause, change and margin.
 import csv
 import ./export { ChangeEntry, FieldEntry, FormEntry }
 
@@ -6,7 +6,7 @@ data Row {
   form: Text,
   item: Text,
   name: Text = "",
-  status: Text,
+  status: Text = "",
   line: Int? = none,
   text: Text = "",
   normalized: Text = "",
@@ -45,6 +45,10 @@ fn rows(entry: FormEntry) -> List<Row> {
   }
 
   for change in entry.changes { all.push(change_row(form, change)) }
+  for margin in entry.margins {
+    all.push(Row { form, item: "margin", line: margin.line, text: margin.text })
+  }
+
   all
 }
 

@@ -14,6 +14,9 @@ pub fn render(form_name: Str, reading: Reading) -> Text {
     + reading.clauses.map(clause => cells(clause.name, clause.presence.name, "", ""))
   for row in unicode.format_table(rows, []).lines() { lines.push("  {row.trim_end()}") }
   for change in reading.changes { lines.push("  {describe(change)}") }
+  if not reading.margins.is_empty() {
+    lines.push("  margin lines: {reading.margins.map(margin => "{margin.line}").join(", ")}")
+  }
 
   // A form is somebody else's text, so it mustn't control the terminal.
   lines.map(line => "{printf.replace_control_chars(line)}\n").join("")

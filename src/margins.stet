@@ -1,0 +1,55 @@
+// Sets a form's headers and footers aside, so that the rest can be read as if they weren't there.
+import ./dates
+import ./divisions
+import ./patterns { Pattern }
+import ./quote { Quote, Span }
+import ./tokens { Token }
+
+// A line of a form. `pattern` is the index of the first one that it fits.
+pub data Margin { pattern: Size, quote: Quote }
+
+// Returns the tokens of the other lines, and the margins. The tokens are those of a text without
+// the margins and the blank lines beside them, apart from their offsets and line numbers.
+pub fn set_aside(source: Str, all: [Pattern], order: dates.Order?) -> (List<Token>, List<Margin>) {
+  found = tokens.scan(source)
+  if all.is_empty() { return (found, []) }
+
+  var body = List<Token>(), margins = List<Margin>(), first: Size = 0, follows_margin = false
+  for end in 1..=found.size {
+    if end < found.size and found[end].line == found[first].line { continue }
+    if find(source, found, Span { first, end }, all, order) is some(margin) {
+      margins.push(margin)
+      follows_margin = true
+    } else {
+      var opening = found[first]
+      if follows_margin {
+        opening.gap = if body.is_empty() { :paragraph } else { :wrap }
+      }
+
+      body.push(opening)
+      body.extend(found[first + 1..end])
+      follows_margin = false
+    }
+
+    first = end
+  }
+
+  (body, margins)
+}
+
+fn find(source: Str, found: [Token], line: Span, all: [Pattern], order: dates.Order?) -> Margin? {
+  for index, pattern in all {
+    if divisions.only(pattern, found[line.first..line.end], order) is none { continue }
+    if wraps_code(pattern, found, line.end) { continue }
+    return Margin { pattern: index, quote: Quote.of(source, found, line) }
+  }
+
+  none
+}
+
+// The first line of a wrapped code would fit by itself, with just a part of the code.
+fn wraps_code(pattern: Pattern, found: [Token], end: Size) -> Bool {
+  pattern.parts.last()?.role is some(:field(_, :code))
+    and end < found.size
+    and tokens.is_after_hyphen(found, end)
+}
