@@ -12,7 +12,8 @@ pub type Change =
   | removed(expected: Text, line: Int)  // `line` is where the form would have had it.
   | altered(expected: Text, found: Wording, redline: Text)
 
-pub data Wording { span: Span, quote: Quote }
+// `text` is the quote's, less any margins in it.
+pub data Wording { span: Span, quote: Quote, text: Text }
 
 pub spec fn Change.is_from(self, source: Str) -> Bool {
   match self {
@@ -208,7 +209,7 @@ fn Sentence.change(self, pairing: Pairing) -> Change? {
     return :removed(@expected(steps), line)
   }
 
-  found = Wording { span, quote: Quote(form, span) }
+  found = Wording { span, quote: Quote(form, span), text: form.without_margins(span) }
   if @is_addition {
     :added(found)
   } else {

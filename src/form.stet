@@ -5,6 +5,7 @@ import ./kinds { Kind }
 import ./layout
 import ./margins { Margin }
 import ./patterns { Pattern }
+import ./quote { Span }
 import ./tokens { Token }
 
 pub type Form {
@@ -56,6 +57,14 @@ pub fn Form.new(
   var facts = List.filled_by(found.size, at => Facts(found, later_groups, at, date_order))
   keep_cells_whole(edit facts, found)
   Form { source, tokens: found, margins: aside, facts, date_order }
+}
+
+// The text of these tokens, with a line break in the place of the margins between any two.
+pub fn Form.without_margins(self, span: Span) -> Text {
+  @tokens[span.first..span.end]
+    .chunks_by(token => @margins.partition_point(margin => margin.quote.start < token.start))
+    .map(run => @source[run[0].start..run[run.size - 1].end])
+    .join("\n")
 }
 
 // Whether the digits of a value go on over a line break that may not be a wrap.

@@ -671,3 +671,100 @@ test "a form that follows no template reports nothing from its margins" with sce
     expect run_paged(format) == run_command("--templates t.txt --format {format.name} f.txt")
   })
 }
+
+fn expect_paged(marked: Str, margins: Str, source: Str, exit_code: u8, stdout: Str) {
+  with_margins(marked, margins, source, () => {
+    expect run_paged() == CommandResult { exit_code, stdout }
+  })
+}
+
+test "a value that runs over a margin is one stretch, and is shown with its meaning"
+    with scenarios {
+  source = """
+    ORDER FORM
+
+    Order number: Q-417
+
+    This order is between Northwind and Acme
+
+    Page 1 of 3
+
+    Holdings for the services. The total fee
+    is $900 for the term. Fees are not
+    refundable.
+
+    This order renews each year. Signed on March
+    Page 2 of 3
+    1, 2026.
+    Page 3 of 3
+
+    """
+  stdout = """
+    f.txt: follows t.txt
+      order     certain  line 3   "Q-417"
+      customer  certain  line 5   "Acme\\n\\nPage 1 of 3\\n\\nHoldings", which is Acme Holdings
+      total     certain  line 10  "$900"
+      signed    certain  line 13  "March\\nPage 2 of 3\\n1, 2026", which is 2026-03-01
+      renewal   present
+      margin lines: 7, 14, 16
+
+    """
+  expect_paged(paged_template, page_margins, source, 0, stdout)
+}
+
+test "such a value agrees by its meaning, which is shown in an altered sentence too"
+    with scenarios {
+  marked = `The total fee is {{fee: money}} a year. The customer pays {{fee}} on signing.`
+  source = "The total fee is $12500 a year. The customer never pays $12\nPage 1\n500 on signing."
+  stdout = """
+    f.txt: follows t.txt, but needs review
+      fee  reworded  line 1  "$12500"
+                     line 1  "$12\\nPage 1\\n500", which is 12500.00, in an altered sentence
+      altered at line 1: The customer \{+never+} pays $12 500 on signing.
+      margin lines: 2
+
+    """
+  expect_paged(marked, `Page {{page}}`, source, 1, stdout)
+}
+
+test "a change's wording leaves a margin out, and its stretch has it" with scenarios {
+  source = """
+    ORDER FORM
+
+    Order number: Q-417
+
+    This order is between Northwind and Acme for the services. The total
+    fee is $900 for the term. Customer may cancel the services at any
+
+    - 1 -
+
+    time by giving notice to Northwind in writing. Fees are not always
+
+    - 2 -
+
+    refundable.
+
+    Signed on 2026-02-20.
+
+    - 3 -
+
+    """
+  stdout = """
+    f.txt: follows t.txt, but needs review
+      order     certain  line 3   "Q-417"
+      customer  certain  line 5   "Acme"
+      total     certain  line 6   "$900"
+      signed    certain  line 16  "2026-02-20"
+      renewal   absent
+      added at line 6: Customer may cancel the services at any time by giving notice to Northwind in writing.
+      altered at line 10: Fees are not \{+always+} refundable.
+      margin lines: 8, 12, 18
+
+    """
+  with_margins(paged_template, `- {{page}} -`, source, () => {
+    expect run_paged() == CommandResult { exit_code: 1, stdout }
+    report = json.parse(run_paged(:json).stdout)
+    expect report.root().item(0).at("changes").item(1).at("found").at("text").text()
+      == "Fees are not always\n\n- 2 -\n\nrefundable."
+  })
+}
