@@ -768,3 +768,77 @@ test "a change's wording leaves a margin out, and its stretch has it" with scena
       == "Fees are not always\n\n- 2 -\n\nrefundable."
   })
 }
+
+test "a form with page numbers and stamps is clean" with scenarios {
+  source = """
+    Envelope ID: 7F3A-91C2
+
+    ORDER FORM
+
+    Order number: Q-417
+
+    This order is between Northwind and Acme for the services. The total
+
+              Page 1 of 2
+    \u{c}Envelope ID: 7F3A-91C2
+
+    fee is $900 for the term. Fees are not refundable.
+
+    Signed on 2026-02-20.
+
+              Page 2 of 2
+
+    """
+  stdout = """
+    f.txt: follows t.txt
+      order     certain  line 5   "Q-417"
+      customer  certain  line 7   "Acme"
+      total     certain  line 12  "$900"
+      signed    certain  line 14  "2026-02-20"
+      envelope  certain  line 1   "7F3A-91C2"
+      renewal   absent
+      margin lines: 1, 9, 10, 16
+
+    """
+  expect_paged(paged_template, page_margins, source, 0, stdout)
+}
+
+const first_page = """
+  ORDER FORM
+
+  Order number: Q-417
+
+  This order is between Northwind and Acme for the services. The total
+  fee is $900 for the term. Fees are not refundable.
+  """
+
+test "stamps from two envelopes conflict, and so does one with the form's own field"
+    with scenarios {
+  source = """
+    {first_page}
+
+    Envelope ID: 7F3A
+    Northwind order Q-417
+
+    Signed on 2026-02-20.
+
+    Envelope ID: 55B0
+    Northwind order Q-418
+
+    """
+  stdout = """
+    f.txt: follows t.txt, but needs review
+      order     conflict  line 3   "Q-417"
+                          line 9   "Q-417"
+                          line 14  "Q-418"
+      customer  certain   line 5   "Acme"
+      total     certain   line 6   "$900"
+      signed    certain   line 11  "2026-02-20"
+      envelope  conflict  line 8   "7F3A"
+                          line 13  "55B0"
+      renewal   absent
+      margin lines: 8, 9, 13, 14
+
+    """
+  expect_paged(paged_template, page_margins, source, 1, stdout)
+}

@@ -1,12 +1,16 @@
 // Sets a form's headers and footers aside, so that the rest can be read as if they weren't there.
 import ./dates
 import ./divisions
+import ./kinds { Kind, Meaning }
 import ./patterns { Pattern }
 import ./quote { Quote, Span }
 import ./tokens { Token }
 
 // A line of a form. `pattern` is the index of the first one that it fits.
-pub data Margin { pattern: Size, quote: Quote }
+pub data Margin { pattern: Size, quote: Quote, mentions: List<Mention> = [] }
+
+// What a margin has in a field's blank.
+pub data Mention { name: Text, kind: Kind, quote: Quote, meaning: Meaning }
 
 // Returns the tokens of the other lines, and the margins. The tokens are those of a text without
 // the margins and the blank lines beside them, apart from their offsets and line numbers.
@@ -38,10 +42,19 @@ pub fn set_aside(source: Str, all: [Pattern], order: dates.Order?) -> (List<Toke
 }
 
 fn find(source: Str, found: [Token], line: Span, all: [Pattern], order: dates.Order?) -> Margin? {
+  written = found[line.first..line.end]
   for index, pattern in all {
-    if divisions.only(pattern, found[line.first..line.end], order) is none { continue }
+    spans = divisions.only(pattern, written, order) else continue
     if wraps_code(pattern, found, line.end) { continue }
-    return Margin { pattern: index, quote: Quote.of(source, found, line) }
+    var margin = Margin { pattern: index, quote: Quote.of(source, found, line) }
+    for at, span in spans {
+      :field(name, kind) = pattern.parts[at].role else continue
+      meaning = kind.read(written[span.first..span.end], order)
+        else panic("a blank is only filled by a value of its type")
+      margin.mentions.push(Mention { name, kind, quote: Quote.of(source, written, span), meaning })
+    }
+
+    return margin
   }
 
   none

@@ -76,3 +76,38 @@ test "the rest is a form without the margins and the blank lines beside them" (l
       .filter(token => not expected.has(token.line))
       .map(token => (token.start, token.end, token.line))
 }
+
+// Each field's status, and then what's at each of its blanks.
+fn mentions(marked: Str, margins: Str, source: Str) -> List<Text> {
+  read_paged(marked, margins, source).fields.map(field => {
+    texts = field.findings.map(finding => Text(finding.quote()?.text else "?"))
+    "{field.name} {field.status().name}: {texts.join(", ")}"
+  })
+}
+
+test "a template's fields keep their order, and the others follow as they appear" {
+  marked = `Order {{a: code}} of {{b: date}} is due{{optional late}} by {{c: date}}{{end}}.`
+  margins =
+    `Never {{d: code}}\nBy {{c: date}}\nOn {{b: date}} for {{e: number}}`.replace(`\n`, "\n")
+  source = "On 1 May 2026 for 1.200\nOrder Q of 2026-05-01 is due.\nBy 3/4/2026"
+  expect mentions(marked, margins, source) == [
+    "a certain: Q",
+    "b certain: 1 May 2026, 2026-05-01",
+    "e unclear: 1.200",
+    "c unclear: 3/4/2026",
+  ]
+}
+
+test "mentions are in the form's order, and a margin doesn't fill an empty blank" {
+  marked = "Order number: \{\{id: code}}\nIt is billed as \{\{id}} each month."
+  source = "Ref A\nOrder number:\nRef B\nIt is billed as C-\nRef D\n1 each month.\nRef E"
+  expect mentions(marked, `Ref {{id: code}}`, source)
+    == ["id conflict: A, ?, B, C-\nRef D\n1, D, E"]
+  expect mentions(`Order number: {{id: code}}`, `Ref {{id: code}}`, "Order number:\nRef A")
+    == ["id missing: ?, A"]
+}
+
+test "a margin's date is read in the order that was given" {
+  all = patterns.parse(`On {{day: date}}`, [])
+  expect set_aside("On 3/4/2026", all, :dmy).1[0].mentions[0].meaning.readings == ["2026-04-03"]
+}

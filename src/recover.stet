@@ -4,6 +4,7 @@ import ./changes { Change, Wording }
 import ./fields { Field, Finding }
 import ./form { Form }
 import ./layout
+import ./margins { Mention }
 import ./moves { Move, Pairing }
 import ./overruns
 import ./quote { Quote, Span }
@@ -117,7 +118,7 @@ pub fn fields(pairing: Pairing, alignment: Alignment, changes: [Change]) -> List
   doubt_seams(edit visits, pairing.form)
   notes = TokenNotes(pairing, alignment, changes)
 
-  var found = Map<Text, Field>()
+  var found = Map<Text, Field>(), starts = Map<Text, List<Size>>()
   for at, visit in visits {
     invariant every _, field in found { field.is_from(pairing.form.source) }
     invariant every earlier in visits[..at] {
@@ -131,10 +132,30 @@ pub fn fields(pairing: Pairing, alignment: Alignment, changes: [Change]) -> List
       findings: [],
     })
 
-    field.findings.push(visit.finding(pairing, notes))
+    finding = visit.finding(pairing, notes)
+
+    // A blank that's empty is taken to be where the word before it is.
+    start = finding.quote()?.start else pairing.form.tokens[max(visit.span.first - 1, 0)].start
+    starts.get_or_insert(visit.name, []).push(start)
+    field.findings.push(finding)
+  }
+
+  for margin in pairing.form.margins {
+    for mention in margin.mentions {
+      add_mention(edit found, edit starts.get_or_insert(mention.name, []), mention)
+    }
   }
 
   found.values()
+}
+
+// `starts` has the offset in the form of each of the field's findings.
+fn add_mention(edit found: Map<Text, Field>, edit starts: List<Size>, mention: Mention) {
+  Mention { name, kind, quote, meaning } = mention
+  at = starts.find_where(start => start > quote.start) else starts.size
+  starts.insert(at, quote.start)
+  edit field = found.get_or_insert(name, Field { name, kind, findings: [] })
+  field.findings.insert(at, :certain(quote, meaning))
 }
 
 fn list_visits(pairing: Pairing, path: [Move]) -> List<Visit> {
