@@ -17,6 +17,7 @@ pub data FormEntry {
   clauses: List<Clause>,
   changes: List<ChangeEntry>,
   margins: List<Quote>,
+  broken_pages: List<Text>,
 }
 
 // `value` is the exact text of the field's first blank, and `normalized` is what it means.
@@ -82,6 +83,7 @@ pub fn form_entry(form: Str, reading: Reading) -> FormEntry {
     clauses: reading.clauses,
     changes: reading.changes.map(change => change_entry(change)),
     margins: reading.margins,
+    broken_pages: reading.broken_pages,
   }
 }
 

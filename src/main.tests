@@ -842,3 +842,86 @@ test "stamps from two envelopes conflict, and so does one with the form's own fi
     """
   expect_paged(paged_template, page_margins, source, 1, stdout)
 }
+
+test "each report shows a lost page" with scenarios {
+  source = "{first_page}\n\nPage 1 of 3\n\nSigned on 2026-02-20.\n\nPage 3 of 3\n"
+  stdout = """
+    f.txt: follows t.txt, but needs review
+      order     certain  line 3   "Q-417"
+      customer  certain  line 5   "Acme"
+      total     certain  line 6   "$900"
+      signed    certain  line 10  "2026-02-20"
+      renewal   absent
+      margin lines: 8, 12
+      pages out of sequence: 1 of 3, 3 of 3
+
+    """
+  with_margins(paged_template, page_margins, source, () => {
+    expect run_paged() == CommandResult { exit_code: 1, stdout }
+    expect csv.rows(run_paged(:csv).stdout, ',').last()?.join("|")
+      == "f.txt|pages||||1 of 3, 3 of 3|||"
+    report = json.parse(run_paged(:json).stdout)
+    expect report.root().item(0).at("broken_pages").items().map(sequence => sequence.text())
+      == ["1 of 3, 3 of 3"]
+  })
+}
+
+test "a footer with extra words is a change, and its page isn't counted" with scenarios {
+  source = "{first_page}\n\nPage 1 of 2 No fee is due.\n\nSigned on 2026-02-20.\n\nPage 2 of 2\n"
+  stdout = """
+    f.txt: follows t.txt, but needs review
+      order     certain  line 3   "Q-417"
+      customer  certain  line 5   "Acme"
+      total     certain  line 6   "$900"
+      signed    certain  line 10  "2026-02-20"
+      renewal   absent
+      added at line 8: Page 1 of 2 No fee is due.
+      margin lines: 12
+      pages out of sequence: 2 of 2
+
+    """
+  expect_paged(paged_template, page_margins, source, 1, stdout)
+}
+
+test "a table goes on over a page's end, and a repeated number is noticed" with scenarios {
+  marked = `
+    ORDER FORM
+
+    Product    Quantity    Amount
+    {{repeat items}}
+    {{product}}    {{qty: number}}    {{amount: money}}
+    {{end}}
+
+    Fees are not refundable, and are due within thirty days of the invoice date.
+    `
+  source = """
+    ORDER FORM
+
+    Product    Quantity    Amount
+    Office 365    250    $500.00
+
+    Northwind Confidential
+    Page 1
+    \u{c}
+    Support    1    $3,000.00
+
+    Fees are not refundable, and are due within thirty days of the invoice date.
+
+    Northwind   Confidential
+    Page 1
+
+    """
+  stdout = """
+    f.txt: follows t.txt, but needs review
+      items[1].product  certain  line 4  "Office 365"
+      items[1].qty      certain  line 4  "250"
+      items[1].amount   certain  line 4  "$500.00"
+      items[2].product  certain  line 9  "Support"
+      items[2].qty      certain  line 9  "1"
+      items[2].amount   certain  line 9  "$3,000.00"
+      margin lines: 6, 7, 13, 14
+      pages out of sequence: 1, 1
+
+    """
+  expect_paged(marked, "Northwind Confidential\nPage \{\{page}}\n", source, 1, stdout)
+}

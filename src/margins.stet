@@ -7,7 +7,13 @@ import ./quote { Quote, Span }
 import ./tokens { Token }
 
 // A line of a form. `pattern` is the index of the first one that it fits.
-pub data Margin { pattern: Size, quote: Quote, mentions: List<Mention> = [] }
+pub data Margin {
+  pattern: Size,
+  quote: Quote,
+  mentions: List<Mention> = [],
+  page_numbers: List<Text> = [],  // The digits at each {{page}}.
+  page_counts: List<Text> = [],   // And at each {{pages}}.
+}
 
 // What a margin has in a field's blank.
 pub data Mention { name: Text, kind: Kind, quote: Quote, meaning: Meaning }
@@ -48,10 +54,17 @@ fn find(source: Str, found: [Token], line: Span, all: [Pattern], order: dates.Or
     if wraps_code(pattern, found, line.end) { continue }
     var margin = Margin { pattern: index, quote: Quote.of(source, found, line) }
     for at, span in spans {
-      :field(name, kind) = pattern.parts[at].role else continue
-      meaning = kind.read(written[span.first..span.end], order)
-        else panic("a blank is only filled by a value of its type")
-      margin.mentions.push(Mention { name, kind, quote: Quote.of(source, written, span), meaning })
+      quote = Quote.of(source, written, span)
+      match pattern.parts[at].role {
+        :word(_) => {}
+        :page => margin.page_numbers.push(quote.text)
+        :pages => margin.page_counts.push(quote.text)
+        :field(name, kind) => {
+          meaning = kind.read(written[span.first..span.end], order)
+            else panic("a blank is only filled by a value of its type")
+          margin.mentions.push(Mention { name, kind, quote, meaning })
+        }
+      }
     }
 
     return margin

@@ -3,6 +3,7 @@ import ./changes { Change }
 import ./fields { Field }
 import ./form { Form }
 import ./moves { Move, Pairing }
+import ./pages
 import ./quote { Quote }
 import ./recover { Clause }
 import ./search { Alignment }
@@ -20,6 +21,7 @@ pub data Reading {
   clauses: List<Clause> = [],
   changes: List<Change> = [],
   margins: List<Quote> = [],
+  broken_pages: List<Text> = [],  // Each sequence of page numbers that's out of order.
 }
 
 // A form with less of its closest template than this is some other document.
@@ -28,10 +30,11 @@ const least_percent_found = 50
 pub type Verdict = clean | review | unmatched
 
 pub fn Reading.verdict(self) -> Verdict {
-  // Nobody is told that a form is clean if it has a change, or a blank that's in any doubt.
+  // Nobody is told that a form is clean if it has a change, a lost page or a blank in any doubt.
   claim if result is :clean {
     @changes.is_empty()
       and @tied_with.is_empty()
+      and @broken_pages.is_empty()
       and every field in @fields {
         every finding in field.findings { finding is :certain(_, _) }
       }
@@ -43,6 +46,7 @@ pub fn Reading.verdict(self) -> Verdict {
   claim if result is :review {
     not @changes.is_empty()
       or not @tied_with.is_empty()
+      or not @broken_pages.is_empty()
       or any field in @fields { field.value() is none }
       or any clause in @clauses { clause.presence is :ambiguous }
   }
@@ -52,6 +56,7 @@ pub fn Reading.verdict(self) -> Verdict {
   if @percent_found < least_percent_found { return :unmatched }
   is_clean = @changes.is_empty()
     and @tied_with.is_empty()
+    and @broken_pages.is_empty()
     and @fields.all(field => field.status() is :certain)
     and @clauses.all(clause => clause.presence is not :ambiguous)
   if is_clean { :clean } else { :review }
@@ -117,6 +122,7 @@ pub fn read(form: Form, templates: [Template]) -> Reading {
   reading.fields = recover.fields(pairing, alignment, reading.changes)
   reading.clauses = recover.clauses(pairing.template, alignment)
   reading.margins = form.margins.map(margin => margin.quote)
+  reading.broken_pages = pages.broken(form.margins)
   reading
 }
 

@@ -1,4 +1,5 @@
-// The report for a spreadsheet, with a row for each form, value, clause, change and margin.
+// The report for a spreadsheet, with a row for each form, value, clause, change, margin and broken
+// sequence of pages.
 import csv
 import ./export { ChangeEntry, FieldEntry, FormEntry }
 
@@ -49,6 +50,7 @@ fn rows(entry: FormEntry) -> List<Row> {
     all.push(Row { form, item: "margin", line: margin.line, text: margin.text })
   }
 
+  for sequence in entry.broken_pages { all.push(Row { form, item: "pages", text: sequence }) }
   all
 }
 

@@ -20,6 +20,8 @@ pub fn render(form_name: Str, reading: Reading) -> Text {
     lines.push("  margin lines: {reading.margins.map(margin => "{margin.line}").join(", ")}")
   }
 
+  for sequence in reading.broken_pages { lines.push("  pages out of sequence: {sequence}") }
+
   // A form is somebody else's text, so it mustn't control the terminal.
   lines.map(line => "{printf.replace_control_chars(line)}\n").join("")
 }
