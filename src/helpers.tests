@@ -17,7 +17,9 @@ pub type Width = Int where 20 <= it <= 120
 
 // Wraps each line by itself, as an editor or a mail program does. The spacing within a line is
 // kept.
-pub fn wrap(text: Str, width: Width) -> Text {
+pub fn wrap(text: Str, width: Width) -> Text { wrap_at(text, width) }
+
+pub fn wrap_at(text: Str, width: Int) -> Text {
   var wrapped = ""
   for line in text.lines() {
     var current = "", rest = line

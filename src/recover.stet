@@ -12,6 +12,7 @@ import ./seams
 import ./search { Alignment }
 import ./template { Blank, Template }
 import ./walks
+import ./wrapped_rows
 
 pub type Presence = present | absent | ambiguous
 pub data Clause { name: Text, presence: Presence }
@@ -117,6 +118,7 @@ pub fn fields(pairing: Pairing, alignment: Alignment, changes: [Change]) -> List
   add_rivals(edit visits, pairing.template, alignment.rivals)
   doubt_seams(edit visits, pairing.form)
   notes = TokenNotes(pairing, alignment, changes)
+  doubt_wrapped_rows(edit visits, pairing.form, alignment.path, notes)
 
   var found = Map<Text, Field>(), starts = Map<Text, List<Size>>()
   for at, visit in visits {
@@ -240,6 +242,22 @@ fn doubt_seams(edit visits: [Visit], form: Form) {
       could_take = visits[near].blank.kind.is_free and visits[near].span.distance_to(disputed) == 0
       if at - 1 <= near <= at or could_take { visits[near].add_rival(disputed) }
     }
+  }
+}
+
+fn doubt_wrapped_rows(edit visits: [Visit], form: Form, path: [Move], notes: TokenNotes) {
+  claim every at, visit in visits { visit.span == (old visits)[at].span }
+
+  sides = visits.map(visit => visit.side())
+  added = Set.of(path.filter(move => move.action is :add).map(move => move.from.token))
+  disputed = wrapped_rows.disputed(
+    form,
+    sides,
+    added,
+    at => visits[at].doubtful_span(form, notes) is not none,
+  )
+  for at, stretch in disputed {
+    if stretch is some(span) { visits[at].add_rival(span) }
   }
 }
 

@@ -1,5 +1,5 @@
 // Tests rules 3, 5 and 7 on tables whose rows were wrapped like any other lines.
-import ./helpers { Width, read, wrap }
+import ./helpers { Width, read, wrap, wrap_at }
 import ./reading { Reading }
 
 table Column | heading: Str | kind: Str {
@@ -211,4 +211,82 @@ test "a part of a wrapped amount isn't certain because it fell into another colu
     wrap("{heading}\n{row}", 20),
   )
   expect shown(found).all((_, text) => text.starts_with("?") or row.split('\t').has(text))
+}
+
+// Rule 7 on five columns, at widths that wrap a cell several times.
+
+const five_headings: List<Text> = ["Product", "Quantity", "Unit price", "Tax", "Amount"]
+
+fn read_five_columns(rows: [List<Text>], divider: Str, width: Int) -> (Text, Reading) {
+  heading = "ORDER FORM\n\n{five_headings.join(divider)}"
+  blanks = `{{product}},{{count: number}},{{unit: money}},{{tax: money}},{{amount: money}}`
+  source = wrap_at("{heading}\n{rows.map(row => row.join(divider)).join("\n")}", width)
+  (source, read("{heading}\n\{\{repeat items}}\n{blanks.replace(",", divider)}\n\{\{end}}", source))
+}
+
+// No certain value starts or ends among the digits of a cell's amount.
+fn expect_whole_amounts(rows: [List<Text>], divider: Str, width: Int) {
+  (source, found) = read_five_columns(rows, divider, width)
+  flat = source.replace("\n", " ")
+  var inside = Set<Int>(), at = 0
+  for row in rows {
+    for column, cell in row {
+      at += flat[at..].find_bytes(cell) else panic("a wrap only takes a space's place")
+      for offset in 1..cell.size - 1 {
+        is_in_digits = cell[offset - 1].is_digit() and cell[offset + 1].is_digit()
+        if column > 0 and is_in_digits { inside.extend([at + offset, at + offset + 1]) }
+      }
+
+      at += cell.size
+    }
+  }
+
+  for field in found.fields {
+    [:certain(quote, _)] = field.findings else continue
+    expect not inside.has(quote.start) and not inside.has(quote.end)
+  }
+}
+
+test "the last groups of a price aren't a certain amount in a false row" {
+  huge = "250 000 250 000"
+  row: List<Text> = ["Office 365", "5", huge, "${huge}", "SEK {huge}"]
+  divider = each(Divider.all).text
+  for width in 10..=30 { expect_whole_amounts([row], divider, width) }
+}
+
+type WideRows = List<(Row, Amount)> where 1 <= it.size <= 3
+type NarrowWidth = Int where 10 <= it <= 30
+
+test "no part of an amount is certain, however narrowly its table is wrapped" (
+  drawn: WideRows,
+  divider: Divider,
+  width: NarrowWidth,
+) {
+  rows = drawn.map(((row, tax)) => Column.all.map(column => row.cell(column)) + [tax.text()])
+  expect_whole_amounts(rows, divider.text, width)
+}
+
+test "nor is it if the rest goes to the next name, or to an addition" {
+  first: List<Text> = ["Support", "5", "$5", "$5", "SEK 100 200 300"]
+  (divider, width) = (each(Divider.all).text, each(10..=50))
+  expect_whole_amounts([first, ["Box", "5", "$5", "$5", "$5"]], divider, width)
+  expect_whole_amounts([first + ["free"]], divider, width)
+  expect_whole_amounts([["Office 365", "8", "5", "$250 000 250 000", "TBD"]], divider, width)
+}
+
+test "nor in rows that have no columns" {
+  marked = "Items\n\{\{repeat items}}\n\{\{count: number}} \{\{name}} \{\{fee: money}}\n\{\{end}}"
+  found = read(marked, "Items\n250 000 250\n000 Support\n$5")
+  expect shown(found)["items[1].count"].starts_with("?250 000 250 000")
+}
+
+test "the rows away from such a cut are still certain" {
+  found = read_rows(:product_first, "Box    1    $5    $5\nSupport plan    25    $12 500 250 €")
+  expect shown(found).values().map(text => text.starts_with("?"))
+    == List.filled(4, false) + List.filled(4, true)
+}
+
+test "the digits that end a code are no part of the quantity below them" {
+  found = read_rows(:product_first, "Enterprise Analytics X-200    250    $5    $6")
+  expect found.verdict() == :clean
 }
