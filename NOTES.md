@@ -61,9 +61,12 @@ None.
   counts as two words, however it's written, and a sign adds nothing. Rule 7 outranks these.
 - A reading that leaves a blank empty can win that way over one that fills them all. The form then
   needs review. So can one that makes a false row from the digits of a table whose cells were
-  wrapped. Rarely, that shows a false change.
-- If a table's row was wrapped where an amount's digits could go on, no part of that amount is
-  certain, even if the rest of the row has to be ambiguous too.
+  wrapped. Rarely, that shows a false change, or gives a whole cell or a part of a name as certain in
+  the wrong column. It never excuses rule 7.
+- If a row of a table or a repeat may have been wrapped, and a value in it starts or ends where an
+  amount's digits could go on, that value is ambiguous. So are all the values of the rows at that
+  place, unless a rival reading shows just which are at stake. Two lines with too many cells for one
+  row are two rows.
 - A form with under half of its closest template's fixed wording follows no template, and gives no
   values. If templates tie, the form is read by the closest or else the first, and needs review.
 - A sentence that was moved or mostly rewritten is shown as one removed and one added, and its

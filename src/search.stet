@@ -164,16 +164,25 @@ fn longer_amounts(pairing: Pairing, on_path: Set<Move>) -> List<Move> {
   if cuts.is_empty() { return [] }
 
   // A cut in a wrapped row puts the later cells in other columns, so any blank may have the whole.
-  at_wraps = Set.of(cuts.map(cut => cut.token).filter(token => pairing.form.may_wrap_amount(token)))
+  // Each of that row's lines may pass for a row of a repeat.
+  in_rows = Set.of(
+    cuts
+      .filter(cut => pairing.form.may_wrap_amount(cut.token) or is_repeated(pairing, cut.step))
+      .map(cut => cut.token)
+  )
   from_start = costs_from_start(pairing, 0, keeps_rows: true, move => new_edits(move, on_path))
   to_goal = costs_to_goal(pairing, from_start, 0, move => new_edits(move, on_path))
   moves_within(pairing, from_start, to_goal, 0, move => new_edits(move, on_path)).filter(move => {
     for token in move.from.token + 1..move.to.token {
-      if at_wraps.has(token) or cuts.has(Place { token, step: move.from.step }) { return true }
+      if in_rows.has(token) or cuts.has(Place { token, step: move.from.step }) { return true }
     }
 
     false
   })
+}
+
+fn is_repeated(pairing: Pairing, step: Size) -> Bool {
+  pairing.template.steps[step].role is :blank(blank) and blank.is_repeated
 }
 
 fn new_edits(move: Move, on_path: Set<Move>) -> Int {

@@ -280,6 +280,19 @@ test "nor in rows that have no columns" {
   expect shown(found)["items[1].count"].starts_with("?250 000 250 000")
 }
 
+test "nor if each line of a row with no columns passes for a row" {
+  row: List<Text> = ["Office 365", "12 500", "$5", "SEK 100 200 300", "$5"]
+  expect_whole_amounts([row], each(" ", "  "), each(10..=50))
+}
+
+test "nor if the last line of such a row does" {
+  marked = `{{count: number}} {{unit: money}} {{tax: money}} {{fee: money}} {{name}}`
+  rows = "240 1 250 000 € 250 000 250\n000 SEK 250 365 Suite\n1 250 000 250 000 250 000 SEK\n"
+  found =
+    read("Items\n\{\{repeat items}}\n{marked}\n\{\{end}}", "Items\n{rows}1 250 000 $5 Support")
+  expect shown(found).values().filter(text => not text.starts_with("?")) == ["240"]
+}
+
 test "the rows away from such a cut are still certain" {
   found = read_rows(:product_first, "Box    1    $5    $5\nSupport plan    25    $12 500 250 €")
   expect shown(found).values().map(text => text.starts_with("?"))

@@ -10,7 +10,7 @@ import ./template { Position }
 import ./tokens { Token }
 
 // What's in one of the template's lines. `values` has the indexes, and `span` the tokens.
-data Row { values: Span, span: Span, has_columns: Bool, may_be_wrapped: Bool }
+data Row { values: Span, span: Span, may_be_wrapped: Bool }
 
 // Returns the stretch that each value may be anywhere in, if its row has such a cut. A value that's
 // doubted already shows that the rivals found its cuts, and they say more exactly what's at stake.
@@ -27,11 +27,12 @@ pub fn disputed(
     near = rows[max(index - 1, 0)..min(index + 2, rows.size)]
     for at in row.values.first..row.values.end {
       for cut in cuts(form, values[at]) {
-        // With no columns, a space divides digits as it would in a row that isn't wrapped.
-        if not row.has_columns and not form.tokens[cut].gap.breaks_line { continue }
         sides = near.filter(side => side.span.first <= cut <= side.span.end)
         may_be_rest = added.has(cut) and follows_full_line(form.tokens[cut])
-        if not (may_be_rest or sides.any(side => side.may_be_wrapped)) or is_doubted(at) {
+
+        // A line that's only a row by a cut at a space may be the rest of the row beside it.
+        suspects = if form.tokens[cut].gap.breaks_line { sides[..] } else { near }
+        if not (may_be_rest or suspects.any(side => side.may_be_wrapped)) or is_doubted(at) {
           continue
         }
 
@@ -92,7 +93,6 @@ fn table_rows(form: Form, values: [Side]) -> List<Row> {
       rows.push(Row {
         values: Span { first, end },
         span,
-        has_columns: cells.any(cell => is_in_columns(form, cell)),
         may_be_wrapped: may_be_wrapped(form, cells, span),
       })
     }
@@ -106,12 +106,6 @@ fn table_rows(form: Form, values: [Side]) -> List<Row> {
 fn is_same_line(left: Side, right: Side) -> Bool {
   (a, b) = (left.blank.position, right.blank.position)
   a.before < b.before and a.before + a.after == b.before + b.after
-}
-
-fn is_in_columns(form: Form, cell: Side) -> Bool {
-  cell.blank.position.is_in_table
-    or cell.blank.position.starts_column
-    or form.tokens.get(cell.span.first)?.is_in_table == true
 }
 
 // One line of a wrapped row may pass for all of a row, if a cell or an amount is taken for several.
