@@ -60,6 +60,7 @@ pub spec fn FormEntry.is_from(self, source: Str) -> Bool {
     and every change in @changes {
       if change.found is some(quote) { quote.is_from(source) }
     }
+    and every margin in @margins { margin.is_from(source) }
 }
 
 pub fn form_entry(form: Str, reading: Reading) -> FormEntry {
@@ -69,6 +70,7 @@ pub fn form_entry(form: Str, reading: Reading) -> FormEntry {
   claim result.fields == reading.fields.map(field => field_entry(field))
   claim result.clauses == reading.clauses
   claim result.changes == reading.changes.map(change => change_entry(change))
+  claim result.margins == reading.margins and result.broken_pages == reading.broken_pages
   claim every source: Text {
     if reading.is_from(source) { result.is_from(source) }
   }

@@ -16,6 +16,7 @@ pub type Form {
   pub readonly date_order: dates.Order?,
 }
   claim tokens.are_in_order(@tokens)
+  claim every margin in @margins { margin.is_from(@source) }
   claim @facts.size == @tokens.size and every at, facts in @facts { facts.is_about(@tokens, at) }
 
 pub spec fn Facts.is_about(self, found: [Token], at: Int) -> Bool {
@@ -50,6 +51,9 @@ pub fn Form.new(
   margin_patterns: [Pattern] = [],
 ) -> Form {
   claim result.source == old source
+
+  // No word of the file is lost on the way to being read.
+  claim margins.account_for(result.source, result.tokens, result.margins)
 
   (body, aside) = margins.set_aside(source, margin_patterns, date_order)
   found = layout.arrange(body)

@@ -14,6 +14,10 @@ pub fn read(source: Str, has_marks: Bool = false) -> List<Token> {
 
 // Returns the tokens with each deliberate line break as a `line` or a `row`.
 pub fn arrange(take found: List<Token>) -> List<Token> {
+  claim result.size == (old found).size and every at, token in result {
+    token.start == (old found)[at].start and token.end == (old found)[at].end
+  }
+
   lines = split_lines(found)
   page_width = lines.filter(line => line.could_be_full()).map(line => line.width).max() else 0
   table_width = lines.filter(line => line.has_columns).map(line => line.width).max() else 0

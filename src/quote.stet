@@ -38,6 +38,9 @@ pub fn Quote.new(form: Form, span: Span) -> Quote {
 
 // `found` has tokens of the source.
 pub fn Quote.of(source: Str, found: [Token], span: Span) -> Quote {
+  claim result.is_from(source)
+  claim result.start == found[span.first].start and result.end == found[span.end - 1].end
+
   first = found[span.first]
   end = found[span.end - 1].end
   Quote { text: source[first.start..end], line: first.line, start: first.start, end }

@@ -65,7 +65,7 @@ pub fn Reading.verdict(self) -> Verdict {
 pub fn read(form: Form, templates: [Template]) -> Reading {
   require not templates.is_empty()
 
-  // Every value and every change is an exact stretch of this form.
+  // Every value, change and margin is an exact stretch of this form.
   claim result.is_from(form.source)
 
   // Each token of the form is the template's next word, or is shown in a value or a change. Each
@@ -91,8 +91,20 @@ pub fn read(form: Form, templates: [Template]) -> Reading {
     }
   }
 
+  // Every margin is shown, and so is each value in one.
+  claim if result.verdict() is not :unmatched {
+    result.margins == form.margins.map(margin => margin.quote)
+      and recover.show_mentions(result.fields, form.margins)
+  }
+
+  // A form whose page numbers are out of sequence is never clean, and no other is said to be so.
+  claim if result.verdict() is :clean { pages.are_in_sequence(form.margins) }
+  claim if pages.are_in_sequence(form.margins) { result.broken_pages.is_empty() }
+
   // A form that follows no template gives no values.
-  claim if result.verdict() is :unmatched { result.fields.is_empty() }
+  claim if result.verdict() is :unmatched {
+    result.fields.is_empty() and result.margins.is_empty() and result.broken_pages.is_empty()
+  }
 
   // No template is closer than the one that's named, and every one that's about as close is named.
   claim any cost: Int {
@@ -129,6 +141,7 @@ pub fn read(form: Form, templates: [Template]) -> Reading {
 pub spec fn Reading.is_from(self, source: Str) -> Bool {
   every field in @fields { field.is_from(source) }
     and every change in @changes { change.is_from(source) }
+    and every margin in @margins { margin.is_from(source) }
 }
 
 spec fn Reading.names(self, template: Template) -> Bool {

@@ -4,7 +4,7 @@ import ./changes { Change, Wording }
 import ./fields { Field, Finding }
 import ./form { Form }
 import ./layout
-import ./margins { Mention }
+import ./margins { Margin, Mention }
 import ./moves { Move, Pairing }
 import ./overruns
 import ./quote { Quote, Span }
@@ -89,6 +89,18 @@ pub spec fn show_blanks(found: [Field], form: Form, template: Template, move: Mo
   }
 }
 
+pub spec fn show_mentions(found: [Field], all: [Margin]) -> Bool {
+  every margin in all {
+    every mention in margin.mentions {
+      any field in found { has_mention(field, mention) }
+    }
+  }
+}
+
+pub spec fn has_mention(field: Field, mention: Mention) -> Bool {
+  field.name == mention.name and field.findings.has(:certain(mention.quote, mention.meaning))
+}
+
 pub spec fn drops_blank(template: Template, move: Move) -> Bool {
   move.action is :drop
     and any at in move.from.step..move.to.step { template.steps.get(at)?.role is some(:blank(_)) }
@@ -113,6 +125,7 @@ pub fn fields(pairing: Pairing, alignment: Alignment, changes: [Change]) -> List
   proved require walks.is_final(pairing.form, pairing.template, alignment.path)
   claim every move in alignment.path { show_blanks(result, pairing.form, pairing.template, move) }
   claim every field in result { field.is_from(pairing.form.source) }
+  claim show_mentions(result, pairing.form.margins)
 
   var visits = list_visits(pairing, alignment.path)
   add_rivals(edit visits, pairing.template, alignment.rivals)
@@ -122,7 +135,10 @@ pub fn fields(pairing: Pairing, alignment: Alignment, changes: [Change]) -> List
 
   var found = Map<Text, Field>(), starts = Map<Text, List<Size>>()
   for at, visit in visits {
-    invariant every _, field in found { field.is_from(pairing.form.source) }
+    invariant every name, field in found {
+      field.name == name and field.is_from(pairing.form.source)
+    }
+
     invariant every earlier in visits[..at] {
       found.get(earlier.name) is some(field)
         and any finding in field.findings { is_for(finding, pairing.form, earlier.span) }
@@ -142,22 +158,48 @@ pub fn fields(pairing: Pairing, alignment: Alignment, changes: [Change]) -> List
     field.findings.push(finding)
   }
 
-  for margin in pairing.form.margins {
-    for mention in margin.mentions {
-      add_mention(edit found, edit starts.get_or_insert(mention.name, []), mention)
-    }
+  add_mentions(edit found, starts, pairing.form)
+  prove every visit in visits {
+    found.get(visit.name) is some(field)
+      and any finding in field.findings { is_for(finding, pairing.form, visit.span) }
   }
 
   found.values()
 }
 
-// `starts` has the offset in the form of each of the field's findings.
-fn add_mention(edit found: Map<Text, Field>, edit starts: List<Size>, mention: Mention) {
-  Mention { name, kind, quote, meaning } = mention
-  at = starts.find_where(start => start > quote.start) else starts.size
-  starts.insert(at, quote.start)
-  edit field = found.get_or_insert(name, Field { name, kind, findings: [] })
-  field.findings.insert(at, :certain(quote, meaning))
+spec fn keeps_findings(before: Map<Text, Field>, after: Map<Text, Field>) -> Bool {
+  every name, field in before {
+    after.get(name) is some(later)
+      and every finding in field.findings { later.findings.has(finding) }
+  }
+}
+
+spec fn holds(found: Map<Text, Field>, mention: Mention) -> Bool {
+  found.get(mention.name) is some(field) and has_mention(field, mention)
+}
+
+// Adds what the margins have. `starts` has the offset in the form of each of a field's findings.
+fn add_mentions(edit found: Map<Text, Field>, take starts: Map<Text, List<Size>>, form: Form) {
+  proved require every name, field in found { field.name == name and field.is_from(form.source) }
+  claim every _, field in found { field.is_from(form.source) }
+  claim keeps_findings(old found, found)
+  claim every margin in form.margins {
+    every mention in margin.mentions { holds(found, mention) }
+  }
+
+  mentions = form.margins.flat_map(margin => margin.mentions)
+  for index, mention in mentions {
+    invariant every name, field in found { field.name == name and field.is_from(form.source) }
+    invariant keeps_findings(old found, found)
+    invariant every earlier in mentions[..index] { holds(found, earlier) }
+
+    Mention { name, kind, quote, meaning } = mention
+    edit offsets = starts.get_or_insert(name, [])
+    at = offsets.find_where(start => start > quote.start) else offsets.size
+    offsets.insert(at, quote.start)
+    edit field = found.get_or_insert(name, Field { name, kind, findings: [] })
+    field.findings.insert(at, :certain(quote, meaning))
+  }
 }
 
 fn list_visits(pairing: Pairing, path: [Move]) -> List<Visit> {
