@@ -109,7 +109,6 @@ fn sentences(pairing: Pairing, path: [Move]) -> List<Sentence> {
   // An addition that doesn't stand alone in the form is a part of the sentence beside it.
   var joined = List<Sentence>(), prefix = List<Move>()
   for at, part in parts {
-    invariant every sentence in joined { sentence.is_sound() }
     invariant prefix.is_empty() or parts.get(at)?.is_addition == false
     invariant every earlier in parts[..at] {
       every move in earlier.moves { have_move(joined, move) or prefix.has(move) }

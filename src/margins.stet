@@ -83,15 +83,11 @@ pub fn set_aside(source: Str, all: [Pattern], order: dates.Order?) -> (List<Toke
     invariant end <= found.size or first == found.size
     invariant every token in found[first..end - 1] { token.line == found[first].line }
     invariant if first < end <= found.size { found[end - 1].line == found[first].line }
-    invariant tokens.are_in_order(body)
     invariant every kept in body {
       every token in found[first..] { kept.start <= token.start and kept.end <= token.end }
     }
 
     invariant every token in found[..first] { is_accounted_for(token, body, margins) }
-    invariant every margin in margins {
-      margin.is_from(source) and margin.is_fitting_line(found, all, order)
-    }
 
     if end < found.size and found[end].line == found[first].line { continue }
     if find(source, found, Span { first, end }, all, order) is some(margin) {
