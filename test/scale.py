@@ -29,12 +29,12 @@ def fill(number, row_count, terms):
     return document(f"Client {number} Ltd.", rows, f"${number},000", text)
 
 
-def run(label, forms):
+def run(label, forms, *options):
     Path(label).mkdir()
     for number, text in enumerate(forms):
         Path(f"{label}/{number:04}").write_text(text)
     started = time.monotonic()
-    command = [os.environ["PROGRAM"], "-t", "templates", "--format", "json", label]
+    command = [os.environ["PROGRAM"], "-t", "templates", "--format", "json", *options, label]
     done = subprocess.run(command, capture_output=True)
     print(f"{label}: {time.monotonic() - started:.1f} s")
     assert done.returncode == 1, done.stderr
@@ -91,3 +91,28 @@ rows = "\n".join(f"Plan {row % 999 + 1} 250 $5" for row in range(2000))
 found = values(report)
 assert found["customer"] is None and len(report["changes"]) == 1
 assert found["items[2000].seats"] is None and found["items[2000].price"] == "5.00"
+
+
+def paginate(text, lines_per_page):
+    lines = text.split("\n")
+    pages = [lines[at:at + lines_per_page] for at in range(0, len(lines), lines_per_page)]
+    return "".join(
+        "\n".join(["\fEnvelope ID: 7F3A", *page, f"Page {number} of {len(pages)}\n"])
+        for number, page in enumerate(pages, 1)
+    )
+
+
+# A header and a footer every few lines change nothing that's read, and each of them is listed.
+Path("margins").write_text("Page {{page}} of {{pages}}\nEnvelope ID: {{envelope: code}}\n")
+for label, plain, size in [("paged", forms, 40), ("stamps", [fill(1, 2000, [ADDED] + versions[0])], 2)]:
+    # Blank lines beside a margin go with it, so these forms have none.
+    plain = [form.replace("\n\n", "\n") for form in plain]
+    paged = [paginate(form, size) for form in plain]
+    before = run(f"{label}-before", plain)
+    for text, old, new in zip(paged, before, run(label, paged, "--margins", "margins")):
+        assert values(new) == {**values(old), "envelope": "7F3A"}
+        assert new["template"] == old["template"] and new["broken_pages"] == []
+        assert [change.get("redline") for change in new["changes"]] == [
+            change.get("redline") for change in old["changes"]
+        ]
+        assert len(new["margins"]) == 2 * text.count("\f")
