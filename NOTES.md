@@ -61,8 +61,8 @@ None.
   counts as two words, however it's written, and a sign adds nothing. Rule 7 outranks these.
 - A reading that leaves a blank empty can win that way over one that fills them all. The form then
   needs review. So can one that makes a false row from the digits of a table whose cells were
-  wrapped. Rarely, that shows a false change, or gives a whole cell or a part of a name as certain in
-  the wrong column. It never excuses rule 7.
+  wrapped. Rarely, that shows a false change, or gives a whole cell or a part of a name as certain
+  in the wrong column.
 - If a row of a table or a repeat may have been wrapped, and a value in it starts or ends where an
   amount's digits could go on, that value is ambiguous. So are all the values of the rows at that
   place, unless a rival reading shows just which are at stake. Two lines with too many cells for one
@@ -100,7 +100,8 @@ None.
   between two Chinese or Japanese characters stands for no space.
 - A currency that the template has right beside a money blank is the amount's, unless the amount
   names its own. Between two money blanks it goes with the closer one, or else with neither.
-- A name that's used both inside and outside a repeat is one field, which every row has to agree with.
+- A name that's used both inside and outside a repeat is one field, which every row has to agree
+  with.
 - A date whose month is hyphenated over two lines is missing.
 - Month names, abbreviations and sentences are taken to be English.
 - A folder stands for every file in it and below it, apart from hidden ones. A form that can't be

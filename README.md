@@ -25,6 +25,7 @@ Templates and forms are UTF-8 files, or folders of them, and `--templates` can b
 
 | Option | |
 |-|-|
+| `--margins FILE` | Sets page headers and footers aside, and checks the page numbers. See below. |
 | `--format csv` | A row for each value, clause and change. The `normalized` column has `12000.00` or `2026-03-01`, and is empty unless the value is certain. |
 | `--format json` | The same, with every blank's exact text and its byte offsets. Only a certain field has a `value`, which is exact, and a `normalized`. |
 | `--date-order mdy` or `dmy` | How to read a date such as 03/04/2026. The order is never guessed. |
@@ -64,6 +65,42 @@ it, as in `Support 1 200,00 €`, `Pro 1 200` or `Office 365 250`, both blanks a
 
 So are an amount and a text beside it that may hold its minus sign or a price's "million", and a
 text and a typed value that share a table's cell, as `up to 2` does in a column of numbers.
+
+If a row may have been wrapped, and a value in it starts or ends where an amount's digits could go
+on, that value is ambiguous. The whole row may be too, and so may the one beside it.
+
+## Headers and footers
+Each nonblank line of the `--margins` file describes one header or footer, which is called a margin.
+
+    Page {{page}} of {{pages}}
+    Envelope ID: {{envelope: code}}
+
+A line needs some fixed wording, and its blanks are `code`, `number` or `date`. `{{page}}` and
+`{{pages}}` take plain digits and aren't fields, and `{{pages}}` needs `{{page}}` on its line.
+Anything else stops the run with exit 2, and so does a field that a template has with another type
+or inside a repeat.
+
+A form's line is a margin if all of it fits one of these, the first winning. Spacing, form feeds and
+typography don't count.
+- A line isn't a margin if it has extra words, is wrapped, has an unfilled blank, or could be
+  divided among its blanks in two ways. It's then read like any other line.
+- A line that fits is a margin even if the template has it too. The template's wording is then
+  missing from the form.
+
+The rest is read as if the margins and the blank lines beside them were deleted, but line numbers
+and offsets stay the file's. A value or a change that runs over a margin is one exact stretch with
+the margin in it. Its meaning and its displayed wording leave the margin out.
+
+A margin's blanks are fields, so stamps from two envelopes conflict, and one with a template's name
+is that field. For each line with `{{page}}`, the numbers have to run 1, 2, 3 and so on, and every
+`{{pages}}` has to be how many were found. Otherwise the form needs review.
+
+    customer  certain  line 5  "Acme\nPage 1 of 3\nHoldings", which is Acme Holdings
+    margin lines: 6, 14
+    pages out of sequence: 1 of 3, 3 of 3
+
+JSON has these in the lists `margins` and `broken_pages`, which are empty without the option. CSV
+has a row for each, whose item is `margin` or `pages`. A form that follows no template reports none.
 
 ## How far to trust a value
 | Status | |
@@ -110,6 +147,8 @@ change, and the form needs review. A lone dash means "none", and is a value.
   `{{rate: number}} %`, `2,125 %` is a certain 2125. Mark such a blank as a `percent`.
 - **A two-digit year comes last, and is in the 2000s.** `26-03-01` is 26 March 2001, and `31-Dec-99`
   is in 2099.
+- **A lost page only shows in its numbers.** Without `{{pages}}` the last pages can be lost, and a
+  form with no page numbers at all is fine. Only the wording that's missing then gives it away.
 - **A hard hyphen that ends a line stays in its value.** `Hold-` above `ings` is `Hold-ings`, which
   conflicts with `Holdings`.
 - **A text can take what a number or a percentage can't hold.** Beside a `text` blank,
@@ -120,37 +159,47 @@ The rules are numbered as in NOTES.md. The proofs say what a run reports if it f
 never crashes or hangs is only tested.
 
 Proved:
-- **Exact values (rule 1).** Every value and every quoted change in a form's reading, and in the
+- **Exact values (rule 1).** Every value, quoted change and margin in a form's reading, and in the
   record behind the JSON and the CSV, is the bytes of that form's file between its two offsets. Line
   numbers are only tested.
 - **Fields that appear twice (rule 2).** A field is in conflict exactly when two of its values
   disagree, and has a value exactly when all of its blanks are certain and agree. Two values agree
   exactly when they could be in one currency and have a standard form in common, a final period
   apart. The record has the text of every blank, and a value only if the field is certain. It never
-  calls a blank certain if it's ambiguous or its field is in conflict. Working out a value's standard
-  form and its currency, and which blanks are one field, is only tested.
+  calls a blank certain if it's ambiguous or its field is in conflict. Working out a value's
+  standard form and its currency, and which blanks are one field, is only tested.
 - **No hidden change (rule 4).** If a form follows a template, each of its words is the template's
-  next one, or is quoted in a value or a change. Each word that the template requires is there, or
-  is in the wording that some change gives as expected. So a clean form is its template word for
-  word, with something in every blank. The proof lets a blank hold any words, and any optional
-  clause be left out, so it doesn't rule out a change that's hidden in a value. Noticing those,
-  saying which clauses are present, splitting text into words, reading a template's marks, dividing
-  the changes into sentences and drawing the redlines are only tested. One step, that a value's
-  later words follow its first, is checked on every call.
+  next one, or is quoted in a value, a change or a margin. Each word that the template requires is
+  there, or is in the wording that some change gives as expected. So apart from its margins, a clean
+  form is its template word for word, with something in every blank. The proof lets a blank hold any
+  words, and any optional clause be left out, so it doesn't rule out a change that's hidden in a
+  value. Noticing those, saying which clauses are present, splitting text into words, reading a
+  template's marks, dividing the changes into sentences and drawing the redlines are only tested.
+  One step, that a value's later words follow its first, is checked on every call.
 - **The closest template (rule 6).** The search finds no template closer than the one that's named,
-  and every one that it finds about as close is named as a tie. A form that follows no template gives
-  no values. That the search measures closeness rightly, and how much of the wording a form has, are
-  only tested.
+  and every one that it finds about as close is named as a tie. A form that follows no template
+  gives no values. That the search measures closeness rightly, and how much of the wording a form
+  has, are only tested.
 - **Reversed text (rule 10).** No form with one of the five direction characters is ever matched to
   a template, so none gives a value. The message, its line number, the exit code and that other
   forms are still read are only tested.
-- **The verdict.** A form that follows a template is clean exactly when no change, tie, or doubtful
-  field or clause was found in it.
+- **Pages (rule 11).** A form is only clean if the page numbers that were found for each line of the
+  margins file run 1, 2, 3 and so on, and every count of pages is how many were found. No such form
+  is said to be out of sequence. Finding the numbers in a margin is only tested.
+- **Margins (rule 12).** Only a whole line that was fitted to a line of the margins file is set
+  aside. If the form follows a template, its reading and its record have every margin, and each
+  value that was found in one is among its field's. Whether a line fits, that the first fit wins,
+  and the order of a field's mentions are only tested.
+- **The verdict.** A form that follows a template is clean exactly when no change, tie, broken
+  sequence of pages, or doubtful field or clause was found in it.
 
 Only tested, on generated forms as well as examples:
 - **Ambiguous boundaries and parts of prices or quantities (rules 3 and 7),** against models that
   try every exact reading of small forms, with every type of blank, clauses and repeats. The models
-  have no readings with a change or an empty blank, so those have only examples.
+  have no readings with a change or an empty blank, so those have only examples. Tables of five
+  columns are wrapped as narrowly as ten characters, and no part of an amount may be certain.
+- **That margins change nothing else (rule 13),** against forms whose margins were deleted. Fitting
+  a line is compared with a model that tries every way to divide it.
 - **What a `text` or a `passage` may not take:** an amount's sign or its "million", a part of
   another cell, words that were added to the next line, a reworded clause, or a second form. An
   abbreviation's period has to settle no boundary.
@@ -164,6 +213,6 @@ Only tested, on generated forms as well as examples:
   change.
 
 A script reads 500 forms of 1,500 words against ten templates, which takes a second or two on four
-cores. A form of 5,000 rows or 20,000 words takes about ten seconds and 400 MB. A form with an
-unfilled blank, or with words added beside a value, may be aligned again, so it takes longer. An
-unrelated document of 30,000 words takes about 15 seconds and 1.2 GB to rule out.
+cores, with or without margins. A form of 5,000 rows or 20,000 words takes about ten seconds and 400
+MB. A form with an unfilled blank, or with words added beside a value, may be aligned again, so it
+takes longer. An unrelated document of 30,000 words takes about 15 seconds and 1.2 GB to rule out.
