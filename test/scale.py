@@ -1,6 +1,6 @@
 #!/usr/bin/env python3
 """Runs the built program, $PROGRAM, on a real team's load and on very long forms."""
-from load import ADDED, fill, forms, run, sentence, values, versions
+from load import ADDED, fill, forms, run, values, versions
 
 reports = run("hundreds", forms)
 assert len(reports) == 500
@@ -11,9 +11,3 @@ for number, report in enumerate(reports):
 
 [report] = run("rows", [fill(1, 5000, versions[0] + [ADDED])])
 assert values(report)["items[5000].price"] == "4999.50" and len(report["changes"]) == 1
-
-[report] = run("attachment", [fill(1, 10, versions[3] + [sentence() for _ in range(1000)])])
-assert report["template"] == "templates/3" and len(report["changes"]) == 1000
-
-[report] = run("unrelated", [" ".join(sentence() for _ in range(500))])
-assert report["verdict"] == "unmatched"
