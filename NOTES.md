@@ -1,7 +1,13 @@
 # Notes
 
 ## Open questions
-None.
+- **What should happen to a form that has an earlier form's ID, but says something else?** The
+  ticket for `--id` makes it a one-line copy. That would hide a changed fee or sentence, a conflict,
+  a tie, a lost page or a margin, against rules 2, 4, 6, 11 and 12. So it's reported in full, counts
+  toward the exit code by its own verdict, and is named on standard error. A spreadsheet then has
+  that order twice. Should it need review even if it's clean?
+- **May a copy have margins that the first form lacks,** such as a signing service's stamp, or a
+  third page's number? Rule 12 says that each is shown, so today that form is reported in full.
 
 ## Rules that must always hold
 1. Every value that I'm given is an exact stretch of the form's text.
@@ -22,6 +28,9 @@ None.
 11. A form whose page numbers show a lost, repeated or misplaced page is never clean.
 12. Only a whole line that fits a margin is set aside, and I'm shown each one.
 13. Apart from their own fields, margins never change how a form is read.
+14. Every form that could be read is named in the report, in the order that I gave them.
+15. A copy always names an earlier form that has its ID and is reported in full.
+16. Without `--id`, no form is a copy, and every form is reported in full.
 
 ## Other rules
 - Spacing, curly quotes, kinds of dash, ligatures and the length of a line such as `_____` aren't
@@ -106,6 +115,14 @@ None.
 - Month names, abbreviations and sentences are taken to be English.
 - A folder stands for every file in it and below it, apart from hidden ones. A form that can't be
   read is named on standard error, and the others are still reported. A folder that's empty or can't
-  be listed stops the run. A file that's named twice is read twice, so a form is reported twice, and
-  a template ties with itself.
+  be listed stops the run. A file that's named twice is read twice, so a form is reported twice, or
+  as a copy of itself, and a template ties with itself.
+- A form is only a copy if the earlier form's report shows all that its own would: its template,
+  ties, values, rows, clauses, changes, conflicts, margins and broken pages. Another template, a
+  clause or a row more or less, and `USD 900` for `$900` are differences. `$900.00` for `$900` isn't,
+  and nor is lacking a change or a margin that the earlier form has.
+- If two forms have the same words, margins apart, and either needs review, then differences in
+  their values, rows, clauses and changes are put down to wrapping. The later one is still a copy.
+- If several forms with one ID are reported in full, a copy names the first that shows all it has.
+- Only a `code` field is an ID. If a form's template gives that name another type, it has no ID.
 - In CSV, a cell that a spreadsheet would run as a formula has a `'` put before it.
