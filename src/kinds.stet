@@ -42,7 +42,7 @@ pub fn Kind.read(self, written: [Token], order: dates.Order?) -> Meaning? {
   }
 }
 
-fn on_one_line(written: [Token]) -> Text {
+pub fn on_one_line(written: [Token]) -> Text {
   var text = ""
   for at, token in written {
     // A line that wraps in "Smith-Jones" or "東京商事" doesn't put a space there.

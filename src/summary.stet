@@ -1,0 +1,83 @@
+// What a form's report shows, with nothing of where its lines were wrapped or how it was spaced.
+import ./changes { Change }
+import ./fields { Field, Finding }
+import ./kinds
+import ./reading { Reading }
+import ./recover { Clause }
+import ./tokens
+
+pub type Summary {
+  template: Text,
+  tied_with: Set<Text>,
+  conflicts: Set<Text>,  // The names of those fields.
+  margins: Set<Text>,
+  broken_pages: Set<Text>,
+  row_fields: List<Text>,  // The names of the fields in repeats, which say what rows there are.
+  clauses: List<Clause>,
+  values: Set<(Text, Value)>,     // Each blank's, with its field's name.
+  changes: Map<Difference, Int>,  // How often each was made.
+}
+
+type Value = meaning(readings: List<Text>, currency: Text?) | somewhere_in(Text) | missing
+
+// Either side is empty for a sentence that was added or removed.
+data Difference { expected: Text, found: Text }
+
+pub fn Summary.new(reading: Reading) -> Summary {
+  var changes = Map<Difference, Int>()
+  for change in reading.changes { changes.increment(difference(change)) }
+
+  conflicts = reading.fields.filter(field => field.status() is :conflict)
+  Summary {
+    template: reading.template,
+    tied_with: Set.of(reading.tied_with),
+    conflicts: Set.of(conflicts.map(field => field.name)),
+    margins: Set.of(reading.margins.map(margin => unwrapped(margin.text))),
+    broken_pages: Set.of(reading.broken_pages),
+    row_fields: reading.fields.map(field => field.name).filter(name => name.has('[')),
+    clauses: reading.clauses,
+    values: Set.of(reading.fields.flat_map(field => named_values(field))),
+    changes,
+  }
+}
+
+// Whether someone who only reads this form's report misses nothing that the other's would show.
+pub fn Summary.covers(self, other: Summary) -> Bool {
+  @template == other.template
+    and @tied_with.has_all(other.tied_with)
+    and @conflicts.has_all(other.conflicts)
+    and @margins.has_all(other.margins)
+    and @broken_pages.has_all(other.broken_pages)
+    and @covers_wording(other)
+}
+
+fn Summary.covers_wording(self, other: Summary) -> Bool {
+  @values.has_all(other.values)
+    and @row_fields == other.row_fields
+    and @clauses == other.clauses
+    and other.changes.all((change, count) => @changes.get(change) is some(shown) and shown >= count)
+}
+
+fn named_values(field: Field) -> List<(Text, Value)> {
+  field.findings.map(finding => (field.name, value(finding)))
+}
+
+// Agreeing isn't enough, since a bare 900 agrees with €900 and doesn't show its currency.
+fn value(finding: Finding) -> Value {
+  match finding {
+    :certain(_, meaning) | :reworded(_, meaning) =>
+      :meaning(meaning.readings.map(text => copy text.trim_suffix(".")), meaning.currency)
+    :ambiguous(within) => :somewhere_in(unwrapped(within.text))
+    :missing => :missing
+  }
+}
+
+fn difference(change: Change) -> Difference {
+  match change {
+    :added(found) => Difference { expected: "", found: unwrapped(found.text) }
+    :removed(expected, _) => Difference { expected, found: "" }
+    :altered(expected, found, _) => Difference { expected, found: unwrapped(found.text) }
+  }
+}
+
+fn unwrapped(text: Str) -> Text { kinds.on_one_line(tokens.scan(text)) }

@@ -1,0 +1,112 @@
+// Tests that rules 2, 4, 6, 11 and 12 outlast taking one form for a copy of another.
+import ./form { Form }
+import ./patterns
+import ./template
+
+const marked = `
+  ORDER FORM
+
+  Order number: {{order: code}}
+
+  Items ordered:
+  {{repeat items}}
+  - {{sku: code}} at {{price: money}}
+  {{end}}
+
+  The customer is {{customer}}, who pays {{total: money}} on signing. Fees are not refundable.
+
+  {{optional renewal}}This order renews each year.{{end}}
+
+  The total is {{total}} in all.
+  `
+
+const original = """
+  ORDER FORM
+
+  Order number: Q-17
+
+  Items ordered:
+  - A-1 at $400
+  - B-2 at $500
+
+  The customer is Acme Holdings, who pays $900 on signing. Fees are not refundable.
+
+  The total is $900 in all.
+  """
+
+const margin_lines = `
+  Page {{page}} of {{pages}}
+  Envelope ID: {{envelope: code}}
+  Draft
+  `
+
+fn summarize(source: Str, wordings: [Str] = [marked]) -> Summary {
+  templates = List.filled_by(wordings.size, at => template.parse("t{at}", wordings[at]))
+  Summary(reading.read(Form(source, none, patterns.parse(margin_lines, templates)), templates))
+}
+
+fn covers(first: Str, later: Str) -> Bool { summarize(first).covers(summarize(later)) }
+
+table Edit       | before: Str                 | after: Str {
+  other_total    | "$900"                      | "$950"
+  other_currency | "$900"                      | "€900"
+  other_name     | "Acme"                      | "ACME"
+  conflict       | "$900 in all"               | "$950 in all"
+  unfilled       | "Acme Holdings"             | "______"
+  added          | "refundable."               | "refundable. Customer may cancel at any time."
+  altered        | "are not"                   | "are"
+  removed        | " Fees are not refundable." | ""
+  row_added      | "$500"                      | "$500\n- C-3 at $0"
+  row_removed    | "\n- B-2 at $500"           | ""
+  clause         | "The total is"              | "This order renews each year.\n\nThe total is"
+  stamp          | "ORDER FORM"                | "Envelope ID: 7F3A\nORDER FORM"
+  footer         | "in all."                   | "in all.\nDraft"
+}
+
+fn Edit.of(self, source: Str) -> Text { source.replace(@before, @after) }
+
+test "a form with an edit is only covered by a report that shows that edit" {
+  made = each(Edit.all)
+  edited = made.of(original)
+  expect not covers(original, edited)
+  expect covers(edited, edited.replace(" on signing", "\non  signing").replace("Q-17", "Q-\n17"))
+  for other in Edit.all {
+    // A report of $900 in conflict with $950 does show the other total.
+    is_shown = other == made or (other, made) is (:conflict, :other_total)
+    expect covers(other.of(original), edited) == is_shown
+  }
+}
+
+test "a form may lack a change or a margin that the first has, but not a row or a clause" {
+  for made in [Edit.added, :altered, :removed, :stamp, :footer] {
+    expect covers(made.of(original), original)
+  }
+
+  for made in [Edit.row_added, :clause] { expect not covers(made.of(original), original) }
+}
+
+test "a value may be written in another way, if that says nothing more" {
+  expect covers(original, original.replace("$900", "$900.00"))
+  expect covers(original, original.replace("Q-17", "Q-17."))
+  expect covers(original, original.replace("refundable", "refund-\nable"))
+  expect not covers(original.replace("$900", "900"), original.replace("$900", "€900"))
+}
+
+test "a change that's made twice isn't covered by one that's made once" {
+  once = Edit.added.of(original)
+  expect not covers(once, "{once} Customer may cancel at any time.")
+}
+
+test "a lost page isn't covered, though each of its margins is" {
+  whole = "Page 1 of 2\n{original}\nPage 2 of 2"
+  torn = "Page 1 of 2\n{original}"
+  expect not covers(whole, torn)
+  expect covers(torn, torn) and covers(whole, whole.replace("Page 1", "  Page   1"))
+}
+
+test "another template isn't covered, and nor is a tie" {
+  wordings = [marked, marked.replace("are not", "are fully")]
+  first = summarize(original, wordings)
+  expect not first.covers(summarize(original.replace("are not", "are fully"), wordings))
+  expect not first.covers(summarize(original, [marked, marked]))
+}
