@@ -7,6 +7,10 @@ import ./quote { Quote }
 import ./reading { Reading, Verdict }
 import ./recover { Clause }
 
+pub type Entry = in_full(FormEntry) | as_copy(CopyEntry)
+
+pub data CopyEntry { form: Text, verdict: Text, copy_of: Text }
+
 pub data FormEntry {
   form: Text,
   verdict: Verdict,
@@ -49,6 +53,7 @@ pub data ChangeEntry {
 }
 
 FormEntry is Json
+CopyEntry is Json
 FieldEntry is Json { kind as "type" }
 
 pub spec fn FormEntry.is_from(self, source: Str) -> Bool {
@@ -151,4 +156,11 @@ fn change_entry(change: Change) -> ChangeEntry {
   }
 }
 
-pub fn to_json(entries: [FormEntry]) -> Text { json.pretty(json.encode(entries)) + "\n" }
+pub fn to_json(entries: [Entry]) -> Text {
+  objects = entries.map(entry => match entry {
+    :in_full(form) => json.encode(form)
+    :as_copy(duplicate) => json.encode(duplicate)
+  })
+
+  json.pretty("[{objects.join(",")}]") + "\n"
+}

@@ -5,6 +5,7 @@ import cli
 import cores
 import io
 import system
+import ./copies { Order, Standing }
 import ./dates
 import ./direction
 import ./export
@@ -24,6 +25,7 @@ data Options {
   forms: Files,              // a form, or a folder of them
   templates: Files,          // a template, or a folder of them
   margins: cli.File?,        // a file with a line for each page header or footer
+  id: Text?,                 // the field that identifies an order, so that each is reported once
   format: Format = :text,    // how to write the report
   date_order: dates.Order?,  // how to read a date such as 03/04/2026
 }
@@ -35,6 +37,7 @@ Options is cli.Cli {
   forms as "FORM",
   templates as "-t --templates PATH",
   margins as "--margins FILE",
+  id as "--id FIELD",
   format as "--format",
   date_order as "--date-order"
 }
@@ -92,20 +95,29 @@ fn load_margins(named: cli.File?, templates: [Template]) -> List<Pattern> {
   patterns.parse(source, templates) catch mistake { fail input.problem(mistake) }
 }
 
+fn check_id(id_field: Text?, templates: [Template], margins: [Pattern]) {
+  if id_field is some(name) and not copies.can_be_id(name, templates, margins) {
+    fail Problem {
+      message: "--id {name}: no template or margin has a code by that name outside a repeat",
+    }
+  }
+}
+
 fn Input.problem(self, mistake: Mistake) -> Problem {
   Problem { message: "{@name}:{mistake.line}: {mistake.message}" }
 }
 
-type Outcome = read(name: Text, Reading) | unreadable(Problem)
+type Outcome = read(name: Text, Reading, Order?) | unreadable(Problem)
 
 fn read_form(
   input: Input,
   templates: [Template],
   margins: [Pattern],
   date_order: dates.Order?,
+  id_field: Text?,
 ) -> Outcome {
   // What's quoted is the file's own bytes.
-  claim if result is :read(_, found) {
+  claim if result is :read(_, found, _) {
     any io.read_text(path, _) returned source { path == input.path and found.is_from(source) }
   }
 
@@ -115,14 +127,62 @@ fn read_form(
     return :unreadable(Problem { message: "{input.name}: {reason}" })
   }
 
-  :read(input.name, reading.read(Form(source, date_order, margins), templates))
+  found = reading.read(Form(source, date_order, margins), templates)
+  order = if id_field is some(name) { copies.identify(found, name) } else { none }
+  :read(input.name, found, order)
 }
 
-fn render(readings: [(Text, Reading)], format: Format) -> Text {
+// What the report says of one form.
+type Item = in_full(name: Text, Reading) | as_copy(name: Text, original: Text)
+
+fn list_items(take readings: List<(Text, Reading)>, standings: [Standing]) -> List<Item> {
+  names = readings.map(((name, _)) => name)
+  var items = List<Item>()
+  for at, (name, found) in take readings {
+    items.push(
+      if standings[at] is :copy_of(original) {
+        :as_copy(name, names[original])
+      } else {
+        :in_full(name, found)
+      }
+    )
+  }
+
+  items
+}
+
+fn Item.is_for_review(self) -> Bool { self is :in_full(_, found) and found.verdict() is not :clean }
+
+fn Item.text(self) -> Text {
+  match self {
+    :in_full(name, found) => text_report.render(name, found)
+    :as_copy(name, original) => text_report.render_copy(name, original)
+  }
+}
+
+fn Item.entry(self) -> export.Entry {
+  match self {
+    :in_full(name, found) => :in_full(export.form_entry(name, found))
+    :as_copy(name, original) =>
+      :as_copy(export.CopyEntry { form: name, verdict: "copy", copy_of: original })
+  }
+}
+
+fn render(items: [Item], format: Format) -> Text {
   match format {
-    :text => readings.map(((name, found)) => text_report.render(name, found)).join("\n")
-    :csv => sheet.render(readings.map(((name, found)) => export.form_entry(name, found)))
-    :json => export.to_json(readings.map(((name, found)) => export.form_entry(name, found)))
+    :text => items.map(item => item.text()).join("\n")
+    :csv => sheet.render(items.map(item => item.entry()))
+    :json => export.to_json(items.map(item => item.entry()))
+  }
+}
+
+// Nothing in the report says that an order is there twice.
+fn warn_of_differences(readings: [(Text, Reading)], standings: [Standing]) {
+  for at, standing in standings {
+    :differs_from(first) = standing else continue
+    message =
+      "{readings[at].0}: it has the ID of {readings[first].0} but differs, so it's reported in full"
+    Log.line("unfill: {system.unquoted_line(message)}")
   }
 }
 
@@ -133,23 +193,31 @@ fn complain(problem: Problem) -> u8 {
 fn run(options: Options) -> u8 {
   templates = list_inputs(options.templates).map(input => load_template(input))
   margins = load_margins(options.margins, templates)
-  date_order = options.date_order
-  outcomes =
-    cores.map(list_inputs(options.forms), input => read_form(input, templates, margins, date_order))
+  (date_order, id_field) = (options.date_order, options.id)
+  check_id(id_field, templates, margins)
+  outcomes = cores.map(
+    list_inputs(options.forms),
+    input => read_form(input, templates, margins, date_order, id_field),
+  )
 
   // One unreadable form doesn't hold up the rest.
-  var readings = List<(Text, Reading)>(), exit_code: u8 = 0
+  var readings = List<(Text, Reading)>(), orders = List<Order?>(), exit_code: u8 = 0
   for outcome in take outcomes {
     match take outcome {
-      :read(name, found) => {
-        if found.verdict() is not :clean { exit_code = max(exit_code, needs_review) }
+      :read(name, found, order) => {
         readings.push((name, found))
+        orders.push(order)
       }
       :unreadable(problem) => exit_code = complain(problem)
     }
   }
 
-  report = render(readings, options.format)
+  standings = copies.find(orders)
+  warn_of_differences(readings, standings)
+  items = list_items(readings, standings)
+  if items.any(item => item.is_for_review()) { exit_code = max(exit_code, needs_review) }
+
+  report = render(items, options.format)
   io.with_stdout(add => add(report)) catch e {
     return io.report(lost_output, "unfill: the output is incomplete: {e}")
   }

@@ -925,3 +925,177 @@ test "a table goes on over a page's end, and a repeated number is noticed" with 
     """
   expect_paged(marked, "Northwind Confidential\nPage \{\{page}}\n", source, 1, stdout)
 }
+
+const id_template = `
+  ORDER FORM
+
+  Order number: {{order: code}}
+
+  Customer will pay {{total: money}} on signing. Fees are not refundable.
+  `
+
+fn order_form(id: Str, total: Str = "$900") -> Text {
+  "ORDER FORM\n\nOrder number: {id}\n\nCustomer will pay {total} on signing. Fees are not refundable.\n"
+}
+
+const rewrapped_form = "ORDER FORM\n\nOrder number: Q-17\n\nCustomer will pay\n$900 on signing. Fees are\nnot refundable.\n"
+
+fn order_report(name: Str, id: Str, total: Str = "$900") -> Text {
+  "{name}: follows t.txt\n  order  certain  line 3  \"{id}\"\n  total  certain  line 5  \"{total}\"\n"
+}
+
+// The forms are a.txt, b.txt and so on.
+fn with_orders(sources: [Text], scene: fn()) {
+  with_tool(() => {
+    write_file("t.txt", id_template)
+    for at, source in sources { write_file("{"abcde"[at..=at]}.txt", source) }
+    scene()
+  })
+}
+
+fn run_by_id(arguments: Str) -> CommandResult {
+  run_command("--templates t.txt --id order {arguments}")
+}
+
+test "an order that was saved twice is reported once" with scenarios {
+  with_orders([order_form("Q-17"), each(rewrapped_form, order_form("Q-17"))], () => {
+    first = order_report("a.txt", "Q-17")
+    expect run_by_id("a.txt b.txt") == CommandResult { stdout: "{first}\nb.txt: copy of a.txt\n" }
+    expect run_by_id("a.txt a.txt") == CommandResult { stdout: "{first}\na.txt: copy of a.txt\n" }
+  })
+}
+
+test "a copy keeps its place and names the first form, and an ID's capitals count" with scenarios {
+  sources = [
+    order_form("Q-17"),
+    order_form("Q-18", "$450"),
+    order_form("Q-17"),
+    order_form("Q-\n17"),
+    order_form("q-17"),
+  ]
+  parts = [
+    order_report("c.txt", "Q-17"),
+    order_report("b.txt", "Q-18", "$450"),
+    "a.txt: copy of c.txt\n",
+    "d.txt: copy of c.txt\n",
+    order_report("e.txt", "q-17"),
+  ]
+  with_orders(sources, () => {
+    expect run_by_id("c.txt b.txt a.txt d.txt e.txt") == CommandResult { stdout: parts.join("\n") }
+  })
+}
+
+test "without --id, no form is a copy" with scenarios {
+  with_orders([order_form("Q-17"), order_form("Q-17")], () => {
+    stdout = "{order_report("a.txt", "Q-17")}\n{order_report("b.txt", "Q-17")}"
+    expect run_command("--templates t.txt a.txt b.txt") == CommandResult { stdout }
+  })
+}
+
+test "forms with no ID are no copies" with scenarios {
+  stdout = """
+    a.txt: follows t.txt, but needs review
+      order  missing          no value
+      total  certain  line 5  "$900"
+      altered at line 3: Order number: [-\{\{order}}-] \{+______+}
+
+    b.txt: follows t.txt, but needs review
+      order  missing          no value
+      total  certain  line 5  "$900"
+      altered at line 3: Order number: [-\{\{order}}-] \{+______+}
+
+    """
+  with_orders([order_form("______"), order_form("______")], () => {
+    expect run_by_id("a.txt b.txt") == CommandResult { exit_code: 1, stdout }
+  })
+}
+
+test "a copy is one row in CSV" with scenarios {
+  lines = [
+    "\u{feff}form,item,name,status,line,text,normalized,currency,expected",
+    `a.txt,template,t.txt,clean,,,,,`,
+    `a.txt,field,order,certain,3,Q-17,Q-17,,`,
+    `"a.txt","field","total","certain","5","$900","900.00","$",""`,
+    `b.txt,copy,a.txt,,,,,,`,
+    `c.txt,template,t.txt,clean,,,,,`,
+    `c.txt,field,order,certain,3,Q-18,Q-18,,`,
+    `"c.txt","field","total","certain","5","$450","450.00","$",""`,
+  ]
+  with_orders([order_form("Q-17"), rewrapped_form, order_form("Q-18", "$450")], () => {
+    expect run_by_id("--format csv a.txt b.txt c.txt")
+      == CommandResult { stdout: lines.join("\r\n") + "\r\n" }
+  })
+}
+
+test "a copy has three members in JSON, and other entries don't change" with scenarios {
+  entry = `
+      {
+        "form": "b.txt",
+        "verdict": "copy",
+        "copy_of": "a.txt"
+      }
+    `
+  with_orders([order_form("Q-17"), order_form("Q-17")], () => {
+    alone = run_command("--templates t.txt --format json a.txt").stdout.trim_suffix("\n]\n")
+    expect run_by_id("--format json a.txt b.txt")
+      == CommandResult { stdout: "{alone},\n{entry}\n]\n" }
+  })
+}
+
+test "an ID that isn't a code outside any repeat stops the run" with scenarios {
+  with_orders([order_form("Q-17")], () => {
+    write_file("rows.txt", `ORDER FORM {{repeat items}}- {{sku: code}} at {{price: money}}{{end}}`)
+    name = each("total", "sku", "nothing")
+    stderr = "unfill: --id {name}: no template or margin has a code by that name outside a repeat\n"
+    expect run_command("-t t.txt -t rows.txt --id {name} a.txt")
+      == CommandResult { exit_code: 2, stderr }
+  })
+}
+
+test "a margin's code can be the ID" with scenarios {
+  with_orders([order_form("Q-17") + "Envelope 7F\n", "Envelope 7F\n" + rewrapped_form], () => {
+    write_file("m.txt", `Envelope {{envelope: code}}`)
+    command = "-t t.txt --margins m.txt --id envelope a.txt"
+    expect run_command("{command} b.txt")
+      == CommandResult { stdout: "{run_command(command).stdout}\nb.txt: copy of a.txt\n" }
+  })
+}
+
+test "a form with the same ID and other wording is reported as before, with a warning"
+    with scenarios {
+  other = each(
+    order_form("Q-17", "$950"),
+    order_form("Q-17", "____"),
+    order_form("Q-17").replace("are not", "are"),
+    order_form("Q-17") + "\nCustomer may cancel at any time.\n",
+  )
+  stderr = "unfill: b.txt: it has the ID of a.txt but differs, so it's reported in full\n"
+  with_orders([order_form("Q-17"), other, other], () => {
+    arguments = "--format {each(Format.all).name} a.txt b.txt"
+    expect run_by_id(arguments) == CommandResult { ..run_command("-t t.txt {arguments}"), stderr }
+    expect run_by_id("a.txt b.txt c.txt").stdout.ends_with("\n\nc.txt: copy of b.txt\n")
+  })
+}
+
+test "a form that can't be read is nobody's original" with scenarios {
+  with_orders([order_form("Q-17") + "\u{202e}", order_form("Q-17"), rewrapped_form], () => {
+    expect run_by_id("a.txt b.txt c.txt") == CommandResult {
+      exit_code: 2,
+      stdout: "{order_report("b.txt", "Q-17")}\nc.txt: copy of b.txt\n",
+      stderr: refusal("a.txt", 6),
+    }
+  })
+}
+
+test "the original's name can't control the terminal or be a formula" with scenarios {
+  with_orders([order_form("Q-17")], () => {
+    write_file("=\u{1b}", order_form("Q-17"))
+    stdout = run_by_id("=\u{1b} a.txt").stdout
+    expect stdout.contains("a.txt: copy of =") and not stdout.contains("\u{1b}")
+    expect csv.rows(run_by_id("--format csv =\u{1b} a.txt").stdout, ',')
+        .last()
+        ?.get(2)
+        ?.starts_with("'=")
+      == true
+  })
+}

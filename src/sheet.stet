@@ -1,7 +1,7 @@
 // The report for a spreadsheet, with a row for each form, value, clause, change, margin and broken
 // sequence of pages.
 import csv
-import ./export { ChangeEntry, FieldEntry, FormEntry }
+import ./export { ChangeEntry, Entry, FieldEntry, FormEntry }
 
 data Row {
   form: Text,
@@ -17,7 +17,7 @@ data Row {
 
 Row is csv.Csv
 
-pub fn render(entries: [FormEntry]) -> Text {
+pub fn render(entries: [Entry]) -> Text {
   // No cell can run as a formula. `normalized` stays general, so that its amounts can be added up.
   var writer = csv.Writer.for_people(',', List.filled(csv.column_names<Row>().size, :general))
   writer.write_header<Row>()
@@ -31,7 +31,14 @@ pub fn render(entries: [FormEntry]) -> Text {
   "\u{feff}{writer.take_text()}"
 }
 
-fn rows(entry: FormEntry) -> List<Row> {
+fn rows(entry: Entry) -> List<Row> {
+  match entry {
+    :in_full(form) => form_rows(form)
+    :as_copy(duplicate) => [Row { form: duplicate.form, item: "copy", name: duplicate.copy_of }]
+  }
+}
+
+fn form_rows(entry: FormEntry) -> List<Row> {
   form = entry.form
   var all: List<Row> = [
     Row { form, item: "template", name: entry.template, status: entry.verdict.name },

@@ -21,10 +21,15 @@ pub fn render(form_name: Str, reading: Reading) -> Text {
   }
 
   for sequence in reading.broken_pages { lines.push("  pages out of sequence: {sequence}") }
-
-  // A form is somebody else's text, so it mustn't control the terminal.
-  lines.map(line => "{printf.replace_control_chars(line)}\n").join("")
+  lines.map(line => safe_line(line)).join("")
 }
+
+pub fn render_copy(form_name: Str, original: Str) -> Text {
+  safe_line("{form_name}: copy of {original}")
+}
+
+// A form is somebody else's text, so it mustn't control the terminal.
+fn safe_line(line: Str) -> Text { "{printf.replace_control_chars(line)}\n" }
 
 fn headline(reading: Reading) -> Text {
   match reading.verdict() {

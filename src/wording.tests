@@ -193,7 +193,7 @@ test "the check notices a change that's left out of a report" {
 
 test "all three reports show each value with its status, and each change" (edits: Edits) {
   found = read_order("{heading}\n\n{edited(edits)}")
-  entries = [export.form_entry("f", found)]
+  entries = [export.Entry.in_full(export.form_entry("f", found))]
   terminal = text_report.render("f", found)
   rows = csv.rows(sheet.render(entries), ',')
   parsed = json.parse(export.to_json(entries))
