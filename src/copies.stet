@@ -1,4 +1,5 @@
 // Finds the forms that are only an earlier one, saved again.
+import ./form { Form }
 import ./patterns { Pattern }
 import ./reading { Reading }
 import ./summary { Summary }
@@ -20,8 +21,8 @@ pub fn can_be_id(name: Str, templates: [Template], margins: [Pattern]) -> Bool {
 // A form that has an ID.
 pub data Order { id: Text, summary: Summary }
 
-pub fn identify(reading: Reading, id_field: Str) -> Order? {
-  Order { id: try id_of(reading, id_field), summary: Summary(reading) }
+pub fn identify(form: Form, reading: Reading, id_field: Str) -> Order? {
+  Order { id: try id_of(reading, id_field), summary: Summary(form, reading) }
 }
 
 // It leaves out a final period, so that IDs which agree are equal.

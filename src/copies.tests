@@ -64,9 +64,8 @@ data Saved { id: Id, fee: Fee }
 type Folder = List<Saved> where it.size <= 8
 
 test "a copy names the first form with its ID and its fee" (folder: Folder) {
-  found = find(
-    folder.map(saved => identify(read(marked, order_text(saved.id.text, saved.fee.text)), "order"))
-  )
+  sources = folder.map(saved => order_text(saved.id.text, saved.fee.text))
+  found = find(sources.map(source => identify(Form(source), read(marked, source), "order")))
   expect found.size == folder.size
   for at, saved in folder {
     expected: Standing = if saved.id is :unfilled {

@@ -127,8 +127,9 @@ fn read_form(
     return :unreadable(Problem { message: "{input.name}: {reason}" })
   }
 
-  found = reading.read(Form(source, date_order, margins), templates)
-  order = if id_field is some(name) { copies.identify(found, name) } else { none }
+  filled = Form(source, date_order, margins)
+  found = reading.read(filled, templates)
+  order = if id_field is some(name) { copies.identify(filled, found, name) } else { none }
   :read(input.name, found, order)
 }
 

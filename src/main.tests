@@ -1099,3 +1099,17 @@ test "the original's name can't control the terminal or be a formula" with scena
       == true
   })
 }
+
+test "a copy that would need review only for its wrapping doesn't count toward the exit code"
+    with scenarios {
+  source = "Order Q-17\n\nAnn Lee\nDirector\n\nFees are not refundable, whatever else was said."
+  with_orders([source, source.replace("Lee\n", "Lee ")], () => {
+    write_file(
+      "t.txt",
+      "Order \{\{order: code}}\n\n\{\{signer}}\n\{\{title}}\n\nFees are not refundable, whatever else was said.",
+    )
+    expect run_by_id("b.txt").exit_code == 1
+    expect run_by_id("a.txt b.txt")
+      == CommandResult { stdout: "{run_by_id("a.txt").stdout}\nb.txt: copy of a.txt\n" }
+  })
+}

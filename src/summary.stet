@@ -1,12 +1,15 @@
 // What a form's report shows, with nothing of where its lines were wrapped or how it was spaced.
 import ./changes { Change }
 import ./fields { Field, Finding }
+import ./form { Form }
 import ./kinds
 import ./reading { Reading }
 import ./recover { Clause }
 import ./tokens
 
 pub type Summary {
+  words: Text,  // All of the form but its margins, on one line.
+  is_clean: Bool,
   template: Text,
   tied_with: Set<Text>,
   conflicts: Set<Text>,  // The names of those fields.
@@ -23,12 +26,14 @@ type Value = meaning(readings: List<Text>, currency: Text?) | somewhere_in(Text)
 // Either side is empty for a sentence that was added or removed.
 data Difference { expected: Text, found: Text }
 
-pub fn Summary.new(reading: Reading) -> Summary {
+pub fn Summary.new(form: Form, reading: Reading) -> Summary {
   var changes = Map<Difference, Int>()
   for change in reading.changes { changes.increment(difference(change)) }
 
   conflicts = reading.fields.filter(field => field.status() is :conflict)
   Summary {
+    words: kinds.on_one_line(form.tokens),
+    is_clean: reading.verdict() is :clean,
     template: reading.template,
     tied_with: Set.of(reading.tied_with),
     conflicts: Set.of(conflicts.map(field => field.name)),
@@ -48,7 +53,13 @@ pub fn Summary.covers(self, other: Summary) -> Bool {
     and @conflicts.has_all(other.conflicts)
     and @margins.has_all(other.margins)
     and @broken_pages.has_all(other.broken_pages)
-    and @covers_wording(other)
+    and (@covers_wording(other) or @is_rewrapping_of(other))
+}
+
+// A wrap can leave a table's values in doubt, or show a false change. But if two forms are both
+// clean and their values differ, their spacing has put the same words in other cells.
+fn Summary.is_rewrapping_of(self, other: Summary) -> Bool {
+  not (@is_clean and other.is_clean) and @words == other.words
 }
 
 fn Summary.covers_wording(self, other: Summary) -> Bool {

@@ -1,5 +1,4 @@
 // Tests that rules 2, 4, 6, 11 and 12 outlast taking one form for a copy of another.
-import ./form { Form }
 import ./patterns
 import ./template
 
@@ -42,7 +41,8 @@ const margin_lines = `
 
 fn summarize(source: Str, wordings: [Str] = [marked]) -> Summary {
   templates = List.filled_by(wordings.size, at => template.parse("t{at}", wordings[at]))
-  Summary(reading.read(Form(source, none, patterns.parse(margin_lines, templates)), templates))
+  filled = Form(source, none, patterns.parse(margin_lines, templates))
+  Summary(filled, reading.read(filled, templates))
 }
 
 fn covers(first: Str, later: Str) -> Bool { summarize(first).covers(summarize(later)) }
@@ -109,4 +109,13 @@ test "another template isn't covered, and nor is a tie" {
   first = summarize(original, wordings)
   expect not first.covers(summarize(original.replace("are not", "are fully"), wordings))
   expect not first.covers(summarize(original, [marked, marked]))
+}
+
+test "the same words in other cells aren't covered" {
+  wording =
+    "ORDER FORM\n\n" + `{{seats: number}}    {{price: money}}` + "\n\nFees are not refundable."
+  sources =
+    ["1 200    500", "1    200 500"].map(row => "ORDER FORM\n\n{row}\n\nFees are not refundable.")
+  (first, later) = (summarize(sources[0], [wording]), summarize(sources[1], [wording]))
+  expect first.words == later.words and not first.covers(later)
 }

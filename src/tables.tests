@@ -1,6 +1,8 @@
 // Tests rules 3, 5 and 7 on tables whose rows were wrapped like any other lines.
+import ./form { Form }
 import ./helpers { Width, read, wrap, wrap_at }
 import ./reading { Reading }
+import ./summary { Summary }
 
 table Column | heading: Str | kind: Str {
   product    | "Product"    | "text"
@@ -302,4 +304,16 @@ test "the rows away from such a cut are still certain" {
 test "the digits that end a code are no part of the quantity below them" {
   found = read_rows(:product_first, "Enterprise Analytics X-200    250    $5    $6")
   expect found.verdict() == :clean
+}
+
+test "a table that's wrapped at another width can be a copy, whatever that leaves in doubt" (
+  filled: Table,
+  widths: (Width, Width),
+) {
+  summaries = [widths.0, widths.1].map(width => {
+    source = wrap(filled.source(), width)
+    Summary(Form(source), filled.read(source))
+  })
+
+  expect summaries[0].covers(summaries[1])
 }
