@@ -1,5 +1,6 @@
 // Finds the forms that are only an earlier one, saved again.
 import ./form { Form }
+import ./kinds
 import ./patterns { Pattern }
 import ./reading { Reading }
 import ./summary { Summary }
@@ -27,6 +28,14 @@ pub fn identify(form: Form, reading: Reading, id_field: Str) -> Order? {
 
 // It leaves out a final period, so that IDs which agree are equal.
 fn id_of(reading: Reading, id_field: Str) -> Text? {
+  claim if result is some(id) {
+    any field in reading.fields {
+      field.name == id_field
+        and field.value() is some(meaning)
+        and id.bytes == kinds.without_period(meaning.readings[0].bytes)
+    }
+  }
+
   field = try reading.fields.first_where(field => field.name == id_field and field.kind is :code)
   meaning = try field.value()
   meaning.readings[0].trim_suffix(".")
@@ -39,9 +48,53 @@ pub type Standing =
   // It has that form's ID, but a line that called it a copy would hide something.
   | differs_from(Size)
 
+// Whether the earlier form is reported in full, has the later one's ID and shows all that it has.
+spec fn could_be_original(earlier: Order?, standing: Standing, later: Order?) -> Bool {
+  (some(first), some(second)) = (earlier, later) else return false
+  standing is not :copy_of(_) and first.id == second.id and first.summary.covers(second.summary)
+}
+
+// A form is a copy exactly if an earlier one could be its original.
+spec fn is_settled(orders: [Order?], standings: [Standing], at: Int) -> Bool {
+  0 <= at < standings.size <= orders.size
+    and if standings[at] is :copy_of(original) {
+      original < at and could_be_original(orders[original], standings[original], orders[at])
+    } else {
+      every earlier in 0..at {
+        not could_be_original(orders[earlier], standings[earlier], orders[at])
+      }
+    }
+}
+
+pub spec fn name_full_reports(standings: [Standing]) -> Bool {
+  every at, standing in standings {
+    if standing is :copy_of(original) { original < at and standings[original] is not :copy_of(_) }
+  }
+}
+
 pub fn find(orders: [Order?]) -> List<Standing> {
+  claim result.size == orders.size
+  claim every at in 0..orders.size { is_settled(orders, result, at) }
+
+  // No order drops out of the report.
+  claim name_full_reports(result)
+
   var standings = List<Standing>(), in_full = Map<Text, List<Size>>()
   for at, known in orders {
+    invariant standings.size == at
+    invariant every earlier in 0..at { is_settled(orders, standings, earlier) }
+    invariant every id, indexes in in_full {
+      every index in indexes {
+        index < at and orders[index]?.id == id and standings[index] is not :copy_of(_)
+      }
+    }
+
+    invariant every earlier in 0..at {
+      if orders[earlier] is some(order) and standings[earlier] is not :copy_of(_) {
+        in_full.get(order.id) is some(indexes) and indexes.has(earlier)
+      }
+    }
+
     order = known else {
       standings.push(:unique)
       continue

@@ -121,6 +121,9 @@ fn read_form(
     any io.read_text(path, _) returned source { path == input.path and found.is_from(source) }
   }
 
+  // Without --id no form has an ID, so none is a copy.
+  claim if id_field is none and result is :read(_, _, order) { order is none }
+
   source = input.read() catch problem { return :unreadable(problem) }
   if direction.first_reversed_line(source) is some(line) {
     reason = "line {line} has an invisible character that can change the text's direction"
@@ -136,7 +139,25 @@ fn read_form(
 // What the report says of one form.
 type Item = in_full(name: Text, Reading) | as_copy(name: Text, original: Text)
 
+spec fn Item.is_for(self, form_name: Str, standing: Standing) -> Bool {
+  match self {
+    :in_full(name, _) => name == form_name and standing is not :copy_of(_)
+    :as_copy(name, _) => name == form_name and standing is :copy_of(_)
+  }
+}
+
 fn list_items(take readings: List<(Text, Reading)>, standings: [Standing]) -> List<Item> {
+  proved require standings.size == readings.size and copies.name_full_reports(standings)
+
+  // Every form is named in its place, and a copy names an earlier one that's reported in full.
+  claim result.size == (old readings).size
+  claim every at, item in result { item.is_for((old readings)[at].0, standings[at]) }
+  claim every at, item in result {
+    if item is :as_copy(_, original) {
+      any earlier in 0..at { result[earlier] is :in_full(name, _) and name == original }
+    }
+  }
+
   names = readings.map(((name, _)) => name)
   var items = List<Item>()
   for at, (name, found) in take readings {

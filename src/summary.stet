@@ -26,7 +26,27 @@ type Value = meaning(readings: List<Text>, currency: Text?) | somewhere_in(Text)
 // Either side is empty for a sentence that was added or removed.
 data Difference { expected: Text, found: Text }
 
+spec fn Summary.has_warnings_of(self, reading: Reading) -> Bool {
+  @template == reading.template
+    and every other in reading.tied_with { @tied_with.has(other) }
+    and every other in @tied_with { reading.tied_with.has(other) }
+    and every sequence in reading.broken_pages { @broken_pages.has(sequence) }
+    and every sequence in @broken_pages { reading.broken_pages.has(sequence) }
+    and every field in reading.fields {
+      if field.status() is :conflict { @conflicts.has(field.name) }
+    }
+    and every name in @conflicts { has_conflict(reading, name) }
+}
+
+spec fn has_conflict(reading: Reading, name: Str) -> Bool {
+  any field in reading.fields { field.name == name and field.status() is :conflict }
+}
+
 pub fn Summary.new(form: Form, reading: Reading) -> Summary {
+  claim result.has_warnings_of(reading)
+  claim result.words == kinds.on_one_line(form.tokens)
+  claim result.changes.is_empty() == reading.changes.is_empty()
+
   var changes = Map<Difference, Int>()
   for change in reading.changes { changes.increment(difference(change)) }
 
@@ -92,3 +112,29 @@ fn difference(change: Change) -> Difference {
 }
 
 fn unwrapped(text: Str) -> Text { kinds.on_one_line(tokens.scan(text)) }
+
+// A copy never hides a tie, a conflict or a lost page.
+pub proof fn no_warning_is_hidden(ours: Summary, first: Reading, theirs: Summary, later: Reading) {
+  require ours.has_warnings_of(first), theirs.has_warnings_of(later), ours.covers(theirs)
+
+  claim first.template == later.template
+  claim every other in later.tied_with { first.tied_with.has(other) }
+  claim every sequence in later.broken_pages { first.broken_pages.has(sequence) }
+  claim every field in later.fields {
+    if field.status() is :conflict { has_conflict(first, field.name) }
+  }
+}
+
+// Nor does a form with a change pass for one with none, unless they have the same words.
+pub proof fn no_change_is_hidden(
+  first_form: Form,
+  first: Reading,
+  later_form: Form,
+  later: Reading,
+) {
+  require first.changes.is_empty(), not later.changes.is_empty()
+
+  claim if Summary(first_form, first) returns ours and Summary(later_form, later) returns theirs {
+    if ours.covers(theirs) { ours.words == theirs.words }
+  }
+}
