@@ -26,12 +26,13 @@ Templates and forms are UTF-8 files, or folders of them, and `--templates` can b
 | Option | |
 |-|-|
 | `--margins FILE` | Sets page headers and footers aside, and checks the page numbers. See below. |
+| `--id FIELD` | Reports an order once, however often it was saved. See below. |
 | `--format csv` | A row for each value, clause and change. The `normalized` column has `12000.00` or `2026-03-01`, and is empty unless the value is certain. |
 | `--format json` | The same, with every blank's exact text and its byte offsets. Only a certain field has a `value`, which is exact, and a `normalized`. |
 | `--date-order mdy` or `dmy` | How to read a date such as 03/04/2026. The order is never guessed. |
 
 It exits with 0 if every form is clean, 1 if any needs review or follows no template, 2 if an input
-is wrong or can't be read, and 3 if the output was lost.
+is wrong or can't be read, and 3 if the output was lost. A copy doesn't count.
 
 A form is refused, whatever its language, if it has U+061C, U+200F, U+202B, U+202E or U+2067
 anywhere. These invisible characters change the text's direction, so `21 days` can look like
@@ -102,6 +103,30 @@ is that field. For each line with `{{page}}`, the numbers have to run 1, 2, 3 an
 JSON has these in the lists `margins` and `broken_pages`, which are empty without the option. CSV
 has a row for each, whose item is `margin` or `pages`. A form that follows no template reports none.
 
+## Orders that were saved twice
+`--id` names the field that identifies an order. It has to be a `code` field, outside any repeat, of
+a template or of the margins file, or else the run stops with exit 2.
+
+    out/unfill --templates order.txt --id order a.txt b.txt
+
+A form is a copy if an earlier one has the same ID and says the same. It keeps its place, and only
+names that form.
+
+| Report | A copy is |
+|-|-|
+| text | The line `b.txt: copy of a.txt`. |
+| CSV | One row, whose item is `copy` and whose name is `a.txt`. |
+| JSON | `{"form": "b.txt", "verdict": "copy", "copy_of": "a.txt"}` |
+
+IDs are compared as two mentions of a field are, so wrapping doesn't count and capitals do. A form
+in which that field isn't there or isn't certain has no ID, and nothing is a copy of it.
+
+**A form with the same ID that says something else is still reported in full,** so its fees are in
+the spreadsheet too. Standard error names both forms, and the exit code goes by their own verdicts.
+That happens if it has another template or other values, rows or clauses, or if it has a change, a
+conflict, a tie, a margin or a broken sequence of pages that the earlier form's report doesn't show.
+Doubts and false changes that only come from wrapping the same words don't count.
+
 ## How far to trust a value
 | Status | |
 |-|-|
@@ -156,7 +181,8 @@ change, and the form needs review. A lone dash means "none", and is a value.
 
 ## What's proved and what's tested
 The rules are numbered as in NOTES.md. The proofs say what a run reports if it finishes. That it
-never crashes or hangs is only tested.
+never crashes or hangs is only tested. What's said of a form's reading and record is of a form
+that's reported in full, since a copy shows neither.
 
 Proved:
 - **Exact values (rule 1).** Every value, quoted change and margin in a form's reading, and in the
@@ -190,6 +216,15 @@ Proved:
   aside. If the form follows a template, its reading and its record have every margin, and each
   value that was found in one is among its field's. Whether a line fits, that the first fit wins,
   and the order of a field's mentions are only tested.
+- **Copies (rules 14 to 16).** In the list that the report is written from, each form that was read
+  has its place, and a copy names an earlier form that's there in full. A form is a copy exactly if
+  such a form has its ID and passes the comparison between them. An ID is only taken from a certain
+  field of that name, and never without `--id`. The comparison never passes a form that has another
+  template, or a tie, a conflict in a field or a broken sequence of pages that the earlier one
+  lacks. Nor does it pass a form with a change for one with none, unless they have the same words.
+  The rest of the comparison (values, rows, clauses, margins, and one change against another), that
+  true copies pass it, finding every ID, gathering the forms, writing the list out and the exit code
+  are only tested.
 - **The verdict.** A form that follows a template is clean exactly when no change, tie, broken
   sequence of pages, or doubtful field or clause was found in it.
 
@@ -213,6 +248,7 @@ Only tested, on generated forms as well as examples:
   change.
 
 A script reads 500 forms of 1,500 words against ten templates, which takes a second or two on four
-cores, with or without margins. A form of 5,000 rows or 20,000 words takes about ten seconds and 400
-MB. A form with an unfilled blank, or with words added beside a value, may be aligned again, so it
-takes longer. An unrelated document of 30,000 words takes about 15 seconds and 1.2 GB to rule out.
+cores, with or without margins or `--id`. A form of 5,000 rows or 20,000 words takes about ten
+seconds and 400 MB. A form with an unfilled blank, or with words added beside a value, may be
+aligned again, so it takes longer. An unrelated document of 30,000 words takes about 15 seconds and
+1.2 GB to rule out.
