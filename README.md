@@ -180,51 +180,47 @@ change, and the form needs review. A lone dash means "none", and is a value.
   `1.5 million users` is a quantity of 1.5, and `Pro 1 200%` is 200 percent.
 
 ## What's proved and what's tested
-The rules are numbered as in NOTES.md. The proofs say what a run reports if it finishes. That it
-never crashes or hangs is only tested. What's said of a form's reading and record is of a form
-that's reported in full, since a copy shows neither.
+The rules are numbered as in NOTES.md. The proofs are about what a run has found, if it finishes.
+Gathering the files, writing the reports and messages, line numbers, the exit code, and that it
+never crashes or hangs are only tested. What's said to be shown is only shown for a form that's
+reported in full, and not for a copy. REVIEWS.md lists the bugs that a review found.
 
 Proved:
-- **Exact values (rule 1).** Every value, quoted change and margin in a form's reading, and in the
-  record behind the JSON and the CSV, is the bytes of that form's file between its two offsets. Line
-  numbers are only tested.
+- **Exact values (rule 1).** Every value, change and margin is quoted exactly from its form's file,
+  at the offsets given. That it's the right stretch for its blank is only tested.
 - **Fields that appear twice (rule 2).** A field is in conflict exactly when two of its values
-  disagree, and has a value exactly when all of its blanks are certain and agree. Two values agree
-  exactly when they could be in one currency and have a standard form in common, a final period
-  apart. The record has the text of every blank, and a value only if the field is certain. It never
-  calls a blank certain if it's ambiguous or its field is in conflict. Working out a value's
-  standard form and its currency, and which blanks are one field, is only tested.
-- **No hidden change (rule 4).** If a form follows a template, each of its words is the template's
-  next one, or is quoted in a value, a change or a margin. Each word that the template requires is
-  there, or is in the wording that some change gives as expected. So apart from its margins, a clean
-  form is its template word for word, with something in every blank. The proof lets a blank hold any
-  words, and any optional clause be left out, so it doesn't rule out a change that's hidden in a
-  value. Noticing those, saying which clauses are present, splitting text into words, reading a
-  template's marks, dividing the changes into sentences and drawing the redlines are only tested.
-  One step, that a value's later words follow its first, is checked on every call.
+  disagree. It has a value exactly when all of its blanks are certain and agree. Two values agree
+  exactly when they could have the same normalized value, a final period apart, in one currency.
+  The text found in each blank is kept, and is never called certain if it's ambiguous or in
+  conflict. Normalizing a value, finding its currency, and which blanks are one field are only
+  tested.
+- **Every word is accounted for (rule 4).** If a form follows a template, each of its words is the
+  template's next one, or is quoted in a value, a change or a margin. Each word that the template
+  requires is there, or some change shows it as expected. So a clean form is its template word for
+  word, apart from its values and margins. The proof lets a blank hold any words or none, and any
+  optional clause be left out. So noticing an empty blank or a change inside a value, and saying
+  which clauses are present, are only tested. So are splitting text into words and sentences,
+  reading a template's marks and drawing the redlines. One step, that a value's later words follow
+  its first, is checked on every call.
 - **The closest template (rule 6).** The search finds no template closer than the one that's named,
   and every one that it finds about as close is named as a tie. A form that follows no template
-  gives no values. That the search measures closeness rightly, and how much of the wording a form
-  has, are only tested.
+  gives no values. Measuring closeness, and how much of the wording a form has, are only tested.
 - **Reversed text (rule 10).** No form with one of the five direction characters is ever matched to
-  a template, so none gives a value. The message, its line number, the exit code and that other
-  forms are still read are only tested.
+  a template, so none gives a value. That other forms are still read is only tested.
 - **Pages (rule 11).** A form is only clean if the page numbers that were found for each line of the
-  margins file run 1, 2, 3 and so on, and every count of pages is how many were found. No such form
-  is said to be out of sequence. Finding the numbers in a margin is only tested.
+  margins file run 1, 2, 3 and so on, and every count of pages is how many were found. Numbers that
+  meet this rule are never called out of sequence. Finding the numbers is only tested.
 - **Margins (rule 12).** Only a whole line that was fitted to a line of the margins file is set
-  aside. If the form follows a template, its reading and its record have every margin, and each
-  value that was found in one is among its field's. Whether a line fits, that the first fit wins,
-  and the order of a field's mentions are only tested.
-- **Copies (rules 14 to 16).** In the list that the report is written from, each form that was read
-  has its place, and a copy names an earlier form that's there in full. A form is a copy exactly if
-  such a form has its ID and passes the comparison between them. An ID is only taken from a certain
-  field of that name, and never without `--id`. The comparison never passes a form that has another
-  template, or a tie, a conflict in a field or a broken sequence of pages that the earlier one
-  lacks. Nor does it pass a form with a change for one with none, unless they have the same words.
-  The rest of the comparison (values, rows, clauses, margins, and one change against another), that
-  true copies pass it, finding every ID, gathering the forms, writing the list out and the exit code
-  are only tested.
+  aside. If the form follows a template, every margin is shown, and each value that was found in one
+  counts toward its field. Whether a line fits, that the first fit wins, and the order of a field's
+  mentions are only tested.
+- **Copies (rules 14 to 16).** Each form that was read keeps its place, and without `--id` none is a
+  copy. A copy names an earlier form that's reported in full, and has the ID and the template of
+  such a form. That form has all of the copy's ties and broken sequences of pages, and a conflict in
+  each field where the copy has one. If it has no change, the copy has none either, unless the two
+  have the same words. It isn't proved that a copy has the same values, rows, clauses, margins or
+  changes. That's only tested, as are taking each form's ID and results into the comparison, and
+  that true copies are recognized.
 - **The verdict.** A form that follows a template is clean exactly when no change, tie, broken
   sequence of pages, or doubtful field or clause was found in it.
 
