@@ -1,5 +1,5 @@
 // Tests that an empty blank doesn't get a piece of another line's value (rule 17).
-import ./helpers { read, statuses }
+import ./helpers { Width, expect_no_wrong_value, in_order_form, read, read_middle, statuses, wrap }
 
 test "a row with no price doesn't take the digits of the next name" {
   marked = `
@@ -30,4 +30,83 @@ test "nor does a label with no value take the first word below it" {
     ),
   )
   expect statuses(read(marked.replace(`\n`, "\n"), source)) == "review: ambiguous ambiguous"
+}
+
+// On forms whose values are drawn first, with some left out.
+
+table Value | kind: Str | text: Str {
+  name      | "text"    | "Acme Holdings"
+  long_name | "text"    | "Intercontinental Telecommunications Group"
+  numbered  | "text"    | "24 Hour Support"
+  inner     | "text"    | "Studio 54 Suite"
+  voucher   | "text"    | "$50 Gift Card"
+  event     | "text"    | "2026-03-01 Summit"
+  offer     | "text"    | "5% Club"
+  address   | "passage" | "12 Oak Road\nLeeds"
+  notes     | "passage" | "30 seats are free. Ship them."
+  reference | "code"    | "PO-77"
+  count     | "number"  | "5"
+  rate      | "percent" | "5%"
+  price     | "money"   | "USD 1 200"
+  day       | "date"    | "1 March 2026"
+}
+
+fn Value.blank(self, name: Str) -> Text { "\{\{{name}: {@kind}}}" }
+
+table Label | text: Str {
+  short     | "Reference:"
+  // Its line is the template's longest, so the break after it looks like a wrap.
+  long      | "The reference that the customer's own purchasing department gave to it:"
+}
+
+test "a blank that's empty after its label has no certain value, and cuts none short" (
+  empty: Value,
+  label: Label,
+  width: Width,
+) {
+  (next, divider) = (each(Value.all), each("\n", "\n\n"))
+  ending = if next.kind == "passage" { "" } else { " is agreed." }
+  marked = "{label.text} {empty.blank("a")}{divider}{next.blank("b")}{ending}"
+
+  // With no blank line, a piece that's wrapped onto a line of its own looks just like a value.
+  source = in_order_form("{label.text}{divider}{next.text}{ending}")
+  found = read(in_order_form(marked), if divider == "\n" { source } else { wrap(source, width) })
+  expect_no_wrong_value(found, ["", next.text])
+}
+
+test "nor does one that's empty below a name" {
+  (empty, name) = (each(Value.all), each("Acme Holdings", "Office 365"))
+  (divider, ending) = (each("\n", "\n\n"), each("", " is agreed."))
+  marked = "Name: \{\{a}}{divider}{empty.blank("b")}{ending}"
+  expect_no_wrong_value(read_middle(marked, "Name: {name}{divider}{ending}"), [name, ""])
+}
+
+test "a value that's typed below its label is still certain" {
+  (value, next) = (each(Value.all), each(Value.name, :numbered, :price))
+  marked = "Reference: {value.blank("a")}\n\n{next.blank("b")} is agreed."
+  found = read_middle(marked, "Reference:\n{value.text}\n\n{next.text} is agreed.")
+  expect statuses(found) == "clean: certain certain"
+}
+
+type Cell = Value where it.kind != "passage"
+type Cells = List<Cell> where 2 <= it.size <= 4
+
+test "a row that lacks its last cells has no certain piece of the next row" (
+  cells: Cells,
+  kept: u8,
+) {
+  divider = each("    ", "\t")
+  blanks = List.filled_by(cells.size, at => cells[at].blank("c{at}")).join(divider)
+  texts = cells.map(cell => cell.text)
+  short = texts[..1 + Int(kept) % (cells.size - 1)]
+  found = read_middle(
+    "\{\{repeat rows}}\n{blanks}\n\{\{end}}",
+    "{short.join(divider)}\n{texts.join(divider)}",
+  )
+
+  // The short row may be shown as added.
+  rows = found.fields.size / cells.size
+  expect_no_wrong_value(found, List.filled_by(rows * cells.size, at => {
+    if rows > 1 and short.size <= at < cells.size { "" } else { texts[at % cells.size] }
+  }))
 }

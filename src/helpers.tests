@@ -61,3 +61,12 @@ pub fn read_middle(marked: Str, source: Str) -> Reading {
 pub fn in_order_form(middle: Str) -> Text {
   "ORDER FORM\n\n{middle}\n\nThe Master Agreement governs, whatever else was said or written before."
 }
+
+// Each field that's certain has all that was written for it and no more. An empty blank's is "".
+pub fn expect_no_wrong_value(found: Reading, written: [Str]) {
+  expect found.fields.size == written.size
+  for at, field in found.fields {
+    [:certain(quote, _)] = field.findings else continue
+    expect quote.text.words().list() == written[at].words().list()
+  }
+}
