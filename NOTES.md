@@ -31,6 +31,7 @@
 14. Every form that could be read is named in the report, in the order that I gave them.
 15. A copy always names an earlier form that has its ID and is reported in full.
 16. Without `--id`, no form is a copy, and every form is reported in full.
+17. An empty blank never gets a certain value from a piece of the value on the next line.
 
 ## Other rules
 - Spacing, curly quotes, kinds of dash, ligatures and the length of a line such as `_____` aren't

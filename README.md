@@ -70,6 +70,19 @@ text and a typed value that share a table's cell, as `up to 2` does in a column 
 If a row may have been wrapped, and a value in it starts or ends where an amount's digits could go
 on, that value is ambiguous. The whole row may be too, and so may the one beside it.
 
+## Lines and cells
+Where a form's layout can't settle whose words are whose, the values are ambiguous.
+
+**An empty blank.** Where the template breaks its line between two blanks, the form's break should
+be between their values. If it isn't there, and the first value starts a line, that blank may be
+empty. So `Acme Holdings` below `PO number:` makes both the PO and the customer ambiguous. The same
+goes for a blank line that's before the first value and not after it, for a value that starts
+below its label and runs straight on into a passage, and for a name's last word above an empty
+blank. So a form that only runs two such lines together may need review, though it's right.
+*The limit:* a piece that has a line to itself may be taken for the value, as `PO-77` below
+`PO number:` is, or the first line of an address under an empty blank for a name. An empty blank can
+also still take a piece of a value on its own line, as a price does if its row is just `Office 365`.
+
 ## Headers and footers
 Each nonblank line of the `--margins` file describes one header or footer, which is called a margin.
 

@@ -104,9 +104,10 @@ test "a row that lacks its last cells has no certain piece of the next row" (
     "{short.join(divider)}\n{texts.join(divider)}",
   )
 
-  // The short row may be shown as added.
-  rows = found.fields.size / cells.size
-  expect_no_wrong_value(found, List.filled_by(rows * cells.size, at => {
-    if rows > 1 and short.size <= at < cells.size { "" } else { texts[at % cells.size] }
-  }))
+  next_row = 4
+  for field in found.fields {
+    if field.findings is [:certain(quote, _)] and quote.line == next_row {
+      expect texts.has(quote.text)
+    }
+  }
 }

@@ -17,6 +17,8 @@ pub table Kind | is_free: Bool {
 // Spaces may set an amount's thousands apart, so another blank could take a part of one.
 pub fn Kind.is_amount(self) -> Bool { self is :number | :money }
 
+pub fn Kind.takes_words(self) -> Bool { self is :text | :passage }
+
 // `readings` has each thing that a value could mean, in a standard form. Only a value such as
 // 03/04/2026 or 1.200 has more than one.
 pub data Meaning { readings: List<Text>, currency: Text? = none }

@@ -7,6 +7,7 @@ import ./layout
 import ./margins { Margin, Mention }
 import ./moves { Move, Pairing }
 import ./overruns
+import ./pieces
 import ./quote { Quote, Span }
 import ./seams
 import ./search { Alignment }
@@ -132,6 +133,7 @@ pub fn fields(pairing: Pairing, alignment: Alignment, changes: [Change]) -> List
   doubt_seams(edit visits, pairing.form)
   notes = TokenNotes(pairing, alignment, changes)
   doubt_wrapped_rows(edit visits, pairing.form, alignment.path, notes)
+  doubt_layout(edit visits, pairing.form)
 
   var found = Map<Text, Field>(), starts = Map<Text, List<Size>>()
   for at, visit in visits {
@@ -300,6 +302,15 @@ fn doubt_wrapped_rows(edit visits: [Visit], form: Form, path: [Move], notes: Tok
   )
   for at, stretch in disputed {
     if stretch is some(span) { visits[at].add_rival(span) }
+  }
+}
+
+fn doubt_layout(edit visits: [Visit], form: Form) {
+  claim every at, visit in visits { visit.span == (old visits)[at].span }
+
+  sides = visits.map(visit => visit.side())
+  for dispute in pieces.disputes(form, sides) {
+    for at in dispute.values.first..dispute.values.end { visits[at].add_rival(dispute.stretch) }
   }
 }
 

@@ -8,6 +8,28 @@ import ./tokens { Token }
 
 pub data Side { blank: Blank, span: Span }
 
+pub fn Side.meets(self, next: Side) -> Bool { @span.end == next.span.first }
+
+// The template's, after this blank or before the next. A clause may be left out between the two.
+pub fn Side.line_breaks_to(self, next: Side) -> Int {
+  after = if @blank.position.ends_paragraph { 2 } else if @blank.ends_line() { 1 } else { 0 }
+  breaks = max(after, next.blank.position.line_breaks)
+
+  // A blank line at either end of a repeat isn't one between its rows.
+  if @blank.is_repeated and next.blank.is_repeated { min(breaks, 1) } else { breaks }
+}
+
+// A date, a percentage or an amount with a currency is unlikely to end a name.
+pub fn Side.could_be_in_name(self, found: [Token]) -> Bool {
+  value = found[@span.first..@span.end]
+  not value.is_empty()
+    and (@blank.kind.is_free
+      or (@blank.kind.is_amount() and value.all(token => token.class is :number)))
+}
+
+// Some neighboring values, any of which could have these tokens. `values` has their indexes.
+pub data Dispute { values: Span, stretch: Span }
+
 // Returns the tokens that could belong to either value. Neither value is empty.
 pub fn disputed(found: [Token], left: Side, right: Side) -> Span? {
   (free, typed) = if left.blank.kind.is_free { (left, right) } else { (right, left) }

@@ -36,6 +36,7 @@ pub data Blank {
 pub data Position {
   before: Size,
   after: Size,
+  line_breaks: Int,  // Just before it, even if one looks like a wrap, as the longest line's does.
   starts_column: Bool,
   is_in_table: Bool,
   starts_paragraph: Bool,
@@ -115,6 +116,7 @@ fn positions_in_lines(wording: [Token]) -> List<Position> {
       positions.push(Position {
         before,
         after,
+        line_breaks: token.gap.line_breaks(),
         starts_column: token.gap is :spacing,
         is_in_table: token.is_in_table,
         starts_paragraph: token.gap is :paragraph,

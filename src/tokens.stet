@@ -17,6 +17,11 @@ pub table Gap | breaks_line: Bool | is_deliberate: Bool {
   paragraph   | true              | true
 }
 
+// Any number of blank lines count as one.
+pub fn Gap.line_breaks(self) -> Int {
+  if self is :paragraph { 2 } else if @breaks_line { 1 } else { 0 }
+}
+
 pub data Token {
   key: Text,  // What it's compared by: its text, less differences that are only typography.
   class: Class,
@@ -31,6 +36,8 @@ pub data Token {
   // It starts a line beside a table's row, but the line before is full, so a cell may go on here.
   may_continue_cell: Bool = false,
 }
+
+pub fn Token.follows_full_line(self) -> Bool { @gap is :wrap or @may_continue_cell }
 
 pub fn Token.is_lowercase(self) -> Bool {
   @key.chars.first() is some(letter) and unicode.is_lower(letter)

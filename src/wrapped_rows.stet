@@ -7,7 +7,6 @@ import ./layout
 import ./quote { Span }
 import ./seams { Side }
 import ./template { Position }
-import ./tokens { Token }
 
 // What's in one of the template's lines. `values` has the indexes, and `span` the tokens.
 data Row { values: Span, span: Span, may_be_wrapped: Bool }
@@ -28,7 +27,7 @@ pub fn disputed(
     for at in row.values.first..row.values.end {
       for cut in cuts(form, values[at]) {
         sides = near.filter(side => side.span.first <= cut <= side.span.end)
-        may_be_rest = added.has(cut) and follows_full_line(form.tokens[cut])
+        may_be_rest = added.has(cut) and form.tokens[cut].follows_full_line()
 
         // A line that's only a row by a cut at a space may be the rest of the row beside it.
         suspects = if form.tokens[cut].gap.breaks_line { sides[..] } else { near }
@@ -57,8 +56,6 @@ fn cuts(form: Form, value: Side) -> List<Size> {
       and not is_between_rows(form, edge, value.blank.position)
   })
 }
-
-fn follows_full_line(token: Token) -> Bool { token.gap is :wrap or token.may_continue_cell }
 
 // Somebody may have added a cell to a row, and a | has two edges.
 const spare_edges = 2
