@@ -1113,3 +1113,31 @@ test "a copy that would need review only for its wrapping doesn't count toward t
       == CommandResult { stdout: "{run_by_id("a.txt").stdout}\nb.txt: copy of a.txt\n" }
   })
 }
+
+test "a value may go on below its own cell, or be typed below its label" with scenarios {
+  marked = `
+    Customer: {{customer}}        Vendor: {{vendor}}
+
+    PO number: {{po: code}}
+
+    {{payer}} will pay on signing.
+    `
+  source = """
+    Customer: Acme Global        Vendor: Initech
+                                         Holdings Ltd
+
+    PO number:
+    PO-77
+
+    Acme Holdings will pay on signing.
+    """
+  stdout = """
+    f.txt: follows t.txt
+      customer  certain  line 1  "Acme Global"
+      vendor    certain  line 1  "Initech\\n                                     Holdings Ltd"
+      po        certain  line 5  "PO-77"
+      payer     certain  line 7  "Acme Holdings"
+
+    """
+  expect_report(marked, source, CommandResult { stdout })
+}
