@@ -1,5 +1,5 @@
 // Tests that the rest of a cell doesn't pass for a part of another column's value.
-import ./helpers { read, statuses }
+import ./helpers { expect_no_wrong_value, read, read_middle, statuses }
 
 const parties = `Customer: {{customer}}        Vendor: {{vendor}}`
 
@@ -34,4 +34,49 @@ test "nor is the rest of a product a part of its billing" {
     """
   expect statuses(read(marked, source))
     == "review: ambiguous certain ambiguous certain certain certain"
+}
+
+// On blocks whose values are drawn first, and are each wrapped within a column.
+
+table Value | text: Str {
+  one_line  | "Initech"
+  two_lines | "Acme Global\nHoldings Ltd"
+  lowercase | "Bank\nof the West"
+  address   | "1 Main St\nBoston\nUSA"
+}
+
+data Cell { value: Value, is_passage: Bool }
+type Cells = List<Cell> where 2 <= it.size <= 3
+type Indent = Int where 0 <= it <= 8
+
+const labels: [Str] = ["Buyer:", "Seller:", "Agent:"]
+
+test "a value in a block is only certain if it's all of its cell, and no more" (
+  cells: Cells,
+  indent: Indent,
+) {
+  divider = each("    ", " | ")
+  blanks = List.filled_by(cells.size, at => {
+    "{labels[at]} \{\{c{at}: {if cells[at].is_passage { "passage" } else { "text" }}}}"
+  })
+
+  var lines = List<Text>()
+  while cells.any(cell => cell.value.text.lines().size > lines.size) {
+    parts = List.filled_by(cells.size, at => {
+      start = if lines.is_empty() { "{labels[at]} " } else { " ".repeat(indent) }
+      "{start}{cells[at].value.text.lines().get(lines.size) else ""}".pad_end(22)
+    })
+
+    lines.push(parts.join(divider))
+  }
+
+  found = read_middle(blanks.join(divider), lines.join("\n"))
+  expect_no_wrong_value(found, cells.map(cell => cell.value.text))
+
+  // The last cell's own lines are no reason for doubt.
+  if divider != " | "
+      and cells[..cells.size - 1].all(cell => cell.value is :one_line)
+      and cells[cells.size - 1].value is not :address {
+    expect found.verdict() == :clean
+  }
 }
