@@ -83,6 +83,12 @@ blank. So a form that only runs two such lines together may need review, though 
 `PO number:` is, or the first line of an address under an empty blank for a name. An empty blank can
 also still take a piece of a value on its own line, as a price does if its row is just `Office 365`.
 
+**The rest of a cell.** If a line has `text` or `passage` values in several cells, and one goes on
+to a line that starts left of its cell, they're all ambiguous. So are a text and a later cell's
+value that's only an indented line below that text, unless it's a date, a percentage or an amount
+with a currency. *The limit:* cells that are only one or two spaces apart count as one, and a tab
+counts as four spaces. If the right cell is empty, a next line that isn't indented is its value.
+
 ## Headers and footers
 Each nonblank line of the `--margins` file describes one header or footer, which is called a margin.
 

@@ -102,10 +102,15 @@ fn describe_line(line: [Token], first: Size) -> Line {
   }
 }
 
-fn end_column(token: Token) -> Int { token.column + token.width }
+pub fn end_column(token: Token) -> Int { token.column + token.width }
 
 fn has_column_gap(before: Token, token: Token) -> Bool {
   not token.gap.breaks_line and token.column - end_column(before) >= column_gap
+}
+
+// The first token of the line that has this one.
+pub fn line_start(found: [Token], at: Size) -> Size {
+  found[..=at].find_last_where(token => token.gap.breaks_line) else panic("a text starts a line")
 }
 
 // If a table's cell starts at this token, returns where it ends. A line by itself is one cell.

@@ -1,6 +1,7 @@
 // Recovers the fields and the optional clauses from an alignment.
 import ./amounts
 import ./changes { Change, Wording }
+import ./columns
 import ./fields { Field, Finding }
 import ./form { Form }
 import ./layout
@@ -133,7 +134,7 @@ pub fn fields(pairing: Pairing, alignment: Alignment, changes: [Change]) -> List
   doubt_seams(edit visits, pairing.form)
   notes = TokenNotes(pairing, alignment, changes)
   doubt_wrapped_rows(edit visits, pairing.form, alignment.path, notes)
-  doubt_layout(edit visits, pairing.form)
+  doubt_layout(edit visits, pairing.form, notes)
 
   var found = Map<Text, Field>(), starts = Map<Text, List<Size>>()
   for at, visit in visits {
@@ -305,11 +306,16 @@ fn doubt_wrapped_rows(edit visits: [Visit], form: Form, path: [Move], notes: Tok
   }
 }
 
-fn doubt_layout(edit visits: [Visit], form: Form) {
+fn doubt_layout(edit visits: [Visit], form: Form, notes: TokenNotes) {
   claim every at, visit in visits { visit.span == (old visits)[at].span }
 
   sides = visits.map(visit => visit.side())
-  for dispute in pieces.disputes(form, sides) {
+  in_columns = columns.disputes(
+    form.tokens,
+    sides,
+    at => (visits[at].doubtful_span(form, notes) else visits[at].span).end,
+  )
+  for dispute in in_columns + pieces.disputes(form, sides) {
     for at in dispute.values.first..dispute.values.end { visits[at].add_rival(dispute.stretch) }
   }
 }
