@@ -317,3 +317,27 @@ test "a table that's wrapped at another width can be a copy, whatever that leave
 
   expect summaries[0].covers(summaries[1])
 }
+
+test "a line with a label gives no certain value, and leaves the real rows as they were" (
+  filled: Table,
+  label: Row,
+  place: u8,
+) {
+  at = Int(place) % (filled.rows.size + 1)
+  name = each("Total:", "Amount due :", "合計：")
+  var lines = filled.rows.map(row => filled.line(column => row.cell(column)))
+  lines.insert(at, filled.line(column => if column is :product {
+    name
+  } else {
+    label.cell(column)
+  }))
+
+  var expected = List<Text>()
+  for index, line in lines {
+    for cell in line.split_text(filled.divider.text) {
+      expected.push(if index == at { "?{cell}" } else { cell })
+    }
+  }
+
+  expect shown(filled.read(filled.document(lines.join("\n")))).values() == expected
+}
