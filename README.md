@@ -89,6 +89,11 @@ value that's only an indented line below that text, unless it's a date, a percen
 with a currency. *The limit:* cells that are only one or two spaces apart count as one, and a tab
 counts as four spaces. If the right cell is empty, a next line that isn't indented is its value.
 
+**A label among the rows.** If a `text` value in a repeat's row ends in a colon, as a second
+`Total:` does, each value of that row is ambiguous, within its own text. So are those of any rows
+inside it. *The limit:* `Total $900` has no colon, so it still passes for a row. So does
+`Total: $900` if the template's row has that colon.
+
 ## Headers and footers
 Each nonblank line of the `--margins` file describes one header or footer, which is called a margin.
 

@@ -22,6 +22,7 @@ pub data Clause { name: Text, presence: Presence }
 // One visit of the best reading to a blank. The span of one that was left empty is empty too.
 data Visit {
   name: Text,  // With its rows, as in items[2].price.
+  row: Text,   // As in "items[2].", or empty outside a repeat.
   step: Size,
   blank: Blank,
   span: Span,
@@ -135,6 +136,7 @@ pub fn fields(pairing: Pairing, alignment: Alignment, changes: [Change]) -> List
   notes = TokenNotes(pairing, alignment, changes)
   doubt_wrapped_rows(edit visits, pairing.form, alignment.path, notes)
   doubt_layout(edit visits, pairing.form, notes)
+  doubt_labeled_rows(edit visits, pairing.form)
 
   var found = Map<Text, Field>(), starts = Map<Text, List<Size>>()
   for at, visit in visits {
@@ -242,7 +244,8 @@ fn list_visits(pairing: Pairing, path: [Move]) -> List<Visit> {
 
       :blank(blank) = template.steps[step].role else continue
       span = Span { first: move.from.token, end: move.to.token }
-      visits.push(Visit { name: rows.qualify(blank.name, blank.row_depth), step, blank, span })
+      (name, row) = (rows.qualify(blank.name, blank.row_depth), rows.qualify("", rows.open.size))
+      visits.push(Visit { name, row, step, blank, span })
     }
   }
 
@@ -318,6 +321,27 @@ fn doubt_layout(edit visits: [Visit], form: Form, notes: TokenNotes) {
   for dispute in in_columns + pieces.disputes(form, sides) {
     for at in dispute.values.first..dispute.values.end { visits[at].add_rival(dispute.stretch) }
   }
+}
+
+// A text that ends in a colon is likely a label, such as a second "Total:", and its line no row.
+fn doubt_labeled_rows(edit visits: [Visit], form: Form) {
+  claim every at, visit in visits { visit.span == (old visits)[at].span }
+
+  for at in 0..visits.size {
+    if not visits[at].is_label_in_row(form) { continue }
+    row = copy visits[at].row
+    first = (visits[..at].find_last_where(visit => not visit.row.starts_with(row)) else -1) + 1
+    for edit visit in visits[first..] {
+      if not visit.row.starts_with(row) { break }
+      if not visit.span.is_empty() { visit.add_rival(visit.span) }
+    }
+  }
+}
+
+fn Visit.is_label_in_row(self, form: Form) -> Bool {
+  @blank.is_repeated
+    and @blank.kind is :text
+    and form.tokens[@span.first..@span.end].last()?.key is some(":" | "：")
 }
 
 // What's known about each token of the form.

@@ -280,3 +280,16 @@ test "wording or a currency doesn't make a part of an amount certain if the whol
   expect read(`Pay {{a: money}} {{b}} {{c: money}}.`, "Pay 250 € 7 000.")[1..]
     == ["b ambiguous=7", "c ambiguous=7 000"]
 }
+
+test "a label puts its own row in doubt, with the rows inside it, and nothing else" {
+  marked = `To {{who}};{{repeat sites}} site {{site}} has{{repeat loads}} load {{load}} at {{fee: money}};{{end}}{{end}}`
+  expect read(marked, "To Ann:; site A: has load B at $1; site C has load D: at $2; load E at $3;")
+      .filter(line => line.contains("ambiguous"))
+    == [
+      "sites[1].site ambiguous=A:",
+      "sites[1].loads[1].load ambiguous=B",
+      "sites[1].loads[1].fee ambiguous=$1",
+      "sites[2].loads[1].load ambiguous=D:",
+      "sites[2].loads[1].fee ambiguous=$2",
+    ]
+}
