@@ -1175,3 +1175,25 @@ test "a second total isn't a certain row" with scenarios {
     """
   expect_report(marked, source, CommandResult { exit_code: 1, stdout })
 }
+
+test "an amount has the currency in its own cell, and not the one before" with scenarios {
+  stdout = """
+    a.txt: follows t.txt
+      local  certain  line 1  "550"
+
+    b.txt: follows t.txt, but needs review
+      local  conflict  line 1  "550"
+                       line 3  "550 EUR"
+
+    """
+  sources = ["USD", "EUR"].map(
+    code => "Fee: 500 EUR    550 USD\n\nCustomer will pay 550 {code} on signing.\n"
+  )
+  with_orders(sources, () => {
+    write_file(
+      "t.txt",
+      `Fee: 500 EUR    {{local: money}} USD` + "\n\n" + `Customer will pay {{local}} on signing.`,
+    )
+    expect run_command("--templates t.txt a.txt b.txt") == CommandResult { exit_code: 1, stdout }
+  })
+}
