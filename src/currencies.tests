@@ -1,5 +1,6 @@
 // Tests that an amount doesn't get the currency of a neighbor on another line or in another cell.
-import ./helpers { read, statuses }
+import ./helpers { expect_no_wrong_value, read, read_middle, statuses }
+import ./reading { Reading }
 
 test "a name doesn't lose a word that's also a currency" {
   (marked, source) = each(
@@ -8,4 +9,62 @@ test "a name doesn't lose a word that's also a currency" {
     (`Buy {{product}}    {{fee: money}}`, "Buy Precision CAD    $500"),
   )
   expect statuses(read(marked.replace(`\n`, "\n"), source)) == "review: ambiguous ambiguous"
+}
+
+// On an amount with a currency of its own, beside a neighbor that has another at that edge.
+
+table Style | before: Str | after: Str | currency: Str {
+  symbol    | "$"         | ""         | "$"
+  prefix    | "GBP "      | ""         | "GBP"
+  suffix    | ""          | " USD"     | "USD"
+  bare      | ""          | ""         | "none"
+}
+
+table Neighbor | text: Str         | is_before: Bool | is_amount: Bool {
+  name_before  | "Solid Edge CAD"  | true            | false
+  name_after   | "CAD Systems Ltd" | false           | false
+  price_before | "900 EUR"         | true            | true
+  price_after  | "EUR 900"         | false           | true
+}
+
+const dividers: [Str] = ["\n", "\n\n", "  ", "    ", "\t", " | "]
+
+fn Neighbor.beside(self, text: Str, divider: Str, amount: Str) -> Text {
+  if @is_before { "Order {text}{divider}{amount} now" } else { "Order {amount}{divider}{text} now" }
+}
+
+fn Style.of(self, digits: Str) -> Text { "{@before}{digits}{@after}" }
+
+// In a short text every line looks full, and in an order form none of these does.
+fn read_both_ways(marked: Str, source: Str) -> List<Reading> {
+  [read(marked, source), read_middle(marked, source)]
+}
+
+test "an amount beside another value is only certain with its own currency" {
+  (neighbor, style, divider) = (each(Neighbor.all), each(Style.all), each(dividers))
+  kind = if neighbor.is_amount { each("text", "money") } else { each("text", "passage") }
+  amount = style.of("75")
+  marked = neighbor.beside("\{\{other: {kind}}}", divider, `{{fee: money}}`)
+  written: List<Str> = if neighbor.is_before {
+    [neighbor.text, amount]
+  } else {
+    [amount, neighbor.text]
+  }
+
+  for found in read_both_ways(marked, neighbor.beside(neighbor.text, divider, amount)) {
+    expect_no_wrong_value(found, written)
+  }
+}
+
+test "and it has its own if the template has both currencies" {
+  (neighbor, style, divider) = (each(Neighbor.all), each(Style.all), each(dividers))
+  marked = neighbor.beside(neighbor.text, divider, style.of(`{{fee: money}}`))
+
+  // As with "Total in CAD", the cell before may be a label that gives the currency.
+  is_label =
+    neighbor is :name_before and style is :bare | :symbol and divider is "  " | "    " | "\t"
+  for found in read_both_ways(marked, neighbor.beside(neighbor.text, divider, style.of("75"))) {
+    value = found.fields[0].value() else panic("it's certain")
+    expect (value.currency else "none") == if is_label { "CAD" } else { style.currency }
+  }
 }
