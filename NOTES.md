@@ -109,7 +109,10 @@
   Texts have to match, capitals and all, apart from wrapping and a final period. A line break
   between two Chinese or Japanese characters stands for no space.
 - A currency that the template has right beside a money blank is the amount's, unless the amount
-  names its own. Between two money blanks it goes with the closer one, or else with neither.
+  names its own. Between two money blanks it goes with the closer one, or else with neither. One
+  that's closer to a capitalized word stays with that word, unless they're before the blank on its
+  own line. Of two that are equally close, one that isn't beside a number or such a word wins, or
+  else the first.
 - A name that's used both inside and outside a repeat is one field, which every row has to agree
   with.
 - A date whose month is hyphenated over two lines is missing.

@@ -1,25 +1,68 @@
 // A template may give an amount's currency in its own wording, as in ${{total: money}}.
 import ./amounts
-import ./tokens { Token }
+import ./tokens { Gap, Token }
 
 // `wording` is a part of a template's line with no block mark in it, and has a money blank at `at`.
 pub fn beside(wording: [Token], is_money: [Bool], at: Size) -> Text? {
-  var before: Text? = none, after: Text? = none
+  var before: Candidate? = none, after: Candidate? = none
   for size in 1..=amounts.longest_currency {
     // Between two amounts, it belongs to the one that it's closer to.
     if at >= size and amounts.whole_currency(wording[at - size..at]) is some(currency) {
       is_shared = is_money.get(at - size - 1) == true
-      if not is_shared or spacing(wording[at]) < spacing(wording[at - size]) { before = currency }
+      candidate = Candidate {
+        currency,
+        gap: widest_gap(wording[at - size..=at]),
+        neighbor: word_at(wording, at - size - 1),
+        neighbor_gap: wording[at - size].gap,
+      }
+
+      // The cell before a blank may be its label, as "Total USD" is.
+      may_be_label = candidate.neighbor is :name and not candidate.gap.breaks_line
+      is_closer = not is_shared or spacing(wording[at]) < spacing(wording[at - size])
+      if is_closer and (may_be_label or not candidate.belongs_to_neighbor()) { before = candidate }
     }
 
     end = at + 1 + size
     if end <= wording.size and amounts.whole_currency(wording[at + 1..end]) is some(currency) {
       is_shared = is_money.get(end) == true
-      if not is_shared or spacing(wording[at + 1]) < spacing(wording[end]) { after = currency }
+      candidate = Candidate {
+        currency,
+        gap: widest_gap(wording[at..end]),
+        neighbor: word_at(wording, end),
+        neighbor_gap: wording.get(end)?.gap else :line,
+      }
+
+      is_closer = not is_shared or spacing(wording[at + 1]) < spacing(wording[end])
+      if is_closer and not candidate.belongs_to_neighbor() { after = candidate }
     }
   }
 
-  amounts.fuller_currency(before, after)
+  if before is some(first) and after is some(second) and second.distance() < first.distance() {
+    swap(edit before, edit after)
+  }
+
+  amounts.fuller_currency(before?.currency, after?.currency)
+}
+
+// A currency beside the blank. `gap` is between the two, and `neighbor` is on its other side.
+data Candidate { currency: Text, gap: Gap, neighbor: Word, neighbor_gap: Gap }
+
+// From the least likely to own a currency to the most.
+type Word = other | name | number
+
+fn word_at(wording: [Token], at: Int) -> Word {
+  token = wording.get(at) else return :other
+  if token.class is :number { :number } else if token.is_capitalized() { :name } else { :other }
+}
+
+fn Candidate.belongs_to_neighbor(self) -> Bool {
+  @neighbor is not :other and Int(@neighbor_gap) < Int(@gap)
+}
+
+fn Candidate.distance(self) -> (Int, Int) { (Int(@gap), Int(@neighbor)) }
+
+fn widest_gap(run: [Token]) -> Gap {
+  run[1..].max_by(token => Int(token.gap))?.gap else panic("it has a currency and a blank")
 }
 
 fn spacing(token: Token) -> Int {

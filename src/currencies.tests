@@ -68,3 +68,14 @@ test "and it has its own if the template has both currencies" {
     expect (value.currency else "none") == if is_label { "CAD" } else { style.currency }
   }
 }
+
+test "an amount keeps a currency that's only wrapped, or has a cell to itself" {
+  (marked, source) = each(
+    (`Buy {{product}} {{fee: money}} now`, "Buy the big Widget USD\n50 now"),
+    (`Buy {{product}}    {{fee: money}}`, "Buy Widget    USD    50"),
+    (`Buy {{product}}    USD    {{fee: money}}`, "Buy Widget    USD    50"),
+    (`Buy {{product}} for USD\n{{fee: money}} now`, "Buy Widget for USD 50 now"),
+  )
+  found = read(marked.replace(`\n`, "\n"), source)
+  expect found.verdict() == :clean and found.fields[1].value()?.currency == "USD"
+}

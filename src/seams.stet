@@ -39,7 +39,9 @@ pub fn disputed(found: [Token], left: Side, right: Side) -> Span? {
   between = found[left.span.end..right.span.first]
   if not between.is_empty() and amounts.whole_currency(between) is none { return none }
   edge = if left.blank.kind.is_free { left.span.end } else { right.span.first }
-  if found[edge].gap.is_deliberate or layout.divides_cells(found, edge) { return none }
+  if layout.divides_cells(found, edge) { return none }
+  if between.is_empty() and detached_currency(found, left, right) is some(part) { return part }
+  if found[edge].gap.is_deliberate { return none }
 
   cut = if left.blank.kind.is_free { prefix(found, free, typed) } else { scale(found, typed, free) }
   if cut is not none or free.blank.kind is not :text { return cut }
@@ -57,6 +59,35 @@ pub fn disputed(found: [Token], left: Side, right: Side) -> Span? {
   // Where a column should start, the 365 of "Office 365" may be the name's, and its cell empty.
   is_mid_cell = right.blank.position.starts_column and found[edge].is_in_table
   if is_bare_number and is_mid_cell { typed.span } else { none }
+}
+
+// An amount's currency, if it's on the free value's line or in its cell, as in "CAD Systems".
+fn detached_currency(found: [Token], left: Side, right: Side) -> Span? {
+  seam = right.span.first
+  is_left = left.blank.kind is :money
+  if not is_left and right.blank.kind is not :money { return none }
+  (currency, inner) = if is_left { (seam - 1, seam - 1) } else { (seam, seam + 1) }
+  if amounts.currency_of(found[currency].key) is none { return none }
+
+  if is_likelier_seam(found, inner, left, right) {
+    Span { first: currency, end: currency + 1 }
+  } else {
+    none
+  }
+}
+
+// Whether two values look at least as likely to meet before `at` as where the reading has them.
+fn is_likelier_seam(found: [Token], at: Size, left: Side, right: Side) -> Bool {
+  (gap, seam) = (found[at].gap, found[right.span.first].gap)
+  wants_line = left.line_breaks_to(right) > 0
+  if layout.divides_cells(found, at) { return not (wants_line and seam.breaks_line) }
+
+  // Within one of the template's cells, a wrap or a second space is no reason for doubt.
+  lacks_column = right.blank.position.starts_column and seam is not :spacing
+  is_meant = gap.is_deliberate and not found[at].follows_full_line()
+  gap is not :touching | :space
+    and Int(gap) >= Int(seam)
+    and (wants_line or lacks_column or is_meant)
 }
 
 // The free value's last token, if it may be a minus sign or the C of C$.
