@@ -119,3 +119,28 @@ test "the same words in other cells aren't covered" {
   (first, later) = (summarize(sources[0], [wording]), summarize(sources[1], [wording]))
   expect first.words == later.words and not first.covers(later)
 }
+
+fn covers_under(wording: Str, first: Str, later: Str) -> Bool {
+  wordings = [wording.replace(`\n`, "\n")]
+  summarize(first, wordings).covers(summarize(later, wordings))
+}
+
+test "a waiver of one fee doesn't cover a waiver of another" {
+  expect not covers_under(
+    `Setup costs {{setup: money}}.\n\nHosting costs {{hosting: money}}.`,
+    "Setup costs $100. This fee is waived.\n\nHosting costs $90,000.",
+    "Setup costs $100.\n\nHosting costs $90,000. This fee is waived.",
+  )
+}
+
+test "a draft with two totals or other wording doesn't cover the clean form" {
+  expect not covers(each(Edit.conflict, :altered).of(original), original)
+}
+
+test "an unclear date doesn't excuse the same words in other cells" {
+  expect not covers_under(
+    `Start: {{start: date}}\n\nPro    {{seats: number}}    {{price: money}}`,
+    "Start: 03/04/2026\n\nPro    1    200 500 €",
+    "Start: 03/04/2026\n\nPro    1 200    500 €",
+  )
+}
