@@ -54,7 +54,7 @@ pub spec fn Finding.shows(self, form: Form, token: Int) -> Bool {
   self is :certain(quote, _) | :reworded(quote, _) | :ambiguous(quote) and quote.shows(form, token)
 }
 
-fn disagree(a: Finding, b: Finding) -> Bool {
+pub fn disagree(a: Finding, b: Finding) -> Bool {
   a.meaning() is some(ours) and b.meaning() is some(theirs) and not ours.agrees_with(theirs)
 }
 

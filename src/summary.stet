@@ -138,3 +138,28 @@ pub proof fn no_change_is_hidden(
     if ours.covers(theirs) { ours.words == theirs.words }
   }
 }
+
+// If a field is certain in a copy, the form that it names has no other value for it.
+pub proof fn no_certain_value_disagrees(
+  first_form: Form,
+  first: Reading,
+  later_form: Form,
+  later: Reading,
+  name: Text,
+) {
+  require every field in later.fields {
+    if field.name == name { field.status() is :certain }
+  }
+
+  claim if Summary(first_form, first) returns ours and Summary(later_form, later) returns theirs {
+    every shown in first.fields {
+      every hidden in later.fields {
+        if ours.covers(theirs) and shown.name == name and hidden.name == name {
+          every a in shown.findings {
+            every b in hidden.findings { not fields.disagree(a, b) }
+          }
+        }
+      }
+    }
+  }
+}

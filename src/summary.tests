@@ -144,3 +144,68 @@ test "an unclear date doesn't excuse the same words in other cells" {
     "Start: 03/04/2026\n\nPro    1 200    500 €",
   )
 }
+
+// On two drawn versions of an order, whose sections can each have the same edits.
+
+table Terms | text: Str {
+  kept      | "Fees are not refundable."
+  altered   | "Fees are refundable."
+  removed   | ""
+  preceded  | "This fee is waived. Fees are not refundable."
+  followed  | "Fees are not refundable. This fee is waived."
+}
+
+table Fee | text: Str {
+  low     | "$500"
+  high    | "$900"
+}
+
+table Cells | text: Str {
+  few       | "1    200 500 €"
+  many      | "1 200    500 €"
+}
+
+data Version { terms: [Terms; 3], fees: [Fee; 2], cells: Cells, is_date_clear: Bool }
+
+const sections = `
+  Start: {{start: date}}
+
+  Pro    {{seats: number}}    {{price: money}}
+
+  {{repeat sites}}
+  Setup at {{site: code}} is included. Fees are not refundable.
+  {{end}}
+
+  Hosting costs {{fee: money}}. Fees are not refundable.
+
+  Customer will pay {{fee}} for it on signing this order.
+  `
+
+fn Version.text(self) -> Text {
+  """
+    Start: {if @is_date_clear { "2026-03-04" } else { "03/04/2026" }}
+
+    Pro    {@cells.text}
+
+    Setup at A is included. {@terms[0].text}
+    Setup at B is included. {@terms[1].text}
+
+    Hosting costs {@fees[0].text}. {@terms[2].text}
+
+    Customer will pay {@fees[1].text} for it on signing this order.
+    """
+}
+
+test "one version covers another exactly if they say the same" (first: Version, drawn: Version) {
+  [a, b, c] = first.terms
+  later = each(
+    first,
+    Version { ..first, terms: each(drawn.terms, [b, a, c], [a, c, b]) },
+    Version { ..first, fees: drawn.fees },
+    Version { ..first, cells: drawn.cells },
+  )
+
+  // A final zero gives it other words, though not another meaning.
+  source = later.text().replace(" €", each(" €", ",00 €")).replace(" is ", "\nis ")
+  expect covers_under(sections, first.text(), source) == (first == later)
+}
