@@ -32,6 +32,7 @@
 15. A copy always names an earlier form that has its ID and is reported in full.
 16. Without `--id`, no form is a copy, and every form is reported in full.
 17. An empty blank never gets a certain value from a piece of the value on the next line.
+18. A copy never has a certain value that disagrees with the form that it names.
 
 ## Other rules
 - Spacing, curly quotes, kinds of dash, ligatures and the length of a line such as `_____` aren't
@@ -121,12 +122,13 @@
   read is named on standard error, and the others are still reported. A folder that's empty or can't
   be listed stops the run. A file that's named twice is read twice, so a form is reported twice, or
   as a copy of itself, and a template ties with itself.
-- A form is only a copy if the earlier form's report shows all that its own would: its template,
-  ties, values, rows, clauses, changes, conflicts, margins and broken pages. Another template, a
-  clause or a row more or less, and `USD 900` for `$900` are differences. `$900.00` for `$900` isn't,
-  and nor is lacking a change or a margin that the earlier form has.
-- If two forms have the same words, margins apart, and either needs review, then differences in
-  their values, rows, clauses and changes are put down to wrapping. The later one is still a copy.
-- If several forms with one ID are reported in full, a copy names the first that shows all it has.
+- A form is only a copy if it has the earlier form's template, rows, clauses and conflicts, the same
+  value in each blank, and the same changes in the same places. The earlier report also has to show
+  its ties, margins and broken pages. `USD 900` for `$900` is a difference, and `$900.00` isn't.
+- If two forms have the same words, margins apart, and either has something ambiguous or their
+  changes differ, that's put down to wrapping, and the later one is still a copy. It may then lack a
+  conflict in a field that it has an ambiguous blank for. But a value that it's sure of has to be the
+  earlier form's, so a false row that puts the later rows' numbers off is a difference.
+- If several forms with one ID are reported in full, a copy names the first that says the same.
 - Only a `code` field is an ID. If a form's template gives that name another type, it has no ID.
 - In CSV, a cell that a spreadsheet would run as a formula has a `'` put before it.

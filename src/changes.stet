@@ -7,18 +7,20 @@ import ./template { Step, Template }
 import ./tokens { Token }
 import ./walks
 
+// A change's `place` counts the template's words and the values that the form has before it, so
+// it's the same however the form is wrapped, and however those values are written.
 pub type Change =
   | added(Wording)
-  | removed(expected: Text, line: Int)  // `line` is where the form would have had it.
+  | removed(expected: Text, line: Int, place: Size)  // `line` is where the form would have had it.
   | altered(expected: Text, found: Wording, redline: Text)
 
 // `text` is the quote's, less any margins in it.
-pub data Wording { span: Span, quote: Quote, text: Text }
+pub data Wording { span: Span, quote: Quote, text: Text, place: Size }
 
 pub spec fn Change.is_from(self, source: Str) -> Bool {
   match self {
     :added(found) | :altered(_, found, _) => found.quote.is_from(source)
-    :removed(_, _) => true
+    :removed(_, _, _) => true
   }
 }
 
@@ -27,7 +29,7 @@ pub spec fn Change.shows(self, form: Form, token: Int) -> Bool {
 }
 
 pub spec fn Change.expects(self, step: Step) -> Bool {
-  self is :removed(expected, _) | :altered(expected, _, _)
+  self is :removed(expected, _, _) | :altered(expected, _, _)
     and has_part(expected.bytes, step.text.bytes)
 }
 
@@ -55,6 +57,7 @@ pub fn find(pairing: Pairing, path: [Move]) -> List<Change> {
 
   var found = List<Change>()
   all = sentences(pairing, path)
+  matched = matched_tokens(pairing.template, path)
   for at, sentence in all {
     invariant every earlier in all[..at] {
       every move in earlier.moves {
@@ -64,10 +67,19 @@ pub fn find(pairing: Pairing, path: [Move]) -> List<Change> {
       }
     }
 
-    if sentence.change(pairing) is some(change) { found.push(change) }
+    if sentence.change(pairing, matched) is some(change) { found.push(change) }
   }
 
   found
+}
+
+// Each token that's one of the template's words, or starts a value.
+fn matched_tokens(template: Template, path: [Move]) -> List<Size> {
+  path
+    .filter(move => {
+      move.action is :keep | :fill and template.steps[move.from.step].role is not :inside_blank
+    })
+    .map(move => move.from.token)
 }
 
 // One of the template's sentences, or else some of what was added between two of them.
@@ -179,7 +191,7 @@ fn is_edit(move: Move, steps: [Step]) -> Bool {
       and steps[move.from.step..move.to.step].any(step => step.role is :word(_)))
 }
 
-fn Sentence.change(self, pairing: Pairing) -> Change? {
+fn Sentence.change(self, pairing: Pairing, matched: [Size]) -> Change? {
   proved require @is_sound()
   claim if result is some(change) { change.is_from(pairing.form.source) }
   claim every move in @moves {
@@ -203,12 +215,13 @@ fn Sentence.change(self, pairing: Pairing) -> Change? {
   if not @moves.any(move => is_edit(move, steps)) { return none }
 
   span = @span()
+  place = matched.partition_point(token => token < span.first)
   if not @has_tokens() {
     line = (form.tokens.get(span.first) else form.tokens.last())?.line else 1
-    return :removed(@expected(steps), line)
+    return :removed(@expected(steps), line, place)
   }
 
-  found = Wording { span, quote: Quote(form, span), text: form.without_margins(span) }
+  found = Wording { span, quote: Quote(form, span), text: form.without_margins(span), place }
   if @is_addition {
     :added(found)
   } else {

@@ -8,7 +8,7 @@ fn changes_in(marked: Str, source: Str) -> List<Text> {
   cost = search.cheapest(pairing, 100_000) else panic("any form can be read by any template")
   find(pairing, search.align(pairing, cost).path).map(change => match change {
     :added(found) => "{found.quote.line} + {found.quote.text}"
-    :removed(expected, line) => "{line} - {expected}"
+    :removed(expected, line, _) => "{line} - {expected}"
     :altered(_, found, redline) => "{found.quote.line} ~ {redline}"
   })
 }

@@ -139,13 +139,13 @@ fn blank_entry(finding: Finding, field_status: Status) -> BlankEntry {
 fn change_entry(change: Change) -> ChangeEntry {
   claim match change {
     :added(found) => result.found == found.quote and result.expected is none
-    :removed(expected, _) => result.found is none and result.expected == expected
+    :removed(expected, _, _) => result.found is none and result.expected == expected
     :altered(expected, found, _) => result.found == found.quote and result.expected == expected
   }
 
   match change {
     :added(found) => ChangeEntry { change: "added", line: found.quote.line, found: found.quote }
-    :removed(expected, line) => ChangeEntry { change: "removed", line, expected }
+    :removed(expected, line, _) => ChangeEntry { change: "removed", line, expected }
     :altered(expected, found, redline) => ChangeEntry {
       change: "altered",
       line: found.quote.line,

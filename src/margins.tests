@@ -28,7 +28,7 @@ test "a line that fits is a margin even if the template has it too" {
   source = "Draft\n\nFees are due in thirty days."
   found = read_paged(source, "Draft", source)
   expect found.margins.size == 1
-    and found.changes is [:removed(expected, 3)]
+    and found.changes is [:removed(expected, 3, _)]
     and expected == "Draft"
 }
 

@@ -380,7 +380,7 @@ fn TokenNotes.new(pairing: Pairing, alignment: Alignment, changes: [Change]) -> 
       :added(Wording { span, .. }) => notes.is_fragment[span.first..span.end].fill(
         not layout.is_statement(found[span.first..span.end])
       )
-      :removed(_, _) => {}
+      :removed(_, _, _) => {}
     }
   }
 

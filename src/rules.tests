@@ -140,7 +140,7 @@ test "an added sentence is the only change" (filled: Order, width: Width) {
 test "a removed sentence is the only change" (filled: Order, width: Width) {
   sentence = each("Fees are not refundable.", "New York law applies.")
   found = read(order, wrap(filled.text().replace(sentence, ""), width))
-  expect found.changes is [:removed(expected, _)] and expected == sentence
+  expect found.changes is [:removed(expected, _, _)] and expected == sentence
   expect certain_values(found) == filled.values()
 }
 

@@ -2,29 +2,30 @@
 import ./changes { Change }
 import ./fields { Field, Finding }
 import ./form { Form }
-import ./kinds
+import ./kinds { Meaning }
 import ./reading { Reading }
 import ./recover { Clause }
 import ./tokens
 
 pub type Summary {
   words: Text,  // All of the form but its margins, on one line.
-  is_clean: Bool,
   template: Text,
   tied_with: Set<Text>,
   conflicts: Set<Text>,  // The names of those fields.
+  doubts: Set<Text>,     // The names of the fields that have an ambiguous blank.
   margins: Set<Text>,
   broken_pages: Set<Text>,
-  row_fields: List<Text>,  // The names of the fields in repeats, which say what rows there are.
   clauses: List<Clause>,
-  values: Set<(Text, Value)>,     // Each blank's, with its field's name.
-  changes: Map<Difference, Int>,  // How often each was made.
+  blanks: List<(Text, Value)>,  // Those of the template, each with its field's name.
+  changes: List<Difference>,
+  meanings: Map<Text, Set<Meaning>>,  // All of each field's, even in a margin.
+  certain: Set<(Text, Meaning)>,      // Those that aren't in an altered sentence.
 }
 
 type Value = meaning(readings: List<Text>, currency: Text?) | somewhere_in(Text) | missing
 
 // Either side is empty for a sentence that was added or removed.
-data Difference { expected: Text, found: Text }
+data Difference { place: Size, expected: Text, found: Text }
 
 spec fn Summary.has_warnings_of(self, reading: Reading) -> Bool {
   @template == reading.template
@@ -42,72 +43,153 @@ spec fn has_conflict(reading: Reading, name: Str) -> Bool {
   any field in reading.fields { field.name == name and field.status() is :conflict }
 }
 
-pub fn Summary.new(form: Form, reading: Reading) -> Summary {
-  claim result.has_warnings_of(reading)
-  claim result.words == kinds.on_one_line(form.tokens)
-  claim result.changes.is_empty() == reading.changes.is_empty()
-
-  var changes = Map<Difference, Int>()
-  for change in reading.changes { changes.increment(difference(change)) }
-
-  conflicts = reading.fields.filter(field => field.status() is :conflict)
-  Summary {
-    words: kinds.on_one_line(form.tokens),
-    is_clean: reading.verdict() is :clean,
-    template: reading.template,
-    tied_with: Set.of(reading.tied_with),
-    conflicts: Set.of(conflicts.map(field => field.name)),
-    margins: Set.of(reading.margins.map(margin => unwrapped(margin.text))),
-    broken_pages: Set.of(reading.broken_pages),
-    row_fields: reading.fields.map(field => field.name).filter(name => name.has('[')),
-    clauses: reading.clauses,
-    values: Set.of(reading.fields.flat_map(field => named_values(field))),
-    changes,
+spec fn has_meanings(all: Map<Text, Set<Meaning>>, field: Field) -> Bool {
+  every finding in field.findings {
+    if finding.meaning() is some(meaning) {
+      all.get(field.name) is some(known) and known.has(meaning)
+    }
   }
 }
 
-// Whether someone who only reads this form's report misses nothing that the other's would show.
+spec fn has_certain(all: Set<(Text, Meaning)>, field: Field) -> Bool {
+  every finding in field.findings {
+    if finding is :certain(_, meaning) { all.has((field.name, meaning)) }
+  }
+}
+
+spec fn Summary.has_values_of(self, reading: Reading) -> Bool {
+  every field in reading.fields {
+    has_meanings(@meanings, field) and has_certain(@certain, field)
+  }
+    and every name in @doubts {
+      any field in reading.fields { field.name == name and has_doubt(field) }
+    }
+}
+
+pub fn Summary.new(form: Form, reading: Reading) -> Summary {
+  claim result.has_warnings_of(reading) and result.has_values_of(reading)
+  claim result.words == kinds.on_one_line(form.tokens)
+  claim result.changes.size == reading.changes.size
+
+  conflicts = reading.fields.filter(field => field.status() is :conflict)
+  doubts = reading.fields.filter(field => has_doubt(field))
+  Summary {
+    words: kinds.on_one_line(form.tokens),
+    template: reading.template,
+    tied_with: Set.of(reading.tied_with),
+    conflicts: Set.of(conflicts.map(field => field.name)),
+    doubts: Set.of(doubts.map(field => field.name)),
+    margins: Set.of(reading.margins.map(margin => unwrapped(margin.text))),
+    broken_pages: Set.of(reading.broken_pages),
+    clauses: reading.clauses,
+    blanks: list_blanks(form, reading.fields),
+    changes: reading.changes.map(change => difference(change)),
+    meanings: list_meanings(reading.fields),
+    certain: list_certain(reading.fields),
+  }
+}
+
+// Whether the other form says the same, so that someone who only reads this one's report misses
+// nothing.
 pub fn Summary.covers(self, other: Summary) -> Bool {
   @template == other.template
     and @tied_with.has_all(other.tied_with)
     and @conflicts.has_all(other.conflicts)
+    and @conflicts.all(name => other.conflicts.has(name) or other.doubts.has(name))
     and @margins.has_all(other.margins)
     and @broken_pages.has_all(other.broken_pages)
-    and (@covers_wording(other) or @is_rewrapping_of(other))
+    and (@has_wording_of(other) or @is_rewrapping_of(other))
+    and other.certain.all(((name, meaning)) => @allows(name, meaning))
 }
 
-// A wrap can leave a table's values in doubt, or show a false change. But if two forms are both
-// clean and their values differ, their spacing has put the same words in other cells.
+fn Summary.has_wording_of(self, other: Summary) -> Bool {
+  @blanks == other.blanks and @clauses == other.clauses and @changes == other.changes
+}
+
+// A wrap can leave values in doubt, or show a false change. If it did neither and the values still
+// differ, their spacing has put the same words in other cells.
 fn Summary.is_rewrapping_of(self, other: Summary) -> Bool {
-  not (@is_clean and other.is_clean) and @words == other.words
+  @words == other.words and (@is_in_doubt() or other.is_in_doubt() or @changes != other.changes)
 }
 
-fn Summary.covers_wording(self, other: Summary) -> Bool {
-  @values.has_all(other.values)
-    and @row_fields == other.row_fields
-    and @clauses == other.clauses
-    and other.changes.all((change, count) => @changes.get(change) is some(shown) and shown >= count)
+fn Summary.is_in_doubt(self) -> Bool {
+  not @doubts.is_empty() or @clauses.any(clause => clause.presence is :ambiguous)
 }
 
-fn named_values(field: Field) -> List<(Text, Value)> {
-  field.findings.map(finding => (field.name, value(finding)))
+// Whether a copy may be certain of this value. If this form has the field, it has to show that
+// value or leave room for it, and may only have another if it reports a conflict.
+fn Summary.allows(self, name: Str, value: Meaning) -> Bool {
+  ours = @meanings.get(name) else return true
+  is_shown = ours.any(meaning => meaning.agrees_with(value) and meaning.currency == value.currency)
+  (is_shown or @doubts.has(name))
+    and (@conflicts.has(name) or ours.all(meaning => meaning.agrees_with(value)))
+}
+
+fn has_doubt(field: Field) -> Bool { field.findings.any(finding => finding is :ambiguous(_)) }
+
+fn list_meanings(found: [Field]) -> Map<Text, Set<Meaning>> {
+  claim every field in found { has_meanings(result, field) }
+
+  var all = Map<Text, Set<Meaning>>()
+  for field in found {
+    for finding in field.findings {
+      if finding.meaning() is some(meaning) { all.get_or_insert(field.name, Set()).add(meaning) }
+    }
+  }
+
+  all
+}
+
+fn list_certain(found: [Field]) -> Set<(Text, Meaning)> {
+  claim every field in found { has_certain(result, field) }
+
+  var all = Set<(Text, Meaning)>()
+  for field in found {
+    for finding in field.findings {
+      if finding is :certain(_, meaning) { all.add((field.name, meaning)) }
+    }
+  }
+
+  all
+}
+
+fn list_blanks(form: Form, found: [Field]) -> List<(Text, Value)> {
+  in_margins =
+    Set.of(form.margins.flat_map(margin => margin.mentions.map(mention => mention.quote.start)))
+  var all = List<(Text, Value)>()
+  for field in found {
+    for finding in field.findings {
+      if finding.quote() is some(quote) and in_margins.has(quote.start) { continue }
+      all.push((field.name, value(form, finding)))
+    }
+  }
+
+  all
 }
 
 // Agreeing isn't enough, since a bare 900 agrees with €900 and doesn't show its currency.
-fn value(finding: Finding) -> Value {
+fn value(form: Form, finding: Finding) -> Value {
   match finding {
     :certain(_, meaning) | :reworded(_, meaning) =>
       :meaning(meaning.readings.map(text => copy text.trim_suffix(".")), meaning.currency)
-    :ambiguous(within) => :somewhere_in(unwrapped(within.text))
+    :ambiguous(within) => {
+      first = form.tokens.partition_point(token => token.start < within.start)
+      end = form.tokens.partition_point(token => token.start < within.end)
+      :somewhere_in(kinds.on_one_line(form.tokens[first..end]))
+    }
     :missing => :missing
   }
 }
 
 fn difference(change: Change) -> Difference {
   match change {
-    :added(found) => Difference { expected: "", found: unwrapped(found.text) }
-    :removed(expected, _) => Difference { expected, found: "" }
-    :altered(expected, found, _) => Difference { expected, found: unwrapped(found.text) }
+    :added(found) => Difference { place: found.place, expected: "", found: unwrapped(found.text) }
+    :removed(expected, _, place) => Difference { place, expected, found: "" }
+    :altered(expected, found, _) => Difference {
+      place: found.place,
+      expected,
+      found: unwrapped(found.text),
+    }
   }
 }
 
@@ -141,25 +223,29 @@ pub proof fn no_change_is_hidden(
 
 // If a field is certain in a copy, the form that it names has no other value for it.
 pub proof fn no_certain_value_disagrees(
-  first_form: Form,
+  ours: Summary,
   first: Reading,
-  later_form: Form,
+  theirs: Summary,
   later: Reading,
   name: Text,
 ) {
+  require ours.has_values_of(first), theirs.has_values_of(later), theirs.has_warnings_of(later)
+  require ours.covers(theirs)
   require every field in later.fields {
     if field.name == name { field.status() is :certain }
   }
 
-  claim if Summary(first_form, first) returns ours and Summary(later_form, later) returns theirs {
-    every shown in first.fields {
-      every hidden in later.fields {
-        if ours.covers(theirs) and shown.name == name and hidden.name == name {
-          every a in shown.findings {
-            every b in hidden.findings { not fields.disagree(a, b) }
-          }
+  claim every shown in first.fields {
+    every hidden in later.fields {
+      if shown.name == name and hidden.name == name {
+        every a in shown.findings {
+          every b in hidden.findings { not fields.disagree(a, b) }
         }
       }
     }
   }
+
+  prove not theirs.conflicts.has(name)
+  prove not theirs.doubts.has(name)
+  prove not ours.conflicts.has(name)
 }

@@ -70,19 +70,12 @@ test "a form with an edit is only covered by a report that shows that edit" {
   edited = made.of(original)
   expect not covers(original, edited)
   expect covers(edited, edited.replace(" on signing", "\non  signing").replace("Q-17", "Q-\n17"))
-  for other in Edit.all {
-    // A report of $900 in conflict with $950 does show the other total.
-    is_shown = other == made or (other, made) is (:conflict, :other_total)
-    expect covers(other.of(original), edited) == is_shown
-  }
+  for other in Edit.all { expect covers(other.of(original), edited) == (other == made) }
 }
 
-test "a form may lack a change or a margin that the first has, but not a row or a clause" {
-  for made in [Edit.added, :altered, :removed, :stamp, :footer] {
-    expect covers(made.of(original), original)
-  }
-
-  for made in [Edit.row_added, :clause] { expect not covers(made.of(original), original) }
+test "a form may lack a margin that the first has, but nothing else" {
+  made = each(Edit.all)
+  expect covers(made.of(original), original) == (made is :stamp | :footer)
 }
 
 test "a value may be written in another way, if that says nothing more" {
@@ -208,4 +201,13 @@ test "one version covers another exactly if they say the same" (first: Version, 
   // A final zero gives it other words, though not another meaning.
   source = later.text().replace(" €", each(" €", ",00 €")).replace(" is ", "\nis ")
   expect covers_under(sections, first.text(), source) == (first == later)
+}
+
+test "the same words excuse a false change, or a conflict that a wrap leaves in doubt" {
+  wording = `PO: {{po: code}}\n\nCustomer: {{name}}\n\nFees are due from {{name}} on the first day of the term.`
+  source =
+    "PO: ab-cd\n\nCustomer: Acme Holdings\n\nFees are due from Globex on the first day of the term."
+  (false_change, doubt) = (source.replace("ab-", "ab-\n"), source.replace("Acme ", "Acme\n"))
+  expect covers_under(wording, source, each(false_change, doubt))
+  expect not covers_under(wording, doubt, source)
 }

@@ -306,16 +306,41 @@ test "the digits that end a code are no part of the quantity below them" {
   expect found.verdict() == :clean
 }
 
+// Returns whether the second is a copy of the first.
+fn expect_copy_unless_values_differ(filled: Table, widths: (Width, Width)) -> Bool {
+  (first, later) = (wrap(filled.source(), widths.0), wrap(filled.source(), widths.1))
+  (ours, theirs) = (filled.read(first), filled.read(later))
+  values = Map.of(ours.fields, field => (field.name, field.value()))
+  values_differ = theirs.fields.any(field => {
+    values.get(field.name) is some(some(one)) and field.value() is some(other) and one != other
+  })
+
+  is_copy = Summary(Form(first), ours).covers(Summary(Form(later), theirs))
+  expect is_copy != values_differ
+  is_copy
+}
+
 test "a table that's wrapped at another width can be a copy, whatever that leaves in doubt" (
   filled: Table,
   widths: (Width, Width),
 ) {
-  summaries = [widths.0, widths.1].map(width => {
-    source = wrap(filled.source(), width)
-    Summary(Form(source), filled.read(source))
-  })
+  _ = expect_copy_unless_values_differ(filled, widths)
+}
 
-  expect summaries[0].covers(summaries[1])
+test "but not if a false row gives a later row's certain values another number" {
+  (huge, five) =
+    (Amount { digits: :billions, style: :crowns }, Amount { digits: :few, style: :bare })
+  first = Row { product: :long, quantity: :written(:billions), unit: huge, amount: huge }
+  second = Row {
+    ..first,
+    product: :ends_in_digits,
+    unit: five,
+    amount: Amount { digits: :spaced, style: :dollars },
+  }
+
+  third = Row { ..second, quantity: :written(:commas), amount: Amount { ..five, style: :crowns } }
+  filled = Table { order: :product_first, divider: :tab, rows: [first, second, third] }
+  expect not expect_copy_unless_values_differ(filled, (20, 23))
 }
 
 test "a line with a label gives no certain value, and leaves the real rows as they were" (

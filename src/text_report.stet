@@ -81,7 +81,7 @@ fn runs_over(value: Quote, margins: [Quote]) -> Bool {
 fn describe(change: Change) -> Text {
   match change {
     :added(found) => "added at line {found.quote.line}: {unicode.words(found.text).join(" ")}"
-    :removed(expected, line) => "removed at line {line}: {expected}"
+    :removed(expected, line, _) => "removed at line {line}: {expected}"
     :altered(_, found, redline) => "altered at line {found.quote.line}: {redline}"
   }
 }

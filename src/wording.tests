@@ -84,7 +84,7 @@ fn unmarked(redline: Str, open: Str, close: Str) -> Text {
 fn removed_words(change: Change) -> List<Text> {
   match change {
     :added(_) => []
-    :removed(expected, _) => fixed_words(expected)
+    :removed(expected, _, _) => fixed_words(expected)
     :altered(_, _, redline) => fixed_words(marked_parts(redline, "[-", "-]"))
   }
 }
@@ -221,7 +221,7 @@ test "all three reports show each value with its status, and each change" (edits
   for at, change in found.changes {
     (expected, text, shown): (Text, Text, Text) = match change {
       :added(wording) => ("", wording.quote.text, wording.quote.text.words().list().join(" "))
-      :removed(expected, _) => (expected, "", expected)
+      :removed(expected, _, _) => (expected, "", expected)
       :altered(expected, wording, redline) => (expected, wording.quote.text, redline)
     }
 
