@@ -1,11 +1,6 @@
 # Notes
 
 ## Open questions
-- **What should happen to a form that has an earlier form's ID, but says something else?** The
-  ticket for `--id` makes it a one-line copy. That would hide a changed fee or sentence, a conflict,
-  a tie, a lost page or a margin, against rules 2, 4, 6, 11 and 12. So it's reported in full, counts
-  toward the exit code by its own verdict, and is named on standard error. A spreadsheet then has
-  that order twice. Should it need review even if it's clean?
 - **May a copy have margins that the first form lacks,** such as a signing service's stamp, or a
   third page's number? Rule 12 says that each is shown, so today that form is reported in full.
 
@@ -33,6 +28,7 @@
 16. Without `--id`, no form is a copy, and every form is reported in full.
 17. An empty blank never gets a certain value from a piece of the value on the next line.
 18. A copy never has a certain value that disagrees with the form that it names.
+19. If two forms with one ID are reported in full, the later one is never clean.
 
 ## Other rules
 - Spacing, curly quotes, kinds of dash, ligatures and the length of a line such as `_____` aren't

@@ -153,11 +153,20 @@ names that form.
 IDs are compared as two mentions of a field are, so wrapping doesn't count and capitals do. A form
 in which that field isn't there or isn't certain has no ID, and nothing is a copy of it.
 
-**A form with the same ID that says something else is still reported in full,** so its fees are in
-the spreadsheet too. Standard error names both forms, and the exit code goes by their own verdicts.
-That happens if it has another template or other values, rows or clauses, or if it has a change, a
-conflict, a tie, a margin or a broken sequence of pages that the earlier form's report doesn't show.
-Doubts and false changes that only come from wrapping the same words don't count.
+**A form with the same ID that says something else is reported in full, and needs review.** Its fees
+are in the spreadsheet too, and a later form can be its copy. Standard error names it and the first
+form with that ID, and so does the end of its report.
+
+| Report | It ends with |
+|-|-|
+| text | The line `differs from a.txt`. |
+| CSV | A row whose item is `differs` and whose name is `a.txt`. |
+| JSON | `"differs_from": "a.txt"`, which no other entry has. |
+
+It says something else if it has another template, or other values, rows, clauses, conflicts or
+changes. Lacking the earlier form's change or conflict counts, and so does a change's place in the
+wording. So does a tie, a margin or a broken sequence of pages that the earlier report doesn't show.
+The same words excuse doubts and false changes from wrapping, but never certain values that differ.
 
 ## How far to trust a value
 | Status | |

@@ -45,7 +45,7 @@ fn id_of(reading: Reading, id_field: Str) -> Text? {
 pub type Standing =
   | unique  // It has no ID, or is the first with its own.
   | copy_of(Size)
-  // It has that form's ID, but a line that called it a copy would hide something.
+  // That's the first form with its ID, but a line that called it a copy would hide something.
   | differs_from(Size)
 
 // Whether the earlier form is reported in full, has the later one's ID and shows all that it has.
@@ -66,6 +66,24 @@ spec fn is_settled(orders: [Order?], standings: [Standing], at: Int) -> Bool {
     }
 }
 
+spec fn share_id(a: Order?, b: Order?) -> Bool {
+  a is some(first) and b is some(second) and first.id == second.id
+}
+
+// Only the first form with an ID is unique, and it's the one that any other is said to differ from.
+spec fn knows_first(orders: [Order?], standing: Standing, at: Int) -> Bool {
+  0 <= at < orders.size and match standing {
+    :unique => is_first(orders, at)
+    :differs_from(first) =>
+      first < at and share_id(orders[first], orders[at]) and is_first(orders, first)
+    :copy_of(_) => true
+  }
+}
+
+spec fn is_first(orders: [Order?], at: Int) -> Bool {
+  0 <= at < orders.size and every earlier in 0..at { not share_id(orders[earlier], orders[at]) }
+}
+
 pub spec fn name_full_reports(standings: [Standing]) -> Bool {
   every at, standing in standings {
     if standing is :copy_of(original) { original < at and standings[original] is not :copy_of(_) }
@@ -79,10 +97,18 @@ pub fn find(orders: [Order?]) -> List<Standing> {
   // No order drops out of the report.
   claim name_full_reports(result)
 
+  // Nor is one there twice unnoticed.
+  claim every at, standing in result { knows_first(orders, standing, at) }
+
   var standings = List<Standing>(), in_full = Map<Text, List<Size>>()
   for at, known in orders {
     invariant standings.size == at
     invariant every earlier in 0..at { is_settled(orders, standings, earlier) }
+    invariant every earlier, standing in standings { knows_first(orders, standing, earlier) }
+    invariant every _, indexes in in_full {
+      indexes.first() is some(first) and is_first(orders, first)
+    }
+
     invariant every id, indexes in in_full {
       every index in indexes {
         index < at and orders[index]?.id == id and standings[index] is not :copy_of(_)

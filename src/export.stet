@@ -22,6 +22,7 @@ pub data FormEntry {
   changes: List<ChangeEntry>,
   margins: List<Quote>,
   broken_pages: List<Text>,
+  differs_from: Text?,
 }
 
 // `value` is the exact text of the field's first blank, and `normalized` is what it means.
@@ -76,6 +77,7 @@ pub fn form_entry(form: Str, reading: Reading) -> FormEntry {
   claim result.clauses == reading.clauses
   claim result.changes == reading.changes.map(change => change_entry(change))
   claim result.margins == reading.margins and result.broken_pages == reading.broken_pages
+  claim result.differs_from == reading.differs_from
   claim every source: Text {
     if reading.is_from(source) { result.is_from(source) }
   }
@@ -91,6 +93,7 @@ pub fn form_entry(form: Str, reading: Reading) -> FormEntry {
     changes: reading.changes.map(change => change_entry(change)),
     margins: reading.margins,
     broken_pages: reading.broken_pages,
+    differs_from: reading.differs_from,
   }
 }
 

@@ -158,16 +158,23 @@ fn list_items(take readings: List<(Text, Reading)>, standings: [Standing]) -> Li
     }
   }
 
+  // A form that differs from an earlier one names it, and is never clean.
+  claim every at, item in result {
+    if standings[at] is :differs_from(first) {
+      item is :in_full(_, found)
+        and found.differs_from == (old readings).get(first)?.0
+        and found.verdict() is not :clean
+    }
+  }
+
   names = readings.map(((name, _)) => name)
   var items = List<Item>()
   for at, (name, found) in take readings {
-    items.push(
-      if standings[at] is :copy_of(original) {
-        :as_copy(name, names[original])
-      } else {
-        :in_full(name, found)
-      }
-    )
+    items.push(match standings[at] {
+      :unique => :in_full(name, found)
+      :copy_of(original) => :as_copy(name, names[original])
+      :differs_from(first) => :in_full(name, Reading { ..found, differs_from: names[first] })
+    })
   }
 
   items
@@ -198,7 +205,6 @@ fn render(items: [Item], format: Format) -> Text {
   }
 }
 
-// Nothing in the report says that an order is there twice.
 fn warn_of_differences(readings: [(Text, Reading)], standings: [Standing]) {
   for at, standing in standings {
     :differs_from(first) = standing else continue

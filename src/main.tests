@@ -1061,7 +1061,7 @@ test "a margin's code can be the ID" with scenarios {
   })
 }
 
-test "a form with the same ID and other wording is reported as before, with a warning"
+test "a form with the same ID and other wording is reported in full, and needs review"
     with scenarios {
   other = each(
     order_form("Q-17", "$950"),
@@ -1071,8 +1071,20 @@ test "a form with the same ID and other wording is reported as before, with a wa
   )
   stderr = "unfill: b.txt: it has the ID of a.txt but differs, so it's reported in full\n"
   with_orders([order_form("Q-17"), other, other], () => {
-    arguments = "--format {each(Format.all).name} a.txt b.txt"
-    expect run_by_id(arguments) == CommandResult { ..run_command("-t t.txt {arguments}"), stderr }
+    format = each(Format.all)
+    arguments = "--format {format.name} a.txt b.txt"
+    plain = run_command("-t t.txt {arguments}").stdout
+    (first, some(later)) = plain.cut_text("b.txt") else panic("both are named")
+    marked = match format {
+      :text => later.replace("t.txt\n", "t.txt, but needs review\n") + "  differs from a.txt\n"
+      :csv => later.replace("clean", "review") + "b.txt,differs,a.txt,,,,,,\r\n"
+      :json => later.replace("clean", "review").trim_suffix("\n  }\n]\n")
+        + ",\n    \"differs_from\": \"a.txt\"\n  }\n]\n"
+    }
+
+    expect not plain.contains("differs")
+    expect run_by_id(arguments)
+      == CommandResult { exit_code: 1, stdout: "{first}b.txt{marked}", stderr }
     expect run_by_id("a.txt b.txt c.txt").stdout.ends_with("\n\nc.txt: copy of b.txt\n")
   })
 }
@@ -1195,5 +1207,135 @@ test "an amount has the currency in its own cell, and not the one before" with s
       `Fee: 500 EUR    {{local: money}} USD` + "\n\n" + `Customer will pay {{local}} on signing.`,
     )
     expect run_command("--templates t.txt a.txt b.txt") == CommandResult { exit_code: 1, stdout }
+  })
+}
+
+// The forms are a.txt, b.txt and so on, and only b.txt differs from the ones before it.
+fn expect_versions(marked: Str, sources: [Text], stdout: Str) {
+  names = List.filled_by(sources.size, at => "{"abcde"[at..=at]}.txt")
+  stderr = "unfill: b.txt: it has the ID of a.txt but differs, so it's reported in full\n"
+  with_orders(sources, () => {
+    write_file("t.txt", marked)
+    expect run_by_id(names.join(" ")) == CommandResult { exit_code: 1, stdout, stderr }
+  })
+}
+
+test "a waiver in another place differs, and one that's only wrapped doesn't" with scenarios {
+  marked = `
+    Order: {{order: code}}
+
+    Setup costs {{setup: money}}.
+
+    Hosting costs {{hosting: money}}.
+    `
+  sources: List<Text> = [
+    "Order: Q-17\n\nSetup costs $100. This fee is waived.\n\nHosting costs $90,000.\n",
+    "Order: Q-17\n\nSetup costs $100.\n\nHosting costs $90,000. This fee is waived.\n",
+    "Order: Q-17\n\nSetup costs\n$100. This fee\nis waived.\n\nHosting costs\n$90,000.\n",
+  ]
+  stdout = """
+    a.txt: follows t.txt, but needs review
+      order    certain  line 1  "Q-17"
+      setup    certain  line 3  "$100"
+      hosting  certain  line 5  "$90,000"
+      added at line 3: This fee is waived.
+
+    b.txt: follows t.txt, but needs review
+      order    certain  line 1  "Q-17"
+      setup    certain  line 3  "$100"
+      hosting  certain  line 5  "$90,000"
+      added at line 5: This fee is waived.
+      differs from a.txt
+
+    c.txt: copy of a.txt
+
+    """
+  expect_versions(marked, sources, stdout)
+}
+
+test "a clean form differs from a draft with two totals, and can have a copy of its own"
+    with scenarios {
+  marked = `
+    Order: {{order: code}}
+
+    Total: {{total: money}}
+
+    Customer will pay {{total}} on signing.
+    `
+  sources: List<Text> = [
+    "Order: Q-17\n\nTotal: $900\n\nCustomer will pay $500 on signing.\n",
+    "Order: Q-17\n\nTotal: $500\n\nCustomer will pay $500 on signing.\n",
+    "Order: Q-17\n\nTotal: $500\n\nCustomer will pay $500 on signing.\n",
+  ]
+  stdout = """
+    a.txt: follows t.txt, but needs review
+      order  certain   line 1  "Q-17"
+      total  conflict  line 3  "$900"
+                       line 5  "$500"
+
+    b.txt: follows t.txt, but needs review
+      order  certain  line 1  "Q-17"
+      total  certain  line 3  "$500"
+      differs from a.txt
+
+    c.txt: copy of b.txt
+
+    """
+  expect_versions(marked, sources, stdout)
+}
+
+test "the same words in other cells differ, though both dates are unclear" with scenarios {
+  marked = `
+    Order: {{order: code}}
+
+    Start: {{start: date}}
+
+    Pro    {{seats: number}}    {{price: money}}
+    `
+  sources: List<Text> = [
+    "Order: Q-17\n\nStart: 03/04/2026\n\nPro    1    200 500 €\n",
+    "Order: Q-17\n\nStart: 03/04/2026\n\nPro    1 200    500 €\n",
+  ]
+  stdout = """
+    a.txt: follows t.txt, but needs review
+      order  certain  line 1  "Q-17"
+      start  unclear  line 3  "03/04/2026", which is 2026-03-04 or 2026-04-03
+      seats  certain  line 5  "1"
+      price  certain  line 5  "200 500 €"
+
+    b.txt: follows t.txt, but needs review
+      order  certain  line 1  "Q-17"
+      start  unclear  line 3  "03/04/2026", which is 2026-03-04 or 2026-04-03
+      seats  certain  line 5  "1 200"
+      price  certain  line 5  "500 €"
+      differs from a.txt
+
+    """
+  expect_versions(marked, sources, stdout)
+}
+
+test "a form that differs needs review in CSV, and its last row says why" with scenarios {
+  lines = [
+    "\u{feff}form,item,name,status,line,text,normalized,currency,expected",
+    "a.txt,template,t.txt,clean,,,,,",
+    "a.txt,field,order,certain,3,Q-17,Q-17,,",
+    "a.txt,field,total,certain,5,USD 900,900.00,USD,",
+    "b.txt,template,t.txt,review,,,,,",
+    "b.txt,field,order,certain,3,Q-17,Q-17,,",
+    "b.txt,field,total,certain,5,USD 500,500.00,USD,",
+    "b.txt,differs,a.txt,,,,,,",
+  ]
+  with_orders([order_form("Q-17", "USD 900"), order_form("Q-17", "USD 500")], () => {
+    done = run_by_id("--format csv a.txt b.txt")
+    expect done.exit_code == 1 and done.stdout == lines.join("\r\n") + "\r\n"
+  })
+}
+
+test "a third version names the first form too, and that name can't control the terminal"
+    with scenarios {
+  with_orders([order_form("Q-17", "$5"), order_form("Q-17", "$6")], () => {
+    write_file("=\u{1b}", order_form("Q-17"))
+    stdout = run_by_id("=\u{1b} a.txt b.txt").stdout
+    expect stdout.count("  differs from =") == 2 and not stdout.contains("\u{1b}")
   })
 }

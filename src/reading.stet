@@ -22,6 +22,7 @@ pub data Reading {
   changes: List<Change> = [],
   margins: List<Quote> = [],
   broken_pages: List<Text> = [],  // Each sequence of page numbers that's out of order.
+  differs_from: Text? = none,     // The first form with its ID, if it isn't that or a copy.
 }
 
 // A form with less of its closest template than this is some other document.
@@ -35,6 +36,7 @@ pub fn Reading.verdict(self) -> Verdict {
     @changes.is_empty()
       and @tied_with.is_empty()
       and @broken_pages.is_empty()
+      and @differs_from is none
       and every field in @fields {
         every finding in field.findings { finding is :certain(_, _) }
       }
@@ -47,6 +49,7 @@ pub fn Reading.verdict(self) -> Verdict {
     not @changes.is_empty()
       or not @tied_with.is_empty()
       or not @broken_pages.is_empty()
+      or @differs_from is not none
       or any field in @fields { field.value() is none }
       or any clause in @clauses { clause.presence is :ambiguous }
   }
@@ -57,6 +60,7 @@ pub fn Reading.verdict(self) -> Verdict {
   is_clean = @changes.is_empty()
     and @tied_with.is_empty()
     and @broken_pages.is_empty()
+    and @differs_from is none
     and @fields.all(field => field.status() is :certain)
     and @clauses.all(clause => clause.presence is not :ambiguous)
   if is_clean { :clean } else { :review }

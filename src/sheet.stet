@@ -58,6 +58,7 @@ fn form_rows(entry: FormEntry) -> List<Row> {
   }
 
   for sequence in entry.broken_pages { all.push(Row { form, item: "pages", text: sequence }) }
+  if entry.differs_from is some(first) { all.push(Row { form, item: "differs", name: first }) }
   all
 }
 

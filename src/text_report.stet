@@ -21,6 +21,7 @@ pub fn render(form_name: Str, reading: Reading) -> Text {
   }
 
   for sequence in reading.broken_pages { lines.push("  pages out of sequence: {sequence}") }
+  if reading.differs_from is some(first) { lines.push("  differs from {first}") }
   lines.map(line => safe_line(line)).join("")
 }
 

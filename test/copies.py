@@ -22,6 +22,7 @@ assert [report.get("copy_of") for report in reports] == [None] * 250 + [
 # Each of these is compared with every one before it.
 reports = run("one-id", [saved("TBD", number) for number in range(500)], *OPTIONS)
 assert [report["verdict"] for report in reports] == ["review"] * 500
+assert [report.get("differs_from") for report in reports] == [None] + ["one-id/0000"] * 499
 
 reports = run("long", [saved("Q-1", 0, rows) for rows in [2000, 2000, 1999]], *OPTIONS)
 assert [report["verdict"] for report in reports] == ["review", "copy", "review"]
