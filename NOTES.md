@@ -1,8 +1,12 @@
 # Notes
 
 ## Open questions
-- **May a copy have margins that the first form lacks,** such as a signing service's stamp, or a
-  third page's number? Rule 12 says that each is shown, so today that form is reported in full.
+- **Is a currency that ends the template's cell before a blank the amount's?** `Total CAD` and
+  `Solid Edge CAD` look alike. Ignoring it could hide a conflict, against rule 2, so it's the
+  amount's unless it follows a number or the amount has another. `$500` is then in CAD under both.
+- **Should a row with single spaces be doubted where the template has columns?** Today it isn't, so
+  `Office 365` with no price is a certain `Office` at 365, and a name's last word can fill an empty
+  `code` cell. Rule 17 only covers a piece of the next line.
 
 ## Rules that must always hold
 1. Every value that I'm given is an exact stretch of the form's text.
@@ -21,7 +25,8 @@
 9. A quantity written like `1.200`, or a percentage like `2,125 %`, is never certain.
 10. A form with U+061C, U+200F, U+202B, U+202E or U+2067 in it never gives me a value.
 11. A form whose page numbers show a lost, repeated or misplaced page is never clean.
-12. Only a whole line that fits a margin is set aside, and I'm shown each one.
+12. Only a whole line that fits a margin is set aside, and I'm shown each one of a form that's
+    reported in full.
 13. Apart from their own fields, margins never change how a form is read.
 14. Every form that could be read is named in the report, in the order that I gave them.
 15. A copy always names an earlier form that has its ID and is reported in full.
@@ -120,11 +125,13 @@
   as a copy of itself, and a template ties with itself.
 - A form is only a copy if it has the earlier form's template, rows, clauses and conflicts, the same
   value in each blank, and the same changes in the same places. The earlier report also has to show
-  its ties, margins and broken pages. `USD 900` for `$900` is a difference, and `$900.00` isn't.
+  its ties and broken pages. `USD 900` for `$900` is a difference, and `$900.00` isn't.
 - If two forms have the same words, margins apart, and either has something ambiguous or their
   changes differ, that's put down to wrapping, and the later one is still a copy. It may then lack a
   conflict in a field that it has an ambiguous blank for. But a value that it's sure of has to be the
   earlier form's, so a false row that puts the later rows' numbers off is a difference.
+- A copy is only compared with the form that it names. So forms from two envelopes can both be
+  copies of their unstamped twin. A form whose own stamps conflict differs from one with none.
 - If several forms with one ID are reported in full, a copy names the first that says the same.
 - Only a `code` field is an ID. If a form's template gives that name another type, it has no ID.
 - In CSV, a cell that a spreadsheet would run as a formula has a `'` put before it.

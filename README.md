@@ -165,8 +165,12 @@ form with that ID, and so does the end of its report.
 
 It says something else if it has another template, or other values, rows, clauses, conflicts or
 changes. Lacking the earlier form's change or conflict counts, and so does a change's place in the
-wording. So does a tie, a margin or a broken sequence of pages that the earlier report doesn't show.
+wording. So does a tie or a broken sequence of pages that the earlier report doesn't show.
 The same words excuse doubts and false changes from wrapping, but never certain values that differ.
+
+Margins that only one form has, and page numbers that run in order, aren't differences. So a stamped
+form is a copy of its unstamped twin, and its stamp isn't shown. A margin's field that disagrees is
+a difference.
 
 ## How far to trust a value
 | Status | |

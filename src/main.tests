@@ -1339,3 +1339,43 @@ test "a third version names the first form too, and that name can't control the 
     expect stdout.count("  differs from =") == 2 and not stdout.contains("\u{1b}")
   })
 }
+
+test "a stamped or paged form is a copy of its plain twin, unless it has lost a page"
+    with scenarios {
+  marked = `
+    Order: {{order: code}}
+
+    Customer will pay {{total: money}} on signing.
+
+    Fees are not refundable.
+    `
+  sources: List<Text> = [
+    "Order: Q-17\n\nCustomer will pay $900 on signing.\n\nFees are not refundable.\n",
+    "Envelope ID: 7F3A\nOrder: Q-17\n\nCustomer will pay $900 on signing.\n\nFees are not refundable.\nPage 1 of 1\n",
+    "Order: Q-17\n\nCustomer will pay $900 on signing.\nPage 1 of 2\nFees are not refundable.\nPage 2 of 2\n",
+    "Order: Q-17\n\nCustomer will pay $900 on signing.\n\nFees are not refundable.\nPage 1 of 2\n",
+  ]
+  stdout = """
+    a.txt: follows t.txt
+      order  certain  line 1  "Q-17"
+      total  certain  line 3  "$900"
+
+    b.txt: copy of a.txt
+
+    c.txt: copy of a.txt
+
+    d.txt: follows t.txt, but needs review
+      order  certain  line 1  "Q-17"
+      total  certain  line 3  "$900"
+      margin lines: 6
+      pages out of sequence: 1 of 2
+      differs from a.txt
+
+    """
+  with_orders(sources, () => {
+    write_file("t.txt", marked)
+    write_file("m.txt", "Page \{\{page}} of \{\{pages}}\nEnvelope ID: \{\{envelope: code}}\n")
+    done = run_by_id("--margins m.txt a.txt b.txt c.txt d.txt")
+    expect done.exit_code == 1 and done.stdout == stdout
+  })
+}

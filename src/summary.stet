@@ -13,7 +13,6 @@ pub type Summary {
   tied_with: Set<Text>,
   conflicts: Set<Text>,  // The names of those fields.
   doubts: Set<Text>,     // The names of the fields that have an ambiguous blank.
-  margins: Set<Text>,
   broken_pages: Set<Text>,
   clauses: List<Clause>,
   blanks: List<(Text, Value)>,  // Those of the template, each with its field's name.
@@ -79,7 +78,6 @@ pub fn Summary.new(form: Form, reading: Reading) -> Summary {
     tied_with: Set.of(reading.tied_with),
     conflicts: Set.of(conflicts.map(field => field.name)),
     doubts: Set.of(doubts.map(field => field.name)),
-    margins: Set.of(reading.margins.map(margin => unwrapped(margin.text))),
     broken_pages: Set.of(reading.broken_pages),
     clauses: reading.clauses,
     blanks: list_blanks(form, reading.fields),
@@ -96,7 +94,6 @@ pub fn Summary.covers(self, other: Summary) -> Bool {
     and @tied_with.has_all(other.tied_with)
     and @conflicts.has_all(other.conflicts)
     and @conflicts.all(name => other.conflicts.has(name) or other.doubts.has(name))
-    and @margins.has_all(other.margins)
     and @broken_pages.has_all(other.broken_pages)
     and (@has_wording_of(other) or @is_rewrapping_of(other))
     and other.certain.all(((name, meaning)) => @allows(name, meaning))

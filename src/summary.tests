@@ -59,8 +59,6 @@ table Edit       | before: Str                 | after: Str {
   row_added      | "$500"                      | "$500\n- C-3 at $0"
   row_removed    | "\n- B-2 at $500"           | ""
   clause         | "The total is"              | "This order renews each year.\n\nThe total is"
-  stamp          | "ORDER FORM"                | "Envelope ID: 7F3A\nORDER FORM"
-  footer         | "in all."                   | "in all.\nDraft"
 }
 
 fn Edit.of(self, source: Str) -> Text { source.replace(@before, @after) }
@@ -73,9 +71,38 @@ test "a form with an edit is only covered by a report that shows that edit" {
   for other in Edit.all { expect covers(other.of(original), edited) == (other == made) }
 }
 
-test "a form may lack a margin that the first has, but nothing else" {
-  made = each(Edit.all)
-  expect covers(made.of(original), original) == (made is :stamp | :footer)
+test "a form may not lack an edit that the first has" {
+  expect not covers(each(Edit.all).of(original), original)
+}
+
+table Stamps   | top: Str            | bottom: Str         | envelopes: Str {
+  unstamped    | ""                  | ""                  | ""
+  footer       | ""                  | "Draft"             | ""
+  one_page     | ""                  | "Page 1 of 1"       | ""
+  two_pages    | "Page 1 of 2"       | "Page 2 of 2"       | ""
+  signed       | "Envelope ID: 7F3A" | ""                  | "7F3A"
+  signed_twice | "Envelope ID: 7F3A" | "Envelope ID: 7F3A" | "7F3A"
+  signed_again | ""                  | "Envelope ID: 55B0" | "55B0"
+  mixed        | "Envelope ID: 7F3A" | "Envelope ID: 55B0" | "7F3A 55B0"
+  mixed_again  | "Envelope ID: 7F3A" | "Envelope ID: 99C1" | "7F3A 99C1"
+}
+
+fn Stamps.on(self, source: Str) -> Text { "{@top}\n{source}\n{@bottom}" }
+
+test "margins are only a difference if their fields disagree" {
+  (first, later) = (each(Stamps.all), each(Stamps.all))
+  envelopes = "{first.envelopes} {later.envelopes}".words().count()
+  expect covers(first.on(original), later.on(original.replace("$400", each("$400", "$400.00"))))
+    == (envelopes <= 1 or first.envelopes == later.envelopes)
+}
+
+test "nor is a margin inside an ambiguous stretch one" {
+  wording = `Signed by {{name}} {{title}} for {{fee: money}}`
+  expect covers_under(
+    wording,
+    "Signed by Ann Lee Director for $5",
+    "Signed by Ann Lee\nDraft\nDirector for $5.00",
+  )
 }
 
 test "a value may be written in another way, if that says nothing more" {
@@ -90,7 +117,7 @@ test "a change that's made twice isn't covered by one that's made once" {
   expect not covers(once, "{once} Customer may cancel at any time.")
 }
 
-test "a lost page isn't covered, though each of its margins is" {
+test "a lost page is only covered by a report that shows it" {
   whole = "Page 1 of 2\n{original}\nPage 2 of 2"
   torn = "Page 1 of 2\n{original}"
   expect not covers(whole, torn)
