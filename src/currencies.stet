@@ -1,34 +1,40 @@
 // A template may give an amount's currency in its own wording, as in ${{total: money}}.
 import ./amounts
+import ./kinds { Kind }
 import ./tokens { Gap, Token }
 
 // `wording` is a part of a template's line with no block mark in it, and has a money blank at `at`.
-pub fn beside(wording: [Token], is_money: [Bool], at: Size) -> Text? {
+// `blanks` has the type of each token that's a blank.
+pub fn beside(wording: [Token], blanks: [Kind?], at: Size) -> Text? {
   var before: Candidate? = none, after: Candidate? = none
   for size in 1..=amounts.longest_currency {
     // Between two amounts, it belongs to the one that it's closer to.
     if at >= size and amounts.whole_currency(wording[at - size..at]) is some(currency) {
-      is_shared = is_money.get(at - size - 1) == true
+      is_shared = blanks.get(at - size - 1) is some(some(:money))
       candidate = Candidate {
         currency,
         gap: widest_gap(wording[at - size..=at]),
-        neighbor: word_at(wording, at - size - 1),
+        neighbor: word_at(wording, blanks, at - size - 1),
         neighbor_gap: wording[at - size].gap,
       }
 
       // The cell before a blank may be its label, as "Total USD" is.
       may_be_label = candidate.neighbor is :name and not candidate.gap.breaks_line
-      is_closer = not is_shared or spacing(wording[at]) < spacing(wording[at - size])
-      if is_closer and (may_be_label or not candidate.belongs_to_neighbor()) { before = candidate }
+      if candidate.belongs_to_neighbor() and not may_be_label {
+        // So does the $ of a neighbor's C$.
+        if before?.gap == candidate.gap { before = none }
+      } else if not is_shared or spacing(wording[at]) < spacing(wording[at - size]) {
+        before = candidate
+      }
     }
 
     end = at + 1 + size
     if end <= wording.size and amounts.whole_currency(wording[at + 1..end]) is some(currency) {
-      is_shared = is_money.get(end) == true
+      is_shared = blanks.get(end) is some(some(:money))
       candidate = Candidate {
         currency,
         gap: widest_gap(wording[at..end]),
-        neighbor: word_at(wording, end),
+        neighbor: word_at(wording, blanks, end),
         neighbor_gap: wording.get(end)?.gap else :line,
       }
 
@@ -50,9 +56,10 @@ data Candidate { currency: Text, gap: Gap, neighbor: Word, neighbor_gap: Gap }
 // From the least likely to own a currency to the most.
 type Word = other | name | number
 
-fn word_at(wording: [Token], at: Int) -> Word {
+fn word_at(wording: [Token], blanks: [Kind?], at: Int) -> Word {
   token = wording.get(at) else return :other
-  if token.class is :number { :number } else if token.is_capitalized() { :name } else { :other }
+  if token.class is :number or blanks[at] is some(:number) { return :number }
+  if token.is_capitalized() { :name } else { :other }
 }
 
 fn Candidate.belongs_to_neighbor(self) -> Bool {

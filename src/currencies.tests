@@ -24,6 +24,7 @@ table Neighbor | text: Str         | is_before: Bool | is_amount: Bool {
   name_before  | "Solid Edge CAD"  | true            | false
   name_after   | "CAD Systems Ltd" | false           | false
   price_before | "900 EUR"         | true            | true
+  two_tokens   | "900 C$"          | true            | true
   price_after  | "EUR 900"         | false           | true
 }
 
@@ -78,4 +79,9 @@ test "an amount keeps a currency that's only wrapped, or has a cell to itself" {
   )
   found = read(marked.replace(`\n`, "\n"), source)
   expect found.verdict() == :clean and found.fields[1].value()?.currency == "USD"
+}
+
+test "a currency stays with a number blank too" {
+  found = read(`Fee: {{fee: number}} EUR    {{local: money}}`, "Fee: 500 EUR    550")
+  expect found.verdict() == :clean and found.fields[1].value()?.currency is none
 }

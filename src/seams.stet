@@ -66,14 +66,15 @@ fn detached_currency(found: [Token], left: Side, right: Side) -> Span? {
   seam = right.span.first
   is_left = left.blank.kind is :money
   if not is_left and right.blank.kind is not :money { return none }
-  (currency, inner) = if is_left { (seam - 1, seam - 1) } else { (seam, seam + 1) }
-  if amounts.currency_of(found[currency].key) is none { return none }
-
-  if is_likelier_seam(found, inner, left, right) {
-    Span { first: currency, end: currency + 1 }
-  } else {
-    none
+  amount = if is_left { left.span } else { right.span }
+  for size in 1..=min(amounts.longest_currency, amount.end - amount.first - 1) {
+    inner = if is_left { seam - size } else { seam + size }
+    part = Span { first: min(inner, seam), end: max(inner, seam) }
+    is_currency = amounts.whole_currency(found[part.first..part.end]) is not none
+    if is_currency and is_likelier_seam(found, inner, left, right) { return part }
   }
+
+  none
 }
 
 // Whether two values look at least as likely to meet before `at` as where the reading has them.

@@ -161,8 +161,10 @@ fn Builder.add_boundary(edit self) {
   @add(:inside_addition)
 }
 
-fn Builder.is_money(self, token: Token) -> Bool {
-  token.class is :mark and marks.read(token) is :blank(name, _) and @kinds.get(name) is some(:money)
+fn Builder.kind_of(self, token: Token) -> Kind? {
+  if token.class is not :mark { return none }
+  :blank(name, _) = marks.read(token) else return none
+  @kinds.get(name) else :text
 }
 
 fn Builder.currency_at(
@@ -171,13 +173,13 @@ fn Builder.currency_at(
   marks_before: [List<(Mark, Int)>],
   at: Size,
 ) -> Text? {
-  if not @is_money(wording[at]) { return none }
+  if @kind_of(wording[at]) is not some(:money) { return none }
   var first = at, end = at + 1
   while not wording[first].gap.is_deliberate and marks_before[first].is_empty() { first -= 1 }
   while wording.get(end)?.gap.is_deliberate == false and marks_before[end].is_empty() { end += 1 }
   currencies.beside(
     wording[first..end],
-    wording[first..end].map(token => @is_money(token)),
+    wording[first..end].map(token => @kind_of(token)),
     at - first,
   )
 }
