@@ -65,6 +65,7 @@
   ambiguous. So is a name and a number with one space between them in a row that has columns
   elsewhere, since `Office 365` may be all of the name, with the quantity left out.
 - A price with no currency is ambiguous if the `text` value beside it has a number and a currency.
+- A blank that may have taken a piece of another line's value is ambiguous, and not missing.
 - Rows are numbered by the best reading. If an ambiguous row isn't really one, the numbers of the
   later rows are off, though their values are right.
 - Where a form can be read in two ways, the one with more of the template's words and typed values

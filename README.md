@@ -87,7 +87,9 @@ also still take a piece of a value on its own line, as a price does if its row i
 to a line that starts left of its cell, they're all ambiguous. So are a text and a later cell's
 value that's only an indented line below that text, unless it's a date, a percentage or an amount
 with a currency. *The limit:* cells that are only one or two spaces apart count as one, and a tab
-counts as four spaces. If the right cell is empty, a next line that isn't indented is its value.
+counts as four spaces. If the right cell is empty, a next line that isn't indented is its value. If
+the line's last value is of another type, the rest of a cell may be shown as added, or pass for the
+start of a text on the template's next line.
 
 **A label among the rows.** If a `text` value in a repeat's row ends in a colon, as a second
 `Total:` does, each value of that row is ambiguous, within its own text. So are those of any rows
@@ -201,6 +203,7 @@ dashes of any kind, or only one mark from `{{` to `}}`. It's then missing, that 
 change, and the form needs review. A lone dash means "none", and is a value.
 
 ## Where a clean form can be wrong
+- **Each rule under "Lines and cells" has a limit,** which is given there.
 - **Words in or beside a free blank can be its value.** That's a `text`, `passage` or `code` blank.
   `Acme never pays the fee` gives the customer `Acme never`. A sentence that was added right before
   or after a passage is a part of it, so read passages even in a clean form. So is the first word of
@@ -228,7 +231,8 @@ change, and the form needs review. A lone dash means "none", and is a value.
 The rules are numbered as in NOTES.md. The proofs are about what a run has found, if it finishes.
 Gathering the files, writing the reports and messages, line numbers, the exit code, and that it
 never crashes or hangs are only tested. What's said to be shown is only shown for a form that's
-reported in full, and not for a copy. REVIEWS.md lists the bugs that a review found.
+reported in full, and not for a copy. REVIEWS.md lists the bugs that reviews found, and says which are
+still open.
 
 Proved:
 - **Exact values (rule 1).** Every value, change and margin is quoted exactly from its form's file,
@@ -259,15 +263,19 @@ Proved:
   aside. If the form follows a template, every margin is shown, and each value that was found in one
   counts toward its field. Whether a line fits, that the first fit wins, and the order of a field's
   mentions are only tested.
-- **Copies (rules 14 to 16).** Each form that was read keeps its place, and without `--id` none is a
-  copy. A copy names an earlier form that's reported in full, and has the ID and the template of
-  such a form. That form has all of the copy's ties and broken sequences of pages, and a conflict in
-  each field where the copy has one. If it has no change, the copy has none either, unless the two
-  have the same words. It isn't proved that a copy has the same values, rows, clauses, margins or
-  changes. That's only tested, as are taking each form's ID and results into the comparison, and
-  that true copies are recognized.
+- **Copies (rules 14 to 16, and 18).** Each form that was read keeps its place, and without `--id`
+  none is a copy. A copy names an earlier form that's reported in full, and has the ID and the
+  template of such a form. That form has all of the copy's ties and broken sequences of pages, and a
+  conflict in each field where the copy has one. If a field is certain in the copy, none of that
+  form's values for it disagrees. If that form has no change, the copy has none either, unless the
+  two have the same words. It isn't proved that a copy has the same rows, clauses or changes, or no
+  value that the other lacks. That's only tested, as are taking each form's ID and results into the
+  comparison, and that true copies are recognized.
+- **Two forms with one ID (rule 19).** A form that has an earlier form's ID and isn't a copy names
+  the first form with that ID, and is never clean. Finding each form's ID is only tested.
 - **The verdict.** A form that follows a template is clean exactly when no change, tie, broken
-  sequence of pages, or doubtful field or clause was found in it.
+  sequence of pages, or doubtful field or clause was found in it, and it isn't marked as differing
+  from another form.
 
 Only tested, on generated forms as well as examples:
 - **Ambiguous boundaries and parts of prices or quantities (rules 3 and 7),** against models that
@@ -279,6 +287,9 @@ Only tested, on generated forms as well as examples:
 - **What a `text` or a `passage` may not take:** an amount's sign or its "million", a part of
   another cell, words that were added to the next line, a reworded clause, or a second form. An
   abbreviation's period has to settle no boundary.
+- **Lines and cells (rule 17),** on every type of empty blank beside every type of value, rows that
+  lack cells, blocks that are wrapped within their columns, labels among rows, and amounts beside a
+  neighbor's currency.
 - **Wrapping (rule 5),** on orders and on tables with columns, at many widths and at hyphens.
 - **Unfilled blanks (rule 8),** on any mix of a line's characters, beside any neighbors, and
   against a date blank's report.

@@ -1,5 +1,8 @@
 # Reviews
 
+Of the bugs below, these are still open: the first review's 2 (Hong Kong dollars and pesos), the
+second's 5 (a slow unsigned form), and the second's 2 if the reworded line has no colon.
+
 ## 2027-01-08, of 9f88280
 I ran the built program on about 200 handwritten forms, with empty blanks, odd amounts and dates,
 margins, copies, two forms in one file, and cut, linked and badly encoded files. 3,000 generated
