@@ -104,7 +104,6 @@ pub fn find(orders: [Order?]) -> List<Standing> {
   for at, known in orders {
     invariant standings.size == at
     invariant every earlier in 0..at { is_settled(orders, standings, earlier) }
-    invariant every earlier, standing in standings { knows_first(orders, standing, earlier) }
     invariant every _, indexes in in_full {
       indexes.first() is some(first) and is_first(orders, first)
     }

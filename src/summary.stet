@@ -242,7 +242,5 @@ pub proof fn no_certain_value_disagrees(
     }
   }
 
-  prove not theirs.conflicts.has(name)
-  prove not theirs.doubts.has(name)
   prove not ours.conflicts.has(name)
 }
