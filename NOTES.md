@@ -129,8 +129,8 @@
   its ties and broken pages. `USD 900` for `$900` is a difference, and `$900.00` isn't.
 - If two forms have the same words, margins apart, and either has something ambiguous or their
   changes differ, that's put down to wrapping, and the later one is still a copy. It may then lack a
-  conflict in a field that it has an ambiguous blank for. But a value that it's sure of has to be the
-  earlier form's, so a false row that puts the later rows' numbers off is a difference.
+  conflict in a field that it has an ambiguous blank for. But a value that it's sure of has to be
+  the earlier form's, so a false row that puts the later rows' numbers off is a difference.
 - A copy is only compared with the form that it names. So forms from two envelopes can both be
   copies of their unstamped twin. A form whose own stamps conflict differs from one with none.
 - If several forms with one ID are reported in full, a copy names the first that says the same.

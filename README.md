@@ -99,10 +99,10 @@ inside it. *The limit:* `Total $900` has no colon, so it still passes for a row.
 **A neighbor's currency.** If an amount's currency is on another line or in another cell than its
 digits, beside a `text`, `passage` or `code` value, both are ambiguous. That's so for `$500` above
 `CAD Systems Ltd`, or below `Precision CAD`. In a template, a currency stays with a number that it's
-closer to, and of two currencies the closer one wins, so `500 EUR    {{local: money}} USD` is in USD.
-*The limit:* with only a space on each side, as in `$500 CAD Systems Ltd`, it's the amount's. And a
-template's own words in the cell before a blank are taken for its label, so `$500` is in CAD under
-`Solid Edge CAD    {{price: money}}`, just as under `Total CAD    {{price: money}}`.
+closer to, and of two currencies the closer one wins, so `500 EUR    {{local: money}} USD` is in
+USD. *The limit:* with only a space on each side, as in `$500 CAD Systems Ltd`, it's the amount's.
+And a template's own words in the cell before a blank are taken for its label, so `$500` is in CAD
+under `Solid Edge CAD    {{price: money}}`, just as under `Total CAD    {{price: money}}`.
 
 ## Headers and footers
 Each nonblank line of the `--margins` file describes one header or footer, which is called a margin.

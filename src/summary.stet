@@ -140,9 +140,18 @@ fn list_meanings(found: [Field]) -> Map<Text, Set<Meaning>> {
 fn list_certain(found: [Field]) -> Set<(Text, Meaning)> {
   claim every field in found { has_certain(result, field) }
 
+  // If two forms' wording matches, only their margins' fields can differ. Those are last, so it's
+  // quicker to compare from the end.
   var all = Set<(Text, Meaning)>()
-  for field in found {
-    for finding in field.findings {
+  for at, field in reverse found {
+    invariant every later in at..found.size { has_certain(all, found[later]) }
+
+    for index, finding in field.findings {
+      invariant every later in at + 1..found.size { has_certain(all, found[later]) }
+      invariant every earlier in field.findings[..index] {
+        if earlier is :certain(_, meaning) { all.has((field.name, meaning)) }
+      }
+
       if finding is :certain(_, meaning) { all.add((field.name, meaning)) }
     }
   }
