@@ -144,8 +144,6 @@ fn list_certain(found: [Field]) -> Set<(Text, Meaning)> {
   // quicker to compare from the end.
   var all = Set<(Text, Meaning)>()
   for at, field in reverse found {
-    invariant every later in at..found.size { has_certain(all, found[later]) }
-
     for index, finding in field.findings {
       invariant every later in at + 1..found.size { has_certain(all, found[later]) }
       invariant every earlier in field.findings[..index] {
