@@ -1,13 +1,5 @@
 # Notes
 
-## Open questions
-- **Is a currency that ends the template's cell before a blank the amount's?** `Total CAD` and
-  `Solid Edge CAD` look alike. Ignoring it could hide a conflict, against rule 2, so it's the
-  amount's unless it follows a number or the amount has another. `$500` is then in CAD under both.
-- **Should a row with single spaces be doubted where the template has columns?** Today it isn't, so
-  `Office 365` with no price is a certain `Office` at 365, and a name's last word can fill an empty
-  `code` cell. Rule 17 only covers a piece of the next line.
-
 ## Rules that must always hold
 1. Every value that I'm given is an exact stretch of the form's text.
 2. If a field appears twice and the two disagree, I see both, and neither is called certain.
@@ -26,14 +18,13 @@
 10. A form with U+061C, U+200F, U+202B, U+202E or U+2067 in it never gives me a value.
 11. A form whose page numbers show a lost, repeated or misplaced page is never clean.
 12. Only a whole line that fits a margin is set aside, and I'm shown each one of a form that's
-    reported in full.
-13. Apart from their own fields, margins never change how a form is read.
-14. Every form that could be read is named in the report, in the order that I gave them.
-15. A copy always names an earlier form that has its ID and is reported in full.
-16. Without `--id`, no form is a copy, and every form is reported in full.
-17. An empty blank never gets a certain value from a piece of the value on the next line.
-18. A copy never has a certain value that disagrees with the form that it names.
-19. If two forms with one ID are reported in full, the later one is never clean.
+    reported in full. Apart from their own fields, margins never change how the rest is read.
+13. Every form that could be read is named in the report, in the order that I gave them.
+14. A copy always names an earlier form that has its ID and is reported in full, and never has a
+    certain value that disagrees with that form.
+15. If two forms with one ID are reported in full, the later one is never clean.
+16. An empty blank never gets a certain value from a piece of the value on the next line, unless
+    that piece has a line to itself. README.md gives that limit.
 
 ## Other rules
 - Spacing, curly quotes, kinds of dash, ligatures and the length of a line such as `_____` aren't

@@ -80,8 +80,8 @@ goes for a blank line that's before the first value and not after it, for a valu
 below its label and runs straight on into a passage, and for a name's last word above an empty
 blank. So a form that only runs two such lines together may need review, though it's right.
 *The limit:* a piece that has a line to itself may be taken for the value, as `PO-77` below
-`PO number:` is, or the first line of an address under an empty blank for a name. An empty blank can
-also still take a piece of a value on its own line, as a price does if its row is just `Office 365`.
+`PO number:` is, or the first line of an address under an empty blank for a name. A row with single
+spaces isn't doubted for that alone, so a row that's just `Office 365` is `Office` at a price of 365.
 
 **The rest of a cell.** If a line has `text` or `passage` values in several cells, and one goes on
 to a line that starts left of its cell, they're all ambiguous. So are a text and a later cell's
@@ -263,7 +263,7 @@ Proved:
   aside. If the form follows a template, every margin is shown, and each value that was found in one
   counts toward its field. Whether a line fits, that the first fit wins, and the order of a field's
   mentions are only tested.
-- **Copies (rules 14 to 16, and 18).** Each form that was read keeps its place, and without `--id`
+- **Copies (rules 13 and 14).** Each form that was read keeps its place, and without `--id`
   none is a copy. A copy names an earlier form that's reported in full, and has the ID and the
   template of such a form. That form has all of the copy's ties and broken sequences of pages, and a
   conflict in each field where the copy has one. If a field is certain in the copy, none of that
@@ -271,7 +271,7 @@ Proved:
   two have the same words. It isn't proved that a copy has the same rows, clauses or changes, or no
   value that the other lacks. That's only tested, as are taking each form's ID and results into the
   comparison, and that true copies are recognized.
-- **Two forms with one ID (rule 19).** A form that has an earlier form's ID and isn't a copy names
+- **Two forms with one ID (rule 15).** A form that has an earlier form's ID and isn't a copy names
   the first form with that ID, and is never clean. Finding each form's ID is only tested.
 - **The verdict.** A form that follows a template is clean exactly when no change, tie, broken
   sequence of pages, or doubtful field or clause was found in it, and it isn't marked as differing
@@ -282,12 +282,12 @@ Only tested, on generated forms as well as examples:
   try every exact reading of small forms, with every type of blank, clauses and repeats. The models
   have no readings with a change or an empty blank, so those have only examples. Tables of five
   columns are wrapped as narrowly as ten characters, and no part of an amount may be certain.
-- **That margins change nothing else (rule 13),** against forms whose margins were deleted. Fitting
+- **That margins change nothing else (rule 12),** against forms whose margins were deleted. Fitting
   a line is compared with a model that tries every way to divide it.
 - **What a `text` or a `passage` may not take:** an amount's sign or its "million", a part of
   another cell, words that were added to the next line, a reworded clause, or a second form. An
   abbreviation's period has to settle no boundary.
-- **Lines and cells (rule 17),** on every type of empty blank beside every type of value, rows that
+- **Lines and cells (rule 16),** on every type of empty blank beside every type of value, rows that
   lack cells, blocks that are wrapped within their columns, labels among rows, and amounts beside a
   neighbor's currency.
 - **Wrapping (rule 5),** on orders and on tables with columns, at many widths and at hyphens.

@@ -1,4 +1,4 @@
-// Tests that an empty blank doesn't get a piece of another line's value (rule 17).
+// Tests that an empty blank doesn't get a piece of another line's value (rule 16).
 import ./helpers { Width, expect_no_wrong_value, in_order_form, read, read_middle, statuses, wrap }
 
 test "a row with no price doesn't take the digits of the next name" {

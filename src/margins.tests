@@ -32,7 +32,7 @@ test "a line that fits is a margin even if the template has it too" {
     and expected == "Draft"
 }
 
-// Rules 12 and 13, against a model that deletes lines from the text.
+// Rule 12, against a model that deletes lines from the text.
 
 table Line | text: Str             | is_margin: Bool {
   page     | "      Page 1"        | true
