@@ -148,12 +148,31 @@ test "a reader that goes away ends the tool with 141" with scenarios {
   })
 }
 
-fn expect_report(marked: Str, source: Str, expected: CommandResult) {
+fn form_name(at: Size) -> Text { "{"abcde"[at..=at]}.txt" }
+
+// The template is t.txt, any margins file is m.txt, and the forms are a.txt, b.txt and so on.
+fn with_forms(marked: Str, sources: [Text], margins: Str? = none, scene: fn()) {
   with_tool(() => {
     write_file("t.txt", marked)
-    write_file("f.txt", source)
-    expect run_command("--templates t.txt f.txt") == expected
+    if margins is some(lines) { write_file("m.txt", lines) }
+    for at, source in sources { write_file(form_name(at), source) }
+    scene()
   })
+}
+
+// Runs the command on all of the forms.
+fn expect_report(
+  marked: Str,
+  sources: [Text],
+  expected: CommandResult,
+  margins: Str? = none,
+  id: Str? = none,
+) {
+  var arguments = "--templates t.txt"
+  if margins is not none { arguments += " --margins m.txt" }
+  if id is some(field) { arguments += " --id {field}" }
+  for at in 0..sources.size { arguments += " {form_name(at)}" }
+  with_forms(marked, sources, margins, () => { expect run_command(arguments) == expected })
 }
 
 test "a price with spaces is read whole from a table's cell" with scenarios {
@@ -177,7 +196,7 @@ test "a price with spaces is read whole from a table's cell" with scenarios {
     Fees are not refundable.
     """
   stdout = """
-    f.txt: follows t.txt
+    a.txt: follows t.txt
       items[1].product  certain  line 4  "Premium Support"
       items[1].qty      certain  line 4  "1"
       items[1].unit     certain  line 4  "3 000,00 €"
@@ -188,7 +207,7 @@ test "a price with spaces is read whole from a table's cell" with scenarios {
       items[2].amount   certain  line 5  "12 500,00 €"
 
     """
-  expect_report(marked, source, CommandResult { stdout })
+  expect_report(marked, [source], CommandResult { stdout })
 }
 
 test "a group of digits that could be in a name or a price makes both ambiguous" with scenarios {
@@ -207,12 +226,12 @@ test "a group of digits that could be in a name or a price makes both ambiguous"
     Fees are not refundable.
     """
   stdout = """
-    f.txt: follows t.txt, but needs review
+    a.txt: follows t.txt, but needs review
       name   ambiguous  line 3  somewhere in "Support 1"
       price  ambiguous  line 3  somewhere in "1 200,00 €"
 
     """
-  expect_report(marked, source, CommandResult { exit_code: 1, stdout })
+  expect_report(marked, [source], CommandResult { exit_code: 1, stdout })
 }
 
 test "a price with spaces agrees with one that means the same" with scenarios {
@@ -231,11 +250,11 @@ test "a price with spaces agrees with one that means the same" with scenarios {
     Customer will pay the sum of EUR 1,250,000.50 on signing.
     """
   stdout = """
-    f.txt: follows t.txt
+    a.txt: follows t.txt
       total  certain  line 3  "1\u{202f}250\u{202f}000,50\u{a0}€"
 
     """
-  expect_report(marked, source, CommandResult { stdout })
+  expect_report(marked, [source], CommandResult { stdout })
 }
 
 test "a price with spaces may be wrapped, and conflicts with another" with scenarios {
@@ -255,12 +274,12 @@ test "a price with spaces may be wrapped, and conflicts with another" with scena
     900 on signing.
     """
   stdout = """
-    f.txt: follows t.txt, but needs review
+    a.txt: follows t.txt, but needs review
       total  conflict  line 3  "SEK 12 500"
                        line 5  "SEK 12\\n900"
 
     """
-  expect_report(marked, source, CommandResult { exit_code: 1, stdout })
+  expect_report(marked, [source], CommandResult { exit_code: 1, stdout })
 }
 
 test "a price after a doubtful number, a code with an underscore and a signature line are fine"
@@ -284,14 +303,14 @@ test "a price after a doubtful number, a code with an underscore and a signature
     Signature: ______________
     """
   stdout = """
-    f.txt: follows t.txt, but needs review
+    a.txt: follows t.txt, but needs review
       name   ambiguous  line 3  somewhere in "Office 365"
       seats  ambiguous  line 3  somewhere in "365 250"
       price  certain    line 3  "$1,200.00"
       po     certain    line 5  "PO_4417"
 
     """
-  expect_report(marked, source, CommandResult { exit_code: 1, stdout })
+  expect_report(marked, [source], CommandResult { exit_code: 1, stdout })
 }
 
 test "a blank that holds only underscores is missing" with scenarios {
@@ -314,7 +333,7 @@ test "a blank that holds only underscores is missing" with scenarios {
     The total fee is $900.
     """
   stdout = """
-    f.txt: follows t.txt, but needs review
+    a.txt: follows t.txt, but needs review
       po     missing          no value
       title  missing          no value
       total  certain  line 7  "$900"
@@ -322,7 +341,7 @@ test "a blank that holds only underscores is missing" with scenarios {
       altered at line 5: Title: [-\{\{title}}-] \{+____________+}
 
     """
-  expect_report(marked, source, CommandResult { exit_code: 1, stdout })
+  expect_report(marked, [source], CommandResult { exit_code: 1, stdout })
 }
 
 test "a blank that holds only a mark is missing" with scenarios {
@@ -341,13 +360,13 @@ test "a blank that holds only a mark is missing" with scenarios {
     The total fee is $900.
     """
   stdout = """
-    f.txt: follows t.txt, but needs review
+    a.txt: follows t.txt, but needs review
       customer  missing          no value
       total     certain  line 5  "$900"
       altered at line 3: Customer: [-\{\{customer}}-] \{+\{\{customer}}+}
 
     """
-  expect_report(marked, source, CommandResult { exit_code: 1, stdout })
+  expect_report(marked, [source], CommandResult { exit_code: 1, stdout })
 }
 
 const seats_template = `
@@ -371,13 +390,13 @@ test "a quantity or a percentage that may be European is unclear" with scenarios
     Fees rise by 2,125 % each year.
     """
   stdout = """
-    f.txt: follows t.txt, but needs review
+    a.txt: follows t.txt, but needs review
       seats    unclear  line 3  "1.200", which is 1.2 or 1200
       storage  certain  line 5  "2,5"
       uplift   unclear  line 7  "2,125 %", which is 2.125 or 2125
 
     """
-  expect_report(seats_template, source, CommandResult { exit_code: 1, stdout })
+  expect_report(seats_template, [source], CommandResult { exit_code: 1, stdout })
 }
 
 test "a quantity with a comma and a percentage with a period are certain" with scenarios {
@@ -391,13 +410,13 @@ test "a quantity with a comma and a percentage with a period are certain" with s
     Fees rise by 2.125% each year.
     """
   stdout = """
-    f.txt: follows t.txt
+    a.txt: follows t.txt
       seats    certain  line 3  "1,200"
       storage  certain  line 5  "0.125"
       uplift   certain  line 7  "2.125%"
 
     """
-  expect_report(seats_template, source, CommandResult { stdout })
+  expect_report(seats_template, [source], CommandResult { stdout })
 }
 
 test "an unclear quantity agrees with one of its meanings, and stays unclear" with scenarios {
@@ -416,12 +435,12 @@ test "an unclear quantity agrees with one of its meanings, and stays unclear" wi
     The order is for 1200 seats in all.
     """
   stdout = """
-    f.txt: follows t.txt, but needs review
+    a.txt: follows t.txt, but needs review
       seats  unclear  line 3  "1.200", which is 1.2 or 1200
                       line 5  "1200"
 
     """
-  expect_report(marked, source, CommandResult { exit_code: 1, stdout })
+  expect_report(marked, [source], CommandResult { exit_code: 1, stdout })
 }
 
 test "a group of digits that could be in a name or a quantity makes both ambiguous" with scenarios {
@@ -441,12 +460,12 @@ test "a group of digits that could be in a name or a quantity makes both ambiguo
     Fees are not refundable.
     """
   stdout = """
-    f.txt: follows t.txt, but needs review
+    a.txt: follows t.txt, but needs review
       plan   ambiguous  line 3  somewhere in "Pro 1"
       seats  ambiguous  line 3  somewhere in "1 {group}"
 
     """
-  expect_report(marked, source, CommandResult { exit_code: 1, stdout })
+  expect_report(marked, [source], CommandResult { exit_code: 1, stdout })
 }
 
 test "a quantity with spaces is read whole from a cell or a sentence" with scenarios {
@@ -470,7 +489,7 @@ test "a quantity with spaces is read whole from a cell or a sentence" with scena
     The order is for 1\u{202f}250 seats in all, and its fees are not refundable for any reason.
     """
   stdout = """
-    f.txt: follows t.txt
+    a.txt: follows t.txt
       items[1].product  certain  line 4  "Office 365"
       items[1].qty      certain  line 4  "1 000"
       items[1].amount   certain  line 4  "12 500,00 €"
@@ -480,7 +499,7 @@ test "a quantity with spaces is read whole from a cell or a sentence" with scena
       seats             certain  line 7  "1\u{202f}250"
 
     """
-  expect_report(marked, source, CommandResult { stdout })
+  expect_report(marked, [source], CommandResult { stdout })
 }
 
 test "a blank that holds a dotted or dashed line is missing, but a lone dash is a value"
@@ -512,7 +531,7 @@ test "a blank that holds a dotted or dashed line is missing, but a lone dash is 
     Fees are not refundable.
     """
   stdout = """
-    f.txt: follows t.txt, but needs review
+    a.txt: follows t.txt, but needs review
       po      missing          no value
       name    missing          no value
       signed  missing          no value
@@ -522,28 +541,19 @@ test "a blank that holds a dotted or dashed line is missing, but a lone dash is 
       altered at line 7: Signed on: [-\{\{signed}}-] \{+__/__/____+}
 
     """
-  expect_report(marked, source, CommandResult { exit_code: 1, stdout })
+  expect_report(marked, [source], CommandResult { exit_code: 1, stdout })
 }
 
 test "a form whose text may be reversed is refused, and the rest are still read" with scenarios {
-  with_tool(() => {
-    write_file(
-      "t.txt",
-      "ORDER FORM\n\nInvoices are due in 21 days.\n\nThe total fee is \{\{total: money}}.\n",
-    )
-    write_file(
-      "e.txt",
-      "ORDER FORM\n\nInvoices are due in \u{202e}21\u{202c} days.\n\nThe total fee is $700.\n",
-    )
-    write_file(
-      "f.txt",
-      "ORDER FORM\n\nInvoices are due in \u{200e}21 days.\n\nThe total fee is $900.\n",
-    )
-    expect run_command("--templates t.txt e.txt f.txt") == CommandResult {
-      exit_code: 2,
-      stdout: "f.txt: follows t.txt\n  total  certain  line 5  \"$900\"\n",
-      stderr: refusal("e.txt", 3),
-    }
+  marked = "ORDER FORM\n\nInvoices are due in 21 days.\n\nThe total fee is \{\{total: money}}.\n"
+  sources: List<Text> = [
+    "ORDER FORM\n\nInvoices are due in \u{202e}21\u{202c} days.\n\nThe total fee is $700.\n",
+    "ORDER FORM\n\nInvoices are due in \u{200e}21 days.\n\nThe total fee is $900.\n",
+  ]
+  expect_report(marked, sources, CommandResult {
+    exit_code: 2,
+    stdout: "b.txt: follows t.txt\n  total  certain  line 5  \"$900\"\n",
+    stderr: refusal("a.txt", 3),
   })
 }
 
@@ -626,55 +636,41 @@ const page_margins = `
   Northwind order {{order: code}}
   `
 
-fn with_margins(marked: Str, margins: Str, source: Str, scene: fn()) {
-  with_tool(() => {
-    write_file("t.txt", marked)
-    write_file("m.txt", margins)
-    write_file("f.txt", source)
-    scene()
-  })
-}
-
 fn run_paged(format: Format = :text) -> CommandResult {
-  run_command("--templates t.txt --margins m.txt --format {format.name} f.txt")
+  run_command("--templates t.txt --margins m.txt --format {format.name} a.txt")
 }
 
 test "a mistake in the margins file, or having none there, stops the run" with scenarios {
-  with_margins(paged_template, "Page \{\{page}}\nNote: \{\{note: passage}}\n", "ORDER FORM", () => {
-    stderr = "unfill: m.txt:2: note has to be a code, a number or a date in a margin\n"
-    expect run_paged() == CommandResult { exit_code: 2, stderr }
-    expect run_command("-t t.txt --margins gone f.txt")
-      == CommandResult { exit_code: 2, stderr: "unfill: gone: no such file or folder\n" }
-  })
-}
-
-test "each report shows every margin" with scenarios {
-  with_margins(
-    "Fees are due.",
-    "Draft – v2",
-    "Fees are\n\n\u{c} Draft - v2 \ndue.\nDraft-v2",
+  with_forms(
+    paged_template,
+    ["ORDER FORM"],
+    margins: "Page \{\{page}}\nNote: \{\{note: passage}}\n",
     () => {
-      expect run_paged() == CommandResult { stdout: "f.txt: follows t.txt\n  margin lines: 3, 5\n" }
-      expect csv.rows(run_paged(:csv).stdout, ',')[2..].map(row => row.join("|"))
-        == ["f.txt|margin|||3|Draft - v2|||", "f.txt|margin|||5|Draft-v2|||"]
-      report = json.parse(run_paged(:json).stdout)
-      margins = report.root().item(0).at("margins").items().list()
-      expect margins.map(margin => margin.at("text").text()) == ["Draft - v2", "Draft-v2"]
-      expect ["line", "start", "end"].map(key => margins[0].at(key).int()) == [3, 12, 22]
+      stderr = "unfill: m.txt:2: note has to be a code, a number or a date in a margin\n"
+      expect run_paged() == CommandResult { exit_code: 2, stderr }
+      expect run_command("-t t.txt --margins gone a.txt")
+        == CommandResult { exit_code: 2, stderr: "unfill: gone: no such file or folder\n" }
     },
   )
 }
 
-test "a form that follows no template reports nothing from its margins" with scenarios {
-  with_margins(paged_template, page_margins, "Envelope ID: 7F\nHello\nPage 2 of 3", () => {
-    format = each(Format.all)
-    expect run_paged(format) == run_command("--templates t.txt --format {format.name} f.txt")
+test "each report shows every margin" with scenarios {
+  source = "Fees are\n\n\u{c} Draft - v2 \ndue.\nDraft-v2"
+  with_forms("Fees are due.", [source], margins: "Draft – v2", () => {
+    expect run_paged() == CommandResult { stdout: "a.txt: follows t.txt\n  margin lines: 3, 5\n" }
+    expect csv.rows(run_paged(:csv).stdout, ',')[2..].map(row => row.join("|"))
+      == ["a.txt|margin|||3|Draft - v2|||", "a.txt|margin|||5|Draft-v2|||"]
+    report = json.parse(run_paged(:json).stdout)
+    margins = report.root().item(0).at("margins").items().list()
+    expect margins.map(margin => margin.at("text").text()) == ["Draft - v2", "Draft-v2"]
+    expect ["line", "start", "end"].map(key => margins[0].at(key).int()) == [3, 12, 22]
   })
 }
 
-fn expect_paged(marked: Str, margins: Str, source: Str, exit_code: u8, stdout: Str) {
-  with_margins(marked, margins, source, () => {
-    expect run_paged() == CommandResult { exit_code, stdout }
+test "a form that follows no template reports nothing from its margins" with scenarios {
+  with_forms(paged_template, ["Envelope ID: 7F\nHello\nPage 2 of 3"], margins: page_margins, () => {
+    format = each(Format.all)
+    expect run_paged(format) == run_command("--templates t.txt --format {format.name} a.txt")
   })
 }
 
@@ -700,7 +696,7 @@ test "a value that runs over a margin is one stretch, and is shown with its mean
 
     """
   stdout = """
-    f.txt: follows t.txt
+    a.txt: follows t.txt
       order     certain  line 3   "Q-417"
       customer  certain  line 5   "Acme\\n\\nPage 1 of 3\\n\\nHoldings", which is Acme Holdings
       total     certain  line 10  "$900"
@@ -709,7 +705,7 @@ test "a value that runs over a margin is one stretch, and is shown with its mean
       margin lines: 7, 14, 16
 
     """
-  expect_paged(paged_template, page_margins, source, 0, stdout)
+  expect_report(paged_template, [source], CommandResult { stdout }, margins: page_margins)
 }
 
 test "such a value agrees by its meaning, which is shown in an altered sentence too"
@@ -717,14 +713,14 @@ test "such a value agrees by its meaning, which is shown in an altered sentence 
   marked = `The total fee is {{fee: money}} a year. The customer pays {{fee}} on signing.`
   source = "The total fee is $12500 a year. The customer never pays $12\nPage 1\n500 on signing."
   stdout = """
-    f.txt: follows t.txt, but needs review
+    a.txt: follows t.txt, but needs review
       fee  reworded  line 1  "$12500"
                      line 1  "$12\\nPage 1\\n500", which is 12500.00, in an altered sentence
       altered at line 1: The customer \{+never+} pays $12 500 on signing.
       margin lines: 2
 
     """
-  expect_paged(marked, `Page {{page}}`, source, 1, stdout)
+  expect_report(marked, [source], CommandResult { exit_code: 1, stdout }, margins: `Page {{page}}`)
 }
 
 test "a change's wording leaves a margin out, and its stretch has it" with scenarios {
@@ -750,7 +746,7 @@ test "a change's wording leaves a margin out, and its stretch has it" with scena
 
     """
   stdout = """
-    f.txt: follows t.txt, but needs review
+    a.txt: follows t.txt, but needs review
       order     certain  line 3   "Q-417"
       customer  certain  line 5   "Acme"
       total     certain  line 6   "$900"
@@ -761,7 +757,7 @@ test "a change's wording leaves a margin out, and its stretch has it" with scena
       margin lines: 8, 12, 18
 
     """
-  with_margins(paged_template, `- {{page}} -`, source, () => {
+  with_forms(paged_template, [source], margins: `- {{page}} -`, () => {
     expect run_paged() == CommandResult { exit_code: 1, stdout }
     report = json.parse(run_paged(:json).stdout)
     expect report.root().item(0).at("changes").item(1).at("found").at("text").text()
@@ -790,7 +786,7 @@ test "a form with page numbers and stamps is clean" with scenarios {
 
     """
   stdout = """
-    f.txt: follows t.txt
+    a.txt: follows t.txt
       order     certain  line 5   "Q-417"
       customer  certain  line 7   "Acme"
       total     certain  line 12  "$900"
@@ -800,7 +796,7 @@ test "a form with page numbers and stamps is clean" with scenarios {
       margin lines: 1, 9, 10, 16
 
     """
-  expect_paged(paged_template, page_margins, source, 0, stdout)
+  expect_report(paged_template, [source], CommandResult { stdout }, margins: page_margins)
 }
 
 const first_page = """
@@ -827,7 +823,7 @@ test "stamps from two envelopes conflict, and so does one with the form's own fi
 
     """
   stdout = """
-    f.txt: follows t.txt, but needs review
+    a.txt: follows t.txt, but needs review
       order     conflict  line 3   "Q-417"
                           line 9   "Q-417"
                           line 14  "Q-418"
@@ -840,13 +836,18 @@ test "stamps from two envelopes conflict, and so does one with the form's own fi
       margin lines: 8, 9, 13, 14
 
     """
-  expect_paged(paged_template, page_margins, source, 1, stdout)
+  expect_report(
+    paged_template,
+    [source],
+    CommandResult { exit_code: 1, stdout },
+    margins: page_margins,
+  )
 }
 
 test "each report shows a lost page" with scenarios {
   source = "{first_page}\n\nPage 1 of 3\n\nSigned on 2026-02-20.\n\nPage 3 of 3\n"
   stdout = """
-    f.txt: follows t.txt, but needs review
+    a.txt: follows t.txt, but needs review
       order     certain  line 3   "Q-417"
       customer  certain  line 5   "Acme"
       total     certain  line 6   "$900"
@@ -856,10 +857,10 @@ test "each report shows a lost page" with scenarios {
       pages out of sequence: 1 of 3, 3 of 3
 
     """
-  with_margins(paged_template, page_margins, source, () => {
+  with_forms(paged_template, [source], margins: page_margins, () => {
     expect run_paged() == CommandResult { exit_code: 1, stdout }
     expect csv.rows(run_paged(:csv).stdout, ',').last()?.join("|")
-      == "f.txt|pages||||1 of 3, 3 of 3|||"
+      == "a.txt|pages||||1 of 3, 3 of 3|||"
     report = json.parse(run_paged(:json).stdout)
     expect report.root().item(0).at("broken_pages").items().map(sequence => sequence.text())
       == ["1 of 3, 3 of 3"]
@@ -869,7 +870,7 @@ test "each report shows a lost page" with scenarios {
 test "a footer with extra words is a change, and its page isn't counted" with scenarios {
   source = "{first_page}\n\nPage 1 of 2 No fee is due.\n\nSigned on 2026-02-20.\n\nPage 2 of 2\n"
   stdout = """
-    f.txt: follows t.txt, but needs review
+    a.txt: follows t.txt, but needs review
       order     certain  line 3   "Q-417"
       customer  certain  line 5   "Acme"
       total     certain  line 6   "$900"
@@ -880,7 +881,12 @@ test "a footer with extra words is a change, and its page isn't counted" with sc
       pages out of sequence: 2 of 2
 
     """
-  expect_paged(paged_template, page_margins, source, 1, stdout)
+  expect_report(
+    paged_template,
+    [source],
+    CommandResult { exit_code: 1, stdout },
+    margins: page_margins,
+  )
 }
 
 test "a table goes on over a page's end, and a repeated number is noticed" with scenarios {
@@ -912,7 +918,7 @@ test "a table goes on over a page's end, and a repeated number is noticed" with 
 
     """
   stdout = """
-    f.txt: follows t.txt, but needs review
+    a.txt: follows t.txt, but needs review
       items[1].product  certain  line 4  "Office 365"
       items[1].qty      certain  line 4  "250"
       items[1].amount   certain  line 4  "$500.00"
@@ -923,7 +929,12 @@ test "a table goes on over a page's end, and a repeated number is noticed" with 
       pages out of sequence: 1, 1
 
     """
-  expect_paged(marked, "Northwind Confidential\nPage \{\{page}}\n", source, 1, stdout)
+  expect_report(
+    marked,
+    [source],
+    CommandResult { exit_code: 1, stdout },
+    margins: "Northwind Confidential\nPage \{\{page}}\n",
+  )
 }
 
 const id_template = `
@@ -944,13 +955,10 @@ fn order_report(name: Str, id: Str, total: Str = "$900") -> Text {
   "{name}: follows t.txt\n  order  certain  line 3  \"{id}\"\n  total  certain  line 5  \"{total}\"\n"
 }
 
-// The forms are a.txt, b.txt and so on.
-fn with_orders(sources: [Text], scene: fn()) {
-  with_tool(() => {
-    write_file("t.txt", id_template)
-    for at, source in sources { write_file("{"abcde"[at..=at]}.txt", source) }
-    scene()
-  })
+// A run in which only b.txt differs from the forms before it.
+fn second_differs(stdout: Str) -> CommandResult {
+  stderr = "unfill: b.txt: it has the ID of a.txt but differs, so it's reported in full\n"
+  CommandResult { exit_code: 1, stdout, stderr }
 }
 
 fn run_by_id(arguments: Str) -> CommandResult {
@@ -958,7 +966,7 @@ fn run_by_id(arguments: Str) -> CommandResult {
 }
 
 test "an order that was saved twice is reported once" with scenarios {
-  with_orders([order_form("Q-17"), each(rewrapped_form, order_form("Q-17"))], () => {
+  with_forms(id_template, [order_form("Q-17"), each(rewrapped_form, order_form("Q-17"))], () => {
     first = order_report("a.txt", "Q-17")
     expect run_by_id("a.txt b.txt") == CommandResult { stdout: "{first}\nb.txt: copy of a.txt\n" }
     expect run_by_id("a.txt a.txt") == CommandResult { stdout: "{first}\na.txt: copy of a.txt\n" }
@@ -980,16 +988,14 @@ test "a copy keeps its place and names the first form, and an ID's capitals coun
     "d.txt: copy of c.txt\n",
     order_report("e.txt", "q-17"),
   ]
-  with_orders(sources, () => {
+  with_forms(id_template, sources, () => {
     expect run_by_id("c.txt b.txt a.txt d.txt e.txt") == CommandResult { stdout: parts.join("\n") }
   })
 }
 
 test "without --id, no form is a copy" with scenarios {
-  with_orders([order_form("Q-17"), order_form("Q-17")], () => {
-    stdout = "{order_report("a.txt", "Q-17")}\n{order_report("b.txt", "Q-17")}"
-    expect run_command("--templates t.txt a.txt b.txt") == CommandResult { stdout }
-  })
+  stdout = "{order_report("a.txt", "Q-17")}\n{order_report("b.txt", "Q-17")}"
+  expect_report(id_template, [order_form("Q-17"), order_form("Q-17")], CommandResult { stdout })
 }
 
 test "forms with no ID are no copies" with scenarios {
@@ -1005,9 +1011,8 @@ test "forms with no ID are no copies" with scenarios {
       altered at line 3: Order number: [-\{\{order}}-] \{+______+}
 
     """
-  with_orders([order_form("______"), order_form("______")], () => {
-    expect run_by_id("a.txt b.txt") == CommandResult { exit_code: 1, stdout }
-  })
+  sources = [order_form("______"), order_form("______")]
+  expect_report(id_template, sources, CommandResult { exit_code: 1, stdout }, id: "order")
 }
 
 test "a copy is one row in CSV" with scenarios {
@@ -1021,7 +1026,7 @@ test "a copy is one row in CSV" with scenarios {
     `c.txt,field,order,certain,3,Q-18,Q-18,,`,
     `"c.txt","field","total","certain","5","$450","450.00","$",""`,
   ]
-  with_orders([order_form("Q-17"), rewrapped_form, order_form("Q-18", "$450")], () => {
+  with_forms(id_template, [order_form("Q-17"), rewrapped_form, order_form("Q-18", "$450")], () => {
     expect run_by_id("--format csv a.txt b.txt c.txt")
       == CommandResult { stdout: lines.join("\r\n") + "\r\n" }
   })
@@ -1035,7 +1040,7 @@ test "a copy has three members in JSON, and other entries don't change" with sce
         "copy_of": "a.txt"
       }
     `
-  with_orders([order_form("Q-17"), order_form("Q-17")], () => {
+  with_forms(id_template, [order_form("Q-17"), order_form("Q-17")], () => {
     alone = run_command("--templates t.txt --format json a.txt").stdout.trim_suffix("\n]\n")
     expect run_by_id("--format json a.txt b.txt")
       == CommandResult { stdout: "{alone},\n{entry}\n]\n" }
@@ -1043,7 +1048,7 @@ test "a copy has three members in JSON, and other entries don't change" with sce
 }
 
 test "an ID that isn't a code outside any repeat stops the run" with scenarios {
-  with_orders([order_form("Q-17")], () => {
+  with_forms(id_template, [order_form("Q-17")], () => {
     write_file("rows.txt", `ORDER FORM {{repeat items}}- {{sku: code}} at {{price: money}}{{end}}`)
     name = each("total", "sku", "nothing")
     stderr = "unfill: --id {name}: no template or margin has a code by that name outside a repeat\n"
@@ -1053,8 +1058,8 @@ test "an ID that isn't a code outside any repeat stops the run" with scenarios {
 }
 
 test "a margin's code can be the ID" with scenarios {
-  with_orders([order_form("Q-17") + "Envelope 7F\n", "Envelope 7F\n" + rewrapped_form], () => {
-    write_file("m.txt", `Envelope {{envelope: code}}`)
+  sources = [order_form("Q-17") + "Envelope 7F\n", "Envelope 7F\n" + rewrapped_form]
+  with_forms(id_template, sources, margins: `Envelope {{envelope: code}}`, () => {
     command = "-t t.txt --margins m.txt --id envelope a.txt"
     expect run_command("{command} b.txt")
       == CommandResult { stdout: "{run_command(command).stdout}\nb.txt: copy of a.txt\n" }
@@ -1069,8 +1074,7 @@ test "a form with the same ID and other wording is reported in full, and needs r
     order_form("Q-17").replace("are not", "are"),
     order_form("Q-17") + "\nCustomer may cancel at any time.\n",
   )
-  stderr = "unfill: b.txt: it has the ID of a.txt but differs, so it's reported in full\n"
-  with_orders([order_form("Q-17"), other, other], () => {
+  with_forms(id_template, [order_form("Q-17"), other, other], () => {
     format = each(Format.all)
     arguments = "--format {format.name} a.txt b.txt"
     plain = run_command("-t t.txt {arguments}").stdout
@@ -1083,24 +1087,24 @@ test "a form with the same ID and other wording is reported in full, and needs r
     }
 
     expect not plain.contains("differs")
-    expect run_by_id(arguments)
-      == CommandResult { exit_code: 1, stdout: "{first}b.txt{marked}", stderr }
+    expect run_by_id(arguments) == second_differs("{first}b.txt{marked}")
     expect run_by_id("a.txt b.txt c.txt").stdout.ends_with("\n\nc.txt: copy of b.txt\n")
   })
 }
 
 test "a form that can't be read is nobody's original" with scenarios {
-  with_orders([order_form("Q-17") + "\u{202e}", order_form("Q-17"), rewrapped_form], () => {
-    expect run_by_id("a.txt b.txt c.txt") == CommandResult {
-      exit_code: 2,
-      stdout: "{order_report("b.txt", "Q-17")}\nc.txt: copy of b.txt\n",
-      stderr: refusal("a.txt", 6),
-    }
-  })
+  sources: List<Text> = [order_form("Q-17") + "\u{202e}", order_form("Q-17"), rewrapped_form]
+  expected = CommandResult {
+    exit_code: 2,
+    stdout: "{order_report("b.txt", "Q-17")}\nc.txt: copy of b.txt\n",
+    stderr: refusal("a.txt", 6),
+  }
+
+  expect_report(id_template, sources, expected, id: "order")
 }
 
 test "the original's name can't control the terminal or be a formula" with scenarios {
-  with_orders([order_form("Q-17")], () => {
+  with_forms(id_template, [order_form("Q-17")], () => {
     write_file("=\u{1b}", order_form("Q-17"))
     stdout = run_by_id("=\u{1b} a.txt").stdout
     expect stdout.contains("a.txt: copy of =") and not stdout.contains("\u{1b}")
@@ -1114,12 +1118,10 @@ test "the original's name can't control the terminal or be a formula" with scena
 
 test "a copy that would need review only for its wrapping doesn't count toward the exit code"
     with scenarios {
-  source = "Order Q-17\n\nAnn Lee\nDirector\n\nFees are not refundable, whatever else was said."
-  with_orders([source, source.replace("Lee\n", "Lee ")], () => {
-    write_file(
-      "t.txt",
-      "Order \{\{order: code}}\n\n\{\{signer}}\n\{\{title}}\n\nFees are not refundable, whatever else was said.",
-    )
+  terms = "Fees are not refundable, whatever else was said."
+  marked = "Order \{\{order: code}}\n\n\{\{signer}}\n\{\{title}}\n\n{terms}"
+  source = "Order Q-17\n\nAnn Lee\nDirector\n\n{terms}"
+  with_forms(marked, [source, source.replace("Lee\n", "Lee ")], () => {
     expect run_by_id("b.txt").exit_code == 1
     expect run_by_id("a.txt b.txt")
       == CommandResult { stdout: "{run_by_id("a.txt").stdout}\nb.txt: copy of a.txt\n" }
@@ -1144,14 +1146,14 @@ test "a value may go on below its own cell, or be typed below its label" with sc
     Acme Holdings will pay on signing.
     """
   stdout = """
-    f.txt: follows t.txt
+    a.txt: follows t.txt
       customer  certain  line 1  "Acme Global"
       vendor    certain  line 1  "Initech\\n                                     Holdings Ltd"
       po        certain  line 5  "PO-77"
       payer     certain  line 7  "Acme Holdings"
 
     """
-  expect_report(marked, source, CommandResult { stdout })
+  expect_report(marked, [source], CommandResult { stdout })
 }
 
 test "a second total isn't a certain row" with scenarios {
@@ -1177,7 +1179,7 @@ test "a second total isn't a certain row" with scenarios {
     The Master Agreement governs this order.
     """
   stdout = """
-    f.txt: follows t.txt, but needs review
+    a.txt: follows t.txt, but needs review
       items[1].product  certain    line 4  "Pro"
       items[1].price    certain    line 4  "$500"
       items[2].product  ambiguous  line 5  somewhere in "Total:"
@@ -1185,7 +1187,7 @@ test "a second total isn't a certain row" with scenarios {
       total             certain    line 6  "$500"
 
     """
-  expect_report(marked, source, CommandResult { exit_code: 1, stdout })
+  expect_report(marked, [source], CommandResult { exit_code: 1, stdout })
 }
 
 test "an amount has the currency in its own cell, and not the one before" with scenarios {
@@ -1198,26 +1200,15 @@ test "an amount has the currency in its own cell, and not the one before" with s
                        line 3  "550 EUR"
 
     """
+  marked = `
+    Fee: 500 EUR    {{local: money}} USD
+
+    Customer will pay {{local}} on signing.
+    `
   sources = ["USD", "EUR"].map(
     code => "Fee: 500 EUR    550 USD\n\nCustomer will pay 550 {code} on signing.\n"
   )
-  with_orders(sources, () => {
-    write_file(
-      "t.txt",
-      `Fee: 500 EUR    {{local: money}} USD` + "\n\n" + `Customer will pay {{local}} on signing.`,
-    )
-    expect run_command("--templates t.txt a.txt b.txt") == CommandResult { exit_code: 1, stdout }
-  })
-}
-
-// The forms are a.txt, b.txt and so on, and only b.txt differs from the ones before it.
-fn expect_versions(marked: Str, sources: [Text], stdout: Str) {
-  names = List.filled_by(sources.size, at => "{"abcde"[at..=at]}.txt")
-  stderr = "unfill: b.txt: it has the ID of a.txt but differs, so it's reported in full\n"
-  with_orders(sources, () => {
-    write_file("t.txt", marked)
-    expect run_by_id(names.join(" ")) == CommandResult { exit_code: 1, stdout, stderr }
-  })
+  expect_report(marked, sources, CommandResult { exit_code: 1, stdout })
 }
 
 test "a waiver in another place differs, and one that's only wrapped doesn't" with scenarios {
@@ -1250,7 +1241,7 @@ test "a waiver in another place differs, and one that's only wrapped doesn't" wi
     c.txt: copy of a.txt
 
     """
-  expect_versions(marked, sources, stdout)
+  expect_report(marked, sources, second_differs(stdout), id: "order")
 }
 
 test "a clean form differs from a draft with two totals, and can have a copy of its own"
@@ -1281,7 +1272,7 @@ test "a clean form differs from a draft with two totals, and can have a copy of 
     c.txt: copy of b.txt
 
     """
-  expect_versions(marked, sources, stdout)
+  expect_report(marked, sources, second_differs(stdout), id: "order")
 }
 
 test "the same words in other cells differ, though both dates are unclear" with scenarios {
@@ -1311,7 +1302,7 @@ test "the same words in other cells differ, though both dates are unclear" with 
       differs from a.txt
 
     """
-  expect_versions(marked, sources, stdout)
+  expect_report(marked, sources, second_differs(stdout), id: "order")
 }
 
 test "a form that differs needs review in CSV, and its last row says why" with scenarios {
@@ -1325,7 +1316,7 @@ test "a form that differs needs review in CSV, and its last row says why" with s
     "b.txt,field,total,certain,5,USD 500,500.00,USD,",
     "b.txt,differs,a.txt,,,,,,",
   ]
-  with_orders([order_form("Q-17", "USD 900"), order_form("Q-17", "USD 500")], () => {
+  with_forms(id_template, [order_form("Q-17", "USD 900"), order_form("Q-17", "USD 500")], () => {
     done = run_by_id("--format csv a.txt b.txt")
     expect done.exit_code == 1 and done.stdout == lines.join("\r\n") + "\r\n"
   })
@@ -1333,7 +1324,7 @@ test "a form that differs needs review in CSV, and its last row says why" with s
 
 test "a third version names the first form too, and that name can't control the terminal"
     with scenarios {
-  with_orders([order_form("Q-17", "$5"), order_form("Q-17", "$6")], () => {
+  with_forms(id_template, [order_form("Q-17", "$5"), order_form("Q-17", "$6")], () => {
     write_file("=\u{1b}", order_form("Q-17"))
     stdout = run_by_id("=\u{1b} a.txt b.txt").stdout
     expect stdout.count("  differs from =") == 2 and not stdout.contains("\u{1b}")
@@ -1372,9 +1363,8 @@ test "a stamped or paged form is a copy of its plain twin, unless it has lost a 
       differs from a.txt
 
     """
-  with_orders(sources, () => {
-    write_file("t.txt", marked)
-    write_file("m.txt", "Page \{\{page}} of \{\{pages}}\nEnvelope ID: \{\{envelope: code}}\n")
+  margins = "Page \{\{page}} of \{\{pages}}\nEnvelope ID: \{\{envelope: code}}\n"
+  with_forms(marked, sources, margins, () => {
     done = run_by_id("--margins m.txt a.txt b.txt c.txt d.txt")
     expect done.exit_code == 1 and done.stdout == stdout
   })
