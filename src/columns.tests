@@ -1,5 +1,7 @@
 // Tests that the rest of a cell doesn't pass for a part of another column's value.
+import server/scenarios { CommandResult }
 import ./helpers { expect_no_wrong_value, read, read_middle, statuses }
+import ./main { expect_report }
 
 const parties = `Customer: {{customer}}        Vendor: {{vendor}}`
 
@@ -79,4 +81,34 @@ test "a value in a block is only certain if it's all of its cell, and no more" (
       and cells[cells.size - 1].value is not :address {
     expect found.verdict() == :clean
   }
+}
+
+// Through the command itself.
+
+test "a value may go on below its own cell, or be typed below its label" with scenarios {
+  marked = `
+    Customer: {{customer}}        Vendor: {{vendor}}
+
+    PO number: {{po: code}}
+
+    {{payer}} will pay on signing.
+    `
+  source = """
+    Customer: Acme Global        Vendor: Initech
+                                         Holdings Ltd
+
+    PO number:
+    PO-77
+
+    Acme Holdings will pay on signing.
+    """
+  stdout = """
+    a.txt: follows t.txt
+      customer  certain  line 1  "Acme Global"
+      vendor    certain  line 1  "Initech\\n                                     Holdings Ltd"
+      po        certain  line 5  "PO-77"
+      payer     certain  line 7  "Acme Holdings"
+
+    """
+  expect_report(marked, [source], CommandResult { stdout })
 }

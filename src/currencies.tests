@@ -1,5 +1,7 @@
 // Tests that an amount doesn't get the currency of a neighbor on another line or in another cell.
+import server/scenarios { CommandResult }
 import ./helpers { expect_no_wrong_value, read, read_middle, statuses }
+import ./main { expect_report }
 import ./reading { Reading }
 
 test "a name doesn't lose a word that's also a currency" {
@@ -84,4 +86,27 @@ test "an amount keeps a currency that's only wrapped, or has a cell to itself" {
 test "a currency stays with a number blank too" {
   found = read(`Fee: {{fee: number}} EUR    {{local: money}}`, "Fee: 500 EUR    550")
   expect found.verdict() == :clean and found.fields[1].value()?.currency is none
+}
+
+// Through the command itself.
+
+test "an amount has the currency in its own cell, and not the one before" with scenarios {
+  stdout = """
+    a.txt: follows t.txt
+      local  certain  line 1  "550"
+
+    b.txt: follows t.txt, but needs review
+      local  conflict  line 1  "550"
+                       line 3  "550 EUR"
+
+    """
+  marked = `
+    Fee: 500 EUR    {{local: money}} USD
+
+    Customer will pay {{local}} on signing.
+    `
+  sources = ["USD", "EUR"].map(
+    code => "Fee: 500 EUR    550 USD\n\nCustomer will pay 550 {code} on signing.\n"
+  )
+  expect_report(marked, sources, CommandResult { exit_code: 1, stdout })
 }

@@ -30,7 +30,7 @@ data Options {
   date_order: dates.Order?,  // how to read a date such as 03/04/2026
 }
 
-type Format = text | json | csv
+pub type Format = text | json | csv
 type Files = List<cli.File> where it.size > 0
 
 Options is cli.Cli {

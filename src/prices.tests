@@ -1,6 +1,8 @@
-// Tests on generated forms that a part of an amount or a quantity is never given as certain.
+// Tests that a part of an amount or a quantity is never given as certain.
+import server/scenarios { CommandResult }
 import ./fields { Field }
 import ./helpers { Width, certain_values, read, read_middle, wrap }
+import ./main { expect_report }
 import ./reading { Reading }
 import ./text_report
 
@@ -270,4 +272,203 @@ test "a quantity is found just where an amount with no currency is" (pieces: Pie
   })
 
   expect reports[0] == reports[1]
+}
+
+// Through the command itself.
+
+test "a price with spaces is read whole from a table's cell" with scenarios {
+  marked = `
+    ORDER FORM
+
+    Product    Quantity    Unit price    Amount
+    {{repeat items}}
+    {{product}}    {{qty: number}}    {{unit: money}}    {{amount: money}}
+    {{end}}
+
+    Fees are not refundable.
+    `
+  source = """
+    ORDER FORM
+
+    Product    Quantity    Unit price    Amount
+    Premium Support    1    3 000,00 €    3 000,00 €
+    Analytics 360    25    500,00 €    12 500,00 €
+
+    Fees are not refundable.
+    """
+  stdout = """
+    a.txt: follows t.txt
+      items[1].product  certain  line 4  "Premium Support"
+      items[1].qty      certain  line 4  "1"
+      items[1].unit     certain  line 4  "3 000,00 €"
+      items[1].amount   certain  line 4  "3 000,00 €"
+      items[2].product  certain  line 5  "Analytics 360"
+      items[2].qty      certain  line 5  "25"
+      items[2].unit     certain  line 5  "500,00 €"
+      items[2].amount   certain  line 5  "12 500,00 €"
+
+    """
+  expect_report(marked, [source], CommandResult { stdout })
+}
+
+test "a group of digits that could be in a name or a price makes both ambiguous" with scenarios {
+  marked = `
+    ORDER FORM
+
+    Item: {{name}} {{price: money}}
+
+    Fees are not refundable.
+    `
+  source = """
+    ORDER FORM
+
+    Item: Support 1 200,00 €
+
+    Fees are not refundable.
+    """
+  stdout = """
+    a.txt: follows t.txt, but needs review
+      name   ambiguous  line 3  somewhere in "Support 1"
+      price  ambiguous  line 3  somewhere in "1 200,00 €"
+
+    """
+  expect_report(marked, [source], CommandResult { exit_code: 1, stdout })
+}
+
+test "a price with spaces agrees with one that means the same" with scenarios {
+  marked = `
+    ORDER FORM
+
+    Total: {{total: money}}
+
+    Customer will pay the sum of {{total}} on signing.
+    `
+  source = """
+    ORDER FORM
+
+    Total: 1\u{202f}250\u{202f}000,50\u{a0}€
+
+    Customer will pay the sum of EUR 1,250,000.50 on signing.
+    """
+  stdout = """
+    a.txt: follows t.txt
+      total  certain  line 3  "1\u{202f}250\u{202f}000,50\u{a0}€"
+
+    """
+  expect_report(marked, [source], CommandResult { stdout })
+}
+
+test "a price with spaces may be wrapped, and conflicts with another" with scenarios {
+  marked = `
+    ORDER FORM
+
+    Total: {{total: money}}
+
+    Customer will pay the sum of {{total}} on signing.
+    `
+  source = """
+    ORDER FORM
+
+    Total: SEK 12 500
+
+    Customer will pay the sum of SEK 12
+    900 on signing.
+    """
+  stdout = """
+    a.txt: follows t.txt, but needs review
+      total  conflict  line 3  "SEK 12 500"
+                       line 5  "SEK 12\\n900"
+
+    """
+  expect_report(marked, [source], CommandResult { exit_code: 1, stdout })
+}
+
+test "a price after a doubtful number, a code with an underscore and a signature line are fine"
+    with scenarios {
+  marked = `
+    ORDER FORM
+
+    Item: {{name}} {{seats: number}} {{price: money}}
+
+    PO number: {{po: code}}
+
+    Signature: ________
+    `
+  source = """
+    ORDER FORM
+
+    Item: Office 365 250 $1,200.00
+
+    PO number: PO_4417
+
+    Signature: ______________
+    """
+  stdout = """
+    a.txt: follows t.txt, but needs review
+      name   ambiguous  line 3  somewhere in "Office 365"
+      seats  ambiguous  line 3  somewhere in "365 250"
+      price  certain    line 3  "$1,200.00"
+      po     certain    line 5  "PO_4417"
+
+    """
+  expect_report(marked, [source], CommandResult { exit_code: 1, stdout })
+}
+
+test "a group of digits that could be in a name or a quantity makes both ambiguous" with scenarios {
+  marked = `
+    ORDER FORM
+
+    Plan: {{plan}} {{seats: number}} seats
+
+    Fees are not refundable.
+    `
+  group = each("200", "000")
+  source = """
+    ORDER FORM
+
+    Plan: Pro 1 {group} seats
+
+    Fees are not refundable.
+    """
+  stdout = """
+    a.txt: follows t.txt, but needs review
+      plan   ambiguous  line 3  somewhere in "Pro 1"
+      seats  ambiguous  line 3  somewhere in "1 {group}"
+
+    """
+  expect_report(marked, [source], CommandResult { exit_code: 1, stdout })
+}
+
+test "a quantity with spaces is read whole from a cell or a sentence" with scenarios {
+  marked = `
+    ORDER FORM
+
+    Product    Quantity    Amount
+    {{repeat items}}
+    {{product}}    {{qty: number}}    {{amount: money}}
+    {{end}}
+
+    The order is for {{seats: number}} seats in all, and its fees are not refundable for any reason.
+    `
+  source = """
+    ORDER FORM
+
+    Product    Quantity    Amount
+    Office 365    1 000    12 500,00 €
+    Office 365    250    500,00 €
+
+    The order is for 1\u{202f}250 seats in all, and its fees are not refundable for any reason.
+    """
+  stdout = """
+    a.txt: follows t.txt
+      items[1].product  certain  line 4  "Office 365"
+      items[1].qty      certain  line 4  "1 000"
+      items[1].amount   certain  line 4  "12 500,00 €"
+      items[2].product  certain  line 5  "Office 365"
+      items[2].qty      certain  line 5  "250"
+      items[2].amount   certain  line 5  "500,00 €"
+      seats             certain  line 7  "1\u{202f}250"
+
+    """
+  expect_report(marked, [source], CommandResult { stdout })
 }

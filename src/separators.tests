@@ -1,5 +1,7 @@
 // Tests rule 9, on digits with one separator that may be a decimal point or set thousands apart.
+import server/scenarios { CommandResult }
 import ./helpers { read }
+import ./main { expect_report }
 
 // `doubted` is the separator that leaves a value of this type unclear.
 table Blank | before: Str | after: Str | doubted: Str {
@@ -63,4 +65,80 @@ test "digits that can only be read one way are certain" {
   written = "{blank.before}{shape.replace("_", mark)}{blank.after}"
   found = read("We agree on \{\{f: {blank.name}}} now.", "We agree on {written} now.")
   expect found.fields[0].value() is some(value) and value.readings[0].to_float() == meaning
+}
+
+// Through the command itself.
+
+const seats_template = `
+  ORDER FORM
+
+  The order is for {{seats: number}} seats.
+
+  Storage is limited to {{storage: number}} terabytes.
+
+  Fees rise by {{uplift: percent}} each year.
+  `
+
+test "a quantity or a percentage that may be European is unclear" with scenarios {
+  source = """
+    ORDER FORM
+
+    The order is for 1.200 seats.
+
+    Storage is limited to 2,5 terabytes.
+
+    Fees rise by 2,125 % each year.
+    """
+  stdout = """
+    a.txt: follows t.txt, but needs review
+      seats    unclear  line 3  "1.200", which is 1.2 or 1200
+      storage  certain  line 5  "2,5"
+      uplift   unclear  line 7  "2,125 %", which is 2.125 or 2125
+
+    """
+  expect_report(seats_template, [source], CommandResult { exit_code: 1, stdout })
+}
+
+test "a quantity with a comma and a percentage with a period are certain" with scenarios {
+  source = """
+    ORDER FORM
+
+    The order is for 1,200 seats.
+
+    Storage is limited to 0.125 terabytes.
+
+    Fees rise by 2.125% each year.
+    """
+  stdout = """
+    a.txt: follows t.txt
+      seats    certain  line 3  "1,200"
+      storage  certain  line 5  "0.125"
+      uplift   certain  line 7  "2.125%"
+
+    """
+  expect_report(seats_template, [source], CommandResult { stdout })
+}
+
+test "an unclear quantity agrees with one of its meanings, and stays unclear" with scenarios {
+  marked = `
+    ORDER FORM
+
+    Seats: {{seats: number}}
+
+    The order is for {{seats}} seats in all.
+    `
+  source = """
+    ORDER FORM
+
+    Seats: 1.200
+
+    The order is for 1200 seats in all.
+    """
+  stdout = """
+    a.txt: follows t.txt, but needs review
+      seats  unclear  line 3  "1.200", which is 1.2 or 1200
+                      line 5  "1200"
+
+    """
+  expect_report(marked, [source], CommandResult { exit_code: 1, stdout })
 }

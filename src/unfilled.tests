@@ -1,5 +1,7 @@
-// Tests on generated forms that an unfilled blank has no value, and its form isn't clean.
+// Tests that an unfilled blank has no value, and its form isn't clean.
+import server/scenarios { CommandResult }
 import ./helpers { Width, certain_values, read, read_middle, wrap }
+import ./main { expect_report }
 import ./text_report
 
 table StandIn | text: Str {
@@ -234,4 +236,104 @@ test "a text doesn't hide an unfilled date in a clause" {
   line = each("____", "......", "- - - -", "__/__/____", ".. / .. / ....")
   expect statuses(`By {{name}}{{optional dated}} on {{day: date}}{{end}}`, "By Ann on {line}")
     == "review: ambiguous"
+}
+
+// Through the command itself.
+
+test "a blank that holds only underscores is missing" with scenarios {
+  marked = `
+    ORDER FORM
+
+    PO number: {{po: code}}
+
+    Title: {{title}}
+
+    The total fee is {{total: money}}.
+    `
+  source = """
+    ORDER FORM
+
+    PO number: ________
+
+    Title: ____________
+
+    The total fee is $900.
+    """
+  stdout = """
+    a.txt: follows t.txt, but needs review
+      po     missing          no value
+      title  missing          no value
+      total  certain  line 7  "$900"
+      altered at line 3: PO number: [-\{\{po}}-] \{+________+}
+      altered at line 5: Title: [-\{\{title}}-] \{+____________+}
+
+    """
+  expect_report(marked, [source], CommandResult { exit_code: 1, stdout })
+}
+
+test "a blank that holds only a mark is missing" with scenarios {
+  marked = `
+    ORDER FORM
+
+    Customer: {{customer}}
+
+    The total fee is {{total: money}}.
+    `
+  source = """
+    ORDER FORM
+
+    Customer: \{\{customer}}
+
+    The total fee is $900.
+    """
+  stdout = """
+    a.txt: follows t.txt, but needs review
+      customer  missing          no value
+      total     certain  line 5  "$900"
+      altered at line 3: Customer: [-\{\{customer}}-] \{+\{\{customer}}+}
+
+    """
+  expect_report(marked, [source], CommandResult { exit_code: 1, stdout })
+}
+
+test "a blank that holds a dotted or dashed line is missing, but a lone dash is a value"
+    with scenarios {
+  marked = `
+    ORDER FORM
+
+    PO number: {{po: code}}
+
+    Name: {{name}}
+
+    Signed on: {{signed}}
+
+    Cost center: {{center}}
+
+    Fees are not refundable.
+    `
+  source = """
+    ORDER FORM
+
+    PO number: -------
+
+    Name: ......
+
+    Signed on: __/__/____
+
+    Cost center: -
+
+    Fees are not refundable.
+    """
+  stdout = """
+    a.txt: follows t.txt, but needs review
+      po      missing          no value
+      name    missing          no value
+      signed  missing          no value
+      center  certain  line 9  "-"
+      altered at line 3: PO number: [-\{\{po}}-] \{+-------+}
+      altered at line 5: Name: [-\{\{name}}-] \{+......+}
+      altered at line 7: Signed on: [-\{\{signed}}-] \{+__/__/____+}
+
+    """
+  expect_report(marked, [source], CommandResult { exit_code: 1, stdout })
 }
