@@ -1,6 +1,8 @@
 // Tests rule 2 on pairs of values whose meanings are drawn first, and then written in any way.
+import server/scenarios { CommandResult }
 import ./fields { Status }
 import ./helpers { Width, read, wrap }
+import ./main { expect_report }
 
 fn expect_agreement(kind: Str, first: Str, second: Str, is_same: Bool, width: Width) {
   expect_status(kind, first, second, if is_same { :certain } else { :conflict }, width)
@@ -182,4 +184,53 @@ test "an amount doesn't get the currency of the one beside it, or of another lin
   )
   expect read(marked, source).fields.map(field => field.value()?.currency else "-").join(" ")
     == currencies
+}
+
+// Through the command itself.
+
+test "a field outside a repeat conflicts with one of its nested rows" with scenarios {
+  marked = `
+    ORDER FORM
+
+    All prices are for the plan {{plan: code}}.
+
+    {{repeat sites}}
+    Site: {{site: code}}
+    {{repeat items}}
+    - {{seats: number}} seats of {{plan}}{{optional trial}} on trial{{end}}
+    {{end}}
+    {{end}}
+
+    Fees are not refundable.
+    `
+  source = """
+    ORDER FORM
+
+    All prices are for the plan Pro.
+
+    Site: Leeds
+    - 5 seats of Pro
+    - 2 seats of Pro on trial
+    Site: York
+    - 9 seats of Max
+
+    Fees are not refundable.
+    """
+  stdout = """
+    a.txt: follows t.txt, but needs review
+      plan                     conflict  line 3  "Pro"
+                                         line 6  "Pro"
+                                         line 7  "Pro"
+                                         line 9  "Max"
+      sites[1].site            certain   line 5  "Leeds"
+      sites[1].items[1].seats  certain   line 6  "5"
+      sites[1].items[2].seats  certain   line 7  "2"
+      sites[2].site            certain   line 8  "York"
+      sites[2].items[1].seats  certain   line 9  "9"
+      sites[1].items[1].trial  absent
+      sites[1].items[2].trial  present
+      sites[2].items[1].trial  absent
+
+    """
+  expect_report(marked, [source], CommandResult { exit_code: 1, stdout })
 }

@@ -112,3 +112,28 @@ test "a value may go on below its own cell, or be typed below its label" with sc
     """
   expect_report(marked, [source], CommandResult { stdout })
 }
+
+test "both names are shown with the line that either could have" with scenarios {
+  marked = `
+    ORDER FORM
+
+    Customer: {{customer}}        Vendor: {{vendor}}
+
+    The Master Agreement governs this order, and its fees are not refundable.
+    `
+  source = """
+    ORDER FORM
+
+    Customer: Acme Global        Vendor: Initech
+              Holdings Ltd
+
+    The Master Agreement governs this order, and its fees are not refundable.
+    """
+  stdout = """
+    a.txt: follows t.txt, but needs review
+      customer  ambiguous  line 3  somewhere in "Acme Global        Vendor: Initech\\n          Holdings Ltd"
+      vendor    ambiguous  line 3  somewhere in "Initech\\n          Holdings Ltd"
+
+    """
+  expect_report(marked, [source], CommandResult { exit_code: 1, stdout })
+}

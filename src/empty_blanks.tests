@@ -1,5 +1,7 @@
 // Tests that an empty blank doesn't get a piece of another line's value (rule 16).
+import server/scenarios { CommandResult }
 import ./helpers { Width, expect_no_wrong_value, in_order_form, read, read_middle, statuses, wrap }
+import ./main { expect_report }
 
 test "a row with no price doesn't take the digits of the next name" {
   marked = `
@@ -110,4 +112,44 @@ test "a row that lacks its last cells has no certain piece of the next row" (
       expect texts.has(quote.text)
     }
   }
+}
+
+// Through the command itself.
+
+test "a fee takes neither the digits nor the currency of the name below it" with scenarios {
+  marked = `
+    ORDER FORM
+
+    Setup fee: {{fee: money}}
+    {{product}} is included.
+
+    The Master Agreement governs this order, and its fees are not refundable.
+    `
+  first = """
+    ORDER FORM
+
+    Setup fee:
+    24 Hour Support is included.
+
+    The Master Agreement governs this order, and its fees are not refundable.
+    """
+  second = """
+    ORDER FORM
+
+    Setup fee: $500
+    CAD Viewer is included.
+
+    The Master Agreement governs this order, and its fees are not refundable.
+    """
+  stdout = """
+    a.txt: follows t.txt, but needs review
+      fee      ambiguous  line 4  somewhere in "24"
+      product  ambiguous  line 4  somewhere in "24 Hour Support"
+
+    b.txt: follows t.txt, but needs review
+      fee      ambiguous  line 3  somewhere in "$500\\nCAD"
+      product  ambiguous  line 4  somewhere in "CAD Viewer"
+
+    """
+  expect_report(marked, [first, second], CommandResult { exit_code: 1, stdout })
 }

@@ -115,6 +115,37 @@ test "CSV has one row for a certain field, and one for each blank of any other" 
   })
 }
 
+test "CSV has a row for a clause, and gives a removed sentence as expected" with scenarios {
+  marked = `
+    ORDER FORM
+
+    The term starts on {{start: date}}. Taxes are extra.
+
+    {{optional renewal}}This order renews each year.{{end}}
+
+    Customer will pay {{total: money}} on signing this order.
+    `
+  source = """
+    ORDER FORM
+
+    The term starts on 03/04/2026.
+
+    Customer will pay EUR 1200 on signing this order.
+    """
+  lines = [
+    "\u{feff}form,item,name,status,line,text,normalized,currency,expected",
+    "a.txt,template,t.txt,review,,,,,",
+    "a.txt,field,start,certain,3,03/04/2026,2026-04-03,,",
+    "a.txt,field,total,certain,5,EUR 1200,1200.00,EUR,",
+    "a.txt,clause,renewal,absent,,,,,",
+    "a.txt,change,,removed,5,,,,Taxes are extra.",
+  ]
+  with_forms(marked, [source], () => {
+    expect run_command("--templates t.txt --date-order dmy --format csv a.txt")
+      == CommandResult { exit_code: 1, stdout: lines.join("\r\n") + "\r\n" }
+  })
+}
+
 test "a form can't put a formula in the spreadsheet" with scenarios {
   with_tool(() => {
     write_file("evil", "=SUM(A1) will pay -$5 on 2026-03-04. The total is -$5.")
@@ -134,6 +165,47 @@ test "another document follows no template" with scenarios {
     write_file("letter", "Hello")
     stdout = "letter: follows no template (it has 0% of the closest, templates/order.txt)\n"
     expect run_command("-t templates letter") == CommandResult { exit_code: 1, stdout }
+  })
+}
+
+const yearly = "ORDER FORM\n\nThe fee is \{\{fee: money}} per year. Fees are not refundable.\n"
+
+fn fee_form(fee: Str) -> Text { "ORDER FORM\n\nThe fee is {fee}. Fees are not refundable.\n" }
+
+test "each form in a folder is read by its closest template, and a tie is named" with scenarios {
+  stdout = """
+    signed/a.txt: follows terms/yearly.txt
+      fee  certain  line 3  "$900"
+
+    signed/late/b.txt: follows terms/monthly.txt, but needs review
+      terms/yearly.txt fits about as well
+      fee  reworded  line 3  "$20", in an altered sentence
+      altered at line 3: The fee is $20 per [-month-] \{+week+}.
+
+    """
+  with_tool(() => {
+    write_file("terms/monthly.txt", yearly.replace("year", "month"))
+    write_file("terms/yearly.txt", yearly)
+    write_file("signed/a.txt", fee_form("$900 per year"))
+    write_file("signed/late/b.txt", fee_form("$20 per week"))
+    write_file("signed/.draft.txt", "Hello\n")
+    expect run_command("--templates terms signed") == CommandResult { exit_code: 1, stdout }
+  })
+}
+
+test "a form that's gone counts for more in the exit code than one that follows no template"
+    with scenarios {
+  stdout = """
+    a.txt: follows no template (it has 0% of the closest, t.txt)
+
+    b.txt: follows t.txt
+      fee  certain  line 3  "$900"
+
+    """
+  stderr = "unfill: gone.txt: no such file or folder\n"
+  with_forms(yearly, ["Hello\n", fee_form("$900 per year")], () => {
+    expect run_command("--templates t.txt a.txt gone.txt b.txt")
+      == CommandResult { exit_code: 2, stdout, stderr }
   })
 }
 
@@ -158,6 +230,12 @@ test "a mistake in a template, or having none, stops the run" with scenarios {
       == CommandResult { exit_code: 2, stderr: "unfill: empty: the folder has no files\n" }
     expect run_command("forms").exit_code == 2
   })
+}
+
+test "so does a clause with no end, which is named by the line that opens it" with scenarios {
+  marked = "ORDER FORM\n\n\{\{optional renewal}}This order renews each year.\n"
+  stderr = "unfill: t.txt:3: renewal has no \{\{end}}\n"
+  expect_report(marked, ["ORDER FORM\n"], CommandResult { exit_code: 2, stderr })
 }
 
 test "a form can't control the terminal" with scenarios {

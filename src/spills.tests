@@ -1,5 +1,7 @@
 // Tests that words which were added to one line don't pass for the value on the line beside it.
+import server/scenarios { CommandResult }
 import ./helpers { Width, in_order_form, read, read_middle, statuses, wrap }
+import ./main { expect_report }
 import ./reading { Reading }
 
 fn redlines(found: Reading) -> List<Text> {
@@ -95,4 +97,46 @@ test "so they are at any width, if the blank is in another paragraph" (
   width: Width,
 ) {
   expect_addition_shown(page, "\n\n", addition, width)
+}
+
+// Through the command itself.
+
+test "a passage keeps its own sentences, but not the start of the next line" with scenarios {
+  marked = `
+    ORDER FORM
+
+    Scope: {{scope: passage}}
+
+    Customer may cancel on notice.
+
+    The Master Agreement governs this order, and its fees are not refundable.
+    `
+  first = """
+    ORDER FORM
+
+    Scope: Move the data. Train two people.
+
+    Customer may cancel on notice.
+
+    The Master Agreement governs this order, and its fees are not refundable.
+    """
+  second = """
+    ORDER FORM
+
+    Scope: Move the data.
+
+    After year one Customer may cancel on notice.
+
+    The Master Agreement governs this order, and its fees are not refundable.
+    """
+  stdout = """
+    a.txt: follows t.txt
+      scope  certain  line 3  "Move the data. Train two people."
+
+    b.txt: follows t.txt, but needs review
+      scope  ambiguous  line 3  somewhere in "Move the data.\\n\\nAfter year one"
+      altered at line 5: \{+After year one+} Customer may cancel on notice.
+
+    """
+  expect_report(marked, [first, second], CommandResult { exit_code: 1, stdout })
 }
