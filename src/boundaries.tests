@@ -1,11 +1,9 @@
 // Tests rule 3 for every type of blank, and for clauses and repeats, against a model that tries
 // every way to share a form's words among them.
 import ./form { Form }
-import ./helpers { Width, read, wrap }
+import ./helpers { Width, first_alignment, parse_one, read, wrap }
 import ./kinds { Kind }
 import ./moves { Pairing }
-import ./search
-import ./template
 
 type Three = Int where 0 <= it <= 2
 
@@ -127,10 +125,8 @@ fn Fit.has_only_names(self, words: [Str]) -> Bool {
 }
 
 fn is_read_with_edits(marked: Str, source: Str) -> Bool {
-  (filled, parsed) = (Form(source), template.parse("t", marked))
-  pairing = Pairing(filled, parsed)
-  cost = search.cheapest(pairing, 100_000) else panic("any form can be read by any template")
-  search.align(pairing, cost).path.any(move => move.action is :add | :drop)
+  (filled, parsed) = (Form(source), parse_one(marked))
+  first_alignment(Pairing(filled, parsed)).path.any(move => move.action is :add | :drop)
 }
 
 // The model is exponential.

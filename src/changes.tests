@@ -1,12 +1,9 @@
-import ./search
-import ./template
+import ./helpers { first_alignment, parse_one }
 
 fn changes_in(marked: Str, source: Str) -> List<Text> {
-  form = Form(source)
-  parsed = template.parse("t", marked)
+  (form, parsed) = (Form(source), parse_one(marked))
   pairing = Pairing(form, parsed)
-  cost = search.cheapest(pairing, 100_000) else panic("any form can be read by any template")
-  find(pairing, search.align(pairing, cost).path).map(change => match change {
+  find(pairing, first_alignment(pairing).path).map(change => match change {
     :added(found) => "{found.quote.line} + {found.quote.text}"
     :removed(expected, line, _) => "{line} - {expected}"
     :altered(_, found, redline) => "{found.quote.line} ~ {redline}"

@@ -1,14 +1,9 @@
 // Tests rule 6 on generated sets of templates.
 import ./form { Form }
-import ./helpers { Width, wrap }
+import ./helpers { Width, parse_all, wrap }
 import ./moves { Pairing }
 import ./reading { Reading }
 import ./search
-import ./template { Template }
-
-fn parse_all(sources: [Text]) -> List<Template> {
-  List.filled_by(sources.size, at => template.parse("t{at}", sources[at]))
-}
 
 fn names(found: Reading) -> List<Text> { [found.template] + found.tied_with }
 

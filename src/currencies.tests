@@ -10,7 +10,7 @@ test "a name doesn't lose a word that's also a currency" {
     (`Customer: {{customer}}\n{{fee: money}} is due.`, "Customer: Precision CAD\n$500 is due."),
     (`Buy {{product}}    {{fee: money}}`, "Buy Precision CAD    $500"),
   )
-  expect statuses(read(marked.replace(`\n`, "\n"), source)) == "review: ambiguous ambiguous"
+  expect statuses(read(marked, source)) == "review: ambiguous ambiguous"
 }
 
 // On an amount with a currency of its own, beside a neighbor that has another at that edge.
@@ -79,7 +79,7 @@ test "an amount keeps a currency that's only wrapped, or has a cell to itself" {
     (`Buy {{product}}    USD    {{fee: money}}`, "Buy Widget    USD    50"),
     (`Buy {{product}} for USD\n{{fee: money}} now`, "Buy Widget for USD 50 now"),
   )
-  found = read(marked.replace(`\n`, "\n"), source)
+  found = read(marked, source)
   expect found.verdict() == :clean and found.fields[1].value()?.currency == "USD"
 }
 

@@ -1,6 +1,6 @@
 // Tests that an empty blank doesn't get a piece of another line's value (rule 16).
 import server/scenarios { CommandResult }
-import ./helpers { Width, expect_no_wrong_value, in_order_form, read, read_middle, statuses, wrap }
+import ./helpers { Width, expect_no_wrong_value, read, read_middle, statuses }
 import ./main { expect_report }
 
 test "a row with no price doesn't take the digits of the next name" {
@@ -31,7 +31,7 @@ test "nor does a label with no value take the first word below it" {
       "Customer:\n12 Oak Road\nLeeds, West Yorkshire, UK",
     ),
   )
-  expect statuses(read(marked.replace(`\n`, "\n"), source)) == "review: ambiguous ambiguous"
+  expect statuses(read(marked, source)) == "review: ambiguous ambiguous"
 }
 
 // On forms whose values are drawn first, with some left out.
@@ -71,8 +71,8 @@ test "a blank that's empty after its label has no certain value, and cuts none s
   marked = "{label.text} {empty.blank("a")}{divider}{next.blank("b")}{ending}"
 
   // With no blank line, a piece that's wrapped onto a line of its own looks just like a value.
-  source = in_order_form("{label.text}{divider}{next.text}{ending}")
-  found = read(in_order_form(marked), if divider == "\n" { source } else { wrap(source, width) })
+  source = "{label.text}{divider}{next.text}{ending}"
+  found = read_middle(marked, source, width: if divider == "\n" { none } else { width })
   expect_no_wrong_value(found, ["", next.text])
 }
 

@@ -91,8 +91,7 @@ fn mentions(marked: Str, margins: Str, source: Str) -> List<Text> {
 
 test "a template's fields keep their order, and the others follow as they appear" {
   marked = `Order {{a: code}} of {{b: date}} is due{{optional late}} by {{c: date}}{{end}}.`
-  margins =
-    `Never {{d: code}}\nBy {{c: date}}\nOn {{b: date}} for {{e: number}}`.replace(`\n`, "\n")
+  margins = `Never {{d: code}}\nBy {{c: date}}\nOn {{b: date}} for {{e: number}}`
   source = "On 1 May 2026 for 1.200\nOrder Q of 2026-05-01 is due.\nBy 3/4/2026"
   expect mentions(marked, margins, source) == [
     "a certain: Q",

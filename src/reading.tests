@@ -1,6 +1,6 @@
-fn read_by(sources: [Str], source: Str) -> Reading {
-  read(Form(source), List.filled_by(sources.size, at => template.parse("t{at}", sources[at])))
-}
+import ./helpers { parse_all }
+
+fn read_by(marked: [Text], source: Str) -> Reading { read(Form(source), parse_all(marked)) }
 
 const monthly =
   `Order for {{customer}}. The fee is {{fee: money}} per month. Either party may cancel.`

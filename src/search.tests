@@ -1,15 +1,14 @@
 import ./form { Form }
-import ./template
+import ./helpers { first_alignment, parse_one }
 
 // Shows what became of each token: [filled], +added, or kept. A - is a drop.
 fn walk(marked: Str, source: Str) -> Text {
-  form = Form(source)
-  parsed = template.parse("t", marked)
+  (form, parsed) = (Form(source), parse_one(marked))
   pairing = Pairing(form, parsed)
-  cost = cheapest(pairing, 100_000) else panic("any form can be read by any template")
+  alignment = first_alignment(pairing)
+  cost = alignment.path.sum(move => move.cost)
+  expect cheapest(pairing, 100_000) == cost
   expect cheapest(pairing, cost) == cost and cheapest(pairing, cost - 1) is none
-  alignment = align(pairing, cost)
-  expect alignment.path.sum(move => move.cost) == cost
 
   shown = alignment.path.filter_map(move => {
     text = form.tokens[move.from.token..move.to.token].map(token => token.key).join("")

@@ -1,6 +1,6 @@
 // Tests that words which were added to one line don't pass for the value on the line beside it.
 import server/scenarios { CommandResult }
-import ./helpers { Width, in_order_form, read, read_middle, statuses, wrap }
+import ./helpers { Width, read_middle, statuses }
 import ./main { expect_report }
 import ./reading { Reading }
 
@@ -72,7 +72,7 @@ fn Page.read(self, divider: Str, addition: Str, width: Width) -> Reading {
     ("{@line.marked}{divider}{blank}", "{@line.written} {addition}{divider}{@value.text}")
   }
 
-  read(in_order_form(marked), wrap(in_order_form(source), width))
+  read_middle(marked, source, width: width)
 }
 
 fn expect_addition_shown(page: Page, divider: Str, addition: Addition, width: Width) {

@@ -1,6 +1,6 @@
 // Tests that rules 2, 4, 6, 11 and 12 outlast taking one form for a copy of another.
+import ./helpers { parse_all }
 import ./patterns
-import ./template
 
 const marked = `
   ORDER FORM
@@ -39,8 +39,8 @@ const margin_lines = `
   Draft
   `
 
-fn summarize(source: Str, wordings: [Str] = [marked]) -> Summary {
-  templates = List.filled_by(wordings.size, at => template.parse("t{at}", wordings[at]))
+fn summarize(source: Str, wordings: [Text] = [marked]) -> Summary {
+  templates = parse_all(wordings)
   filled = Form(source, none, patterns.parse(margin_lines, templates))
   Summary(filled, reading.read(filled, templates))
 }
@@ -141,8 +141,7 @@ test "the same words in other cells aren't covered" {
 }
 
 fn covers_under(wording: Str, first: Str, later: Str) -> Bool {
-  wordings = [wording.replace(`\n`, "\n")]
-  summarize(first, wordings).covers(summarize(later, wordings))
+  summarize(first, [wording]).covers(summarize(later, [wording]))
 }
 
 test "a waiver of one fee doesn't cover a waiver of another" {

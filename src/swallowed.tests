@@ -50,7 +50,7 @@ fn read_clause(notes: Notes, written: Str, is_before: Bool, width: Width) -> Rea
   (blank, optional) = (`{{notes: passage}}`, "\{\{optional expiry}}{clause}\{\{end}}")
   marked = if is_before { "{optional}\n\n{blank}" } else { "{blank}\n\n{optional}" }
   source = if is_before { "{written}\n\n{notes.text}" } else { "{notes.text}\n\n{written}" }
-  read(in_order_form(marked), wrap(in_order_form(source), width))
+  read_middle(marked, source, width: width)
 }
 
 test "a clause that still has half of its wording is never absent in a clean form" (

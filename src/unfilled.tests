@@ -1,6 +1,6 @@
 // Tests that an unfilled blank has no value, and its form isn't clean.
 import server/scenarios { CommandResult }
-import ./helpers { Width, certain_values, read, read_middle, wrap }
+import ./helpers { Width, certain_values, read_middle, statuses }
 import ./main { expect_report }
 import ./text_report
 
@@ -26,16 +26,14 @@ table Setting | before: Str | after: Str {
   enclosed    | "Us ("      | ") and you"
 }
 
-fn document(middle: Str) -> Text { "ORDER FORM\n\n{middle}\n\nFees are not refundable." }
-
 test "an unfilled blank is reported as a date blank with that text is" (
   stand_in: StandIn,
   setting: Setting,
   width: Width,
 ) {
-  source = wrap(document("{setting.before}{stand_in.text}{setting.after}"), width)
+  source = "{setting.before}{stand_in.text}{setting.after}"
   readings = [each("text", "passage", "code"), "date"].map(kind => {
-    read(document("{setting.before}\{\{f: {kind}}}{setting.after}"), source)
+    read_middle("{setting.before}\{\{f: {kind}}}{setting.after}", source, :narrow, width)
   })
 
   expect readings[0].verdict() == :review and readings[0].fields[0].findings == [:missing]
@@ -72,8 +70,8 @@ fn drawn(line: [Piece]) -> Text {
 }
 
 fn expect_unfilled(line: Str, setting: Setting, width: Width) {
-  marked = document("{setting.before}\{\{f: {each("text", "passage", "code")}}}{setting.after}")
-  found = read(marked, wrap(document("{setting.before}{line}{setting.after}"), width))
+  marked = "{setting.before}\{\{f: {each("text", "passage", "code")}}}{setting.after}"
+  found = read_middle(marked, "{setting.before}{line}{setting.after}", :narrow, width)
   expect found.verdict() == :review and found.fields[0].findings == [:missing]
 }
 
@@ -87,42 +85,45 @@ test "any line of underscores, dots, slashes and dashes is unfilled, apart from 
 }
 
 test "a line of spaced periods is one change, and not a sentence for each" (setting: Setting) {
-  marked = document("{setting.before}\{\{f}}{setting.after}")
-  expect read(marked, document("{setting.before}. . . . .{setting.after}")).changes.size == 1
+  marked = "{setting.before}\{\{f}}{setting.after}"
+  expect read_middle(marked, "{setting.before}. . . . .{setting.after}", :narrow).changes.size == 1
 }
 
 test "a dashed line that's wrapped after its first dash isn't a lone dash" {
-  expect statuses(`PO: {{po: code}}`, "PO: -\n{each("-", "- - - -")}") == "review: missing"
+  expect statuses(read_middle(`PO: {{po: code}}`, "PO: -\n{each("-", "- - - -")}", :narrow))
+    == "review: missing"
 }
 
 test "a dotted line may run into its sentence's period" {
   line = each("......", ". . . .")
-  found = read(document(`For {{who}} {{po: code}}.`), document("For Acme Inc. {line}."))
+  found = read_middle(`For {{who}} {{po: code}}.`, "For Acme Inc. {line}.", :narrow)
   expect found.verdict() == :review and found.fields[1].value() is none
 }
 
 test "a value's own period doesn't make a line with the template's dash" {
-  expect statuses(`Cap: {{cap: passage}} - yearly`, "Cap Up 5%. - yearly") == "review: reworded"
+  expect statuses(read_middle(`Cap: {{cap: passage}} - yearly`, "Cap Up 5%. - yearly", :narrow))
+    == "review: reworded"
 }
 
 test "a lone dash of any kind is a value" (width: Width) {
   (dash, setting) = (each(Stroke.all.filter(stroke => stroke.is_dash)).text, each(Setting.all))
-  marked = document("{setting.before}\{\{f: {each("text", "passage", "code")}}}{setting.after}")
-  found = read(marked, wrap(document("{setting.before}{dash}{setting.after}"), width))
+  marked = "{setting.before}\{\{f: {each("text", "passage", "code")}}}{setting.after}"
+  found = read_middle(marked, "{setting.before}{dash}{setting.after}", :narrow, width)
   expect found.verdict() == :clean and certain_values(found) == [dash]
 }
 
 test "so is each of two, in blanks side by side" {
   (divider, kind) = (each(" ", "    ", " | ", " / ", "/", " - ", "\n", ". "), each("text", "code"))
   marked = "Item \{\{a: {kind}}}{divider}\{\{b: {kind}}}"
-  expect statuses(marked, "Item -{divider}-") == "clean: certain certain"
+  expect statuses(read_middle(marked, "Item -{divider}-", :narrow)) == "clean: certain certain"
 }
 
 test "dashes in two cells or lines aren't one line, unless there's just one blank for them" {
   block = read_middle(`By:\n{{name}}\n{{title}}\n{{fax: code}}`, "By:\nAnn Lee\n-\n-")
   expect certain_values(block) == ["Ann Lee", "-", "-"]
-  expect statuses(`PO: {{po: code}}`, "PO: -    -") == "review: missing"
-  expect statuses(`{{po: code}}    {{center: code}}    {{product}}`, "-    -    Premium Support")
+  expect statuses(read_middle(`PO: {{po: code}}`, "PO: -    -", :narrow)) == "review: missing"
+  row = `{{po: code}}    {{center: code}}    {{product}}`
+  expect statuses(read_middle(row, "-    -    Premium Support", :narrow))
     == "clean: certain certain certain"
 }
 
@@ -151,7 +152,7 @@ fn expect_no_values(slots: [Slot], is_row: Bool) {
   }
 
   if is_row { marked = "\{\{repeat rows}}\n{marked}\n\{\{end}}" }
-  found = read(document(marked), document(written))
+  found = read_middle(marked, written, :narrow)
   for at, slot in slots {
     if slot.stand_in is none or not slot.filling.is_free { continue }
     expect found.verdict() == :review
@@ -192,50 +193,47 @@ test "an unfilled blank doesn't take its neighbor's text" {
   }
 }
 
-// The verdict, and then each field's status.
-fn statuses(marked: Str, source: Str) -> Text {
-  found = read(document(marked.replace(`\n`, "\n")), document(source))
-  "{found.verdict().name}: {found.fields.map(field => field.status().name).join(" ")}"
-}
-
 test "anything else is still a value" {
   value =
     each("PO_4417", "__Ann__", "____ Ann", "TBD", "N/A", "[Name]", `{{a}} {{b}}`, `Dr {{a}}`, `{a}`)
-  expect statuses(`Name: {{name}}`, "Name: {value}") == "clean: certain"
+  expect statuses(read_middle(`Name: {{name}}`, "Name: {value}", :narrow)) == "clean: certain"
 }
 
 test "so is a text that has dots, slashes or dashes in it" {
   value =
     each("n/a", "A / B", "-- none --", "... and so on ...", "https://a.example/", "(US).", "../a")
-  expect statuses(`Name: {{name}}`, "Name: {value}") == "clean: certain"
+  expect statuses(read_middle(`Name: {{name}}`, "Name: {value}", :narrow)) == "clean: certain"
 }
 
 test "the template's own line isn't a stand-in" {
   line = each("____", "....", "----")
   marked = "By: {line}{line} \{\{name}}"
-  expect statuses(marked, "By: {line} Ann") == "clean: certain"
-  expect statuses(marked, "By: {line} {line}") == "review: missing"
+  expect statuses(read_middle(marked, "By: {line} Ann", :narrow)) == "clean: certain"
+  expect statuses(read_middle(marked, "By: {line} {line}", :narrow)) == "review: missing"
 }
 
 test "an unfilled blank is missing beside a date or a price that's drawn in" {
-  expect statuses(`By {{name}} {{day: date}}`, "By ____ __/__/____") == "review: missing missing"
-  expect statuses(`{{fee: money}} {{name}}`, "$____ ____") == "review: missing missing"
+  expect statuses(read_middle(`By {{name}} {{day: date}}`, "By ____ __/__/____", :narrow))
+    == "review: missing missing"
+  expect statuses(read_middle(`{{fee: money}} {{name}}`, "$____ ____", :narrow))
+    == "review: missing missing"
 }
 
 test "an unfilled blank in one row leaves the other rows their values" {
   marked = `{{repeat rows}}\n- {{product}}: {{price: money}}\n{{end}}`
-  expect statuses(marked, "- Box: $1\n- ____: $2\n- Pen: $3")
+  expect statuses(read_middle(marked, "- Box: $1\n- ____: $2\n- Pen: $3", :narrow))
     == "review: certain certain missing reworded certain certain"
 }
 
 test "a field has no value if one of its blanks is unfilled" {
-  expect statuses(`For {{who}}. We bill {{who}}.`, "For Ann. We bill ____.") == "review: missing"
+  expect statuses(read_middle(`For {{who}}. We bill {{who}}.`, "For Ann. We bill ____.", :narrow))
+    == "review: missing"
 }
 
 test "a text doesn't hide an unfilled date in a clause" {
   line = each("____", "......", "- - - -", "__/__/____", ".. / .. / ....")
-  expect statuses(`By {{name}}{{optional dated}} on {{day: date}}{{end}}`, "By Ann on {line}")
-    == "review: ambiguous"
+  marked = `By {{name}}{{optional dated}} on {{day: date}}{{end}}`
+  expect statuses(read_middle(marked, "By Ann on {line}", :narrow)) == "review: ambiguous"
 }
 
 // Through the command itself.
