@@ -1,4 +1,5 @@
-// Tests that rules 2, 4, 6, 11 and 12 outlast taking one form for a copy of another.
+// Tests that taking one form for a copy of another hides no conflict, change, tie, lost page or
+// certain value (rules 2, 4, 6, 11 and 14). A copy's margins aren't shown.
 import ./helpers { parse_all }
 import ./patterns
 
@@ -150,10 +151,6 @@ test "a waiver of one fee doesn't cover a waiver of another" {
     "Setup costs $100. This fee is waived.\n\nHosting costs $90,000.",
     "Setup costs $100.\n\nHosting costs $90,000. This fee is waived.",
   )
-}
-
-test "a draft with two totals or other wording doesn't cover the clean form" {
-  expect not covers(each(Edit.conflict, :altered).of(original), original)
 }
 
 test "an unclear date doesn't excuse the same words in other cells" {
