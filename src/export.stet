@@ -1,11 +1,11 @@
 // The shapes in which a reading is written for other programs.
 import json { Json }
 import ./changes { Change }
+import ./clauses { Clause }
 import ./fields { Field, Finding, Status }
 import ./kinds { Kind }
 import ./quote { Quote }
 import ./reading { Reading, Verdict }
-import ./recover { Clause }
 
 pub type Entry = in_full(FormEntry) | as_copy(CopyEntry)
 

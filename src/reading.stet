@@ -1,11 +1,13 @@
 // Reads a form by the template that it follows most closely.
 import ./changes { Change }
+import ./clauses { Clause }
 import ./fields { Field }
 import ./form { Form }
+import ./mentions
 import ./moves { Move, Pairing }
 import ./pages
 import ./quote { Quote }
-import ./recover { Clause }
+import ./recover
 import ./search { Alignment }
 import ./spills
 import ./swallowed
@@ -98,7 +100,7 @@ pub fn read(form: Form, templates: [Template]) -> Reading {
   // Every margin is shown, and so is each value in one.
   claim if result.verdict() is not :unmatched {
     result.margins == form.margins.map(margin => margin.quote)
-      and recover.show_mentions(result.fields, form.margins)
+      and mentions.show_mentions(result.fields, form.margins)
   }
 
   // A form whose page numbers are out of sequence is never clean, and no other is said to be so.
@@ -136,7 +138,7 @@ pub fn read(form: Form, templates: [Template]) -> Reading {
   alignment.rivals.append(swallowed.rivals(pairing, alignment.path))
   reading.changes = changes.find(pairing, alignment.path)
   reading.fields = recover.fields(pairing, alignment, reading.changes)
-  reading.clauses = recover.clauses(pairing.template, alignment)
+  reading.clauses = clauses.find(pairing.template, alignment)
   reading.margins = form.margins.map(margin => margin.quote)
   reading.broken_pages = pages.broken(form.margins)
   reading

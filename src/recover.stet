@@ -1,23 +1,21 @@
-// Recovers the fields and the optional clauses from an alignment.
+// Recovers the fields from an alignment.
 import ./amounts
 import ./changes { Change, Wording }
 import ./columns
 import ./fields { Field, Finding }
 import ./form { Form }
 import ./layout
-import ./margins { Margin, Mention }
+import ./mentions
 import ./moves { Move, Pairing }
 import ./overruns
 import ./pieces
 import ./quote { Quote, Span }
+import ./rows { Rows }
 import ./seams
 import ./search { Alignment }
 import ./template { Blank, Template }
 import ./walks
 import ./wrapped_rows
-
-pub type Presence = present | absent | ambiguous
-pub data Clause { name: Text, presence: Presence }
 
 // One visit of the best reading to a blank. The span of one that was left empty is empty too.
 data Visit {
@@ -33,50 +31,6 @@ fn Visit.add_rival(edit self, span: Span) { @rival_span = span.joined_with(@riva
 
 fn Visit.side(self) -> seams.Side { seams.Side { blank: @blank, span: @span } }
 
-// The rows that a reading is in, outermost first. Each is a repeat's name and a row's number.
-type Rows { open: List<(Text, Int)> = [] }
-
-fn Rows.follow(edit self, template: Template, move: Move) {
-  match template.steps[move.from.step].role {
-    :open(block) if template.blocks[block].is_repeat => @open.push((template.blocks[block].name, 1))
-    :close(block) if template.blocks[block].is_repeat => if move.action is :enter {
-      @open[@open.size - 1].1 += 1
-    } else {
-      _ = @open.pop()
-    }
-    else => {}
-  }
-}
-
-fn Rows.qualify(self, name: Str, depth: Size) -> Text {
-  @open[..depth].map(((repeat, row)) => "{repeat}[{row}].").join("") + name
-}
-
-pub fn clauses(template: Template, alignment: Alignment) -> List<Clause> {
-  rival_choices = Set.of(alignment.rivals.map(move => (move.from.step, move.action)))
-  var found = List<Clause>(), rows = Rows {}
-  for move in alignment.path {
-    rows.follow(template, move)
-    :open(index) = template.steps[move.from.step].role else continue
-    block = template.blocks[index]
-    if block.is_repeat { continue }
-    is_present = move.action is :enter
-    presence: Presence = if rival_choices.has(
-      (move.from.step, if is_present { :skip } else { :enter })
-    ) {
-      :ambiguous
-    } else if is_present {
-      :present
-    } else {
-      :absent
-    }
-
-    found.push(Clause { name: rows.qualify(block.name, rows.open.size), presence })
-  }
-
-  found
-}
-
 // Whether each token that the move puts in a blank is quoted, and a blank that it drops is doubted.
 pub spec fn show_blanks(found: [Field], form: Form, template: Template, move: Move) -> Bool {
   if move.action is :fill {
@@ -90,18 +44,6 @@ pub spec fn show_blanks(found: [Field], form: Form, template: Template, move: Mo
   not drops_blank(template, move) or any field in found {
     any finding in field.findings { finding is :missing | :ambiguous(_) }
   }
-}
-
-pub spec fn show_mentions(found: [Field], all: [Margin]) -> Bool {
-  every margin in all {
-    every mention in margin.mentions {
-      any field in found { has_mention(field, mention) }
-    }
-  }
-}
-
-pub spec fn has_mention(field: Field, mention: Mention) -> Bool {
-  field.name == mention.name and field.findings.has(:certain(mention.quote, mention.meaning))
 }
 
 pub spec fn drops_blank(template: Template, move: Move) -> Bool {
@@ -128,7 +70,7 @@ pub fn fields(pairing: Pairing, alignment: Alignment, changes: [Change]) -> List
   proved require walks.is_final(pairing.form, pairing.template, alignment.path)
   claim every move in alignment.path { show_blanks(result, pairing.form, pairing.template, move) }
   claim every field in result { field.is_from(pairing.form.source) }
-  claim show_mentions(result, pairing.form.margins)
+  claim mentions.show_mentions(result, pairing.form.margins)
 
   var visits = list_visits(pairing, alignment.path)
   add_rivals(edit visits, pairing.template, alignment.rivals)
@@ -163,7 +105,7 @@ pub fn fields(pairing: Pairing, alignment: Alignment, changes: [Change]) -> List
     field.findings.push(finding)
   }
 
-  add_mentions(edit found, starts, pairing.form)
+  mentions.add(edit found, starts, pairing.form)
   prove every visit in visits {
     found.get(visit.name) is some(field)
       and any finding in field.findings { is_for(finding, pairing.form, visit.span) }
@@ -172,47 +114,12 @@ pub fn fields(pairing: Pairing, alignment: Alignment, changes: [Change]) -> List
   found.values()
 }
 
-spec fn keeps_findings(before: Map<Text, Field>, after: Map<Text, Field>) -> Bool {
-  every name, field in before {
-    after.get(name) is some(later)
-      and every finding in field.findings { later.findings.has(finding) }
-  }
-}
-
-spec fn holds(found: Map<Text, Field>, mention: Mention) -> Bool {
-  found.get(mention.name) is some(field) and has_mention(field, mention)
-}
-
-// Adds what the margins have. `starts` has the offset in the form of each of a field's findings.
-fn add_mentions(edit found: Map<Text, Field>, take starts: Map<Text, List<Size>>, form: Form) {
-  proved require every name, field in found { field.name == name and field.is_from(form.source) }
-  claim every _, field in found { field.is_from(form.source) }
-  claim keeps_findings(old found, found)
-  claim every margin in form.margins {
-    every mention in margin.mentions { holds(found, mention) }
-  }
-
-  mentions = form.margins.flat_map(margin => margin.mentions)
-  for index, mention in mentions {
-    invariant every name, field in found { field.name == name and field.is_from(form.source) }
-    invariant keeps_findings(old found, found)
-    invariant every earlier in mentions[..index] { holds(found, earlier) }
-
-    Mention { name, kind, quote, meaning } = mention
-    edit offsets = starts.get_or_insert(name, [])
-    at = offsets.find_where(start => start > quote.start) else offsets.size
-    offsets.insert(at, quote.start)
-    edit field = found.get_or_insert(name, Field { name, kind, findings: [] })
-    field.findings.insert(at, :certain(quote, meaning))
-  }
-}
-
 fn list_visits(pairing: Pairing, path: [Move]) -> List<Visit> {
   proved require walks.is_final(pairing.form, pairing.template, path)
   claim every move in path { cover(result, pairing.template, move) }
 
   template = pairing.template
-  var visits = List<Visit>(), rows = Rows {}
+  var visits = List<Visit>(), rows = Rows()
   for at, move in path {
     invariant every visit in visits {
       visit.span.first <= visit.span.end <= walks.place_at(path, at).token
@@ -244,7 +151,7 @@ fn list_visits(pairing: Pairing, path: [Move]) -> List<Visit> {
 
       :blank(blank) = template.steps[step].role else continue
       span = Span { first: move.from.token, end: move.to.token }
-      (name, row) = (rows.qualify(blank.name, blank.row_depth), rows.qualify("", rows.open.size))
+      (name, row) = (rows.outer_prefix(blank.row_depth) + blank.name, rows.prefix())
       visits.push(Visit { name, row, step, blank, span })
     }
   }

@@ -1,10 +1,10 @@
 // What a form's report shows, with nothing of where its lines were wrapped or how it was spaced.
 import ./changes { Change }
+import ./clauses { Clause }
 import ./fields { Field, Finding }
 import ./form { Form }
 import ./kinds { Meaning }
 import ./reading { Reading }
-import ./recover { Clause }
 import ./tokens
 
 pub type Summary {
