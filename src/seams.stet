@@ -1,37 +1,30 @@
 // A seam is where two values meet. A free blank takes any words, so the best reading may give it a
 // part of the typed value beside it, and no rival shows that unless the whole would fit the type.
 import ./amounts
+import ./disputes { Dispute }
 import ./layout
 import ./quote { Span }
-import ./template { Blank }
 import ./tokens { Token }
+import ./visits { Visit }
 
-pub data Side { blank: Blank, span: Span }
+pub fn disputes(found: [Token], values: [Visit]) -> List<Dispute> {
+  var all = List<Dispute>()
+  for at in 1..values.size {
+    (left, right) = (values[at - 1], values[at])
+    if left.span.is_empty() or right.span.is_empty() { continue }
+    stretch = disputed(found, left, right) else continue
+    for near in max(at - 2, 0)..min(at + 2, values.size) {
+      // A free value on the far side could take the disputed tokens too.
+      could_take = values[near].blank.kind.is_free and values[near].span.distance_to(stretch) == 0
+      if at - 1 <= near <= at or could_take { all.push(Dispute { visit: near, stretch }) }
+    }
+  }
 
-pub fn Side.meets(self, next: Side) -> Bool { @span.end == next.span.first }
-
-// The template's, after this blank or before the next. A clause may be left out between the two.
-pub fn Side.line_breaks_to(self, next: Side) -> Int {
-  after = if @blank.position.ends_paragraph { 2 } else if @blank.ends_line() { 1 } else { 0 }
-  breaks = max(after, next.blank.position.line_breaks)
-
-  // A blank line at either end of a repeat isn't one between its rows.
-  if @blank.is_repeated and next.blank.is_repeated { min(breaks, 1) } else { breaks }
+  all
 }
-
-// A date, a percentage or an amount with a currency is unlikely to end a name.
-pub fn Side.could_be_in_name(self, found: [Token]) -> Bool {
-  value = found[@span.first..@span.end]
-  not value.is_empty()
-    and (@blank.kind.is_free
-      or (@blank.kind.is_amount() and value.all(token => token.class is :number)))
-}
-
-// Some neighboring values, any of which could have these tokens. `values` has their indexes.
-pub data Dispute { values: Span, stretch: Span }
 
 // Returns the tokens that could belong to either value. Neither value is empty.
-pub fn disputed(found: [Token], left: Side, right: Side) -> Span? {
+fn disputed(found: [Token], left: Visit, right: Visit) -> Span? {
   (free, typed) = if left.blank.kind.is_free { (left, right) } else { (right, left) }
   if not free.blank.kind.is_free or typed.blank.kind.is_free { return none }
 
@@ -62,7 +55,7 @@ pub fn disputed(found: [Token], left: Side, right: Side) -> Span? {
 }
 
 // An amount's currency, if it's on the free value's line or in its cell, as in "CAD Systems".
-fn detached_currency(found: [Token], left: Side, right: Side) -> Span? {
+fn detached_currency(found: [Token], left: Visit, right: Visit) -> Span? {
   seam = right.span.first
   is_left = left.blank.kind is :money
   if not is_left and right.blank.kind is not :money { return none }
@@ -78,7 +71,7 @@ fn detached_currency(found: [Token], left: Side, right: Side) -> Span? {
 }
 
 // Whether two values look at least as likely to meet before `at` as where the reading has them.
-fn is_likelier_seam(found: [Token], at: Size, left: Side, right: Side) -> Bool {
+fn is_likelier_seam(found: [Token], at: Size, left: Visit, right: Visit) -> Bool {
   (gap, seam) = (found[at].gap, found[right.span.first].gap)
   wants_line = left.line_breaks_to(right) > 0
   if layout.divides_cells(found, at) { return not (wants_line and seam.breaks_line) }
@@ -92,7 +85,7 @@ fn is_likelier_seam(found: [Token], at: Size, left: Side, right: Side) -> Bool {
 }
 
 // The free value's last token, if it may be a minus sign or the C of C$.
-fn prefix(found: [Token], free: Side, typed: Side) -> Span? {
+fn prefix(found: [Token], free: Visit, typed: Visit) -> Span? {
   last = free.span.end - 1
   is_sign = found[last].key == "-" and typed.blank.kind is not :date
   is_currency =
@@ -104,21 +97,21 @@ const scale_words =
   Set.of("thousand million billion trillion k m mm mn bn mio mrd".words().map(word => Text(word)))
 
 // The free value's first token, if it may multiply the amount.
-fn scale(found: [Token], typed: Side, free: Side) -> Span? {
+fn scale(found: [Token], typed: Visit, free: Visit) -> Span? {
   first = free.span.first
   is_scale = typed.blank.kind is :money and scale_words.has(found[first].key.lower_ascii())
   if is_scale { Span { first, end: first + 1 } } else { none }
 }
 
 // Whether a text may hold the real price, written in a way that can't be read.
-fn has_price(found: [Token], text: Side) -> Bool {
+fn has_price(found: [Token], text: Visit) -> Bool {
   value = found[text.span.first..text.span.end]
   value.any(token => token.class is :number)
     and value.any(token => amounts.currency_of(token.key) is not none)
 }
 
 // If a row's text reaches out of its own cell, returns the part that's in the typed value's.
-fn overhang(found: [Token], text: Side, typed: Side) -> Span? {
+fn overhang(found: [Token], text: Visit, typed: Visit) -> Span? {
   if not text.blank.is_repeated and not text.blank.position.is_in_table { return none }
   Span { first, end } = text.span
   edges = layout.cell_edges(found[first..end])
