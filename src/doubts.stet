@@ -10,6 +10,7 @@ import ./quote { Span }
 import ./rivals
 import ./seams
 import ./search { Alignment }
+import ./swallowed
 import ./tokens { Token }
 import ./visits { Visit }
 import ./wrapped_rows
@@ -37,6 +38,7 @@ pub fn find(
   }
 
   doubts.add(rivals.disputes(pairing, values, alignment.rivals))
+  doubts.add(swallowed.disputes(pairing, values))
   doubts.add(overruns.disputes(form, values, alignment.path, is_fragment))
   doubts.add(seams.disputes(form.tokens, values))
 

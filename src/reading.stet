@@ -135,7 +135,7 @@ pub fn read(form: Form, templates: [Template]) -> Reading {
   }
 
   if reading.percent_found < least_percent_found { return reading }
-  alignment.rivals.append(swallowed.rivals(pairing, alignment.path))
+  alignment.rivals.append(swallowed.rival_clauses(pairing, alignment.path))
   reading.changes = changes.find(pairing, alignment.path)
   reading.fields = recover.fields(pairing, alignment, reading.changes)
   reading.clauses = clauses.find(pairing.template, alignment)

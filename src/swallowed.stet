@@ -1,10 +1,12 @@
 // A free blank takes any words, even the template's own. Where it has many of those, the form may
 // have a reading that's too costly to be a rival, but is still what a person would see in it.
 import unicode
+import ./disputes { Dispute }
 import ./moves { Move, Pairing, Place }
 import ./quote { Span }
 import ./template { Template }
 import ./tokens { Token }
+import ./visits { Visit }
 
 const percent_of_clause = 50
 const percent_of_form = 75
@@ -12,20 +14,32 @@ const percent_of_form = 75
 // A reworded clause is looked for in this many of the value's tokens for each of its own words.
 const clause_reach = 4
 
-// Returns a move that stands for each such reading, and covers the tokens that it disputes.
-pub fn rivals(pairing: Pairing, path: [Move]) -> List<Move> {
-  found = pairing.form.tokens
-  values = moves.free_values(pairing.template, path)
-
-  // A value with most of the template's wording in it runs from one form into another.
+// A value with most of the template's wording in it runs from one form into another. Any value may
+// then be the other form's.
+pub fn disputes(pairing: Pairing, values: [Visit]) -> List<Dispute> {
   wording = Words(pairing.template, required_steps(pairing.template))
-  var all = List<Move>()
-  if values.any(value => wording.are_in(found[value.span.first..value.span.end], percent_of_form)) {
-    all.push(Move { action: :add, from: Place { token: 0, step: 0 }, to: pairing.goal(), cost: 0 })
+  has_two_forms = values.any(value => {
+    value.blank.kind.is_free
+      and wording.are_in(pairing.form.tokens[value.span.first..value.span.end], percent_of_form)
+  })
+
+  var all = List<Dispute>()
+  if not has_two_forms { return all }
+  for at, value in values {
+    if not value.span.is_empty() { all.push(Dispute { visit: at, stretch: value.span }) }
   }
 
+  all
+}
+
+// A value beside a clause that's left out may be that clause, reworded. Returns a move that enters
+// each such clause, and covers the tokens that could be its own.
+pub fn rival_clauses(pairing: Pairing, path: [Move]) -> List<Move> {
+  found = pairing.form.tokens
+  values = moves.free_values(pairing.template, path)
   by_first = Map.of(values, value => (value.span.first, value.span))
   by_end = Map.of(values, value => (value.span.end, value.span))
+  var all = List<Move>()
   for skip in path {
     if skip.action is not :skip { continue }
     clause = Words(
