@@ -104,7 +104,7 @@ test "the choice and its ties are those of a plain search" (family: Family, piec
   filled = Form("Order " + each(pieces, family[0]).map(piece => piece.written).join(" "))
   var ranked = List<(Int, Text)>()
   for parsed in templates {
-    pairing = Pairing(filled, parsed, seeks_stand_ins: true)
+    pairing = Pairing(filled, parsed)
     cost = plain_cost(pairing)
     for limit in [cost - 1, cost, cost + 100] {
       expect search.cheapest(pairing, limit) == if limit < cost { none } else { cost }

@@ -111,10 +111,10 @@ pub type Pairing {
   words: List<Size?>,                   // Each token's number in the template's vocabulary.
   rejoined_words: List<Size?>,
   runs: List<Run?>,                     // By the step that starts the run.
-  pub seeks_stand_ins: Bool,            // Whether a blank of any type may hold a stand-in.
+  seeks_stand_ins: Bool = true,         // Whether a blank of any type may hold a stand-in.
   is_refused: List<Bool>,               // No free blank may take these tokens.
   unfilled_places: Set<Place> = Set(),  // No value may start at these.
-  pub open_stops: Set<Size> = Set(),    // A text may go on here, though a sentence seems to end.
+  open_stops: Set<Size> = Set(),        // A text may go on here, though a sentence seems to end.
 }
   claim @words == @form.tokens.map(token => @template.vocabulary.get(token.key))
   claim @rejoined_words == @form.facts.map(facts => @template.vocabulary.get(try facts.rejoined))
@@ -128,17 +128,24 @@ pub data Unfilled { step: Size, stand_in: Span, row: Span }
 // Wording with no boundary or block mark in it, which is usually a whole sentence.
 data Run { end: Size, cost: Int }
 
-pub fn Pairing.new(form: Form, template: Template, seeks_stand_ins: Bool = false) -> Pairing {
+pub fn Pairing.new(form: Form, template: Template) -> Pairing {
   Pairing {
     form,
     template,
-    seeks_stand_ins,
     stand_ins: stand_ins.by_token(form.tokens),
     words: form.tokens.map(token => template.vocabulary.get(token.key)),
     rejoined_words: form.facts.map(facts => template.vocabulary.get(try facts.rejoined)),
     runs: List.filled_by(template.steps.size, step => run_from(template, step)),
     is_refused: List.filled(form.tokens.size, false),
   }
+}
+
+// From now on no blank holds a stand-in. It's either a free blank's value, or a change.
+pub fn Pairing.stop_seeking_stand_ins(edit self) { @seeks_stand_ins = false }
+
+// The same pairing, but a text may go on at these tokens, though a sentence seems to end there.
+pub fn Pairing.with_open_stops(self, stops: [Size]) -> Pairing {
+  Pairing { ..self, open_stops: Set.of(stops) }
 }
 
 // From now on no free blank takes these tokens.

@@ -115,15 +115,15 @@ pub fn read(form: Form, templates: [Template]) -> Reading {
   // No template is closer than the one that's named, and every one that's about as close is named.
   claim any cost: Int {
     any chosen in templates {
-      chosen.name == result.template and has_cost(first_pairing(form, chosen), cost)
+      chosen.name == result.template and has_cost(Pairing(form, chosen), cost)
     }
       and every other in templates {
-        costs_over(first_pairing(form, other), cost + moves.doubt)
-          or (result.names(other) and costs_over(first_pairing(form, other), cost - 1))
+        costs_over(Pairing(form, other), cost + moves.doubt)
+          or (result.names(other) and costs_over(Pairing(form, other), cost - 1))
       }
   }
 
-  pairings = templates.map(template => first_pairing(form, template))
+  pairings = templates.map(template => Pairing(form, template))
   ranked = closest(pairings)
   (index, cost) = ranked[0]
   pairing = pairings[index]
@@ -154,41 +154,53 @@ spec fn Reading.names(self, template: Template) -> Bool {
   @template == template.name or @tied_with.has(template.name)
 }
 
-fn first_pairing(form: Form, template: Template) -> Pairing {
-  Pairing(form, template, seeks_stand_ins: true)
-}
-
-// In the first alignment any blank may hold a stand-in, which shows the ones that are unfilled. The
-// form is then aligned again, and a free blank refuses its stand-in just as a date blank does. It
-// refuses a spill from another line too, which is then a change.
+// In the first alignment any blank may hold a stand-in, which shows the ones that are unfilled.
 fn align(take pairing: Pairing, cost: Int) -> Alignment {
   claim walks.is_final((old pairing).form, (old pairing).template, result.path)
 
-  var alignment = search.align(pairing, cost)
-  pairing.seeks_stand_ins = false
-  var typed = unfilled.find(pairing, alignment.path, is_free: false)
+  first = search.align(pairing, cost)
+  pairing.stop_seeking_stand_ins()
+  typed_blanks = unfilled.find(pairing, first.path, is_free: false)
+  settled = settle(edit pairing, first)
+
+  // A typed blank refuses its stand-in by itself, and is then dropped. If nothing was, a text has
+  // taken the blank's whole clause, such as "on ____".
+  is_hidden = not typed_blanks.is_empty() and not settled.path.any(move => move.action is :drop)
+  if not is_hidden { return settled }
+  for blank in typed_blanks { pairing.leave_unfilled(blank) }
+  again = realign(pairing, settled.rivals)
+  settle(edit pairing, again)
+}
+
+// Aligns the form again until no blank has a stand-in or a spill from another line. A free blank is
+// made to refuse those just as a date blank does, so they become changes.
+fn settle(edit pairing: Pairing, take alignment: Alignment) -> Alignment {
+  proved require walks.is_walk(pairing.form, pairing.template, alignment.path)
+  claim pairing.form == (old pairing).form and pairing.template == (old pairing).template
+  claim walks.is_final(pairing.form, pairing.template, result.path)
+
   loop {
-    var blanks = unfilled.find(pairing, alignment.path, is_free: true)
+    free_blanks = unfilled.find(pairing, alignment.path, is_free: true)
     spilled = spills.find(pairing, alignment.path)
-    if blanks.is_empty()
-        and spilled.is_empty()
-        and not alignment.path.any(move => move.action is :hold) {
-      if typed.is_empty() or alignment.path.any(move => move.action is :drop) { return alignment }
+    holds_stand_in = alignment.path.any(move => move.action is :hold)
+    if free_blanks.is_empty() and spilled.is_empty() and not holds_stand_in { return alignment }
 
-      // Nothing seems to be missing, so a text has taken a whole clause such as "on ____".
-      blanks = replace(edit typed, [])
-    }
-
-    for blank in blanks { pairing.leave_unfilled(blank) }
+    for blank in free_blanks { pairing.leave_unfilled(blank) }
     for move in spilled { pairing.refuse(move.from.token, move.to.token) }
 
-    // A rival may have put the stand-in in another blank, so what was in doubt stays so. And
-    // a spill may have been a part of its value after all.
-    earlier = (alignment.rivals + spilled).filter(rival => not pairing.is_at_unfilled(rival.from))
-    (_, new_cost) = closest([copy pairing])[0]
-    alignment = search.align(pairing, new_cost)
-    alignment.rivals.append(earlier)
+    // A spill may have been a part of its value after all, so it's a rival.
+    alignment = realign(pairing, alignment.rivals + spilled)
   }
+}
+
+// An earlier rival may have put a stand-in in another blank, so what was in doubt stays so.
+fn realign(pairing: Pairing, earlier_rivals: [Move]) -> Alignment {
+  claim walks.is_walk(pairing.form, pairing.template, result.path)
+
+  (_, cost) = closest([copy pairing])[0]
+  var alignment = search.align(pairing, cost)
+  alignment.rivals.append(earlier_rivals.filter(rival => not pairing.is_at_unfilled(rival.from)))
+  alignment
 }
 
 spec fn has_cost(pairing: Pairing, cost: Int) -> Bool {

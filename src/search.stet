@@ -146,8 +146,7 @@ fn moves_within(
 fn longer_texts(pairing: Pairing, path: [Move], limit: Int) -> List<Move> {
   doubtful = stops.doubtful(pairing, path)
   if doubtful.is_empty() { return [] }
-  var opened = copy pairing
-  opened.open_stops = Set.of(doubtful)
+  opened = pairing.with_open_stops(doubtful)
   from_start = costs_from_start(opened, limit, keeps_rows: true, move => move.cost)
   to_goal = costs_to_goal(opened, from_start, limit, move => move.cost)
   moves_within(opened, from_start, to_goal, limit, move => move.cost)
