@@ -1,6 +1,6 @@
 // Tests that an amount doesn't get the currency of a neighbor on another line or in another cell.
 import server/scenarios { CommandResult }
-import ./helpers { expect_no_wrong_value, read, read_middle, statuses }
+import ./helpers { expect_no_wrong_value, parse_one, read, read_middle, statuses }
 import ./main { expect_report }
 import ./reading { Reading }
 
@@ -86,6 +86,26 @@ test "an amount keeps a currency that's only wrapped, or has a cell to itself" {
 test "a currency stays with a number blank too" {
   found = read(`Fee: {{fee: number}} EUR    {{local: money}}`, "Fee: 500 EUR    550")
   expect found.verdict() == :clean and found.fields[1].value()?.currency is none
+}
+
+// The one that a template's wording gives its blank `fee`.
+fn given(marked: Str) -> Text {
+  for step in parse_one(marked).steps {
+    if step.role is :blank(blank) and blank.name == "fee" { return blank.currency else "none" }
+  }
+
+  panic("the template has that blank")
+}
+
+test "a $ goes with its neighbor's code unless it's closer to the blank, but a code stays" {
+  expect given(`Pay 900 USD $    {{fee: money}}`) == "none"
+  expect given(`Pay 900 USD    ${{fee: money}}`) == "$"
+  expect given(`Pay {{fee: money}}    USD $900`) == "USD"
+}
+
+test "between two amounts, a wrap counts as a space" {
+  expect given(`We agree on {{a: money}}\n€ {{fee: money}}`) == "none"
+  expect given(`We agree on {{a: money}}  €\n{{fee: money}}`) == "EUR"
 }
 
 // Through the command itself.
