@@ -128,13 +128,13 @@ pub fn cell_end(found: [Token], first: Size) -> Size? {
 
 // A line break beside a table's row is taken to be deliberate, but the row may have been too wide.
 pub fn may_wrap_row(found: [Token], at: Size) -> Bool {
-  first = found[..at].find_last_where(token => token.gap.breaks_line) else return false
+  first = line_start(found, at - 1)
   found[at].gap is :row or describe_line(found[first..at], first).has_columns
 }
 
 // Counts the edges between cells on the line before a break, and on the line after. A | has two.
 pub fn cell_edges_around(found: [Token], at: Size) -> (Int, Int) {
-  first = found[..at].find_last_where(token => token.gap.breaks_line) else 0
+  first = line_start(found, at - 1)
   size = found[at + 1..].find_where(token => token.gap.breaks_line) else found.size - at - 1
   (cell_edges(found[first..at]).size, cell_edges(found[at..at + 1 + size]).size)
 }
