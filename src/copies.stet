@@ -19,11 +19,11 @@ pub fn can_be_id(name: Str, templates: [Template], margins: [Pattern]) -> Bool {
     }))
 }
 
-// A form that has an ID.
-pub data Order { id: Text, summary: Summary }
+// A form that has an ID, which may be one of several versions of an order.
+pub data Version { id: Text, summary: Summary }
 
-pub fn identify(form: Form, reading: Reading, id_field: Str) -> Order? {
-  Order { id: try id_of(reading, id_field), summary: Summary(form, reading) }
+pub fn identify(form: Form, reading: Reading, id_field: Str) -> Version? {
+  Version { id: try id_of(reading, id_field), summary: Summary(form, reading) }
 }
 
 // It leaves out a final period, so that IDs which agree are equal.
@@ -38,7 +38,7 @@ fn id_of(reading: Reading, id_field: Str) -> Text? {
 
   field = try reading.fields.first_where(field => field.name == id_field and field.kind is :code)
   meaning = try field.value()
-  meaning.readings[0].trim_suffix(".")
+  kinds.trim_period(meaning.readings[0])
 }
 
 // Each index is an earlier form's.
@@ -49,39 +49,40 @@ pub type Standing =
   | differs_from(Size)
 
 // Whether the earlier form is reported in full, has the later one's ID and shows all that it has.
-spec fn could_be_original(earlier: Order?, standing: Standing, later: Order?) -> Bool {
+spec fn could_be_original(earlier: Version?, standing: Standing, later: Version?) -> Bool {
   (some(first), some(second)) = (earlier, later) else return false
   standing is not :copy_of(_) and first.id == second.id and first.summary.covers(second.summary)
 }
 
 // A form is a copy exactly if an earlier one could be its original.
-spec fn is_settled(orders: [Order?], standings: [Standing], at: Int) -> Bool {
-  0 <= at < standings.size <= orders.size
+spec fn is_settled(versions: [Version?], standings: [Standing], at: Int) -> Bool {
+  0 <= at < standings.size <= versions.size
     and if standings[at] is :copy_of(original) {
-      original < at and could_be_original(orders[original], standings[original], orders[at])
+      original < at and could_be_original(versions[original], standings[original], versions[at])
     } else {
       every earlier in 0..at {
-        not could_be_original(orders[earlier], standings[earlier], orders[at])
+        not could_be_original(versions[earlier], standings[earlier], versions[at])
       }
     }
 }
 
-spec fn share_id(a: Order?, b: Order?) -> Bool {
+spec fn share_id(a: Version?, b: Version?) -> Bool {
   a is some(first) and b is some(second) and first.id == second.id
 }
 
 // Only the first form with an ID is unique, and it's the one that any other is said to differ from.
-spec fn knows_first(orders: [Order?], standing: Standing, at: Int) -> Bool {
-  0 <= at < orders.size and match standing {
-    :unique => is_first(orders, at)
+spec fn knows_first(versions: [Version?], standing: Standing, at: Int) -> Bool {
+  0 <= at < versions.size and match standing {
+    :unique => is_first(versions, at)
     :differs_from(first) =>
-      first < at and share_id(orders[first], orders[at]) and is_first(orders, first)
+      first < at and share_id(versions[first], versions[at]) and is_first(versions, first)
     :copy_of(_) => true
   }
 }
 
-spec fn is_first(orders: [Order?], at: Int) -> Bool {
-  0 <= at < orders.size and every earlier in 0..at { not share_id(orders[earlier], orders[at]) }
+spec fn is_first(versions: [Version?], at: Int) -> Bool {
+  0 <= at < versions.size
+    and every earlier in 0..at { not share_id(versions[earlier], versions[at]) }
 }
 
 pub spec fn name_full_reports(standings: [Standing]) -> Bool {
@@ -90,43 +91,43 @@ pub spec fn name_full_reports(standings: [Standing]) -> Bool {
   }
 }
 
-pub fn find(orders: [Order?]) -> List<Standing> {
-  claim result.size == orders.size
-  claim every at in 0..orders.size { is_settled(orders, result, at) }
+pub fn find(versions: [Version?]) -> List<Standing> {
+  claim result.size == versions.size
+  claim every at in 0..versions.size { is_settled(versions, result, at) }
 
   // No order drops out of the report.
   claim name_full_reports(result)
 
   // Nor is one there twice unnoticed.
-  claim every at, standing in result { knows_first(orders, standing, at) }
+  claim every at, standing in result { knows_first(versions, standing, at) }
 
   var standings = List<Standing>(), in_full = Map<Text, List<Size>>()
-  for at, known in orders {
+  for at, known in versions {
     invariant standings.size == at
-    invariant every earlier in 0..at { is_settled(orders, standings, earlier) }
+    invariant every earlier in 0..at { is_settled(versions, standings, earlier) }
     invariant every _, indexes in in_full {
-      indexes.first() is some(first) and is_first(orders, first)
+      indexes.first() is some(first) and is_first(versions, first)
     }
 
     invariant every id, indexes in in_full {
       every index in indexes {
-        index < at and orders[index]?.id == id and standings[index] is not :copy_of(_)
+        index < at and versions[index]?.id == id and standings[index] is not :copy_of(_)
       }
     }
 
     invariant every earlier in 0..at {
-      if orders[earlier] is some(order) and standings[earlier] is not :copy_of(_) {
-        in_full.get(order.id) is some(indexes) and indexes.has(earlier)
+      if versions[earlier] is some(version) and standings[earlier] is not :copy_of(_) {
+        in_full.get(version.id) is some(indexes) and indexes.has(earlier)
       }
     }
 
-    order = known else {
+    version = known else {
       standings.push(:unique)
       continue
     }
 
-    edit same_id = in_full.get_or_insert(order.id, [])
-    if same_id.first_where(earlier => covers(orders[earlier], order)) is some(original) {
+    edit same_id = in_full.get_or_insert(version.id, [])
+    if same_id.first_where(earlier => covers(versions[earlier], version)) is some(original) {
       standings.push(:copy_of(original))
     } else {
       standings.push(if same_id.first() is some(first) { :differs_from(first) } else { :unique })
@@ -137,6 +138,6 @@ pub fn find(orders: [Order?]) -> List<Standing> {
   standings
 }
 
-fn covers(earlier: Order?, later: Order) -> Bool {
-  earlier is some(order) and order.summary.covers(later.summary)
+fn covers(earlier: Version?, later: Version) -> Bool {
+  earlier is some(version) and version.summary.covers(later.summary)
 }

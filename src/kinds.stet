@@ -64,8 +64,11 @@ pub fn on_one_line(written: [Token]) -> Text {
   text
 }
 
-// Whether two values could mean the same. A final period is ignored, since a name such as
-// "Acme Inc." gives its period up to the sentence that it ends.
+// Values are compared without a final period, since a name such as "Acme Inc." gives its period up
+// to the sentence that it ends.
+pub fn trim_period(reading: Str) -> Str { reading.trim_suffix(".") }
+
+// Whether two values could mean the same.
 pub fn Meaning.agrees_with(self, other: Meaning) -> Bool {
   claim result
     == (amounts.is_one_currency(@currency, other.currency) and any ours in @readings {
@@ -73,7 +76,7 @@ pub fn Meaning.agrees_with(self, other: Meaning) -> Bool {
     })
 
   amounts.could_share_currency(@currency, other.currency) and @readings.any(ours => {
-    other.readings.any(theirs => ours.trim_suffix(".") == theirs.trim_suffix("."))
+    other.readings.any(theirs => trim_period(ours) == trim_period(theirs))
   })
 }
 

@@ -5,7 +5,7 @@ import cli
 import cores
 import io
 import system
-import ./copies { Order, Standing }
+import ./copies { Version, Standing }
 import ./dates
 import ./direction
 import ./export
@@ -107,7 +107,7 @@ fn Input.problem(self, mistake: Mistake) -> Problem {
   Problem { message: "{@name}:{mistake.line}: {mistake.message}" }
 }
 
-type Outcome = read(name: Text, Reading, Order?) | unreadable(Problem)
+type Outcome = read(name: Text, Reading, Version?) | unreadable(Problem)
 
 fn read_form(
   input: Input,
@@ -122,7 +122,7 @@ fn read_form(
   }
 
   // Without --id no form has an ID, so none is a copy.
-  claim if id_field is none and result is :read(_, _, order) { order is none }
+  claim if id_field is none and result is :read(_, _, version) { version is none }
 
   source = input.read() catch problem { return :unreadable(problem) }
   if direction.first_reversed_line(source) is some(line) {
@@ -132,8 +132,8 @@ fn read_form(
 
   filled = Form(source, date_order, margins)
   found = reading.read(filled, templates)
-  order = if id_field is some(name) { copies.identify(filled, found, name) } else { none }
-  :read(input.name, found, order)
+  version = if id_field is some(name) { copies.identify(filled, found, name) } else { none }
+  :read(input.name, found, version)
 }
 
 // What the report says of one form.
@@ -229,18 +229,18 @@ fn run(options: Options) -> u8 {
   )
 
   // One unreadable form doesn't hold up the rest.
-  var readings = List<(Text, Reading)>(), orders = List<Order?>(), exit_code: u8 = 0
+  var readings = List<(Text, Reading)>(), versions = List<Version?>(), exit_code: u8 = 0
   for outcome in take outcomes {
     match take outcome {
-      :read(name, found, order) => {
+      :read(name, found, version) => {
         readings.push((name, found))
-        orders.push(order)
+        versions.push(version)
       }
       :unreadable(problem) => exit_code = complain(problem)
     }
   }
 
-  standings = copies.find(orders)
+  standings = copies.find(versions)
   warn_of_differences(readings, standings)
   items = list_items(readings, standings)
   if items.any(item => item.is_for_review()) { exit_code = max(exit_code, needs_review) }

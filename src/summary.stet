@@ -175,7 +175,7 @@ fn list_blanks(form: Form, found: [Field]) -> List<(Text, Value)> {
 fn value(form: Form, finding: Finding) -> Value {
   match finding {
     :certain(_, meaning) | :reworded(_, meaning) =>
-      :meaning(meaning.readings.map(text => copy text.trim_suffix(".")), meaning.currency)
+      :meaning(meaning.readings.map(text => copy kinds.trim_period(text)), meaning.currency)
     :ambiguous(within) => {
       first = form.tokens.partition_point(token => token.start < within.start)
       end = form.tokens.partition_point(token => token.start < within.end)
