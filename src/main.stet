@@ -5,7 +5,7 @@ import cli
 import cores
 import io
 import system
-import ./copies { Version, Standing }
+import ./copies { Standing, Version }
 import ./dates
 import ./direction
 import ./export

@@ -15,13 +15,18 @@ pub type Summary {
   doubts: Set<Text>,     // The names of the fields that have an ambiguous blank.
   broken_pages: Set<Text>,
   clauses: List<Clause>,
-  blanks: List<(Text, Value)>,  // Those of the template, each with its field's name.
   changes: List<Difference>,
-  meanings: Map<Text, Set<Meaning>>,  // All of each field's, even in a margin.
-  certain: Set<(Text, Meaning)>,      // Those that aren't in an altered sentence.
+  values: Values,
+  blanks: List<Place>,  // Where the value of each of the template's blanks is.
 }
 
-type Value = meaning(readings: List<Text>, currency: Text?) | somewhere_in(Text) | missing
+// By a field's name, each different value that it has, even in a margin.
+type Values = Map<Text, Set<Value>>
+
+type Value = certain(Meaning) | reworded(Meaning) | somewhere_in(Text) | missing
+
+// The position of a field in `Values`, and of one of its values.
+data Place { field: Size, value: Size }
 
 // Either side is empty for a sentence that was added or removed.
 data Difference { place: Size, expected: Text, found: Text }
@@ -42,27 +47,22 @@ spec fn has_conflict(reading: Reading, name: Str) -> Bool {
   any field in reading.fields { field.name == name and field.status() is :conflict }
 }
 
-spec fn has_meanings(all: Map<Text, Set<Meaning>>, field: Field) -> Bool {
-  every finding in field.findings {
-    if finding.meaning() is some(meaning) {
-      all.get(field.name) is some(known) and known.has(meaning)
-    }
+spec fn has_value(all: Values, name: Str, finding: Finding) -> Bool {
+  match finding {
+    :certain(_, meaning) => all.get(name) is some(known) and known.has(:certain(meaning))
+    :reworded(_, meaning) => all.get(name) is some(known) and known.has(:reworded(meaning))
+    :ambiguous(_) | :missing => true
   }
 }
 
-spec fn has_certain(all: Set<(Text, Meaning)>, field: Field) -> Bool {
-  every finding in field.findings {
-    if finding is :certain(_, meaning) { all.has((field.name, meaning)) }
-  }
+spec fn has_values(all: Values, field: Field) -> Bool {
+  every finding in field.findings { has_value(all, field.name, finding) }
 }
 
 spec fn Summary.has_values_of(self, reading: Reading) -> Bool {
-  every field in reading.fields {
-    has_meanings(@meanings, field) and has_certain(@certain, field)
+  every field in reading.fields { has_values(@values, field) } and every name in @doubts {
+    any field in reading.fields { field.name == name and has_doubt(field) }
   }
-    and every name in @doubts {
-      any field in reading.fields { field.name == name and has_doubt(field) }
-    }
 }
 
 pub fn Summary.new(form: Form, reading: Reading) -> Summary {
@@ -72,6 +72,7 @@ pub fn Summary.new(form: Form, reading: Reading) -> Summary {
 
   conflicts = reading.fields.filter(field => field.status() is :conflict)
   doubts = reading.fields.filter(field => has_doubt(field))
+  (values, blanks) = list_values(form, reading.fields)
   Summary {
     words: kinds.on_one_line(form.tokens),
     template: reading.template,
@@ -80,27 +81,68 @@ pub fn Summary.new(form: Form, reading: Reading) -> Summary {
     doubts: Set.of(doubts.map(field => field.name)),
     broken_pages: Set.of(reading.broken_pages),
     clauses: reading.clauses,
-    blanks: list_blanks(form, reading.fields),
     changes: reading.changes.map(change => difference(change)),
-    meanings: list_meanings(reading.fields),
-    certain: list_certain(reading.fields),
+    values,
+    blanks,
   }
 }
 
 // Whether the other form says the same, so that someone who only reads this one's report misses
 // nothing.
 pub fn Summary.covers(self, other: Summary) -> Bool {
-  @template == other.template
-    and @tied_with.has_all(other.tied_with)
-    and @conflicts.has_all(other.conflicts)
-    and @conflicts.all(name => other.conflicts.has(name) or other.doubts.has(name))
-    and @broken_pages.has_all(other.broken_pages)
-    and (@has_wording_of(other) or @is_rewrapping_of(other))
-    and other.certain.all(((name, meaning)) => @allows(name, meaning))
+  @has_template_of(other)
+    and @has_conflicts_of(other)
+    and @has_broken_pages_of(other)
+    and @has_wording_of(other)
+    and @has_certain_values_of(other)
 }
 
+// Rule 6.
+fn Summary.has_template_of(self, other: Summary) -> Bool {
+  @template == other.template and @tied_with.has_all(other.tied_with)
+}
+
+// Rule 2. The other form may only lack a conflict where it has an ambiguous blank.
+fn Summary.has_conflicts_of(self, other: Summary) -> Bool {
+  @conflicts.has_all(other.conflicts)
+    and @conflicts.all(name => other.conflicts.has(name) or other.doubts.has(name))
+}
+
+// Rule 11.
+fn Summary.has_broken_pages_of(self, other: Summary) -> Bool {
+  @broken_pages.has_all(other.broken_pages)
+}
+
+// Rules 4 and 5.
 fn Summary.has_wording_of(self, other: Summary) -> Bool {
-  @blanks == other.blanks and @clauses == other.clauses and @changes == other.changes
+  (@has_blanks_of(other) and @clauses == other.clauses and @changes == other.changes)
+    or @is_rewrapping_of(other)
+}
+
+// Rule 14.
+fn Summary.has_certain_values_of(self, other: Summary) -> Bool {
+  // If the wording matches, only the margins' fields can differ. Those are last, so it's quicker to
+  // start from the end.
+  for at in reverse 0..other.values.size {
+    name = other.values.key_at(at)
+    for value in other.values.value_at(at) {
+      if value is :certain(meaning) and not @allows(name, meaning) { return false }
+    }
+  }
+
+  true
+}
+
+fn Summary.has_blanks_of(self, other: Summary) -> Bool {
+  @blanks.size == other.blanks.size and every at, ours in @blanks {
+    theirs = other.blanks[at]
+    @values.key_at(ours.field) == other.values.key_at(theirs.field)
+      and @value_at(ours).is_same_as(other.value_at(theirs))
+  }
+}
+
+fn Summary.value_at(self, place: Place) -> read Value {
+  @values.value_at(place.field).key_at(place.value)
 }
 
 // A wrap can leave values in doubt, or show a false change. If it did neither and the values still
@@ -115,67 +157,48 @@ fn Summary.is_in_doubt(self) -> Bool {
 
 // Whether a copy may be certain of this value. If this form has the field, it has to show that
 // value or leave room for it, and may only have another if it reports a conflict.
-fn Summary.allows(self, name: Str, value: Meaning) -> Bool {
-  ours = @meanings.get(name) else return true
-  is_shown = ours.any(meaning => meaning.agrees_with(value) and meaning.currency == value.currency)
-  (is_shown or @doubts.has(name))
-    and (@conflicts.has(name) or ours.all(meaning => meaning.agrees_with(value)))
+fn Summary.allows(self, name: Str, theirs: Meaning) -> Bool {
+  values = @values.get(name) else return true
+  if values.all(value => value.meaning() is none) { return true }
+  is_shown = values.any(value => {
+    value.meaning() is some(ours) and ours.agrees_with(theirs) and ours.currency == theirs.currency
+  })
+
+  is_contradicted =
+    values.any(value => value.meaning() is some(ours) and not ours.agrees_with(theirs))
+  (is_shown or @doubts.has(name)) and (@conflicts.has(name) or not is_contradicted)
 }
 
 fn has_doubt(field: Field) -> Bool { field.findings.any(finding => finding is :ambiguous(_)) }
 
-fn list_meanings(found: [Field]) -> Map<Text, Set<Meaning>> {
-  claim every field in found { has_meanings(result, field) }
+// Also returns the place of each value that isn't in a margin.
+fn list_values(form: Form, found: [Field]) -> (Values, List<Place>) {
+  claim every field in found { has_values(result.0, field) }
 
-  var all = Map<Text, Set<Meaning>>()
-  for field in found {
-    for finding in field.findings {
-      if finding.meaning() is some(meaning) { all.get_or_insert(field.name, Set()).add(meaning) }
-    }
-  }
-
-  all
-}
-
-fn list_certain(found: [Field]) -> Set<(Text, Meaning)> {
-  claim every field in found { has_certain(result, field) }
-
-  // If two forms' wording matches, only their margins' fields can differ. Those are last, so it's
-  // quicker to compare from the end.
-  var all = Set<(Text, Meaning)>()
-  for at, field in reverse found {
-    for index, finding in field.findings {
-      invariant every later in at + 1..found.size { has_certain(all, found[later]) }
-      invariant every earlier in field.findings[..index] {
-        if earlier is :certain(_, meaning) { all.has((field.name, meaning)) }
-      }
-
-      if finding is :certain(_, meaning) { all.add((field.name, meaning)) }
-    }
-  }
-
-  all
-}
-
-fn list_blanks(form: Form, found: [Field]) -> List<(Text, Value)> {
   in_margins =
     Set.of(form.margins.flat_map(margin => margin.mentions.map(mention => mention.quote.start)))
-  var all = List<(Text, Value)>()
+  var all = Map<Text, Set<Value>>(), blanks = List<Place>()
   for field in found {
     for finding in field.findings {
+      value = Value(form, finding)
+      all.get_or_insert(field.name, Set()).add(value)
       if finding.quote() is some(quote) and in_margins.has(quote.start) { continue }
-      all.push((field.name, value(form, finding)))
+      blanks.push(place_of(all, field.name, value) else panic("it was just added"))
     }
   }
 
-  all
+  (all, blanks)
 }
 
-// Agreeing isn't enough, since a bare 900 agrees with €900 and doesn't show its currency.
-fn value(form: Form, finding: Finding) -> Value {
+fn place_of(all: Values, name: Str, value: Value) -> Place? {
+  field = try all.position(name)
+  Place { field, value: try all.value_at(field).position(value) }
+}
+
+fn Value.new(form: Form, finding: Finding) -> Value {
   match finding {
-    :certain(_, meaning) | :reworded(_, meaning) =>
-      :meaning(meaning.readings.map(text => copy kinds.trim_period(text)), meaning.currency)
+    :certain(_, meaning) => :certain(meaning)
+    :reworded(_, meaning) => :reworded(meaning)
     :ambiguous(within) => {
       first = form.tokens.partition_point(token => token.start < within.start)
       end = form.tokens.partition_point(token => token.start < within.end)
@@ -183,6 +206,20 @@ fn value(form: Form, finding: Finding) -> Value {
     }
     :missing => :missing
   }
+}
+
+fn Value.meaning(self) -> read Meaning? {
+  if self is :certain(meaning) | :reworded(meaning) { meaning } else { none }
+}
+
+// Agreeing isn't enough, since a bare 900 agrees with €900 and doesn't show its currency.
+fn Value.is_same_as(self, other: Value) -> Bool {
+  (some(ours), some(theirs)) = (@meaning(), other.meaning()) else return self == other
+  ours.currency == theirs.currency
+    and ours.readings.size == theirs.readings.size
+    and every at, reading in ours.readings {
+      kinds.trim_period(reading) == kinds.trim_period(theirs.readings[at])
+    }
 }
 
 fn difference(change: Change) -> Difference {
