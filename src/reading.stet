@@ -189,17 +189,19 @@ fn settle(edit pairing: Pairing, take alignment: Alignment) -> Alignment {
     for move in spilled { pairing.refuse(move.from.token, move.to.token) }
 
     // A spill may have been a part of its value after all, so it's a rival.
-    alignment = realign(pairing, alignment.rivals + spilled)
+    alignment.rivals.append(spilled)
+    alignment = realign(pairing, alignment.rivals)
   }
 }
 
 // An earlier rival may have put a stand-in in another blank, so what was in doubt stays so.
-fn realign(pairing: Pairing, earlier_rivals: [Move]) -> Alignment {
+fn realign(pairing: Pairing, take rivals: List<Move>) -> Alignment {
   claim walks.is_walk(pairing.form, pairing.template, result.path)
 
+  rivals.retain(rival => not pairing.is_at_unfilled(rival.from))
   (_, cost) = closest([copy pairing])[0]
   var alignment = search.align(pairing, cost)
-  alignment.rivals.append(earlier_rivals.filter(rival => not pairing.is_at_unfilled(rival.from)))
+  alignment.rivals.append(rivals)
   alignment
 }
 
