@@ -121,16 +121,19 @@ fn Summary.has_wording_of(self, other: Summary) -> Bool {
 
 // Rule 14.
 fn Summary.has_certain_values_of(self, other: Summary) -> Bool {
+  claim result == every name, values in other.values { @allows_certain(name, values) }
+
   // If the wording matches, only the margins' fields can differ. Those are last, so it's quicker to
   // start from the end.
   for at in reverse 0..other.values.size {
-    name = other.values.key_at(at)
-    for value in other.values.value_at(at) {
-      if value is :certain(meaning) and not @allows(name, meaning) { return false }
-    }
+    if not @allows_certain(other.values.key_at(at), other.values.value_at(at)) { return false }
   }
 
   true
+}
+
+fn Summary.allows_certain(self, name: Str, theirs: Set<Value>) -> Bool {
+  theirs.all(value => if value is :certain(meaning) { @allows(name, meaning) } else { true })
 }
 
 fn Summary.has_blanks_of(self, other: Summary) -> Bool {
@@ -287,4 +290,18 @@ pub proof fn no_certain_value_disagrees(
   }
 
   prove not ours.conflicts.has(name)
+
+  kept_values_agree(ours, theirs, name)
+}
+
+proof fn kept_values_agree(ours: Summary, theirs: Summary, name: Text) {
+  require ours.has_certain_values_of(theirs), not ours.conflicts.has(name)
+
+  claim every a: Finding {
+    every b: Finding {
+      if has_value(ours.values, name, a) and has_value(theirs.values, name, b) {
+        if b is :certain(_, _) { not fields.disagree(a, b) }
+      }
+    }
+  }
 }
