@@ -1,4 +1,5 @@
 // What a form's report shows, with nothing of where its lines were wrapped or how it was spaced.
+import json { Json }
 import ./changes { Change }
 import ./clauses { Clause }
 import ./fields { Field, Finding }
@@ -17,7 +18,7 @@ pub type Summary {
   clauses: List<Clause>,
   changes: List<Difference>,
   values: Values,
-  blanks: List<Place>,  // Where the value of each of the template's blanks is.
+  blanks_key: Text,  // Only for comparing. It's equal if two forms' blanks say the same.
 }
 
 // By a field's name, each different value that it has, even in a margin.
@@ -25,8 +26,7 @@ type Values = Map<Text, Set<Value>>
 
 type Value = certain(Meaning) | reworded(Meaning) | somewhere_in(Text) | missing
 
-// The position of a field in `Values`, and of one of its values.
-data Place { field: Size, value: Size }
+Value is Json
 
 // Either side is empty for a sentence that was added or removed.
 data Difference { place: Size, expected: Text, found: Text }
@@ -72,7 +72,6 @@ pub fn Summary.new(form: Form, reading: Reading) -> Summary {
 
   conflicts = reading.fields.filter(field => field.status() is :conflict)
   doubts = reading.fields.filter(field => has_doubt(field))
-  (values, blanks) = list_values(form, reading.fields)
   Summary {
     words: kinds.on_one_line(form.tokens),
     template: reading.template,
@@ -82,8 +81,8 @@ pub fn Summary.new(form: Form, reading: Reading) -> Summary {
     broken_pages: Set.of(reading.broken_pages),
     clauses: reading.clauses,
     changes: reading.changes.map(change => difference(change)),
-    values,
-    blanks,
+    values: list_values(form, reading.fields),
+    blanks_key: key_of_blanks(form, reading.fields),
   }
 }
 
@@ -115,7 +114,7 @@ fn Summary.has_broken_pages_of(self, other: Summary) -> Bool {
 
 // Rules 4 and 5.
 fn Summary.has_wording_of(self, other: Summary) -> Bool {
-  (@has_blanks_of(other) and @clauses == other.clauses and @changes == other.changes)
+  (@blanks_key == other.blanks_key and @clauses == other.clauses and @changes == other.changes)
     or @is_rewrapping_of(other)
 }
 
@@ -134,18 +133,6 @@ fn Summary.has_certain_values_of(self, other: Summary) -> Bool {
 
 fn Summary.allows_certain(self, name: Str, theirs: Set<Value>) -> Bool {
   theirs.all(value => if value is :certain(meaning) { @allows(name, meaning) } else { true })
-}
-
-fn Summary.has_blanks_of(self, other: Summary) -> Bool {
-  @blanks.size == other.blanks.size and every at, ours in @blanks {
-    theirs = other.blanks[at]
-    @values.key_at(ours.field) == other.values.key_at(theirs.field)
-      and @value_at(ours).is_same_as(other.value_at(theirs))
-  }
-}
-
-fn Summary.value_at(self, place: Place) -> read Value {
-  @values.value_at(place.field).key_at(place.value)
 }
 
 // A wrap can leave values in doubt, or show a false change. If it did neither and the values still
@@ -174,28 +161,33 @@ fn Summary.allows(self, name: Str, theirs: Meaning) -> Bool {
 
 fn has_doubt(field: Field) -> Bool { field.findings.any(finding => finding is :ambiguous(_)) }
 
-// Also returns the place of each value that isn't in a margin.
-fn list_values(form: Form, found: [Field]) -> (Values, List<Place>) {
-  claim every field in found { has_values(result.0, field) }
+fn list_values(form: Form, found: [Field]) -> Values {
+  claim every field in found { has_values(result, field) }
 
-  in_margins =
-    Set.of(form.margins.flat_map(margin => margin.mentions.map(mention => mention.quote.start)))
-  var all = Map<Text, Set<Value>>(), blanks = List<Place>()
+  var all = Map<Text, Set<Value>>()
   for field in found {
     for finding in field.findings {
-      value = Value(form, finding)
-      all.get_or_insert(field.name, Set()).add(value)
-      if finding.quote() is some(quote) and in_margins.has(quote.start) { continue }
-      blanks.push(place_of(all, field.name, value) else panic("it was just added"))
+      all.get_or_insert(field.name, Set()).add(Value(form, finding))
     }
   }
 
-  (all, blanks)
+  all
 }
 
-fn place_of(all: Values, name: Str, value: Value) -> Place? {
-  field = try all.position(name)
-  Place { field, value: try all.value_at(field).position(value) }
+// It's made from the template's blanks in order, and not the margins'. Every two forms with one ID
+// are compared, and one text is much quicker for that than a list of values.
+fn key_of_blanks(form: Form, found: [Field]) -> Text {
+  in_margins =
+    Set.of(form.margins.flat_map(margin => margin.mentions.map(mention => mention.quote.start)))
+  var all = List<(Text, Value)>()
+  for field in found {
+    for finding in field.findings {
+      if finding.quote() is some(quote) and in_margins.has(quote.start) { continue }
+      all.push((field.name, Value(form, finding).plain()))
+    }
+  }
+
+  json.encode(all)
 }
 
 fn Value.new(form: Form, finding: Finding) -> Value {
@@ -215,14 +207,12 @@ fn Value.meaning(self) -> read Meaning? {
   if self is :certain(meaning) | :reworded(meaning) { meaning } else { none }
 }
 
-// Agreeing isn't enough, since a bare 900 agrees with €900 and doesn't show its currency.
-fn Value.is_same_as(self, other: Value) -> Bool {
-  (some(ours), some(theirs)) = (@meaning(), other.meaning()) else return self == other
-  ours.currency == theirs.currency
-    and ours.readings.size == theirs.readings.size
-    and every at, reading in ours.readings {
-      kinds.trim_period(reading) == kinds.trim_period(theirs.readings[at])
-    }
+// Two values say the same if these are equal. Agreeing isn't enough, since a bare 900 agrees with
+// €900 and doesn't show its currency.
+fn Value.plain(self) -> Value {
+  meaning = @meaning() else return self
+  readings = meaning.readings.map(reading => Text(kinds.trim_period(reading)))
+  :certain(Meaning { readings, currency: meaning.currency })
 }
 
 fn difference(change: Change) -> Difference {
