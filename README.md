@@ -1,35 +1,62 @@
 # unfill
 
-Reads finished order forms against the templates that they were made from. For each form it finds
-the closest template, recovers the filled-in values, and shows the sentences that were added,
-removed or altered, however the lines were wrapped. Capitals count as wording.
+unfill is for a team that has signed order forms as plain text, and needs the prices and dates back
+out of them. You mark the blanks in the templates that the forms were made from. For each form, it
+finds the closest template, recovers the filled-in values, and shows the sentences that were added,
+removed or altered.
+
+## An example
+This template is examples/small/template.txt:
+
+    ORDER FORM
+
+    Customer: {{customer}}
+    Start date: {{start: date}}
+    Total: {{total: money}}
+
+    Customer will pay {{total}} within 30 days. Fees are not refundable.
+
+This signed form is examples/small/form.txt:
+
+    ORDER FORM
+
+    Customer: Acme Holdings
+    Start date: March 1, 2026
+    Total: $15,000
+
+    Customer will pay $13,500 within 30 days. Fees are
+    fully refundable.
+
+Build the program, which takes a few minutes the first time, and run it on the two:
 
     stet release -o out/unfill
-    out/unfill --templates examples/templates examples/forms
+    out/unfill --templates examples/small/template.txt examples/small/form.txt
 
-Here's a part of what that prints:
+The second command prints this, and exits with 1:
 
-    examples/forms/acme.txt: follows examples/templates/subscription.txt, but needs review
-      start             certain    line 4   "March 1, 2026"
-      items[1].price    certain    line 7   "$12,000.00"
-      total             conflict   line 9   "$15,000.00"
-                                   line 11  "$13,500", in an altered sentence
-      signer            ambiguous  line 17  somewhere in "Ann Lee"
-      title             ambiguous  line 17  somewhere in "Lee Director"
-      renewal           present
-      altered at line 11: Acme Holdings, Inc. will pay $13,500 within 30 {+business+} days of the invoice date.
-      removed at line 12: Fees are not refundable.
-      added at line 12: Customer may cancel at any time.
+    examples/small/form.txt: follows examples/small/template.txt, but needs review
+      customer  certain   line 3  "Acme Holdings"
+      start     certain   line 4  "March 1, 2026"
+      total     conflict  line 5  "$15,000"
+                          line 7  "$13,500"
+      altered at line 7: Fees are [-not-] {+fully+} refundable.
 
-Templates and forms are UTF-8 files, or folders of them, and `--templates` can be repeated.
+The customer and the start date are safe to use. The form gives two different totals, so both are
+shown, and someone has changed "not" to "fully". The line that was wrapped isn't a change.
 
-| Option | |
+## Running it
+Templates and forms are UTF-8 files, or folders of them, and `--templates` can be repeated. So this
+reads a folder of forms into a spreadsheet:
+
+    out/unfill --templates examples/templates --format csv examples/forms > orders.csv
+
+| Option | What it does |
 |-|-|
-| `--margins FILE` | Sets page headers and footers aside, and checks the page numbers. See below. |
-| `--id FIELD` | Reports an order once, however often it was saved. See below. |
-| `--format csv` | A row for each value, clause and change. The `normalized` column has `12000.00` or `2026-03-01`, and is empty unless the value is certain. |
-| `--format json` | The same, with every blank's exact text and its byte offsets. Only a certain field has a `value`, which is exact, and a `normalized`. |
-| `--date-order mdy` or `dmy` | How to read a date such as 03/04/2026. The order is never guessed. |
+| `--format csv` | Writes a row for each value, clause and change. The `normalized` column has `12000.00` or `2026-03-01`, and is empty unless the value is certain. |
+| `--format json` | Writes the same, with every blank's exact text and its byte offsets. Only a certain field has a `value`, which is exact, and a `normalized`. |
+| `--date-order mdy` or `dmy` | Says how to read a date such as 03/04/2026. The order is never guessed. |
+| `--margins FILE` | Sets page headers and footers aside, and checks the page numbers. See "Headers and footers". |
+| `--id FIELD` | Reports an order once, however often it was saved. See "Orders that were saved twice". |
 
 It exits with 0 if every form is clean, 1 if any needs review or follows no template, 2 if an input
 is wrong or can't be read, and 3 if the output was lost. A copy doesn't count.
@@ -41,7 +68,8 @@ Standard error names it and its first such line. Other invisible characters, and
 aren't wording.
 
 ## Marking a template
-A template is the form's own wording, with these marks. examples/templates has two.
+A template is the form's own wording, with these marks. Capitals count as wording. There are two
+fuller templates in examples/templates.
 
 | Mark | |
 |-|-|
@@ -57,6 +85,35 @@ A template is the form's own wording, with these marks. examples/templates has t
 Clauses and repeats can be nested. Blanks with the same name are one field, and its type only has to
 be given once.
 
+## How far to trust a value
+| Status | |
+|-|-|
+| `certain` | Each of the field's blanks was found in unchanged wording, and they agree. |
+| `conflict` | Its values disagree. All of them are shown. |
+| `ambiguous` | It could start or end in more than one place. The stretch that it lies in is shown. |
+| `unclear` | Its text could mean two things, as `03/04/2026` and `€1.200` can. |
+| `reworded` | Its sentence was altered, so it may not mean what the template says. |
+| `missing` | A blank is empty or unfilled, holds something of the wrong type, or was removed with its sentence. |
+
+One to three digits that don't begin with 0, one separator and exactly three digits are read by the
+blank's type, with or without a sign. An unclear value is shown with both meanings. It agrees with a
+mention that has either one, and its field is still unclear.
+
+| Type | `1.200` | `1,200` |
+|-|-|-|
+| `number` | unclear: 1.2 or 1200 | 1200 |
+| `percent` | 1.2 | unclear: 1.2 or 1200 |
+| `money` | 1.20 if the blank has `$`, `USD`, `£` or `GBP`, and otherwise unclear | 1200.00 |
+
+Words that are typed into a `text` or `passage` blank are its value. So "Acme or its affiliates" is
+reported as the customer, and not as a change. A `text` value that seems to hold a whole sentence is
+marked as ambiguous.
+
+A blank is unfilled if, spacing apart, it holds only underscores, periods, ellipses, slashes and
+dashes of any kind, or only one mark from `{{` to `}}`. It's then missing, that text is shown as a
+change, and the form needs review. A lone dash means "none", and is a value.
+
+## Amounts with spaces
 In a `money` or `number` blank, an amount's thousands may be set apart by single spaces, which can
 be ordinary, no-break, thin or narrow no-break, or a place where the line was wrapped. A tab or
 several spaces never join digits, and a `percent` takes no spaces between digits. An amount that
@@ -174,34 +231,6 @@ Margins that only one form has, and page numbers that run in order, aren't diffe
 form is a copy of its unstamped twin, and its stamp isn't shown. A margin's field that disagrees is
 a difference.
 
-## How far to trust a value
-| Status | |
-|-|-|
-| `certain` | Each of the field's blanks was found in unchanged wording, and they agree. |
-| `conflict` | Its values disagree. All of them are shown. |
-| `ambiguous` | It could start or end in more than one place. The stretch that it lies in is shown. |
-| `unclear` | Its text could mean two things, as `03/04/2026` and `€1.200` can. |
-| `reworded` | Its sentence was altered, so it may not mean what the template says. |
-| `missing` | A blank is empty or unfilled, holds something of the wrong type, or was removed with its sentence. |
-
-One to three digits that don't begin with 0, one separator and exactly three digits are read by the
-blank's type, with or without a sign. An unclear value is shown with both meanings. It agrees with a
-mention that has either one, and its field is still unclear.
-
-| Type | `1.200` | `1,200` |
-|-|-|-|
-| `number` | unclear: 1.2 or 1200 | 1200 |
-| `percent` | 1.2 | unclear: 1.2 or 1200 |
-| `money` | 1.20 if the blank has `$`, `USD`, `£` or `GBP`, and otherwise unclear | 1200.00 |
-
-Words that are typed into a `text` or `passage` blank are its value. So "Acme or its affiliates" is
-reported as the customer, and not as a change. A `text` value that seems to hold a whole sentence is
-marked as ambiguous.
-
-A blank is unfilled if, spacing apart, it holds only underscores, periods, ellipses, slashes and
-dashes of any kind, or only one mark from `{{` to `}}`. It's then missing, that text is shown as a
-change, and the form needs review. A lone dash means "none", and is a value.
-
 ## Where a clean form can be wrong
 - **Each rule under "Lines and cells" has a limit,** which is given there.
 - **Words in or beside a free blank can be its value.** That's a `text`, `passage` or `code` blank.
@@ -304,3 +333,31 @@ cores, with or without margins or `--id`. A form of 5,000 rows or 20,000 words t
 seconds and 400 MB. A form with an unfilled blank, or with words added beside a value, may be
 aligned again, so it takes longer. An unrelated document of 30,000 words takes about 15 seconds and
 1.2 GB to rule out.
+
+## Which module does what
+The modules are in src/. A subject's tests are in the .tests file of that name, and test/ has the
+scripts that run the built program. A form goes through these stages in order.
+
+| Stage | Modules |
+|-|-|
+| The command | `main` reads the files, and `direction` refuses a form whose text may be reversed. |
+| Text | `tokens` splits it into words, and `layout` guesses at its sentences and cells. `kinds`, `amounts` and `dates` read typed values. |
+| Templates | `template` and `marks` turn one into steps, and `currencies` finds the currency beside a blank. |
+| Forms | `form` prepares one, and `quote` cuts exact stretches from it. `margins`, `patterns`, `divisions` and `pages` handle its headers and footers. |
+| Aligning | `reading` chooses the template. `search` finds the cheapest way through both, at the costs in `moves`, and `stops` has it try doubtful periods both ways. `walks` says for the proofs what such a way is. |
+| Aligning again | `unfilled` and `stand_ins` find blanks that hold only `____` or the like. `spills` finds words that a blank took from a line beside its own. |
+| Results | `changes` lists the changed sentences, and `clauses` the optional ones. `visits` lists the blanks, in the rows that `rows` numbers. `recover` makes them into `fields`, and `mentions` adds the margins' values. |
+| Doubts | `doubts` decides which values are ambiguous, from the `disputes` of the rules below. |
+| Copies | `copies` groups the forms by ID, and `summary` decides whether two say the same. |
+| Reports | `text_report` writes the text, `export` the JSON and `sheet` the CSV. |
+
+| Rule | It doubts a value if |
+|-|-|
+| `rivals` | Another reading is nearly as good, and disagrees about it. |
+| `swallowed` | A blank has much of the template's own wording, as when a file holds two forms. |
+| `overruns` | It may run on into a sentence or a line that isn't its own, or stop short. |
+| `seams` | It meets another value, and a sign, a currency or a number could belong to either. |
+| `wrapped_rows` | Its row may have been wrapped in the middle of an amount. |
+| `columns` | The rest of a cell on the next line could belong to another column. |
+| `pieces` | An empty blank may have taken a piece of the value on the next line or the one before. |
+| `labels` | Its row is more likely a labeled line, such as a second `Total:`. |

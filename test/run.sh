@@ -20,6 +20,15 @@ expect_text() {
 
 cp -R "$(dirname "$0")/../examples" .
 
+# README.md shows all of its example's template, form and output.
+expect_exit 1 "$PROGRAM" --templates examples/small/template.txt examples/small/form.txt
+for shown in examples/small/template.txt examples/small/form.txt out; do
+  case "$(cat "$(dirname "$0")/../README.md")" in
+    *"$(sed 's/^./    &/' "$shown")"*) ;;
+    *) echo "README.md doesn't show $shown: $(cat "$shown")"; exit 1 ;;
+  esac
+done
+
 expect_exit 1 "$PROGRAM" -t examples/templates examples/forms
 expect_text out 'acme.txt: follows examples/templates/subscription.txt, but needs review'
 expect_text out 'removed at line 12: Fees are not refundable.'
