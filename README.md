@@ -65,7 +65,7 @@ A form is refused, whatever its language, if it has U+061C, U+200F, U+202B, U+20
 anywhere. These invisible characters change the text's direction, so `21 days` can look like
 `12 days`. Like any form that can't be read, it gives no values, and the others are still reported.
 Standard error names it and its first such line. Other invisible characters, and any in a template,
-aren't wording.
+aren't wording, though one inside a number splits it.
 
 ## Marking a template
 A template is the form's own wording, with these marks. Capitals count as wording. There are two
@@ -82,8 +82,9 @@ fuller templates in examples/templates.
 | `{{optional renewal}}…{{end}}` | A clause that a form may leave out. |
 | `{{repeat items}}…{{end}}` | One or more rows, whose fields are named as in `items[2].price`. Put it inside an optional to allow none. |
 
-Clauses and repeats can be nested. Blanks with the same name are one field, and its type only has to
-be given once.
+Clauses and repeats can be nested. A name's type only has to be given once. Blanks with the same name
+are one field, but a repeat has one for each row. If the name is also used outside the repeat, every
+row has to agree with that.
 
 ## How far to trust a value
 | Status | |
@@ -93,7 +94,7 @@ be given once.
 | `ambiguous` | It could start or end in more than one place. The stretch that it lies in is shown. |
 | `unclear` | Its text could mean two things, as `03/04/2026` and `€1.200` can. |
 | `reworded` | Its sentence was altered, so it may not mean what the template says. |
-| `missing` | A blank is empty or unfilled, holds something of the wrong type, or was removed with its sentence. |
+| `missing` | A blank was found empty or unfilled, holds something of the wrong type, or was removed with its sentence. |
 
 One to three digits that don't begin with 0, one separator and exactly three digits are read by the
 blank's type, with or without a sign. An unclear value is shown with both meanings. It agrees with a
@@ -128,38 +129,30 @@ If a row may have been wrapped, and a value in it starts or ends where an amount
 on, that value is ambiguous. The whole row may be too, and so may the one beside it.
 
 ## Lines and cells
-Where a form's layout can't settle whose words are whose, the values are ambiguous.
+Where a form's layout can't settle whose words are whose, the values are ambiguous. Each of these
+rules misses some forms, as "Limits" says.
 
 **An empty blank.** Where the template breaks its line between two blanks, the form's break should
 be between their values. If it isn't there, and the first value starts a line, that blank may be
 empty. So `Acme Holdings` below `PO number:` makes both the PO and the customer ambiguous. The same
 goes for a blank line that's before the first value and not after it, for a value that starts
 below its label and runs straight on into a passage, and for a name's last word above an empty
-blank. So a form that only runs two such lines together may need review, though it's right.
-*The limit:* a piece that has a line to itself may be taken for the value, as `PO-77` below
-`PO number:` is, or the first line of an address under an empty blank for a name. A row with single
-spaces isn't doubted for that alone, so a row that's just `Office 365` is `Office` at a price of 365.
+blank.
 
 **The rest of a cell.** If a line has `text` or `passage` values in several cells, and one goes on
 to a line that starts left of its cell, they're all ambiguous. So are a text and a later cell's
 value that's only an indented line below that text, unless it's a date, a percentage or an amount
-with a currency. *The limit:* cells that are only one or two spaces apart count as one, and a tab
-counts as four spaces. If the right cell is empty, a next line that isn't indented is its value. If
-the line's last value is of another type, the rest of a cell may be shown as added, or pass for the
-start of a text on the template's next line.
+with a currency.
 
 **A label among the rows.** If a `text` value in a repeat's row ends in a colon, as a second
 `Total:` does, each value of that row is ambiguous, within its own text. So are those of any rows
-inside it. *The limit:* `Total $900` has no colon, so it still passes for a row. So does
-`Total: $900` if the template's row has that colon.
+inside it.
 
 **A neighbor's currency.** If an amount's currency is on another line or in another cell than its
 digits, beside a `text`, `passage` or `code` value, both are ambiguous. That's so for `$500` above
 `CAD Systems Ltd`, or below `Precision CAD`. In a template, a currency stays with a number that it's
 closer to, and of two currencies the closer one wins, so `500 EUR    {{local: money}} USD` is in
-USD. *The limit:* with only a space on each side, as in `$500 CAD Systems Ltd`, it's the amount's.
-And a template's own words in the cell before a blank are taken for its label, so `$500` is in CAD
-under `Solid Edge CAD    {{price: money}}`, just as under `Total CAD    {{price: money}}`.
+USD.
 
 ## Headers and footers
 Each nonblank line of the `--margins` file describes one header or footer, which is called a margin.
@@ -225,45 +218,105 @@ form with that ID, and so does the end of its report.
 It says something else if it has another template, or other values, rows, clauses, conflicts or
 changes. Lacking the earlier form's change or conflict counts, and so does a change's place in the
 wording. So does a tie or a broken sequence of pages that the earlier report doesn't show.
-The same words excuse doubts and false changes from wrapping, but never certain values that differ.
+If two forms have the same words, their doubts and changes are put down to wrapping, but certain
+values that differ never are.
 
 Margins that only one form has, and page numbers that run in order, aren't differences. So a stamped
 form is a copy of its unstamped twin, and its stamp isn't shown. A margin's field that disagrees is
 a difference.
 
-## Where a clean form can be wrong
-- **Each rule under "Lines and cells" has a limit,** which is given there.
-- **Words in or beside a free blank can be its value.** That's a `text`, `passage` or `code` blank.
-  `Acme never pays the fee` gives the customer `Acme never`. A sentence that was added right before
-  or after a passage is a part of it, so read passages even in a clean form. So is the first word of
-  `Monthly Total:` for `Total:`, right below a passage's full line with no period, and so is an
-  optional clause beside it that was more than half rewritten.
-- **Other stand-ins are values** in a free blank, such as `TBD`, `N/A`, `[Name]`, `__/__/20__`, or a
-  line of stars or box-drawing characters. So is a drawn line with words beside it that the blank
-  could hold, as in `...... Ann`.
+## Limits
+The first four lists are ways in which a value can be wrong, or a change missed, even in a clean
+form.
+
+### Currencies
+- **Other dollars and pesos can agree with USD.** `HK$`, `NZ$`, `R$`, `MXN $` or `SGD $` beside a
+  blank is read as a bare `$`. So `HK$5,000` agrees with `USD 5,000`, and is given as USD.
+- **A currency can stay in the name before it,** as in `Pro MXN $5,000` or `Discount USD (500)`. Or
+  it can be taken from a name, as in `$500 CAD Systems Ltd`.
+- **A currency that ends the template's cell before a blank is the amount's.** `$500` is in CAD
+  under `Solid Edge CAD    {{price: money}}`, just as under `Total CAD    {{price: money}}`.
+- **A template's currency can be lost.** That happens to the first `€` of
+  `{{a: money}} € {{b: money}} €`, so that amount agrees with `USD 5`, and to a label's, as in
+  `Fee (EUR):`. Under `€{{fee: money}}`, `€500 USD` is in USD.
+
+### Amounts and dates
+- **A comma before three digits sets thousands apart.** `1,250 €` is 1250, and so is `1,250` in a
+  `number` blank. A period there is a decimal point in `$1.250` and `1.250%`. Under
+  `{{rate: number}} %`, `2,125 %` is 2125, so mark such a blank as a `percent`.
 - **A quantity may be a price's thousands.** Outside a cell, `2 500,00 €` under a quantity and a
   price is two at 500, if only that fills every blank. It may be 2,500 with the quantity left out.
-- **An amount's comma before three digits sets thousands apart.** `1,250 €` is 1250, and so is
-  `1,250` in a `number` blank. A period there is a decimal point in `$1.250` and `1.250%`.
-- **A `number` blank is read as a number before the template's own `%` too.** Under
-  `{{rate: number}} %`, `2,125 %` is a certain 2125. Mark such a blank as a `percent`.
+- **A text can take a part of the amount beside it.** `1.5 million users` is then a quantity of 1.5,
+  `1 1/2 days` is 1, `₹5 lakh` is 5, `$2 B` is 2, `$500 - $900` is 500, and `Pro 1 200%` is 200%.
+- **A template's sign or scale isn't in `normalized`.** Under `({{credit: money}})`, `($500)` is
+  500.00, and under `${{fee: money}} million`, `$1.5 million` is 1.50.
+- **Parentheses inside a blank make a credit,** even in `five hundred dollars ($500)`.
 - **A two-digit year comes last, and is in the 2000s.** `26-03-01` is 26 March 2001, and `31-Dec-99`
   is in 2099.
+
+### Words, lines and cells
+- **Words in or beside a `text`, `passage` or `code` blank can be its value.** `Acme never pays the
+  fee` gives the customer `Acme never`. In a very narrow form, an added line `Discount: 50%` can
+  pass for a part of the name above it. So can words after a form feed, a vertical tab, U+2028 or
+  U+2029, which aren't line breaks.
+- **Read passages even in a clean form.** A sentence that was added right before or after one is a
+  part of it, and so is an optional clause beside it that was more than half rewritten. Below a
+  passage's full line with no period, it can take the `Monthly` of `Monthly Total:`, or the
+  `Acme Mfg.` of `Acme Mfg. Holdings`. A template that ends in a passage can also win over one with
+  a sentence after it, and hide a change to that sentence.
+- **Other stand-ins are values** in those blanks. Some are `TBD`, `N/A`, `[Name]`, `[____]`, `$____`,
+  `(___) ___-____`, `__/__/20__`, `...... Ann`, a line of stars or box-drawing characters, and a
+  failed merge's `{{first}} {{last}}` or `PO-{{po}}`.
+- **An empty blank can take a piece that has a line to itself.** That may be `PO-77` below
+  `PO number:`, but also a bare page number, `CONFIDENTIAL`, or the first line of an address.
+- **A row with single spaces isn't doubted for that alone.** A row that's just `Office 365` is
+  `Office` at a price of 365, and a name's last word can fill an empty `code` cell.
+- **A line that ends in an amount can pass for a row,** unless it has a colon that the template's
+  row lacks. That's so for `Total $900`, for `Liability is capped at $500`, and for an optional line
+  below the table that was reworded.
+- **The rest of a cell can go to another value.** Cells that are one or two spaces apart count as
+  one, and a tab counts as four spaces. If the right cell is empty, a next line that isn't indented
+  is its value. If the line's last value isn't a text or a passage, the rest of a cell may be shown
+  as added, or pass for the start of a text on the template's next line.
+- **A name that's only used in two separate repeats is two fields,** so they never conflict.
+
+### Pages and copies
 - **A lost page only shows in its numbers.** Without `{{pages}}` the last pages can be lost, and a
   form with no page numbers at all is fine. Only the wording that's missing then gives it away.
-- **A hard hyphen that ends a line stays in its value.** `Hold-` above `ings` is `Hold-ings`, which
-  conflicts with `Holdings`.
-- **A text can take what a number or a percentage can't hold.** Beside a `text` blank,
-  `1.5 million users` is a quantity of 1.5, and `Pro 1 200%` is 200 percent.
+- **A copy with the same words can hide a change.** One form's notes may end with `After year one`,
+  while its copy has those words at the start of the next paragraph.
+- **`N/A` and `-` are IDs,** so two orders with no number and the same terms count once.
+
+### False alarms, and forms that need review anyway
+- **An unknown abbreviation seems to end a sentence,** so `Acme Mfg. Company` inside one is a false
+  change. Abbreviations, month names and sentences are taken to be English.
+- **A hard hyphen that ends a line stays in its value, with no space after it.** So `Hold-` above
+  `ings` conflicts with `Holdings`, and `Import-` above `und Export` with `Import- und Export`. A
+  date whose month is hyphenated like that is missing.
+- **A zero-width space inside a number is a false change,** which is shown as `[-30-] {+30+}`.
+- **A form that runs two of the template's lines together may need review,** if there's a blank on
+  each side of the break.
+- **A wrapped table can be misread.** A false row puts the later rows' numbers off. Rarely, there's
+  a false change, or a cell or a part of a name is certain in the wrong column. `Box | $12` above
+  `500 | free` gives a certain $12.
+
+### Time, memory and files
+- **An unsigned form with a long exhibit can take over a minute.** If a form lacks a signature block
+  of several blanks, and ends in 5,600 words of exhibit, it takes about 90 seconds and 2.5 GB.
+- **Most other forms are quicker.** 500 forms of 1,500 words take a second or two against ten
+  templates on four cores. A form of 5,000 rows or 20,000 words takes 10 to 20 seconds and 400 MB,
+  and longer if it has an unfilled blank or words added beside a value. An unrelated document of
+  30,000 words takes about 15 seconds and 1.2 GB to rule out.
+- **A link that leads out of a folder of forms isn't read.** The exit is 2, with "access is denied"
+  and advice about package.stet that you can ignore. Name the form itself instead.
 
 ## What's proved and what's tested
 The rules are numbered as in NOTES.md. The proofs are about what a run has found, if it finishes.
 Gathering the files, writing the reports and messages, line numbers, the exit code, and that it
 never crashes or hangs are only tested. What's said to be shown is only shown for a form that's
-reported in full, and not for a copy. REVIEWS.md lists the bugs that reviews found, and says which are
-still open.
+reported in full, and not for a copy.
 
-Proved:
+These rules are proved:
 - **Exact values (rule 1).** Every value, change and margin is quoted exactly from its form's file,
   at the offsets given. That it's the right stretch for its blank is only tested.
 - **Fields that appear twice (rule 2).** A field is in conflict exactly when two of its values
@@ -306,7 +359,7 @@ Proved:
   sequence of pages, or doubtful field or clause was found in it, and it isn't marked as differing
   from another form.
 
-Only tested, on generated forms as well as examples:
+These are only tested, on generated forms as well as examples:
 - **Ambiguous boundaries and parts of prices or quantities (rules 3 and 7),** against models that
   try every exact reading of small forms, with every type of blank, clauses and repeats. The models
   have no readings with a change or an empty blank, so those have only examples. Tables of five
@@ -328,11 +381,8 @@ Only tested, on generated forms as well as examples:
   count of the changed words, and with a plain search. All three reports have to show each value and
   change.
 
-A script reads 500 forms of 1,500 words against ten templates, which takes a second or two on four
-cores, with or without margins or `--id`. A form of 5,000 rows or 20,000 words takes about ten
-seconds and 400 MB. A form with an unfilled blank, or with words added beside a value, may be
-aligned again, so it takes longer. An unrelated document of 30,000 words takes about 15 seconds and
-1.2 GB to rule out.
+Scripts also run the built program on hundreds of forms and on very long ones, with and without
+margins or `--id`.
 
 ## Which module does what
 The modules are in src/. A subject's tests are in the .tests file of that name, and test/ has the
