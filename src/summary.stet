@@ -279,8 +279,6 @@ pub proof fn no_certain_value_disagrees(
     }
   }
 
-  prove not ours.conflicts.has(name)
-
   kept_values_agree(ours, theirs, name)
 }
 
