@@ -82,9 +82,9 @@ fuller templates in examples/templates.
 | `{{optional renewal}}…{{end}}` | A clause that a form may leave out. |
 | `{{repeat items}}…{{end}}` | One or more rows, whose fields are named as in `items[2].price`. Put it inside an optional to allow none. |
 
-Clauses and repeats can be nested. A name's type only has to be given once. Blanks with the same name
-are one field, but a repeat has one for each row. If the name is also used outside the repeat, every
-row has to agree with that.
+Clauses and repeats can be nested. A name's type only has to be given once. Blanks with the same
+name are one field, but a repeat has one for each row. If the name is also used outside the repeat,
+every row has to agree with that.
 
 ## How far to trust a value
 | Status | |
@@ -264,9 +264,9 @@ form.
   passage's full line with no period, it can take the `Monthly` of `Monthly Total:`, or the
   `Acme Mfg.` of `Acme Mfg. Holdings`. A template that ends in a passage can also win over one with
   a sentence after it, and hide a change to that sentence.
-- **Other stand-ins are values** in those blanks. Some are `TBD`, `N/A`, `[Name]`, `[____]`, `$____`,
-  `(___) ___-____`, `__/__/20__`, `...... Ann`, a line of stars or box-drawing characters, and a
-  failed merge's `{{first}} {{last}}` or `PO-{{po}}`.
+- **Other stand-ins are values** in those blanks. Some are `TBD`, `N/A`, `[Name]`, `[____]`,
+  `$____`, `(___) ___-____`, `__/__/20__`, `...... Ann`, a line of stars or box-drawing characters,
+  and a failed merge's `{{first}} {{last}}` or `PO-{{po}}`.
 - **An empty blank can take a piece that has a line to itself.** That may be `PO-77` below
   `PO number:`, but also a bare page number, `CONFIDENTIAL`, or the first line of an address.
 - **A row with single spaces isn't doubted for that alone.** A row that's just `Office 365` is
