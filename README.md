@@ -302,7 +302,8 @@ form.
 
 ### Time, memory and files
 - **An unsigned form with a long exhibit can take over a minute.** If a form lacks a signature block
-  of several blanks, and ends in 5,600 words of exhibit, it takes about 90 seconds and 2.5 GB.
+  of several blanks, and ends in 5,600 words of exhibit, it takes 2.5 GB, and from 90 seconds to
+  four minutes depending on the machine.
 - **Most other forms are quicker.** 500 forms of 1,500 words take a second or two against ten
   templates on four cores. A form of 5,000 rows or 20,000 words takes 10 to 20 seconds and 400 MB,
   and longer if it has an unfilled blank or words added beside a value. An unrelated document of
